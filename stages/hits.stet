@@ -1,0 +1,22 @@
+// The values that every stage of the readout shares.
+
+// Nanoseconds from a start of the caller's choice. The limit, some 146 years, leaves room in an Int
+// for a window around any time.
+pub type Time = Int where 0 <= it < 1 << 62
+
+// A position in the list of the telescope's sensors.
+pub type SensorId = u32
+
+// One flash of light at one sensor. The charge says how bright it was, in any unit.
+pub data Hit { time: Time, sensor: SensorId, charge: u32 }
+
+// A stretch of time in nanoseconds, which includes both of its ends.
+pub data Span { first: Int, last: Int } where 0 <= first <= last
+
+pub fn Span.has(self, time: Int) -> Bool { @first <= time <= @last }
+
+pub fn Span.overlaps(self, other: Span) -> Bool { @first <= other.last and other.first <= @last }
+
+// An unbroken run of hits that one sensor lost, from the first to the last. Its ring was full for
+// all of that time.
+pub data BlindSpan { sensor: SensorId, span: Span, lost: Int }
