@@ -1,0 +1,69 @@
+import ./plain
+
+const triple = Rule {
+  min_sensors: 3,
+  radius: 10.0,
+  within_ns: 20,
+  min_charge: 2,
+  before_ns: 5,
+  after_ns: 7,
+}
+
+// Each flash is a sensor and a time.
+fn windows_of(flashes: [(u32, Int)], charge: u32 = 2) -> List<(Int, Int)> {
+  var trigger = Trigger(triple, plain.line_of(8))
+  trigger.add(flashes.map(((sensor, time)) => Hit { time, sensor, charge }))
+  trigger.search(1000).map(window => (window.first, window.last))
+}
+
+test "three neighbors fire the trigger in any order" {
+  [a, b, c] = each([0, 1, 2], [1, 0, 2], [0, 2, 1], [2, 1, 0])
+  expect windows_of([(u32(a), 100), (u32(b), 110), (u32(c), 120)]) == [(95, 127)]
+}
+
+test "hits that are too slow, too far apart, too dim or from too few sensors don't" {
+  expect windows_of([(0, 100), (1, 110), (2, 121)]).is_empty()
+  expect windows_of([(0, 100), (1, 110), (3, 120)]).is_empty()
+  expect windows_of([(0, 100), (1, 110), (2, 120)], charge: 1).is_empty()
+  expect windows_of([(0, 100), (1, 110), (1, 115), (0, 120)]).is_empty()
+}
+
+test "a hit far from a group doesn't lengthen its window" {
+  expect windows_of([(0, 100), (1, 100), (2, 100), (7, 110)]) == [(75, 107)]
+}
+
+test "a window doesn't begin before time 0" {
+  expect windows_of([(0, 0), (1, 0), (2, 1)]) == [(0, 8)]
+}
+
+type Small = Int where 0 <= it <= 5
+data Flash { delay: Small, sensor: Small, charge: Small, is_searched: Bool }
+
+test "a trigger agrees with the plain one, however its input is cut up" (
+  flashes: List<Flash>,
+  sizes: [Small; 6],
+) {
+  rule = Rule {
+    min_sensors: 1 + sizes[0] % 4,
+    radius: 5.0 * F64(sizes[1]),
+    within_ns: 2 * sizes[2],
+    min_charge: u32(sizes[3] / 2),
+    before_ns: sizes[4],
+    after_ns: sizes[5],
+  }
+
+  positions =
+    List.filled_by(6, i => Position { x: 10.0 * F64(i % 2), y: 7.0 * F64(i % 3), z: 3.0 * F64(i) })
+
+  var trigger = Trigger(rule, positions), hits = List<Hit>(), windows = List<Span>(), time = 0
+  for flash in flashes {
+    time += flash.delay
+    hit = Hit { time, sensor: u32(flash.sensor), charge: u32(flash.charge) }
+    hits.push(hit)
+    trigger.add([hit])
+    if flash.is_searched { windows.append(trigger.search(time)) }
+  }
+
+  windows.append(trigger.search(time + 1))
+  expect plain.merged(windows) == plain.merged(plain.pins(rule, positions, hits))
+}
