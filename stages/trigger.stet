@@ -23,7 +23,7 @@ pub data Rule {
 }
 
 // How long before a hit the window that it causes begins.
-internal fn Rule.lookback(self) -> Int { @within_ns + @before_ns }
+pub fn Rule.lookback(self) -> Int { @within_ns + @before_ns }
 
 type Sensor { position: Position, fired_at: Int = 0, is_recent: Bool = false }
 

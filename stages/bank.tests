@@ -1,0 +1,33 @@
+fn hit(sensor: u32, time: Int) -> Hit { Hit { time, sensor, charge: 1 } }
+
+// Two readers with two sensors each. Sensor 3 has lost its hit at time 14.
+fn filled_banks() -> List<Bank> {
+  var low = Bank(Share { reader: 0, first: 0, end: 2 }, 2)
+  var high = Bank(Share { reader: 1, first: 2, end: 4 }, 2)
+  low.store([hit(1, 11), hit(0, 9), hit(0, 12)])
+  high.store([hit(3, 10), hit(2, 11), hit(3, 13), hit(3, 14)])
+  [low, high]
+}
+
+fn event_of(first: Int, last: Int) -> Event {
+  span = Span { first, last }
+  assemble(Window { number: 5, span, triggers: [1] }, filled_banks().map(bank => bank.gather(span)))
+}
+
+test "an event has every reader's hits, in order of time and then of sensor" {
+  event = event_of(10, 13)
+  expect event.hits == [hit(3, 10), hit(1, 11), hit(2, 11), hit(0, 12), hit(3, 13)]
+  expect event.is_complete() and event.number == 5 and event.triggers == [1]
+}
+
+test "an event that's missing a hit names the sensor" {
+  event = event_of(13, 14)
+  expect event.hits == [hit(3, 13)] and event.blind_sensors == [3] and not event.is_complete()
+}
+
+test "a release reaches every ring, and reports the blind spans that it passes" {
+  var bank = copy filled_banks()[1]
+  expect bank.release(15) == [BlindSpan { sensor: 3, span: Span { first: 14, last: 14 }, lost: 1 }]
+  expect bank.gather(Span { first: 0, last: 99 }) == Fragment { hits: [], blind_sensors: [] }
+  expect bank.tallies().map(tally => (tally.stored, tally.lost)) == [(1, 0), (2, 1)]
+}
