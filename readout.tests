@@ -1,3 +1,5 @@
+import random
+import sim
 import ./stages/plain
 
 // Collects what a run delivers from all of its threads.
@@ -82,4 +84,152 @@ test "a lost hit still triggers, and its event is marked incomplete" {
 test "a run with no hits ends with no events" {
   outcome = replay(small_setup(1), [], 5)
   expect outcome.events.is_empty() and outcome.account.stored() == 0
+}
+
+// No two of these hits are alike, since each has a charge of its own.
+fn noise(seed: Int, count: Int, sensor_count: Int) -> List<Hit> {
+  var rng = random.new(seed), time = 0
+  List.filled_by(count, index => {
+    time += rng.below(if rng.chance(0.2) { 16 } else { 3 })
+    hit(u32(rng.below(sensor_count)), time, u32(1000 * rng.below(10) + index))
+  })
+}
+
+const noise_rules: List<Rule> = [
+  Rule { ..pair, min_charge: 5000 },
+  Rule { ..flash, min_charge: 9000 },
+]
+
+// Checks the rules in NOTES.md, whatever the threads' timing caused to be lost.
+fn expect_rules(setup: Setup, all: [Hit], outcome: Outcome) {
+  events = outcome.events.sorted_by(event => event.number)
+  pins = setup.triggers.map(rule => plain.pins(rule, setup.sensors, all))
+  expect events.map(event => event.window) == plain.merged(pins.flatten())
+
+  for number, event in events {
+    (first, last) = (event.window.first, event.window.last)
+    fired =
+      List.filled_by(pins.size, k => k).filter(k => pins[k].any(p => first <= p.first <= last))
+    expect event.number == number and event.triggers == fired
+
+    wanted = all.filter(one => first <= one.time <= last).sorted_by(one => (one.time, one.sensor))
+    expect event.hits == wanted.filter(one => event.hits.has(one))
+
+    // A hit can be missing only if its sensor was blind at that time, and the event says so.
+    touching = outcome.blind.filter(run => run.span.first <= last and first <= run.span.last)
+    expect event.blind_sensors == Set.of(touching.map(run => run.sensor)).keys().sorted()
+    for missing in wanted.filter(one => not event.hits.has(one)) {
+      expect not event.is_complete()
+      expect touching.any(run => run.sensor == missing.sensor and run.span.has(missing.time))
+    }
+  }
+
+  for sensor, tally in outcome.account.sensors {
+    own = all.filter(one => one.sensor == sensor)
+    runs = outcome.blind.filter(run => run.sensor == sensor)
+    expect tally.stored + tally.lost == own.size and tally.lost == runs.sum(run => run.lost)
+    expect tally.peak <= setup.ring_size and (tally.lost == 0 or tally.peak == setup.ring_size)
+
+    // A hit that's in a window was either delivered or counted as lost.
+    delivered = events.sum(event => event.hits.count(one => one.sensor == sensor))
+    unwanted = own.count(one => not events.any(event => event.window.has(one.time)))
+    expect delivered <= tally.stored <= delivered + unwanted
+  }
+}
+
+type Few = Int where 1 <= it <= 3
+type Lead = Int where 0 <= it <= 40
+
+test "the rules hold for any number of threads and any size of ring" (
+  seed: Int,
+  sizes: [Few; 4],
+  max_lead_ns: Lead,
+) {
+  setup = Setup {
+    sensors: plain.line_of(4),
+    triggers: noise_rules,
+    ring_size: sizes[0] * sizes[0],
+    readers: 2 * sizes[1] - 1,
+    builders: sizes[2],
+    max_lead_ns,
+  }
+
+  all = noise(seed, 60, 4)
+  expect_rules(setup, all, replay(setup, all, 4 * sizes[3]))
+}
+
+test "the rules hold in whatever order the threads run" {
+  setup = Setup { ..small_setup(each(2, 30)), triggers: noise_rules, max_lead_ns: each(0, 1000) }
+  all = noise(3, 30, 4)
+  outcome = simulate(only: [], () => replay(setup, all, 15))
+  expect outcome.events.size >= 2 and (outcome.account.lost() > 0) == (setup.ring_size == 2)
+  expect_rules(setup, all, outcome)
+}
+
+test "background is released in time, so a small ring loses none of it" {
+  // A ring has to hold the lead, a batch and the longest lookback, which are 2 + 6 + 8 ns.
+  all = List.filled_by(60, time => hit(3, time))
+  outcome = simulate(only: [], () => replay(Setup { ..small_setup(16), max_lead_ns: 2 }, all, 5))
+  expect outcome.account.stored() == 60 and outcome.events.is_empty()
+}
+
+test "a burst that outlasts the rings is one incomplete event, and the readout recovers" {
+  all = List.filled_by(100, time => hit(0, time, 9)) + [hit(0, 200, 9)]
+  outcome = replay(Setup { ..small_setup(10), builders: 1 }, all, 5)
+  expect outcome.events.map(event => (event.window.last, event.hits.size, event.is_complete()))
+    == [(99, 10, false), (200, 1, true)]
+
+  expect outcome.blind == [BlindSpan { sensor: 0, span: Span { first: 10, last: 99 }, lost: 90 }]
+}
+
+test "the latest time and the longest windows don't overflow" {
+  (latest, longest) = ((1 << 62) - 1, 1 << 60)
+  rule = Rule { ..flash, within_ns: longest, before_ns: longest, after_ns: longest }
+  setup = Setup { ..small_setup(1), triggers: [rule], max_lead_ns: longest }
+  all = [hit(0, latest, 9)]
+  outcome = replay(setup, all, 1 << 62)
+  expect outcome.events.map(event => (event.window.first, event.window.last, event.hits.size))
+    == [(latest - 2 * longest, latest + longest, 1)]
+}
+
+// Its sources never end. Reader 0 has a bright hit on `sensor` in every batch.
+fn run_forever<E: Copy>(setup: Setup, sensor: u32, on_event: concurrent fn(take Event) fails E)
+    fails E | BadSetup | BadInput | tasks.CancelReason {
+  _ = run(
+    setup,
+    share => Replay { share },
+    (edit source, edit batch) => {
+      _ = tasks.sleep(1ms)
+      if source.share.reader == 0 { batch.push(hit(sensor, source.until, 9)) }
+      source.until += 100
+      source.until
+    },
+    on_event,
+    _ => {},
+  )
+}
+
+data DiskFull {}
+
+test "a failure to deliver an event stops every thread, and reaches the caller" {
+  simulate(only: [], () => {
+    expect run_forever(small_setup(4), 0, _ => fail DiskFull {}) fails DiskFull {}
+  })
+}
+
+test "bad input stops every thread, and reaches the caller" {
+  expect run_forever(small_setup(4), 3, _ => {}) fails :wrong_sensor(_)
+}
+
+test "a canceled run fails, so that it can't be taken for a whole one" {
+  _ = tasks.within(20ms, () => {
+    expect run_forever(small_setup(4), 0, _ => {}) fails tasks.CancelReason(_)
+  })
+}
+
+test "a setup that can't work is refused" {
+  expect replay(Setup { ..small_setup(1), readers: 253 }, [], 5) fails :too_many_threads
+  var setup = small_setup(1)
+  setup.sensors[2].y = 0.0 / 0.0
+  expect replay(setup, [], 5) fails :position_not_finite(2)
 }
