@@ -1,0 +1,164 @@
+// Simulated hits for a readout: steady background on every sensor, and rare bursts of light.
+//
+// The hits depend only on the Sea's seed, rates and duration, and not on how the sensors are shared
+// among readers or how long a batch is.
+
+pub module
+
+import random { Rng }
+import ./readout { Hit, Nanoseconds, Position, Share, Time }
+
+// All of a burst's hits are at least this bright, and so is one background hit in 4,096.
+pub const burst_charge: u32 = 3
+
+// How far a burst can be seen, in meters.
+pub const burst_reach = 70.0
+
+const light_meters_per_ns = 0.22  // Light is slower in water.
+const gap_bits = 10
+
+// Times a second. Times are whole nanoseconds, so nothing can happen more often than this.
+pub type Rate = Int where 0 <= it <= 1_000_000_000
+
+pub data Sea {
+  duration_ns: Time,
+  seed: Int = 1,
+  background_hz: Rate = 60_000,  // This is for each sensor.
+  burst_hz: Rate = 100,          // This is for the whole telescope.
+  batch_ns: Nanoseconds where it >= 1 = 1_000_000,
+}
+
+// A flash of light at one sensor's position, which spreads to the others.
+pub data Burst { time: Time, origin: Position }
+
+// Returns a telescope of vertical strings on a square grid. The strings are 60 m apart, and the
+// sensors on each are 15 m apart.
+pub fn strings(count: Size, sensors_on_each: Size) -> List<Position> {
+  row = if count == 0 { 1 } else { (count - 1).isqrt() + 1 }
+  List.filled_by(count * sensors_on_each, index => {
+    (string, floor) = (index / sensors_on_each, index % sensors_on_each)
+    Position { x: 60.0 * F64(string % row), y: 60.0 * F64(string / row), z: 15.0 * F64(floor) }
+  })
+}
+
+// Returns the bursts that happen in this sea, to compare with what the triggers found.
+pub fn Sea.bursts(self, sensors: [Position]) -> List<Burst> {
+  var stream = Bursts(self), bursts = List<Burst>()
+  while stream.next_before(@duration_ns, sensors) is some(burst) { bursts.push(burst) }
+  bursts
+}
+
+// One reader's part of a sea.
+pub type Source {
+  sea: Sea,
+  sensors: List<Position>,
+  share: Share,
+  gaps: Gaps,
+  backgrounds: List<Background>,
+  bursts: Bursts,
+  // Burst light that reaches its sensor in a later batch.
+  in_flight: List<Hit> = [],
+  until: Int = 0,
+}
+
+pub fn Source.new(sea: Sea, sensors: [Position], share: Share) -> Source {
+  gaps = Gaps(sea.background_hz)
+  backgrounds = List.filled_by(Int(share.end - share.first), index => {
+    var rng = random.stream(sea.seed, 1 + share.first + index)
+    next_time = gaps.pick(rng.next())
+    Background { rng, next_time }
+  })
+
+  Source { sea, sensors: copy sensors, share, gaps, backgrounds, bursts: Bursts(sea) }
+}
+
+// Adds the next batch. Pass this to `readout.run` as its `read`.
+pub fn Source.read(edit self, edit batch: List<Hit>) -> Time? {
+  until = min(@until + @sea.batch_ns, @sea.duration_ns)
+  while @bursts.next_before(until, @sensors) is some(burst) { @spread(burst) }
+  arriving = @in_flight.filter(hit => hit.time < until).sorted_by(hit => (hit.sensor, hit.time))
+  @in_flight.retain(hit => hit.time >= until)
+
+  var next = 0
+  for index, edit background in @backgrounds {
+    sensor = @share.first + u32(index)
+    while arriving.get(next) is some(hit) and hit.sensor == sensor {
+      background.emit(sensor, hit.time, @gaps, edit batch)
+      batch.push(hit)
+      next += 1
+    }
+
+    background.emit(sensor, until, @gaps, edit batch)
+  }
+
+  @until = until
+  if until < @sea.duration_ns { until } else { none }
+}
+
+// A sensor gets more hits, and brighter ones, the nearer it is.
+fn Source.spread(edit self, burst: Burst) {
+  for sensor in @share.first..@share.end {
+    (to, from) = (@sensors[sensor], burst.origin)
+    meters = ((to.x - from.x).powi(2) + (to.y - from.y).powi(2) + (to.z - from.z).powi(2)).sqrt()
+    if not (meters < burst_reach) { continue }
+    arrival = burst.time + whole(meters / light_meters_per_ns)
+    count = 1 + whole(6.0 * (1.0 - meters / burst_reach))
+    for index in 0..count {
+      time = arrival + 9 * index
+      charge = burst_charge + u32(count - 1 - index)
+      if time < @sea.duration_ns { @in_flight.push(Hit { time, sensor: u32(sensor), charge }) }
+    }
+  }
+}
+
+fn whole(number: F64) -> Int { number.floor().to_int() else panic("the number is small") }
+
+// The times between things that happen at random. Looking one up is much faster than taking a
+// logarithm for each hit.
+type Gaps { quantiles: [Int; 1 << gap_bits] }
+
+fn Gaps.new(rate: Rate) -> Gaps {
+  var quantiles = [Int.max_value(); 1 << gap_bits]  // At a rate of 0, the first never comes.
+  if rate > 0 {
+    for index, edit gap in quantiles {
+      chance = (F64(index) + 0.5) / F64(1 << gap_bits)
+      gap = whole(0.5 - chance.ln() * 1e9 / F64(rate))
+    }
+  }
+
+  Gaps { quantiles }
+}
+
+// This uses only the top bits.
+fn Gaps.pick(self, bits: u64) -> Int { @quantiles[Int(bits >> (64 - gap_bits))] }
+
+type Background { rng: Rng, next_time: Int }
+
+// Adds a sensor's background hits from before `until`. Each charge is 64 times as rare as the last.
+fn Background.emit(edit self, sensor: u32, until: Int, gaps: Gaps, edit batch: List<Hit>) {
+  var rng = @rng, time = @next_time
+  while time < until {
+    bits = rng.next()
+    batch.push(Hit { time, sensor, charge: 1 + u32(bits.trailing_zeros()) / 6 })
+    time += gaps.pick(bits)
+  }
+
+  (@rng, @next_time) = (rng, time)
+}
+
+// Every reader has its own copy of this, and so sees the same bursts.
+type Bursts { rng: Rng, gaps: Gaps, next_time: Int }
+
+fn Bursts.new(sea: Sea) -> Bursts {
+  var rng = random.stream(sea.seed, 0)
+  gaps = Gaps(sea.burst_hz)
+  next_time = gaps.pick(rng.next())
+  Bursts { rng, gaps, next_time }
+}
+
+fn Bursts.next_before(edit self, until: Int, sensors: [Position]) -> Burst? {
+  if @next_time >= until { return none }
+  burst = Burst { time: @next_time, origin: try @rng.choice(sensors) }
+  @next_time += @gaps.pick(@rng.next())
+  burst
+}
