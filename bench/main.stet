@@ -1,0 +1,58 @@
+// Times a readout of 900 sensors at 60 kHz each, which is about the size of the ANTARES telescope.
+//
+// The arguments are the simulated milliseconds, the readers, and the bursts in a second.
+import readout { Rule, Setup }
+import readout/simulator { Sea, Source }
+
+const cluster = Rule {
+  min_sensors: 4,
+  radius: 50.0,
+  within_ns: 300,
+  min_charge: 2,
+  before_ns: 1000,
+  after_ns: 1000,
+}
+
+const bright_pair = Rule { ..cluster, min_sensors: 2, radius: 20.0, min_charge: 6 }
+
+type Counts { events: Int = 0, incomplete: Int = 0 }
+
+fn Counts.add(edit self, is_complete: Bool) {
+  @events += 1
+  @incomplete += Int(not is_complete)
+}
+
+fn Counts.summary(self) -> Text { "{@events} events ({@incomplete} incomplete)" }
+
+locked port Built = Counts { add, summary }
+
+fn main() -> u8 {
+  numbers = Env.args().filter_map(arg => arg.to_int()).filter(n => 1 <= n <= 1_000_000)
+  if Env.args().size != 3 or numbers.size != 3 {
+    Log.line("usage: bench MILLISECONDS READERS BURST_HZ, each from 1 to 1000000")
+    return 2
+  }
+
+  sea = Sea { duration_ns: numbers[0] * 1_000_000, burst_hz: numbers[2] }
+  sensors = simulator.strings(36, 25)
+  setup = Setup { sensors, triggers: [cluster, bright_pair], ring_size: 1024, readers: numbers[1] }
+  start = Clock.monotonic()
+  with Built = Counts {} {
+    account = readout.run(
+      setup,
+      share => Source(sea, sensors, share),
+      Source.read,
+      event => Built.add(event.is_complete()),
+      _ => {},
+    )
+
+    seconds = (Clock.monotonic() - start).float_seconds()
+    hits = account.stored() + account.lost()
+    Console.print("{hits.with_commas()} hits ({account.lost()} lost), {Built.summary()}")
+    Console.print(
+      "{seconds.to_fixed(2)} s, {(F64(hits) / seconds / 1e6).to_fixed(0)} million hits/s"
+    )
+  }
+
+  0
+}
