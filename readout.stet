@@ -6,7 +6,6 @@
 
 pub module
 
-import cores
 import tasks
 import ./stages/bank { Bank, Fragment }
 import ./stages/exchange { Exchange, Wakers, end_of_time }
@@ -28,9 +27,6 @@ pub type BadInput = reader.BadInput
 pub type Event = bank.Event
 pub type Tally = ring.Tally
 
-// This is the most that `cores.each` can start.
-pub const max_threads = 256
-
 pub data Setup {
   sensors: List<Position>,
   // Each rule gets a trigger thread.
@@ -44,15 +40,11 @@ pub data Setup {
   max_lead_ns: Nanoseconds = 10_000_000,
 }
 
-pub type BadSetup = too_many_threads | position_not_finite(Int)
+// A sensor's position isn't finite, so it could never be near another.
+pub data BadPosition { sensor: Int }
 
-pub BadSetup is Shown {
-  fn text(self) -> Text {
-    match self {
-      :too_many_threads => "readers, triggers and builders come to over {max_threads} threads"
-      :position_not_finite(sensor) => "the position of sensor {sensor} isn't finite"
-    }
-  }
+pub BadPosition is Shown {
+  fn text(self) -> Text { "the position of sensor {@sensor} isn't finite" }
 }
 
 // What became of every hit in a run.
@@ -62,64 +54,89 @@ pub fn Account.stored(self) -> Int { @sensors.sum(tally => tally.stored) }
 
 pub fn Account.lost(self) -> Int { @sensors.sum(tally => tally.lost) }
 
-// Runs a readout until every reader's source has ended, and every event has been delivered.
+// How many threads have to call `work`.
+pub fn Setup.thread_count(self) -> Int { @readers + @triggers.size + @builders }
+
+// The rings and windows of one run. Provide it around the threads:
 //
-// Each reader calls `open` once, and then `read` again and again. That pushes the next batch of its
+//     account = with readout.Running = Readout(setup) {
+//       cores.each(setup.thread_count(), _ => readout.work(open, read, on_event, on_blind))
+//       readout.account()
+//     }
+//
+// The program starts the threads, since a package that did would need all of its rights.
+pub type Readout { setup: Setup, wakers: Wakers }
+
+pub fn Readout.new(take setup: Setup) -> Readout fails BadPosition uses tasks {
+  for sensor, at in setup.sensors {
+    if not [at.x, at.y, at.z].all(meters => meters.is_finite()) { fail BadPosition { sensor } }
+  }
+
+  Readout { setup, wakers: Wakers() }
+}
+
+pub port Running {}
+
+pub Readout is Running {
+  with Plans = Plan { setup: @setup, wakers: @wakers }
+  with Meeting = Exchange(@wakers, @setup.readers, @setup.triggers.map(rule => rule.lookback()))
+  with Banks = List.filled_by(@setup.readers, index => LockedBank {
+    bank: Bank(share_of(@setup, index), @setup.ring_size),
+  })
+}
+
+// Does the work of one reader, trigger or builder, until every source has ended and there's nothing
+// left for this thread to do.
+//
+// A reader calls `open` once, and then `read` again and again. That pushes the next batch of its
 // sensors' hits onto an empty list, and returns the time that the batch ends just before, or none
 // if it's the last. A batch has all their hits since the one before, with each sensor's in time
 // order.
 //
 // Builders call `on_event`, and readers call `on_blind`, so several calls can run at once. With one
-// builder, events come in order. If any of the four functions fails, or the caller is canceled, the
-// run stops and fails, and what's still in the rings is dropped.
+// builder, events come in order.
 //
-// Only main's own task can call this, since it starts threads.
-pub fn run<Source: Owned, E: Copy>(
-  setup: Setup,
-  open: concurrent fn(Share) -> Source fails E,
-  read: concurrent fn(edit Source, edit List<Hit>) -> Time? fails E,
-  on_event: concurrent fn(take Event) fails E,
-  on_blind: concurrent fn(BlindSpan) fails E,
-) -> Account fails E | BadSetup | BadInput | tasks.CancelReason uses tasks {
-  check(setup)
-
-  wakers = Wakers()
-  lookbacks = setup.triggers.map(rule => rule.lookback())
-  var banks = List.filled_by(setup.readers, index => LockedBank {
-    bank: Bank(share_of(setup, index), setup.ring_size),
-  })
-
-  with Banks = edit banks, Meeting = Exchange(wakers, setup.readers, lookbacks) {
-    cores.each(thread_count(setup), thread => {
-      if thread < setup.readers {
-        share = share_of(setup, thread)
-        var source = open(share)
-        run_reader(setup, wakers, share, batch => read(edit source, edit batch), on_blind)
-      } else if thread < setup.readers + setup.triggers.size {
-        run_trigger(setup, wakers, thread - setup.readers)
-      } else {
-        run_builder(setup, wakers, on_event)
-      }
-    })
-  }
-
-  var sensors = List<Tally>()
-  for edit locked in banks {
-    for span in locked.bank.release(end_of_time) { on_blind(span) }
-    sensors.append(locked.bank.tallies())
-  }
-
-  Account { sensors }
-}
-
-fn check(setup: Setup) fails BadSetup {
-  if thread_count(setup) > max_threads { fail :too_many_threads }
-  for index, at in setup.sensors {
-    if not [at.x, at.y, at.z].all(meters => meters.is_finite()) { fail :position_not_finite(index) }
+// This fails if any of the four functions does, or if it's canceled. The other threads can't finish
+// without this one, so let the failure reach `cores.each`, which cancels them.
+pub fn work<Source: Owned, E>(
+  open: fn(Share) -> Source fails E,
+  read: fn(edit Source, edit List<Hit>) -> Time? fails E,
+  on_event: fn(take Event) fails E,
+  on_blind: fn(BlindSpan) fails E,
+) fails E | BadInput | tasks.CancelReason uses tasks, Plans, Meeting, Banks {
+  thread = Plans.join()
+  (setup, wakers) = (Plans.setup(), Plans.wakers())
+  if thread < setup.readers {
+    share = share_of(setup, thread)
+    var source = open(share)
+    run_reader(setup, wakers, share, batch => read(edit source, edit batch), on_blind)
+  } else if thread < setup.readers + setup.triggers.size {
+    run_trigger(setup, wakers, thread - setup.readers)
+  } else {
+    run_builder(setup, wakers, on_event)
   }
 }
 
-fn thread_count(setup: Setup) -> Int { setup.readers + setup.triggers.size + setup.builders }
+// Returns the account so far. It can be called during a run, or after one that failed.
+pub fn account() -> Account uses Plans, Banks {
+  Account {
+    sensors: List.filled_by(Plans.setup().readers, index => Banks.tallies(index)).flatten(),
+  }
+}
+
+// Gives each thread its number, and what it needs to start.
+type Plan { setup: Setup, wakers: Wakers, joined: Int = 0 }
+
+fn Plan.join(edit self) -> Int {
+  @joined += 1
+  @joined - 1
+}
+
+fn Plan.setup(self) -> Setup { @setup }
+
+fn Plan.wakers(self) -> Wakers { @wakers }
+
+locked port Plans = Plan { join, setup, wakers }
 
 fn share_of(setup: Setup, index: Int) -> Share {
   Share {
@@ -135,6 +152,7 @@ locked port Meeting = Exchange { horizon_after, post, collect, report, assign, u
 port Banks {
   store(index: Int, horizon: Int, batch: [Hit]) -> List<BlindSpan>
   gather(index: Int, window: Span) -> Fragment
+  tallies(index: Int) -> List<Tally>
 }
 
 locked type LockedBank { bank: Bank }
@@ -147,6 +165,8 @@ LockedBank is Banks {
   }
 
   fn gather(self, _index: Int, window: Span) -> Fragment { @bank.gather(window) }
+
+  fn tallies(self, _index: Int) -> List<Tally> { @bank.tallies() }
 }
 
 fn run_reader<E>(
@@ -169,6 +189,10 @@ fn run_reader<E>(
     Meeting.post(share.reader, summary, until)
     for span in ended { on_blind(span) }
   }
+
+  // The last blind spans can be reported once the last event has been gathered.
+  horizon = wait_for(wakers.readers, () => Meeting.horizon_after(end_of_time))
+  for span in Banks.store(share.reader, horizon, []) { on_blind(span) }
 }
 
 fn run_trigger(setup: Setup, wakers: Wakers, index: Int) {

@@ -1,3 +1,4 @@
+import cores
 import random
 import sim
 import ./stages/plain
@@ -26,17 +27,19 @@ fn Replay.read(edit self, all: [Hit], step: Int, edit batch: List<Hit>) -> Time?
 }
 
 fn replay(setup: Setup, all: [Hit], step: Int) -> Outcome {
-  with Delivered = Output {} {
-    account = run(
-      setup,
-      share => Replay { share },
-      (edit source, edit batch) => source.read(all, step, edit batch),
-      event => Delivered.add_event(event),
-      span => Delivered.add_blind(span),
+  with Delivered = Output {}, Running = Readout(setup) {
+    cores.each(
+      setup.thread_count(),
+      _ => work(
+        share => Replay { share },
+        (edit source, edit batch) => source.read(all, step, edit batch),
+        event => Delivered.add_event(event),
+        span => Delivered.add_blind(span),
+      ),
     )
 
     output = Delivered.all()
-    Outcome { events: output.events, blind: output.blind, account }
+    Outcome { events: output.events, blind: output.blind, account: account() }
   }
 }
 
@@ -194,19 +197,23 @@ test "the latest time and the longest windows don't overflow" {
 
 // Its sources never end. Reader 0 has a bright hit on `sensor` in every batch.
 fn run_forever<E: Copy>(setup: Setup, sensor: u32, on_event: concurrent fn(take Event) fails E)
-    fails E | BadSetup | BadInput | tasks.CancelReason {
-  _ = run(
-    setup,
-    share => Replay { share },
-    (edit source, edit batch) => {
-      _ = tasks.sleep(1ms)
-      if source.share.reader == 0 { batch.push(hit(sensor, source.until, 9)) }
-      source.until += 100
-      source.until
-    },
-    on_event,
-    _ => {},
-  )
+    fails E | BadPosition | BadInput | tasks.CancelReason {
+  with Running = Readout(setup) {
+    cores.each(
+      setup.thread_count(),
+      _ => work(
+        share => Replay { share },
+        (edit source, edit batch) => {
+          _ = tasks.sleep(1ms)
+          if source.share.reader == 0 { batch.push(hit(sensor, source.until, 9)) }
+          source.until += 100
+          source.until
+        },
+        on_event,
+        _ => {},
+      ),
+    )
+  }
 }
 
 data DiskFull {}
@@ -227,9 +234,8 @@ test "a canceled run fails, so that it can't be taken for a whole one" {
   })
 }
 
-test "a setup that can't work is refused" {
-  expect replay(Setup { ..small_setup(1), readers: 253 }, [], 5) fails :too_many_threads
+test "a position that isn't finite is refused" {
   var setup = small_setup(1)
   setup.sensors[2].y = 0.0 / 0.0
-  expect replay(setup, [], 5) fails :position_not_finite(2)
+  expect replay(setup, [], 5) fails BadPosition { sensor: 2 }
 }

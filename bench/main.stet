@@ -1,7 +1,8 @@
 // Times a readout of 900 sensors at 60 kHz each, which is about the size of the ANTARES telescope.
 //
 // The arguments are the simulated milliseconds, the readers, and the bursts in a second.
-import readout { Rule, Setup }
+import cores
+import readout { Readout, Rule, Setup }
 import readout/simulator { Sea, Source }
 
 const cluster = Rule {
@@ -37,16 +38,19 @@ fn main() -> u8 {
   sensors = simulator.strings(36, 25)
   setup = Setup { sensors, triggers: [cluster, bright_pair], ring_size: 1024, readers: numbers[1] }
   start = Clock.monotonic()
-  with Built = Counts {} {
-    account = readout.run(
-      setup,
-      share => Source(sea, sensors, share),
-      Source.read,
-      event => Built.add(event.is_complete()),
-      _ => {},
+  with Built = Counts {}, readout.Running = Readout(setup) {
+    cores.each(
+      setup.thread_count(),
+      _ => readout.work(
+        share => Source(sea, setup.sensors, share),
+        Source.read,
+        event => Built.add(event.is_complete()),
+        _ => {},
+      ),
     )
 
     seconds = (Clock.monotonic() - start).float_seconds()
+    account = readout.account()
     hits = account.stored() + account.lost()
     Console.print("{hits.with_commas()} hits ({account.lost()} lost), {Built.summary()}")
     Console.print(

@@ -1,5 +1,6 @@
 // Reads out 50 ms of a small simulated telescope, first with roomy rings and then with tight ones.
-import readout { Account, Event, Rule, Setup }
+import cores
+import readout { Account, Event, Readout, Rule, Setup }
 import readout/simulator { Sea, Source }
 
 const sea = Sea { duration_ns: 50_000_000, batch_ns: 500_000 }
@@ -39,15 +40,14 @@ fn print_account(account: Account) {
 fn read_out(ring_size: Size) {
   sensors = simulator.strings(4, 25)
   Console.print("With rings of {ring_size} hits:")
-  account = readout.run(
-    Setup { sensors, triggers: [cluster, bright_pair], ring_size, readers: 2, max_lead_ns: 0 },
-    share => Source(sea, sensors, share),
-    Source.read,
-    print_event,
-    _ => {},
-  )
+  setup = Setup { sensors, triggers: [cluster, bright_pair], ring_size, readers: 2, max_lead_ns: 0 }
+  with readout.Running = Readout(setup) {
+    cores.each(setup.thread_count(), _ => {
+      readout.work(share => Source(sea, setup.sensors, share), Source.read, print_event, _ => {})
+    })
 
-  print_account(account)
+    print_account(readout.account())
+  }
 }
 
 fn main() {
