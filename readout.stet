@@ -151,7 +151,7 @@ locked port Meeting = Exchange { horizon_after, post, collect, report, assign, u
 // Each reader's rings have a lock of their own, which only builders compete with it for.
 port Banks {
   store(index: Int, horizon: Int, batch: [Hit]) -> List<BlindSpan>
-  gather(index: Int, window: Span) -> Fragment
+  gather(index: Int, windows: [Span]) -> List<Fragment>
   tallies(index: Int) -> List<Tally>
 }
 
@@ -164,7 +164,7 @@ LockedBank is Banks {
     ended
   }
 
-  fn gather(self, _index: Int, window: Span) -> Fragment { @bank.gather(window) }
+  fn gather(self, _index: Int, windows: [Span]) -> List<Fragment> { @bank.gather(windows) }
 
   fn tallies(self, _index: Int) -> List<Tally> { @bank.tallies() }
 }
@@ -207,12 +207,13 @@ fn run_trigger(setup: Setup, wakers: Wakers, index: Int) {
 
 fn run_builder<E>(setup: Setup, wakers: Wakers, on_event: fn(take Event) fails E)
     fails E | tasks.CancelReason {
-  while wait_for(wakers.builders, () => Meeting.assign()) is :build(window) {
-    fragments = List.filled_by(setup.readers, index => Banks.gather(index, window.span))
+  while wait_for(wakers.builders, () => Meeting.assign()) is :build(windows) {
+    spans = windows.map(window => window.span)
+    gathered = List.filled_by(setup.readers, index => Banks.gather(index, spans))
 
-    // The rings can move on while the event is sorted and delivered.
-    Meeting.unpin(window.number)
-    on_event(bank.assemble(window, fragments))
+    // The rings can move on while the events are sorted and delivered.
+    Meeting.unpin(windows)
+    for index, window in windows { on_event(bank.assemble(window, index, gathered)) }
   }
 }
 

@@ -39,22 +39,29 @@ pub fn Bank.store(edit self, hits: [Hit]) {
   for hit in hits { @rings[hit.sensor - @first].push(hit) }
 }
 
-pub fn Bank.gather(self, window: Span) -> Fragment {
-  var fragment = Fragment { hits: [], blind_sensors: [] }
+// Returns a fragment for each window. They have to be in order and apart. Another core wrote the
+// rings, so reaching one costs more than reading it, and each is visited once for all the windows.
+pub fn Bank.gather(self, windows: [Span]) -> List<Fragment> {
+  var fragments = List.filled_by(windows.size, _ => Fragment { hits: [], blind_sensors: [] })
   for index, ring in @rings {
-    ring.gather(window, edit fragment.hits)
-    if ring.was_blind_in(window) { fragment.blind_sensors.push(@first + u32(index)) }
+    var skip: Size = 0
+    for at, edit fragment in fragments {
+      skip = ring.gather(windows[at], skip, edit fragment.hits)
+      if ring.was_blind_in(windows[at]) { fragment.blind_sensors.push(@first + u32(index)) }
+    }
   }
 
-  fragment
+  fragments
 }
 
 pub fn Bank.tallies(self) -> List<Tally> { @rings.map(ring => ring.tally()) }
 
-// Builds a window's event from each reader's fragment of it, which come in the readers' order.
-pub fn assemble(take window: Window, fragments: [Fragment]) -> Event {
+// Builds the event of the window at `index` from what was gathered from each reader, in their
+// order.
+pub fn assemble(take window: Window, index: Int, gathered: [List<Fragment>]) -> Event {
   var hits = List<Hit>(), blind_sensors = List<SensorId>()
-  for fragment in fragments {
+  for fragments in gathered {
+    fragment = fragments[index]
     hits.extend(fragment.hits)
     blind_sensors.extend(fragment.blind_sensors)
   }

@@ -18,7 +18,11 @@ pub fn Wakers.new() -> Wakers {
 // The summaries that a trigger hasn't seen, which complete the time before `until`.
 pub data Delivery { summaries: List<Frozen<List<Hit>>>, until: Int }
 
-pub type Assignment = build(Window) | all_done
+// A builder gathers up to this many windows at once. More would keep readers from their rings for
+// too long, and leave the other builders idle.
+const windows_at_once = 128
+
+pub type Assignment = build(List<Window>) | all_done
 
 pub type Exchange {
   wakers: Wakers,
@@ -71,12 +75,14 @@ pub fn Exchange.report(edit self, trigger: Int, spans: [Span], searched: Int) {
 
 // Returns none if the builder should wait.
 pub fn Exchange.assign(edit self) -> Assignment? {
-  if @board.assign() is some(window) { return :build(window) }
+  var windows = List<Window>()
+  while windows.size < windows_at_once and @board.assign() is some(window) { windows.push(window) }
+  if not windows.is_empty() { return :build(windows) }
   if @board.expects_work() { none } else { :all_done }
 }
 
-pub fn Exchange.unpin(edit self, number: Int) {
-  @board.unpin(number)
+pub fn Exchange.unpin(edit self, windows: [Window]) {
+  for window in windows { @board.unpin(window.number) }
   @wakers.readers.wake_all()
 }
 

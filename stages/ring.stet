@@ -69,7 +69,7 @@ fn Ring.lose(edit self, hit: Hit) {
 
 // Frees the hits from before `horizon`, and moves the blind spans that ended before it to `ended`.
 pub fn Ring.release(edit self, horizon: Int, edit ended: List<BlindSpan>) {
-  count = @count_before(horizon)
+  count = @first_from(horizon, 0)
   if count > 0 {
     @earlier_peak = max(@earlier_peak, @size)
     @head = @slot_of(count)
@@ -84,13 +84,16 @@ pub fn Ring.release(edit self, horizon: Int, edit ended: List<BlindSpan>) {
   @blind.remove_range(0, ended_count)
 }
 
-// Adds the hits in a window to `found`, oldest first.
-pub fn Ring.gather(self, window: Span, edit found: List<Hit>) {
-  for index in @count_before(window.first)..@size {
-    hit = @slots[@slot_of(index)]
-    if hit.time > window.last { break }
-    found.push(hit)
+// Adds the hits in a window to `found`, oldest first, leaving out the ring's first `skip` hits.
+// Returns how many a later window can skip.
+pub inline fn Ring.gather(self, window: Span, skip: Size, edit found: List<Hit>) -> Size {
+  var index = @first_from(window.first, skip)
+  while index < @size and @hit(index).time <= window.last {
+    found.push(@hit(index))
+    index += 1
   }
+
+  index
 }
 
 pub fn Ring.was_blind_in(self, window: Span) -> Bool {
@@ -114,11 +117,21 @@ fn Ring.slot_of(self, index: Size) -> Size {
   if slot < @slots.size { slot } else { slot - @slots.size }
 }
 
-fn Ring.count_before(self, time: Int) -> Size {
-  var low = 0, high: Int = @size
+fn Ring.hit(self, index: Size) -> Hit { @slots[@slot_of(index)] }
+
+// Returns the index of the first hit after the first `skip` that isn't before `time`. It's usually
+// near, so the search takes doubling strides before it halves.
+inline fn Ring.first_from(self, time: Int, skip: Size) -> Size {
+  var low: Int = skip, high: Int = skip, stride = 1
+  while high < @size and @hit(high).time < time {
+    low = high + 1
+    high = min(high + stride, @size)
+    stride *= 2
+  }
+
   while low < high {
     middle = (low + high) / 2
-    if @slots[@slot_of(middle)].time < time { low = middle + 1 } else { high = middle }
+    if @hit(middle).time < time { low = middle + 1 } else { high = middle }
   }
 
   low

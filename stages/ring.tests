@@ -8,7 +8,7 @@ fn ring_with(capacity: Size, times: [Int]) -> Ring {
 
 fn Ring.times_in(self, first: Int, last: Int) -> List<Int> {
   var found = List<Hit>()
-  @gather(Span { first, last }, edit found)
+  _ = @gather(Span { first, last }, 0, edit found)
   found.map(hit => Int(hit.time))
 }
 
