@@ -1,0 +1,103 @@
+// Reads out 900 sensors on real threads, with roomy rings and with overloaded ones. Then it replays
+// the sea on one thread, to check every event and the account against the hits that there were.
+import cores
+import readout { Account, BlindSpan, Event, Hit, Readout, Rule, Setup, Share, Span }
+import readout/simulator { Sea, Source }
+
+const sea = Sea { duration_ns: 500_000_000, burst_hz: 2000 }
+const cluster = Rule { min_sensors: 4, radius: 50.0, within_ns: 300, min_charge: 2, after_ns: 900 }
+const bright = Rule { min_sensors: 1, radius: 0.0, within_ns: 0, min_charge: 4, before_ns: 5000 }
+
+type Output { events: List<Event> = [], lost_in_spans: Int = 0 }
+
+fn Output.add_event(edit self, take event: Event) { @events.push(event) }
+
+fn Output.add_blind(edit self, span: BlindSpan) { @lost_in_spans += span.lost }
+
+fn Output.all(self) -> Output { self }
+
+locked port Delivered = Output { add_event, add_blind, all }
+
+data Outcome { events: List<Event>, lost_in_spans: Int, account: Account }
+data Broken { rule: Text }
+
+fn check(holds: Bool, rule: Str) {
+  if not holds { fail Broken { rule } }
+}
+
+fn read_out(setup: Setup) -> Outcome {
+  with Delivered = Output {}, readout.Running = Readout(setup) {
+    cores.each(setup.thread_count(), _ => {
+      readout.work(
+        share => Source(sea, setup.sensors, share),
+        Source.read,
+        event => Delivered.add_event(event),
+        span => Delivered.add_blind(span),
+      )
+    })
+
+    output = Delivered.all()
+    events = output.events.sorted_by(event => event.number)
+    Outcome { events, lost_in_spans: output.lost_in_spans, account: readout.account() }
+  }
+}
+
+// How many hits each sensor had, and all the hits in each window.
+data Truth { counts: List<Int>, hits: List<List<Hit>> }
+
+fn replay(setup: Setup, windows: [Span]) -> Truth {
+  var truth = Truth { counts: List.filled(setup.sensors.size, 0), hits: windows.map(_ => []) }
+  var source =
+    Source(sea, setup.sensors, Share { reader: 0, first: 0, end: u32(setup.sensors.size) })
+  var batch = List<Hit>(), has_more = true
+  while has_more {
+    batch.clear()
+    has_more = source.read(edit batch) is not none
+    for hit in batch {
+      truth.counts[hit.sensor] += 1
+      index = windows.partition_point(window => window.last < hit.time)
+      if index < windows.size and windows[index].first <= hit.time { truth.hits[index].push(hit) }
+    }
+  }
+
+  for edit hits in truth.hits { hits.sort_by(hit => (hit.time, hit.sensor)) }
+  truth
+}
+
+fn compare(outcome: Outcome, windows: [Span], truth: Truth) {
+  check(outcome.events.map(event => event.window) == windows, "the windows are always the same")
+  for index, event in outcome.events {
+    seeing = event.hits.filter(hit => not event.blind_sensors.has(hit.sensor))
+    wanted = truth.hits[index].filter(hit => not event.blind_sensors.has(hit.sensor))
+    check(seeing == wanted, "an event has just the hits of each sensor that wasn't blind")
+  }
+
+  counts = outcome.account.sensors.map(tally => tally.stored + tally.lost)
+  check(counts == truth.counts, "every hit is stored or lost")
+  check(outcome.lost_in_spans == outcome.account.lost(), "every lost hit is in a blind span")
+}
+
+fn main() {
+  sensors = simulator.strings(36, 25)
+  setup = Setup { sensors, triggers: [cluster, bright], ring_size: 1024, readers: 3, builders: 2 }
+  roomy = read_out(setup)
+  tight =
+    read_out(Setup { ..setup, ring_size: 80, readers: 7, builders: 3, max_lead_ns: 1_000_000 })
+
+  windows = roomy.events.map(event => event.window)
+  for index in 1..windows.size {
+    check(windows[index - 1].last < windows[index].first, "events don't overlap")
+  }
+
+  for burst in sea.bursts(sensors) {
+    check(windows.any(window => window.has(burst.time)), "every burst is kept")
+  }
+
+  truth = replay(setup, windows)
+  compare(roomy, windows, truth)
+  compare(tight, windows, truth)
+  check(roomy.account.lost() == 0, "rings that hold the lead, a batch and a window lose nothing")
+  check(roomy.events.all(event => event.is_complete()), "without a loss, every event is complete")
+  check(tight.account.lost() > 0, "the tight rings are overloaded")
+  Console.print("{truth.counts.sum()} hits, {windows.size} events, {tight.account.lost()} lost")
+}
