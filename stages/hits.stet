@@ -15,8 +15,6 @@ pub data Span { first: Int, last: Int } where 0 <= first <= last
 
 pub fn Span.has(self, time: Int) -> Bool { @first <= time <= @last }
 
-pub fn Span.overlaps(self, other: Span) -> Bool { @first <= other.last and other.first <= @last }
-
 // An unbroken run of hits that one sensor lost, from the first to the last. Its ring was full for
 // all of that time.
 pub data BlindSpan { sensor: SensorId, span: Span, lost: Int }
