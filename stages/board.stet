@@ -25,7 +25,20 @@ pub type Board {
   assigned: Size = 0,
   // How many windows came before those.
   retired: Int = 0,
+  // The last nanosecond of the latest window that a builder was given.
+  assigned_through: ProofOnly<Int> = proof_only(-1),
 }
+  claim @passed >= 0 and @assigned <= @windows.size and -1 <= @assigned_through < @passed
+  claim every trigger in @progress { @passed <= max(trigger.searched - trigger.lookback, 0) }
+  claim are_waiting(@pins, @passed) and are_apart(@windows.items())
+  claim every index, entry in @windows.items() {
+    entry.span.first < @passed
+      and if index < @assigned {
+        entry.span.last <= @assigned_through
+      } else {
+        entry.span.first > @assigned_through and not entry.is_gathered
+      }
+  }
 
 pub fn Board.new(lookbacks: [Int]) -> Board {
   Board { progress: lookbacks.map(lookback => Progress { searched: 0, lookback }) }
@@ -33,22 +46,99 @@ pub fn Board.new(lookbacks: [Int]) -> Board {
 
 // Pins the windows that a trigger found in the time before `searched`.
 pub fn Board.report(edit self, trigger: Int, spans: [Span], searched: Int) {
-  for span in spans { @pins.push(Pin { span, trigger }, begins_before) }
+  require 0 <= trigger < @progress.size and searched >= @progress[trigger].searched
+  require spans.all(span => span.first >= @passed)  // Its hits might be gone otherwise.
+
+  claim @assigned_through == old @assigned_through
+  claim every index, state in @progress {
+    before = (old @progress)[index]
+    state.lookback == before.lookback
+      and state.searched == if index == trigger { searched } else { before.searched }
+  }
+
+  // All that has been pinned stays pinned.
+  claim every span in spans { @holds(span) }
+  claim every span: Span {
+    if (old self).holds(span) { @holds(span) }
+  }
+
+  add_pins(edit @pins, trigger, spans, @passed)
   @progress[trigger].searched = searched
-
-  var passed = Int.max_value()
-  for each_trigger in @progress {
-    passed = min(passed, each_trigger.searched - each_trigger.lookback)
-  }
-
-  @passed = max(passed, 0)
-  while @pins.peek() is some(next) and next.span.first < @passed {
-    merge(edit @windows, next)
-    @pins.pop(begins_before)
-  }
+  passed = max(passed_by_all(@progress), @passed)
+  merge_pins(edit @pins, edit @windows, @assigned, @passed, passed)
+  @passed = passed
 }
 
 fn begins_before(a: Pin, b: Pin) -> Bool { a.span.first < b.span.first }
+
+fn add_pins(edit pins: Heap<Pin>, trigger: Int, spans: [Span], from: Int) {
+  proved require are_waiting(pins, from) and every span in spans { span.first >= from }
+  claim are_waiting(pins, from) and every span in spans { in_pins(pins.items(), span) }
+  claim every span: Span {
+    if in_pins((old pins).items(), span) { in_pins(pins.items(), span) }
+  }
+
+  for index, span in spans {
+    invariant are_waiting(pins, from)
+      and every done in spans[..index] { in_pins(pins.items(), done) }
+    invariant every pin in (old pins).items() {
+      any kept in pins.items() { kept == pin }
+    }
+
+    pins.push(Pin { span, trigger }, begins_before)
+  }
+}
+
+fn passed_by_all(progress: [Progress]) -> Int {
+  claim every trigger in progress { result <= trigger.searched - trigger.lookback }
+
+  var passed = Int.max_value()
+  for trigger in progress { passed = min(passed, trigger.searched - trigger.lookback) }
+  passed
+}
+
+// Merges the pins that begin in `from..until`, in order. The first `closed` windows ended before
+// `from`.
+fn merge_pins(
+  edit pins: Heap<Pin>,
+  edit windows: Deque<Entry>,
+  closed: Size,
+  from: Int,
+  until: Int,
+) {
+  proved require from <= until and are_waiting(pins, from) and are_apart(windows.items())
+  proved require closed <= windows.size and every index, entry in windows.items() {
+    entry.span.first < from
+      and if index < closed { entry.span.last < from } else { not entry.is_gathered }
+  }
+
+  claim are_waiting(pins, until) and are_apart(windows.items())
+  claim has_grown(old windows.items(), windows.items(), closed, from, until)
+  claim every span: Span {
+    if in_pins((old pins).items(), span) or in_windows((old windows).items(), span) {
+      in_pins(pins.items(), span) or in_windows(windows.items(), span)
+    }
+  }
+
+  while pins.peek() is some(next) and next.span.first < until {
+    invariant are_waiting(pins, from) and are_apart(windows.items())
+    invariant has_grown((old windows).items(), windows.items(), closed, from, until)
+    invariant every entry in windows.items() {
+      every pin in pins.items() { entry.span.first <= pin.span.first }
+    }
+
+    invariant every span: Span {
+      if in_pins((old pins).items(), span) or in_windows((old windows).items(), span) {
+        in_pins(pins.items(), span) or in_windows(windows.items(), span)
+      }
+    }
+
+    decreases pins.size
+
+    merge(edit windows, next)
+    pins.pop(begins_before)
+  }
+}
 
 fn merge(edit windows: Deque<Entry>, pin: Pin) {
   if edit windows.last() is some(latest) and pin.span.first <= latest.span.last {
@@ -66,6 +156,28 @@ pub fn Board.has_work(self) -> Bool {
 
 // Gives a builder the oldest closed window that has none. It stays pinned until `unpin`.
 pub fn Board.assign(edit self) -> Window? {
+  claim (result is not none) == (old self).has_work() and @progress == old @progress
+
+  // Each window begins after the one before it ended, so no hit can be in two events.
+  claim if result is some(window) {
+    window.span.first > old @assigned_through and @assigned_through == window.span.last
+  } else {
+    @assigned_through == old @assigned_through
+  }
+
+  // Nothing that overlaps it has been left out, or can be pinned later.
+  claim if result is some(window) {
+    window.span.last < @passed and every span: Span {
+      if (old self).holds(span)
+          and span.first <= window.span.last
+          and window.span.first <= span.last {
+        covers(window.span, span)
+      }
+    }
+  }
+
+  claim every span: Span { @holds(span) == (old self).holds(span) }
+
   if not @has_work() { return none }
   entry = @windows[@assigned]
   window = Window {
@@ -75,12 +187,20 @@ pub fn Board.assign(edit self) -> Window? {
   }
 
   @assigned += 1
+  @assigned_through = proof_only(window.span.last)
   window
 }
 
 // Says that a builder has copied all of a window's hits.
 pub fn Board.unpin(edit self, number: Int) {
   require 0 <= number - @retired < @assigned
+
+  claim @assigned_through == old @assigned_through and @progress == old @progress
+  claim every span: Span {
+    if (old self).holds(span) {
+      @holds(span) or covers((old @windows.items())[number - old @retired].span, span)
+    }
+  }
 
   @windows[number - @retired].is_gathered = true
   while @windows.first() is some(oldest) and oldest.is_gathered {
@@ -92,6 +212,11 @@ pub fn Board.unpin(edit self, number: Int) {
 
 // Returns the time before which hits may be released.
 pub fn Board.horizon(self) -> Int {
+  claim every trigger in @progress { result <= max(trigger.searched - trigger.lookback, 0) }
+  claim every span: Span {
+    if @holds(span) { result <= span.first }
+  }
+
   if @windows.first() is some(oldest) { min(oldest.span.first, @passed) } else { @passed }
 }
 
@@ -110,4 +235,47 @@ pub fn Board.slowest(self) -> Int {
 // Whether a builder could still be given a window, now or later.
 pub fn Board.expects_work(self) -> Bool {
   @assigned < @windows.size or @progress.any(trigger => trigger.searched < Int.max_value())
+}
+
+// The claims above are written in these terms.
+
+spec fn covers(outer: Span, inner: Span) -> Bool {
+  outer.first <= inner.first and inner.last <= outer.last
+}
+
+// Whether all of `span` is in one pin, or in one window that hasn't been gathered.
+spec fn Board.holds(self, span: Span) -> Bool {
+  in_pins(@pins.items(), span) or in_windows(@windows.items(), span)
+}
+
+spec fn in_pins(pins: [Pin], span: Span) -> Bool {
+  any pin in pins { covers(pin.span, span) }
+}
+
+spec fn in_windows(windows: [Entry], span: Span) -> Bool {
+  any entry in windows { not entry.is_gathered and covers(entry.span, span) }
+}
+
+spec fn are_apart(windows: [Entry]) -> Bool {
+  every later in 0..windows.size {
+    every earlier in 0..later { windows[earlier].span.last < windows[later].span.first }
+  }
+}
+
+spec fn are_waiting(pins: Heap<Pin>, from: Int) -> Bool {
+  is_heap(pins.items(), begins_before) and every pin in pins.items() { pin.span.first >= from }
+}
+
+// The closed windows are as they were, the others still begin where they did, and new ones begin in
+// `from..until`.
+spec fn has_grown(before: [Entry], after: [Entry], closed: Int, from: Int, until: Int) -> Bool {
+  after.size >= before.size and every index, entry in after {
+    if index < before.size {
+      entry.span.first == before[index].span.first
+        and entry.is_gathered == before[index].is_gathered
+        and (index >= closed or entry.span.last == before[index].span.last)
+    } else {
+      from <= entry.span.first < until and not entry.is_gathered
+    }
+  }
 }

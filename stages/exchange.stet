@@ -68,6 +68,7 @@ pub fn Exchange.collect(edit self, trigger: Int, searched: Int) -> Delivery? {
 }
 
 pub fn Exchange.report(edit self, trigger: Int, spans: [Span], searched: Int) {
+  // allow(slow-guard): one comparison for each window stops a late pin from spoiling an event.
   @board.report(trigger, spans, searched)
   @wakers.readers.wake_all()
   if @board.has_work() or not @board.expects_work() { @wakers.builders.wake_all() }
