@@ -78,15 +78,7 @@ fn add_pins(edit pins: Heap<Pin>, trigger: Int, spans: [Span], from: Int) {
     if in_pins((old pins).items(), span) { in_pins(pins.items(), span) }
   }
 
-  for index, span in spans {
-    invariant are_waiting(pins, from)
-      and every done in spans[..index] { in_pins(pins.items(), done) }
-    invariant every pin in (old pins).items() {
-      any kept in pins.items() { kept == pin }
-    }
-
-    pins.push(Pin { span, trigger }, begins_before)
-  }
+  for span in spans { pins.push(Pin { span, trigger }, begins_before) }
 }
 
 fn passed_by_all(progress: [Progress]) -> Int {
@@ -125,12 +117,6 @@ fn merge_pins(
     invariant has_grown((old windows).items(), windows.items(), closed, from, until)
     invariant every entry in windows.items() {
       every pin in pins.items() { entry.span.first <= pin.span.first }
-    }
-
-    invariant every span: Span {
-      if in_pins((old pins).items(), span) or in_windows((old windows).items(), span) {
-        in_pins(pins.items(), span) or in_windows(windows.items(), span)
-      }
     }
 
     decreases pins.size

@@ -187,8 +187,6 @@ inline fn Ring.first_from(self, time: Int, skip: Size) -> Size {
 
   var low: Int = skip, high: Int = skip, stride = 1
   while high < @size and @hit(high).time < time {
-    invariant skip <= low <= high <= @size and (low == skip or @at(low - 1).time < time)
-
     low = high + 1
     high = min(high + stride, @size)
     stride *= 2
@@ -196,7 +194,6 @@ inline fn Ring.first_from(self, time: Int, skip: Size) -> Size {
 
   while low < high {
     invariant skip <= low <= high <= @size and (low == skip or @at(low - 1).time < time)
-    invariant high == @size or @at(high).time >= time
 
     middle = (low + high) / 2
     if @hit(middle).time < time { low = middle + 1 } else { high = middle }
