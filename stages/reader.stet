@@ -39,8 +39,9 @@ pub fn Reader.new(share: Share, min_charge: u32) -> Reader {
   Reader { first: share.first, latest: List.filled(Int(share.end - share.first), 0), min_charge }
 }
 
-// Checks a batch that ends at `until`, and returns the hits that are bright enough for a trigger.
-// That includes any that won't fit in their rings, so that a burst in blind time is still seen.
+// Checks a batch that ends at `until`, and returns the hits that are bright enough for a trigger,
+// in time order. That includes any that won't fit in their rings, so that a burst in blind time is
+// still seen.
 pub fn Reader.summarize(edit self, hits: [Hit], until: Int) -> List<Hit> fails BadInput {
   if until < @until { fail :time_went_back(until) }
 
@@ -53,6 +54,7 @@ pub fn Reader.summarize(edit self, hits: [Hit], until: Int) -> List<Hit> fails B
     if hit.charge >= @min_charge { summary.push(hit) }
   }
 
+  summary.sort_by_int(hit => hit.time)
   @until = until
   summary
 }

@@ -7,10 +7,10 @@ fn started_reader() -> Reader {
   reader
 }
 
-test "a summary has just the bright hits" {
+test "a summary has just the bright hits, in time order" {
   var reader = started_reader()
   hits = [hit(5, 199, 3), hit(4, 100, 2), hit(4, 100, 9)]
-  expect reader.summarize(hits, 200) == [hit(5, 199, 3), hit(4, 100, 9)]
+  expect reader.summarize(hits, 200) == [hit(4, 100, 9), hit(5, 199, 3)]
   expect reader.summarize([], 200).is_empty()
 }
 

@@ -33,30 +33,31 @@ pub type Trigger {
   // The sensors that have fired lately, each once. One that's too old stays until a search meets
   // it.
   recent: List<SensorId> = [],
-  // Bright hits from the readers that are ahead of the others.
-  waiting: List<Hit> = [],
+  // The summaries that go past the time that every reader has reached.
+  waiting: List<Summary> = [],
 }
+
+type Summary { hits: Frozen<List<Hit>>, searched: Size = 0 }
 
 pub fn Trigger.new(rule: Rule, positions: [Position]) -> Trigger {
   Trigger { rule, sensors: positions.map(position => Sensor { position }) }
 }
 
-// Takes a reader's summary, to be searched once every reader has got that far.
-pub fn Trigger.add(edit self, summary: [Hit]) {
-  for hit in summary {
-    if hit.charge >= @rule.min_charge { @waiting.push(hit) }
-  }
-}
+// Takes a reader's bright hits, in time order, to be searched once every reader has got that far.
+pub fn Trigger.add(edit self, hits: Frozen<List<Hit>>) { @waiting.push(Summary { hits }) }
 
 // Searches the time before `until`, all of whose hits must have been added. Returns the windows to
 // keep, in order, with those that overlap already joined.
 pub fn Trigger.search(edit self, until: Int) -> List<Span> {
   var ready = List<Hit>()
-  for hit in @waiting {
-    if hit.time < until { ready.push(hit) }
+  for edit summary in @waiting {
+    while summary.hits.get(summary.searched) is some(hit) and hit.time < until {
+      if hit.charge >= @rule.min_charge { ready.push(hit) }
+      summary.searched += 1
+    }
   }
 
-  @waiting.retain(hit => hit.time >= until)
+  @waiting.retain(summary => summary.searched < summary.hits.size)
   ready.sort_by_int(hit => hit.time)
 
   // Hits with the same time can be taken in any order, since the last of a group sees them all.

@@ -12,7 +12,7 @@ const triple = Rule {
 // Each flash is a sensor and a time.
 fn windows_of(flashes: [(u32, Int)], charge: u32 = 2) -> List<(Int, Int)> {
   var trigger = Trigger(triple, plain.line_of(8))
-  trigger.add(flashes.map(((sensor, time)) => Hit { time, sensor, charge }))
+  trigger.add(Frozen.of(flashes.map(((sensor, time)) => Hit { time, sensor, charge })))
   trigger.search(1000).map(window => (window.first, window.last))
 }
 
@@ -34,6 +34,19 @@ test "a hit far from a group doesn't lengthen its window" {
 
 test "a window doesn't begin before time 0" {
   expect windows_of([(0, 0), (1, 0), (2, 1)]) == [(0, 8)]
+}
+
+test "a long summary isn't read again by each short search" {
+  count = 200_000
+  var trigger = Trigger(triple, plain.line_of(3)), found = 0
+  trigger.add(Frozen.of(List.filled_by(count, time => Hit {
+    time,
+    sensor: u32(time % 3),
+    charge: 2,
+  })))
+
+  for until in 1..=count { found += trigger.search(until).size }
+  expect found == count - 2 and trigger.waiting.is_empty()
 }
 
 type Small = Int where 0 <= it <= 5
@@ -60,7 +73,7 @@ test "a trigger agrees with the plain one, however its input is cut up" (
     time += flash.delay
     hit = Hit { time, sensor: u32(flash.sensor), charge: u32(flash.charge) }
     hits.push(hit)
-    trigger.add([hit])
+    trigger.add(Frozen.of([hit].list()))
     if flash.is_searched { windows.append(trigger.search(time)) }
   }
 
