@@ -61,7 +61,9 @@ pub inline fn Ring.push(edit self, hit: Hit) {
   }
 
   if @size == @slots.size { return @lose(hit) }
-  @slots[@slot_of(@size)] = hit
+  slot = @slot_of(@size)
+  @slots.prefetch(slot + 32)  // The rings are too large to stay in the cache.
+  @slots[slot] = hit
   @size += 1
 }
 
