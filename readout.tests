@@ -195,6 +195,48 @@ test "the latest time and the longest windows don't overflow" {
     == [(latest - 2 * longest, latest + longest, 1)]
 }
 
+// One sensor has a hit every nanosecond, and each tenth one triggers. Every event takes a second to
+// deliver. Returns whether each event was complete, and the account halfway through the first.
+fn run_slowly(max_lead_ns: Nanoseconds) -> (List<Bool>, Account) {
+  all = List.filled_by(200, time => hit(0, time, if time % 10 == 0 { 9 } else { 1 }))
+  setup = Setup { ..small_setup(30), readers: 1, builders: 1, max_lead_ns }
+  with Delivered = Output {}, Running = Readout(setup) {
+    (_, early) = tasks.all(
+      () => cores.each(
+        setup.thread_count(),
+        _ => work(
+          share => Replay { share },
+          (edit source, edit batch) => {
+            _ = tasks.sleep(10ms)
+            source.read(all, 5, edit batch)
+          },
+          event => {
+            _ = tasks.sleep(1s)
+            Delivered.add_event(event)
+          },
+          _ => {},
+        ),
+      ),
+      () => {
+        _ = tasks.sleep(900ms)
+        account()
+      },
+    )
+
+    (Delivered.all().events.map(event => event.is_complete()), early)
+  }
+}
+
+test "a slow builder holds readers back if the lead is short, and costs hits if it's long" {
+  sim.set_max_delay(0ms)
+  (completes, early) = run_slowly(5)
+  expect completes == List.filled(20, true) and early.lost() == 0 and 10 < early.stored() <= 40
+
+  (long_completes, long_early) = run_slowly(1000)
+  expect long_completes.size == 20 and long_completes.has(false)
+  expect long_early.lost() > 0 and long_early.stored() + long_early.lost() == 200
+}
+
 // Its sources never end. Reader 0 has a bright hit on `sensor` in every batch.
 fn run_forever<E: Copy>(setup: Setup, sensor: u32, on_event: concurrent fn(take Event) fails E)
     fails E | BadPosition | BadInput | tasks.CancelReason {
