@@ -41,6 +41,10 @@ pub type Board {
   }
 
 pub fn Board.new(lookbacks: [Int]) -> Board {
+  claim result.progress.size == lookbacks.size and every index, trigger in result.progress {
+    trigger.searched == 0 and trigger.lookback == lookbacks[index]
+  }
+
   Board { progress: lookbacks.map(lookback => Progress { searched: 0, lookback }) }
 }
 
