@@ -29,8 +29,10 @@ locked port Built = Counts { add, summary }
 
 fn main() -> u8 {
   numbers = Env.args().filter_map(arg => arg.to_int()).filter(n => 1 <= n <= 1_000_000)
-  if Env.args().size != 3 or numbers.size != 3 {
-    Log.line("usage: bench MILLISECONDS READERS BURST_HZ, each from 1 to 1000000")
+  if Env.args().size != 3 or numbers.size != 3 or numbers[1] > 250 {
+    Log.line(
+      "usage: bench MILLISECONDS READERS BURST_HZ, each from 1 to 1000000, with at most 250 readers"
+    )
     return 2
   }
 
