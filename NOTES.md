@@ -12,3 +12,15 @@
 5. An event that's missing a hit is marked incomplete.
 6. Which windows are collected depends only on the hits, and never on the threads' timing or on how full the rings were.
 7. A run doesn't hang, and hits that nothing needs don't stay in the rings.
+
+## Other rules
+- A full ring loses the new hit, and never an old one.
+- A bright hit counts toward a trigger even if its ring had no room for it, so a burst in blind time becomes an incomplete event.
+- A trigger fires at a hit when enough different sensors, including that one, have had a bright hit in the last `within_ns`, and all lie within `radius` of one of them. Its window runs from `within_ns + before_ns` before that hit to `after_ns` after it.
+- Times are whole nanoseconds from 0 to below 2^62. A window includes both of its ends, and doesn't begin before 0.
+- Windows merge if they share a nanosecond. Two that only sit side by side stay apart.
+- An event's hits are in order of time, and then of sensor. Two identical hits in the input are two hits.
+- A ring is freed from its oldest end, so background that came after a pinned window stays until that window has been gathered.
+- A sensor's blind time runs from the first to the last hit of each unbroken run of losses, so a single lost hit counts as 1 ns.
+- A source that has ended is taken to have no more hits, so a window that runs past its end is still complete.
+- After a failure or a cancel, windows that hadn't been delivered are dropped. The account can still be read.
