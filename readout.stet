@@ -11,7 +11,7 @@ import ./stages/bank { Bank, Fragment }
 import ./stages/exchange { Exchange, Wakers, end_of_time }
 import ./stages/hits
 import ./stages/reader { Reader }
-import ./stages/ring
+import ./stages/rings
 import ./stages/trigger { Trigger }
 
 pub type Time = hits.Time
@@ -25,13 +25,14 @@ pub type Rule = trigger.Rule
 pub type Share = reader.Share
 pub type BadInput = reader.BadInput
 pub type Event = bank.Event
-pub type Tally = ring.Tally
+pub type Tally = rings.Tally
 
 pub data Setup {
   sensors: List<Position>,
   // Each rule gets a trigger thread.
   triggers: List<Rule> where not it.is_empty(),
-  // How many hits each sensor's ring holds. A hit takes 16 bytes.
+  // How many hits each sensor's ring holds. A hit takes 4 bytes, or 12 once any has had a charge
+  // over 255 or has come 17 ms after the oldest time that's still needed.
   ring_size: Size where it >= 1,
   readers: Size where it >= 1 = 1,
   builders: Size where it >= 1 = 1,
@@ -155,11 +156,12 @@ port Banks {
   tallies(index: Int) -> List<Tally>
 }
 
-locked type LockedBank { bank: Bank }
+locked type LockedBank { bank: Bank, horizon: Int = 0 }
 
 LockedBank is Banks {
   fn store(edit self, _index: Int, horizon: Int, batch: [Hit]) -> List<BlindSpan> {
-    ended = @bank.release(horizon)
+    ended = if horizon > @horizon { @bank.release(horizon) } else { [] }
+    @horizon = horizon
     @bank.store(batch)
     ended
   }

@@ -3,7 +3,7 @@
 import ./board { Window }
 import ./hits { BlindSpan, Hit, SensorId, Span }
 import ./reader { Share }
-import ./ring { Ring, Tally }
+import ./rings { Rings, Tally }
 
 // What one reader's rings hold of a window.
 pub data Fragment { hits: List<Hit>, blind_sensors: List<SensorId> }
@@ -20,41 +20,38 @@ pub data Event {
 // Whether the event is sure to have every hit that the sensors had in its window.
 pub fn Event.is_complete(self) -> Bool { @blind_sensors.is_empty() }
 
-pub type Bank { first: SensorId, rings: List<Ring> }
+pub type Bank { rings: Rings }
 
-pub fn Bank.new(share: Share, ring_size: Size) -> Bank {
-  rings = List.filled_by(Int(share.end - share.first), _ => Ring(ring_size))
-  Bank { first: share.first, rings }
-}
+pub fn Bank.new(share: Share, ring_size: Size) -> Bank { Bank { rings: Rings(share, ring_size) } }
 
 // Frees what's before `horizon` in every ring, and returns the blind spans that ended before it.
-pub fn Bank.release(edit self, horizon: Int) -> List<BlindSpan> {
-  var ended = List<BlindSpan>()
-  for edit ring in @rings { ring.release(horizon, edit ended) }
-  ended
-}
+pub fn Bank.release(edit self, horizon: Int) -> List<BlindSpan> { @rings.release(horizon) }
 
 // Stores a batch that a Reader has checked.
 pub fn Bank.store(edit self, hits: [Hit]) {
-  for hit in hits { @rings[hit.sensor - @first].push(hit) }
+  for hit in hits { @rings.push(hit) }
 }
 
 // Returns a fragment for each window. They have to be in order and apart. Another core wrote the
 // rings, so reaching one costs more than reading it, and each is visited once for all the windows.
 pub fn Bank.gather(self, windows: [Span]) -> List<Fragment> {
   var fragments = List.filled_by(windows.size, _ => Fragment { hits: [], blind_sensors: [] })
-  for index, ring in @rings {
-    var skip: Size = 0
+  for ring in 0..@rings.count() {
+    var skip = 0
     for at, edit fragment in fragments {
-      skip = ring.gather(windows[at], skip, edit fragment.hits)
-      if ring.was_blind_in(windows[at]) { fragment.blind_sensors.push(@first + u32(index)) }
+      skip = @rings.gather(ring, windows[at], skip, edit fragment.hits)
+      if @rings.was_blind_in(ring, windows[at]) {
+        fragment.blind_sensors.push(@rings.first + u32(ring))
+      }
     }
   }
 
   fragments
 }
 
-pub fn Bank.tallies(self) -> List<Tally> { @rings.map(ring => ring.tally()) }
+pub fn Bank.tallies(self) -> List<Tally> {
+  List.filled_by(@rings.count(), ring => @rings.tally(ring))
+}
 
 // Builds the event of the window at `index` from what was gathered from each reader, in their
 // order.

@@ -1,87 +1,0 @@
-fn hit_at(time: Int) -> Hit { Hit { time, sensor: 7, charge: 1 } }
-
-fn ring_with(capacity: Size, times: [Int]) -> Ring {
-  var ring = Ring(capacity)
-  for time in times { ring.push(hit_at(time)) }
-  ring
-}
-
-fn Ring.times_in(self, first: Int, last: Int) -> List<Int> {
-  var found = List<Hit>()
-  _ = @gather(Span { first, last }, 0, edit found)
-  found.map(hit => Int(hit.time))
-}
-
-test "a window includes both of its ends" {
-  expect ring_with(8, [1, 2, 2, 3, 4, 4, 5]).times_in(2, 4) == [2, 2, 3, 4, 4]
-}
-
-test "a full ring keeps its old hits, and counts the new ones as lost" {
-  ring = ring_with(2, [10, 20, 30, 35])
-  expect ring.times_in(0, 99) == [10, 20]
-  expect ring.tally() == Tally { stored: 2, lost: 2, blind_ns: 6, peak: 2 }
-  expect ring.was_blind_in(Span { first: 0, last: 30 })
-  expect ring.was_blind_in(Span { first: 35, last: 99 })
-  expect not ring.was_blind_in(Span { first: 0, last: 29 })
-  expect not ring.was_blind_in(Span { first: 36, last: 99 })
-}
-
-test "a blind span is kept until the horizon has passed its end" {
-  var ring = ring_with(1, [10, 30, 35]), ended = List<BlindSpan>()
-  ring.release(35, edit ended)
-  expect ended.is_empty() and ring.was_blind_in(Span { first: 35, last: 40 })
-  ring.release(36, edit ended)
-  expect ended == [BlindSpan { sensor: 7, span: Span { first: 30, last: 35 }, lost: 2 }]
-}
-
-test "a nanosecond that two blind spans share is counted once" {
-  var ring = ring_with(1, [10, 30]), ended = List<BlindSpan>()
-  ring.release(11, edit ended)
-  ring.push(hit_at(30))
-  ring.push(hit_at(30))
-  expect ring.tally() == Tally { stored: 2, lost: 2, blind_ns: 1, peak: 1 }
-}
-
-type Small = Int where 0 <= it <= 5
-
-// A push is this long after the last one, and a release is this long before the last push.
-type Step = push(Small) | burst(Small) | release(Small)
-
-test "a ring agrees with a plain list" (spare: Small, steps: List<Step>) {
-  capacity = spare + 1
-  var ring = Ring(capacity), ended = List<BlindSpan>(), now = 0
-  var held = List<Int>(), runs = List<List<Int>>(), was_lost = false, stored = 0, peak = 0
-  for step in steps {
-    delays: List<Int> = match step {
-      :push(delay) => [delay]
-      :burst(count) => List.filled(count, 1)
-      :release(age) => {
-        ring.release(now - age, edit ended)
-        held.retain(time => time >= now - age)
-        []
-      }
-    }
-
-    for delay in delays {
-      now += delay
-      ring.push(hit_at(now))
-      is_lost = held.size == capacity
-      if is_lost and not was_lost { runs.push([]) }
-      if is_lost { runs[runs.size - 1].push(now) } else { held.push(now) }
-      was_lost = is_lost
-      stored += Int(not is_lost)
-      peak = max(peak, held.size)
-    }
-
-    expect ring.times_in(0, now) == held
-    expect ring.times_in(now / 2, now * 3 / 4) == held.filter(t => now / 2 <= t <= now * 3 / 4)
-  }
-
-  ring.release(now + 1, edit ended)
-  expect ended.map(run => (run.span.first, run.span.last, run.lost))
-    == runs.map(run => (run[0], run[run.size - 1], run.size))
-
-  var blind_ns = 0
-  for time in 0..=now { blind_ns += Int(ended.any(run => run.span.has(time))) }
-  expect ring.tally() == Tally { stored, lost: runs.sum(run => run.size), blind_ns, peak }
-}

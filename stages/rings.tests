@@ -1,0 +1,132 @@
+const only_7 = Share { reader: 0, first: 7, end: 8 }
+
+fn hit_at(time: Int) -> Hit { Hit { time, sensor: 7, charge: 1 } }
+
+fn ring_with(capacity: Size, times: [Int]) -> Rings {
+  var ring = Rings(only_7, capacity)
+  for time in times { ring.push(hit_at(time)) }
+  ring
+}
+
+fn Rings.hits_between(self, first: Int, last: Int) -> List<Hit> {
+  var found = List<Hit>()
+  for ring in 0..@count() { _ = @gather(ring, Span { first, last }, 0, edit found) }
+  found
+}
+
+fn Rings.times_in(self, first: Int, last: Int) -> List<Int> {
+  @hits_between(first, last).map(hit => Int(hit.time))
+}
+
+test "a window includes both of its ends" {
+  expect ring_with(8, [1, 2, 2, 3, 4, 4, 5]).times_in(2, 4) == [2, 2, 3, 4, 4]
+}
+
+test "a full ring keeps its old hits, and counts the new ones as lost" {
+  ring = ring_with(2, [10, 20, 30, 35])
+  expect ring.times_in(0, 99) == [10, 20]
+  expect ring.tally(0) == Tally { stored: 2, lost: 2, blind_ns: 6, peak: 2 }
+  expect ring.was_blind_in(0, Span { first: 0, last: 30 })
+  expect ring.was_blind_in(0, Span { first: 35, last: 99 })
+  expect not ring.was_blind_in(0, Span { first: 0, last: 29 })
+  expect not ring.was_blind_in(0, Span { first: 36, last: 99 })
+}
+
+test "a blind span is kept until the horizon has passed its end" {
+  var ring = ring_with(1, [10, 30, 35]), ended = List<BlindSpan>()
+  ended += ring.release(35)
+  expect ended.is_empty() and ring.was_blind_in(0, Span { first: 35, last: 40 })
+  ended += ring.release(36)
+  expect ended == [BlindSpan { sensor: 7, span: Span { first: 30, last: 35 }, lost: 2 }]
+}
+
+test "a nanosecond that two blind spans share is counted once" {
+  var ring = ring_with(1, [10, 30]), ended = List<BlindSpan>()
+  ended += ring.release(11)
+  ring.push(hit_at(30))
+  ring.push(hit_at(30))
+  expect ring.tally(0) == Tally { stored: 2, lost: 2, blind_ns: 1, peak: 1 }
+}
+
+type Small = Int where 0 <= it <= 5
+
+// A push is this long after the last one, and a release is this long before the last push.
+type Step = push(Small) | burst(Small) | release(Small)
+
+test "a ring agrees with a plain list" (spare: Small, steps: List<Step>) {
+  capacity = spare + 1
+  var ring = Rings(only_7, capacity), ended = List<BlindSpan>(), now = 0
+  var held = List<Int>(), runs = List<List<Int>>(), was_lost = false, stored = 0, peak = 0
+  for step in steps {
+    delays: List<Int> = match step {
+      :push(delay) => [delay]
+      :burst(count) => List.filled(count, 1)
+      :release(age) => {
+        ended += ring.release(now - age)
+        held.retain(time => time >= now - age)
+        []
+      }
+    }
+
+    for delay in delays {
+      now += delay
+      ring.push(hit_at(now))
+      is_lost = held.size == capacity
+      if is_lost and not was_lost { runs.push([]) }
+      if is_lost { runs[runs.size - 1].push(now) } else { held.push(now) }
+      was_lost = is_lost
+      stored += Int(not is_lost)
+      peak = max(peak, held.size)
+    }
+
+    expect ring.times_in(0, now) == held
+    expect ring.times_in(now / 2, now * 3 / 4) == held.filter(t => now / 2 <= t <= now * 3 / 4)
+  }
+
+  ended += ring.release(now + 1)
+  expect ended.map(run => (run.span.first, run.span.last, run.lost))
+    == runs.map(run => (run[0], run[run.size - 1], run.size))
+
+  var blind_ns = 0
+  for time in 0..=now { blind_ns += Int(ended.any(run => run.span.has(time))) }
+  expect ring.tally(0) == Tally { stored, lost: runs.sum(run => run.size), blind_ns, peak }
+}
+
+// Each of these is at or beside a limit of what a slot can hold.
+const odd_delays = [0, 1, 700, time_limit / 2, time_limit - 1, time_limit, time_limit + 1, 1 << 50]
+const odd_charges: [u32; 8] = [0, 1, 1, 2, 255, 255, 256, 0xffff_ffff]
+
+type Pick = Int where 0 <= it < 8
+type WideStep = push(Pick, Pick, Bool) | release(Pick)
+
+test "hits come back whole, whatever their times and charges" (steps: List<WideStep>) {
+  var rings = Rings(Share { reader: 0, first: 7, end: 9 }, 3), held = List<Hit>(), now = 0
+  for step in steps {
+    match step {
+      :push(delay, charge, is_second) => {
+        now += odd_delays[delay]
+        hit = Hit { time: now, sensor: 7 + u32(Int(is_second)), charge: odd_charges[charge] }
+        rings.push(hit)
+        if held.count(other => other.sensor == hit.sensor) < 3 { held.push(hit) }
+      }
+      :release(age) => {
+        _ = rings.release(now - odd_delays[age])
+        held.retain(hit => hit.time >= now - odd_delays[age])
+      }
+    }
+
+    expect rings.hits_between(0, now) == held.sorted_by(hit => hit.sensor)
+  }
+}
+
+test "the rings are wide only until a hit that didn't fit has been released" {
+  var rings = ring_with(4, [5, time_limit - 1])
+  expect not rings.is_wide
+  rings.push(Hit { time: time_limit - 1, sensor: 7, charge: 256 })
+  rings.push(hit_at(time_limit + 9))
+  _ = rings.release(time_limit)
+  rings.push(hit_at(time_limit + 10))
+  expect rings.is_wide
+  _ = rings.release(time_limit + 10)
+  expect not rings.is_wide and rings.times_in(0, 1 << 40) == [time_limit + 10]
+}
