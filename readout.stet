@@ -152,7 +152,7 @@ locked port Meeting = Exchange { horizon_after, post, collect, report, assign, u
 // Each reader's rings have a lock of their own, which only builders compete with it for.
 port Banks {
   store(index: Int, horizon: Int, batch: [Hit]) -> List<BlindSpan>
-  gather(index: Int, windows: [Span]) -> List<Fragment>
+  gather(index: Int, windows: [Span]) -> Fragment
   tallies(index: Int) -> List<Tally>
 }
 
@@ -166,7 +166,7 @@ LockedBank is Banks {
     ended
   }
 
-  fn gather(self, _index: Int, windows: [Span]) -> List<Fragment> { @bank.gather(windows) }
+  fn gather(self, _index: Int, windows: [Span]) -> Fragment { @bank.gather(windows) }
 
   fn tallies(self, _index: Int) -> List<Tally> { @bank.tallies() }
 }
@@ -215,7 +215,7 @@ fn run_builder<E>(setup: Setup, wakers: Wakers, on_event: fn(take Event) fails E
 
     // The rings can move on while the events are sorted and delivered.
     Meeting.unpin(windows)
-    for index, window in windows { on_event(bank.assemble(window, index, gathered)) }
+    for event in take bank.assemble(windows, gathered) { on_event(event) }
   }
 }
 

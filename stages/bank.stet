@@ -2,11 +2,15 @@
 
 import ./board { Window }
 import ./hits { BlindSpan, Hit, SensorId, Span }
+import ./order
 import ./reader { Share }
 import ./rings { Rings, Tally }
 
-// What one reader's rings hold of a window.
-pub data Fragment { hits: List<Hit>, blind_sensors: List<SensorId> }
+// What one reader's rings hold of some windows.
+pub data Fragment {
+  hits: List<Hit>,  // These go sensor by sensor, and a few are outside the windows.
+  blind_sensors: List<List<SensorId>>,  // There's a list for each window.
+}
 
 // All that was stored in one merged window.
 pub data Event {
@@ -32,43 +36,34 @@ pub fn Bank.store(edit self, hits: [Hit]) {
   for hit in hits { @rings.push(hit) }
 }
 
-// Returns a fragment for each window. They have to be in order and apart. Another core wrote the
-// rings, so reaching one costs more than reading it, and each is visited once for all the windows.
-pub fn Bank.gather(self, windows: [Span]) -> List<Fragment> {
-  var fragments = List.filled_by(windows.size, _ => Fragment { hits: [], blind_sensors: [] })
-  for ring in 0..@rings.count() {
-    var skip = 0
-    for at, edit fragment in fragments {
-      skip = @rings.gather(ring, windows[at], skip, edit fragment.hits)
-      if @rings.was_blind_in(ring, windows[at]) {
-        fragment.blind_sensors.push(@rings.first + u32(ring))
-      }
+// The windows have to be in order and apart.
+pub fn Bank.gather(self, windows: [Span]) -> Fragment {
+  Fragment {
+    hits: @rings.gather(windows),
+    blind_sensors: windows.map(window => @rings.blind_in(window)),
+  }
+}
+
+pub fn Bank.tallies(self) -> List<Tally> { @rings.tallies() }
+
+// Builds the windows' events from each reader's fragment, in the readers' order.
+pub fn assemble(windows: [Window], fragments: [Fragment]) -> List<Event> {
+  var gathered = List<Hit>()
+  for fragment in fragments { gathered.extend(fragment.hits) }
+  hits = order.by_time(gathered)  // Ties stay in the sensors' order.
+
+  List.filled_by(windows.size, index => {
+    window = windows[index]
+    first = hits.partition_point(hit => hit.time < window.span.first)
+    end = hits.partition_point(hit => hit.time <= window.span.last)
+    var blind_sensors = List<SensorId>()
+    for fragment in fragments { blind_sensors.extend(fragment.blind_sensors[index]) }
+    Event {
+      number: window.number,
+      window: window.span,
+      triggers: window.triggers,
+      hits: copy hits[first..end],
+      blind_sensors,
     }
-  }
-
-  fragments
-}
-
-pub fn Bank.tallies(self) -> List<Tally> {
-  List.filled_by(@rings.count(), ring => @rings.tally(ring))
-}
-
-// Builds the event of the window at `index` from what was gathered from each reader, in their
-// order.
-pub fn assemble(take window: Window, index: Int, gathered: [List<Fragment>]) -> Event {
-  var hits = List<Hit>(), blind_sensors = List<SensorId>()
-  for fragments in gathered {
-    fragment = fragments[index]
-    hits.extend(fragment.hits)
-    blind_sensors.extend(fragment.blind_sensors)
-  }
-
-  hits.sort_by_int(hit => hit.time)  // The sort is stable, so ties stay in the sensors' order.
-  Event {
-    number: window.number,
-    window: window.span,
-    triggers: window.triggers,
-    hits,
-    blind_sensors,
-  }
+  })
 }

@@ -9,11 +9,15 @@ fn filled_banks() -> List<Bank> {
   [low, high]
 }
 
-fn event_of(first: Int, last: Int) -> Event {
-  span = Span { first, last }
-  assemble(Window { number: 5, span, triggers: [1] }, 0, filled_banks()
-    .map(bank => bank.gather([span])))
+fn events_of(banks: [Bank], bounds: [(Int, Int)]) -> List<Event> {
+  spans = bounds.map(((first, last)) => Span { first, last })
+  assemble(
+    spans.map(span => Window { number: 5, span, triggers: [1] }),
+    banks.map(bank => bank.gather(spans)),
+  )
 }
+
+fn event_of(first: Int, last: Int) -> Event { events_of(filled_banks(), [(first, last)])[0] }
 
 test "an event has every reader's hits, in order of time and then of sensor" {
   event = event_of(10, 13)
@@ -27,14 +31,14 @@ test "an event that's missing a hit names the sensor" {
 }
 
 test "windows that are gathered together each get their own hits and blind sensors" {
-  windows = [(0, 9), (10, 10), (11, 13), (14, 20)].map(((first, last)) => Span { first, last })
-  expect filled_banks()[1].gather(windows).map(part => (part.hits, part.blind_sensors))
+  events = events_of(filled_banks()[1..], [(0, 9), (10, 10), (11, 13), (14, 20)])
+  expect events.map(event => (event.hits, event.blind_sensors))
     == [([], []), ([hit(3, 10)], []), ([hit(2, 11), hit(3, 13)], []), ([], [3])]
 }
 
 test "a release reaches every ring, and reports the blind spans that it passes" {
   var bank = copy filled_banks()[1]
   expect bank.release(15) == [BlindSpan { sensor: 3, span: Span { first: 14, last: 14 }, lost: 1 }]
-  expect bank.gather([Span { first: 0, last: 99 }]) == [Fragment { hits: [], blind_sensors: [] }]
+  expect bank.gather([Span { first: 0, last: 99 }]) == Fragment { hits: [], blind_sensors: [[]] }
   expect bank.tallies().map(tally => (tally.stored, tally.lost)) == [(1, 0), (2, 1)]
 }

@@ -1,17 +1,17 @@
 // A ring for each of one reader's sensors, which holds its recent hits in a fixed amount of memory.
 //
-// A slot has 32 bits, for the low bits of a hit's time and charge. That's the whole hit as long as
-// its charge is small and it's less than 17 ms after the horizon. While any hit isn't, the rings
-// are "wide", and keep the other bits of every hit in a second list.
+// A slot holds a whole hit as long as its charge is small and it's less than 17 ms after the
+// horizon. While any hit isn't, the rings are "wide", and keep the other bits of every hit in a
+// second list.
 
+import masks
 import ./hits { BlindSpan, Hit, SensorId, Span }
 import ./losses { Losses }
 import ./reader { Share }
-
-const charge_bits = 8
-const charge_limit = 1 << charge_bits
-const time_bits = 32 - charge_bits
-const time_limit = 1 << time_bits
+import ./slots {
+  Sieve, block_size, charge_bits, charge_limit, lower_bits_of, time_bits, time_limit, upper_bits_of,
+  within,
+}
 
 // What became of one sensor's hits. Each was either stored or lost.
 pub data Tally {
@@ -22,9 +22,9 @@ pub data Tally {
 }
 
 pub type Rings {
-  pub readonly first: SensorId,
+  first: SensorId,
   capacity: Size,
-  // The rings lie end to end.
+  // The rings lie end to end. Spare slots after them let a whole block be read from anywhere.
   slots: List<u32>,
   // The other bits of each slot's hit. This is empty until the rings are first wide.
   upper_bits: List<u64> = [],
@@ -57,7 +57,7 @@ pub fn Rings.new(share: Share, capacity: Size) -> Rings {
   Rings {
     first: share.first,
     capacity,
-    slots: List.filled(count * capacity, u32(0)),
+    slots: List.filled(count * capacity + block_size, u32(0)),
     tails: heads,
     heads,
     released: List.filled(count, 0),
@@ -66,7 +66,7 @@ pub fn Rings.new(share: Share, capacity: Size) -> Rings {
   }
 }
 
-pub fn Rings.count(self) -> Size { @tails.size }
+fn Rings.count(self) -> Size { @tails.size }
 
 // Stores a hit, or counts it as lost if its ring is full. Each sensor's have to come in time order.
 pub inline fn Rings.push(edit self, hit: Hit) {
@@ -126,7 +126,7 @@ fn Rings.widen(edit self) {
 }
 
 // Frees the hits from before `horizon`, and returns the blind spans that ended before it.
-pub fn Rings.release(edit self, horizon: Int) -> List<BlindSpan> {
+pub simd fn Rings.release(edit self, horizon: Int) -> List<BlindSpan> {
   // Just the hits from before the horizon go, and the rest are as they were.
   tested claim if (old self).is_sound() {
     @is_sound() and every ring in 0..@count() {
@@ -136,7 +136,7 @@ pub fn Rings.release(edit self, horizon: Int) -> List<BlindSpan> {
   }
 
   for ring in 0..@count() {
-    count = @first_from(ring, horizon, 0)
+    count = @count_before(ring, horizon)
     @earlier_peaks[ring] = max(@earlier_peaks[ring], @size(ring))
     @heads[ring] += count
     @released[ring] += count
@@ -154,27 +154,52 @@ pub fn Rings.release(edit self, horizon: Int) -> List<BlindSpan> {
   ended
 }
 
-// Adds a ring's hits in a window to `found`, oldest first, leaving out the ring's first `skip`
-// hits. Returns how many a later window can skip.
-pub inline fn Rings.gather(self, ring: Int, window: Span, skip: Int, edit found: List<Hit>) -> Int {
-  tested claim if @is_sound() and 0 <= ring < @count() and 0 <= skip <= @size(ring) {
-    found == old found + @hits_in(ring)[skip..].filter(hit => window.has(hit.time))
+// Returns the hits in some windows, ring by ring and oldest first, along with a few that are
+// outside them. The windows have to be in order.
+pub simd fn Rings.gather(self, windows: [Span]) -> List<Hit> {
+  require not windows.is_empty()
+  tested claim if @is_sound()
+      and windows.is_sorted_by(window => window.first)
+      and windows.is_sorted_by(window => window.last) {
+    held = List.filled_by(@count(), ring => @hits_in(ring)).flatten()
+    in_windows(result, windows) == in_windows(held, windows)
   }
 
-  var index = @first_from(ring, window.first, skip)
-  while index < @size(ring) and @time_at(ring, index) <= window.last {
-    found.push(@hit_in(ring, @slot_of(ring, index)))
-    index += 1
+  sieve = Sieve(windows)
+  (first, last) = (windows[0].first, windows[windows.size - 1].last)
+  var found = List<Hit>()
+  for ring in 0..@count() {
+    var index = @count_before(ring, first)
+    while index < @size(ring) {
+      (slot, count) = @block_at(ring, index)
+      var chosen = sieve.sift(@slots[slot..slot + block_size]) & low_bits(count)
+      while chosen != 0 {
+        found.push(@hit_in(ring, slot + masks.first_set_bit(chosen)))
+        chosen = masks.clear_first_set_bit(chosen)
+      }
+
+      if @time_in(slot + count - 1) > last { break }
+      index += count
+    }
   }
 
-  index
+  found
 }
 
-pub fn Rings.was_blind_in(self, ring: Int, window: Span) -> Bool {
-  @has_blind_spans and @losses[ring].was_blind_in(window)
+// Returns the sensors that may have lost hits in a window.
+pub fn Rings.blind_in(self, window: Span) -> List<SensorId> {
+  var sensors = List<SensorId>()
+  if not @has_blind_spans { return sensors }
+  for ring, losses in @losses {
+    if losses.was_blind_in(window) { sensors.push(@first + u32(ring)) }
+  }
+
+  sensors
 }
 
-pub fn Rings.tally(self, ring: Int) -> Tally {
+pub fn Rings.tallies(self) -> List<Tally> { List.filled_by(@count(), ring => @tally(ring)) }
+
+fn Rings.tally(self, ring: Int) -> Tally {
   Tally {
     stored: @released[ring] + @size(ring),
     lost: @losses[ring].lost,
@@ -189,14 +214,6 @@ fn Rings.size(self, ring: Int) -> Int { @tails[ring] - @heads[ring] }
 inline fn Rings.slot_of(self, ring: Int, index: Int) -> Int {
   slot = @heads[ring] + index
   if slot < ring * @capacity { slot + @capacity } else { slot }
-}
-
-inline fn lower_bits_of(hit: Hit) -> u32 {
-  (u32.wrap(hit.time) <<% charge_bits) | (hit.charge % charge_limit)
-}
-
-inline fn upper_bits_of(hit: Hit) -> u64 {
-  (u64(hit.time >> time_bits) << time_bits) | u64(hit.charge >> charge_bits)
 }
 
 inline fn Rings.time_in(self, slot: Int) -> Int {
@@ -219,20 +236,38 @@ inline fn Rings.hit_in(self, ring: Int, slot: Int) -> Hit {
   }
 }
 
-// Returns the index of a ring's first hit after the first `skip` that isn't before `time`. It's
-// usually near, so the search takes doubling strides before it halves.
-inline fn Rings.first_from(self, ring: Int, time: Int, skip: Int) -> Int {
+// Returns the slot of one of a ring's hits, and how many hits lie in the block that begins there.
+inline fn Rings.block_at(self, ring: Int, index: Int) -> (Int, Int) {
+  slot = @slot_of(ring, index)
+  (slot, min(block_size, min(@size(ring) - index, (ring + 1) * @capacity - slot)))
+}
+
+inline fn low_bits(count: Int) -> u64 { u64.max_value() >> (64 - count) }
+
+// Returns how many of a ring's hits are from before `time`. It's usually few, so the search takes
+// doubling strides before it halves, and vector code counts the last block.
+inline fn Rings.count_before(self, ring: Int, time: Int) -> Int {
   size = @size(ring)
-  var low = skip, high = skip, stride = 1
+  var low = 0, high = min(block_size, size), stride = block_size
   while high < size and @time_at(ring, high) < time {
-    low = high + 1
+    low = high
     high = min(high + stride, size)
-    stride *= 2
+    if low >= 4 * stride { stride *= 2 }
+  }
+
+  length = time - @horizon
+  is_direct = not @is_wide and 0 <= length < time_limit
+  while high - low > if is_direct { block_size } else { 0 } {
+    middle = (low + high) / 2
+    if @time_at(ring, middle) < time { low = middle + 1 } else { high = middle }
   }
 
   while low < high {
-    middle = (low + high) / 2
-    if @time_at(ring, middle) < time { low = middle + 1 } else { high = middle }
+    (slot, count) = @block_at(ring, low)
+    early =
+      (within(@slots[slot..slot + block_size], @horizon, length) & low_bits(count)).count_ones()
+    low += early
+    if early < count { break }
   }
 
   low
@@ -245,11 +280,15 @@ spec fn Rings.hits_in(self, ring: Int) -> List<Hit> {
   List.filled_by(@size(ring), index => @hit_in(ring, @slot_of(ring, index)))
 }
 
+spec fn in_windows(hits: [Hit], windows: [Span]) -> List<Hit> {
+  hits.filter(hit => windows.any(window => window.has(hit.time)))
+}
+
 // What holds as long as each sensor's hits are pushed in time order.
 spec fn Rings.is_sound(self) -> Bool {
   count = @count()
   @capacity >= 1
-    and @slots.size == count * @capacity
+    and @slots.size == count * @capacity + block_size
     and [@heads.size, @released.size, @earlier_peaks.size, @losses.size] == [count; 4]
     and (@upper_bits.size == @slots.size or (@upper_bits.is_empty() and not @is_wide))
     and every ring in 0..count {

@@ -9,9 +9,7 @@ fn ring_with(capacity: Size, times: [Int]) -> Rings {
 }
 
 fn Rings.hits_between(self, first: Int, last: Int) -> List<Hit> {
-  var found = List<Hit>()
-  for ring in 0..@count() { _ = @gather(ring, Span { first, last }, 0, edit found) }
-  found
+  @gather([Span { first, last }]).filter(hit => first <= hit.time <= last)
 }
 
 fn Rings.times_in(self, first: Int, last: Int) -> List<Int> {
@@ -26,16 +24,16 @@ test "a full ring keeps its old hits, and counts the new ones as lost" {
   ring = ring_with(2, [10, 20, 30, 35])
   expect ring.times_in(0, 99) == [10, 20]
   expect ring.tally(0) == Tally { stored: 2, lost: 2, blind_ns: 6, peak: 2 }
-  expect ring.was_blind_in(0, Span { first: 0, last: 30 })
-  expect ring.was_blind_in(0, Span { first: 35, last: 99 })
-  expect not ring.was_blind_in(0, Span { first: 0, last: 29 })
-  expect not ring.was_blind_in(0, Span { first: 36, last: 99 })
+  expect ring.blind_in(Span { first: 0, last: 30 }) == [7]
+  expect ring.blind_in(Span { first: 35, last: 99 }) == [7]
+  expect ring.blind_in(Span { first: 0, last: 29 }).is_empty()
+  expect ring.blind_in(Span { first: 36, last: 99 }).is_empty()
 }
 
 test "a blind span is kept until the horizon has passed its end" {
   var ring = ring_with(1, [10, 30, 35]), ended = List<BlindSpan>()
   ended += ring.release(35)
-  expect ended.is_empty() and ring.was_blind_in(0, Span { first: 35, last: 40 })
+  expect ended.is_empty() and ring.blind_in(Span { first: 35, last: 40 }) == [7]
   ended += ring.release(36)
   expect ended == [BlindSpan { sensor: 7, span: Span { first: 30, last: 35 }, lost: 2 }]
 }
@@ -129,4 +127,23 @@ test "the rings are wide only until a hit that didn't fit has been released" {
   expect rings.is_wide
   _ = rings.release(time_limit + 10)
   expect not rings.is_wide and rings.times_in(0, 1 << 40) == [time_limit + 10]
+}
+
+test "a ring of many blocks releases and gathers exactly, wherever it has wrapped" (
+  counts: [u16; 3],
+  cuts: [u8; 3],
+) {
+  var ring = Rings(only_7, 700), held = List<Int>(), now = 0
+  gap = each(300, 40_000)
+  for round in 0..3 {
+    times = List.filled_by(Int(counts[round]) % (701 - held.size), index => now + index / 2 * gap)
+    for time in times { ring.push(hit_at(time)) }
+    held += times
+    now = held.last() else now
+    cut = held.get(held.size * Int(cuts[round]) / 255) else now + 1
+    expect ring.times_in(cut, cut + 90 * gap) == held.filter(time => cut <= time <= cut + 90 * gap)
+    _ = ring.release(cut)
+    held.retain(time => time >= cut)
+    expect ring.times_in(0, now) == held
+  }
 }
