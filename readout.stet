@@ -7,8 +7,8 @@
 pub module
 
 import tasks
-import ./stages/bank { Bank, Fragment }
-import ./stages/exchange { Exchange, Wakers, end_of_time }
+import ./stages/bank { Bank, Fragment, Gathered, Stored }
+import ./stages/exchange { Exchange, Job, Wakers, end_of_time }
 import ./stages/hits
 import ./stages/reader { Reader }
 import ./stages/rings
@@ -80,7 +80,14 @@ pub port Running {}
 
 pub Readout is Running {
   with Plans = Plan { setup: @setup, wakers: @wakers }
-  with Meeting = Exchange(@wakers, @setup.readers, @setup.triggers.map(rule => rule.lookback()))
+
+  with Meeting = Exchange(
+    @wakers,
+    @setup.readers,
+    @setup.triggers.map(rule => rule.lookback()),
+    @setup.max_lead_ns,
+  )
+
   with Banks = List.filled_by(@setup.readers, index => LockedBank {
     bank: Bank(share_of(@setup, index), @setup.ring_size),
   })
@@ -114,7 +121,7 @@ pub fn work<Source: Owned, E>(
   } else if thread < setup.readers + setup.triggers.size {
     run_trigger(setup, wakers, thread - setup.readers)
   } else {
-    run_builder(setup, wakers, on_event)
+    run_builder(wakers, on_event)
   }
 }
 
@@ -147,26 +154,43 @@ fn share_of(setup: Setup, index: Int) -> Share {
   }
 }
 
-locked port Meeting = Exchange { horizon_after, post, collect, report, assign, unpin }
+locked port Meeting = Exchange {
+  order_for,
+  hand_in,
+  post,
+  is_search_due,
+  collect,
+  report,
+  is_job_due,
+  assign,
+  can_get_up,
+  unpin,
+}
 
-// Each reader's rings have a lock of their own, which only builders compete with it for.
+// The longest that a trigger or builder leaves work waiting, in the hope of more.
+const nap = 500us
+
+// Each reader's rings have a lock of their own, which builders take only if the reader is held up
+// or has lost hits.
 port Banks {
-  store(index: Int, horizon: Int, batch: [Hit]) -> List<BlindSpan>
+  store(index: Int, horizon: Int, batch: [Hit]) -> Stored
   gather(index: Int, windows: [Span]) -> Fragment
+  blind_in(index: Int, windows: [Span]) -> List<List<SensorId>>
   tallies(index: Int) -> List<Tally>
 }
 
-locked type LockedBank { bank: Bank, horizon: Int = 0 }
+locked type LockedBank { bank: Bank }
 
 LockedBank is Banks {
-  fn store(edit self, _index: Int, horizon: Int, batch: [Hit]) -> List<BlindSpan> {
-    ended = if horizon > @horizon { @bank.release(horizon) } else { [] }
-    @horizon = horizon
-    @bank.store(batch)
-    ended
+  fn store(edit self, _index: Int, horizon: Int, batch: [Hit]) -> Stored {
+    @bank.store(horizon, batch)
   }
 
   fn gather(self, _index: Int, windows: [Span]) -> Fragment { @bank.gather(windows) }
+
+  fn blind_in(self, _index: Int, windows: [Span]) -> List<List<SensorId>> {
+    @bank.blind_in(windows)
+  }
 
   fn tallies(self, _index: Int) -> List<Tally> { @bank.tallies() }
 }
@@ -186,20 +210,35 @@ fn run_reader<E>(
     until = if read(edit batch) is some(time) { Int(time) } else { end_of_time }
     summary = Frozen.of(checker.summarize(batch, until))
 
-    horizon = wait_for(wakers.readers, () => Meeting.horizon_after(must_reach))
-    ended = Banks.store(share.reader, horizon, batch)
-    Meeting.post(share.reader, summary, until)
-    for span in ended { on_blind(span) }
+    stored = Banks.store(share.reader, horizon_after(wakers, share.reader, must_reach), batch)
+    Meeting.post(share.reader, summary, until, stored.is_filling)
+    for span in stored.ended { on_blind(span) }
   }
 
   // The last blind spans can be reported once the last event has been gathered.
-  horizon = wait_for(wakers.readers, () => Meeting.horizon_after(end_of_time))
-  for span in Banks.store(share.reader, horizon, []) { on_blind(span) }
+  horizon = horizon_after(wakers, share.reader, end_of_time)
+  for span in Banks.store(share.reader, horizon, []).ended { on_blind(span) }
+}
+
+// Hands in the fragments that a reader is asked for, until every trigger and builder has reached
+// `time`. Returns the time before which hits may then be released.
+fn horizon_after(wakers: Wakers, reader: Int, time: Int) -> Int {
+  loop {
+    match wait_for(wakers.readers, () => Meeting.order_for(reader, time)) {
+      :release(horizon) => return horizon
+      :copy_out(requests) => {
+        for request in requests {
+          Meeting.hand_in(reader, request.job, Banks.gather(reader, request.spans))
+        }
+      }
+    }
+  }
 }
 
 fn run_trigger(setup: Setup, wakers: Wakers, index: Int) {
   var finder = Trigger(setup.triggers[index], setup.sensors), searched = 0
   while searched < end_of_time {
+    _ = wakers.triggers.wait_until(nap, () => Meeting.is_search_due(searched))
     delivery = wait_for(wakers.triggers, () => Meeting.collect(index, searched))
     for summary in delivery.summaries { finder.add(summary) }
     searched = delivery.until
@@ -207,16 +246,46 @@ fn run_trigger(setup: Setup, wakers: Wakers, index: Int) {
   }
 }
 
-fn run_builder<E>(setup: Setup, wakers: Wakers, on_event: fn(take Event) fails E)
-    fails E | tasks.CancelReason {
-  while wait_for(wakers.builders, () => Meeting.assign()) is :build(windows) {
-    spans = windows.map(window => window.span)
-    gathered = List.filled_by(setup.readers, index => Banks.gather(index, spans))
-
-    // The rings can move on while the events are sorted and delivered.
-    Meeting.unpin(windows)
-    for event in take bank.assemble(windows, gathered) { on_event(event) }
+fn run_builder<E>(wakers: Wakers, on_event: fn(take Event) fails E) fails E | tasks.CancelReason {
+  loop {
+    _ = wakers.builders.wait_until(nap, () => Meeting.is_job_due())
+    if tasks.cancel_reason() is some(reason) { fail reason }
+    match Meeting.assign() {
+      :build(jobs) => build(jobs, on_event)
+      :sleep => _ = wakers.builders.wait_until(forever, () => Meeting.can_get_up())
+      :all_done => return
+    }
   }
+}
+
+fn build<E>(take jobs: List<Job>, on_event: fn(take Event) fails E) fails E {
+  var gathered = List<Gathered>(), numbers = List<Int>()
+  for job in take jobs {
+    for window in job.windows { numbers.push(window.number) }
+    gathered.push(gather(job))
+  }
+
+  // The rings can move on while the events are sorted and delivered.
+  Meeting.unpin(numbers)
+  for part in take gathered {
+    for event in take part.finish() { on_event(event) }
+  }
+}
+
+fn gather(take job: Job) -> Gathered {
+  spans = job.spans()
+  var gathered = Gathered(job.windows)
+  for reader, edit handed_in in job.fragments {
+    fragment = handed_in.take() else Banks.gather(reader, spans)
+
+    // This is asked last, since a blind span may have grown since the hits were copied.
+    gathered.add(
+      fragment.hits,
+      if fragment.has_blind_spans { Banks.blind_in(reader, spans) } else { [] },
+    )
+  }
+
+  gathered
 }
 
 fn wait_for<T: Owned>(waker: tasks.Notify, pick: nonblocking fn() -> T?) -> T {

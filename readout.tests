@@ -237,6 +237,35 @@ test "a slow builder holds readers back if the lead is short, and costs hits if 
   expect long_early.lost() > 0 and long_early.stored() + long_early.lost() == 200
 }
 
+test "an event is delivered soon, even while its readers are held up by their sources" {
+  sim.set_max_delay(0ms)
+  setup = Setup { ..small_setup(30), builders: 1, max_lead_ns: 1_000_000 }
+  all = [hit(0, 10, 9), hit(3, 11), hit(0, 900), hit(3, 900)]
+  pause = each(0us, 100us, 1s)
+  with Delivered = Output {}, Running = Readout(setup) {
+    (_, early) = tasks.all(
+      () => cores.each(
+        setup.thread_count(),
+        _ => work(
+          share => Replay { share },
+          (edit source, edit batch) => {
+            _ = tasks.sleep(if source.until == 0 { pause } else { 10s })
+            source.read(all, 500, edit batch)
+          },
+          event => Delivered.add_event(event),
+          _ => {},
+        ),
+      ),
+      () => {
+        _ = tasks.sleep(pause + 2ms)
+        Delivered.all().events
+      },
+    )
+
+    expect early.map(event => event.hits) == [[hit(0, 10, 9)]]
+  }
+}
+
 // Its sources never end. Reader 0 has a bright hit on `sensor` in every batch.
 fn run_forever<E: Copy>(setup: Setup, sensor: u32, on_event: concurrent fn(take Event) fails E)
     fails E | BadPosition | BadInput | tasks.CancelReason {

@@ -9,7 +9,7 @@ import ./rings { Rings, Tally }
 // What one reader's rings hold of some windows.
 pub data Fragment {
   hits: List<Hit>,  // These go sensor by sensor, and a few are outside the windows.
-  blind_sensors: List<List<SensorId>>,  // There's a list for each window.
+  has_blind_spans: Bool,
 }
 
 // All that was stored in one merged window.
@@ -24,46 +24,80 @@ pub data Event {
 // Whether the event is sure to have every hit that the sensors had in its window.
 pub fn Event.is_complete(self) -> Bool { @blind_sensors.is_empty() }
 
-pub type Bank { rings: Rings }
+// What came of storing a batch.
+pub data Stored {
+  ended: List<BlindSpan>,  // The blind spans that ended before the horizon.
+  is_filling: Bool,        // The rings need a release sooner than the lead alone would bring one.
+}
 
-pub fn Bank.new(share: Share, ring_size: Size) -> Bank { Bank { rings: Rings(share, ring_size) } }
+pub type Bank {
+  rings: Rings,
+  horizon: Int = 0,
+  // The fullest ring's room at the last release, or when the bank last said that it was filling.
+  earlier_room: Int,
+}
 
-// Frees what's before `horizon` in every ring, and returns the blind spans that ended before it.
-pub fn Bank.release(edit self, horizon: Int) -> List<BlindSpan> { @rings.release(horizon) }
+pub fn Bank.new(share: Share, ring_size: Size) -> Bank {
+  Bank { rings: Rings(share, ring_size), earlier_room: ring_size }
+}
 
-// Stores a batch that a Reader has checked.
-pub fn Bank.store(edit self, hits: [Hit]) {
+// Frees what's before `horizon` in every ring, and stores a batch that a Reader has checked.
+pub fn Bank.store(edit self, horizon: Int, hits: [Hit]) -> Stored {
+  var ended = List<BlindSpan>()
+  if horizon > @horizon {
+    ended = @rings.release(horizon)
+    (@horizon, @earlier_room) = (horizon, @rings.least_room())
+  }
+
   for hit in hits { @rings.push(hit) }
+
+  room = @rings.least_room()
+  is_filling = 2 * room <= @earlier_room
+  if is_filling { @earlier_room = room }
+  Stored { ended, is_filling }
 }
 
 // The windows have to be in order and apart.
 pub fn Bank.gather(self, windows: [Span]) -> Fragment {
-  Fragment {
-    hits: @rings.gather(windows),
-    blind_sensors: windows.map(window => @rings.blind_in(window)),
-  }
+  Fragment { hits: @rings.gather(windows), has_blind_spans: @rings.has_blind_spans }
+}
+
+// Returns the sensors that may have lost hits in each window.
+pub fn Bank.blind_in(self, windows: [Span]) -> List<List<SensorId>> {
+  windows.map(window => @rings.blind_in(window))
 }
 
 pub fn Bank.tallies(self) -> List<Tally> { @rings.tallies() }
 
-// Builds the windows' events from each reader's fragment, in the readers' order.
-pub fn assemble(windows: [Window], fragments: [Fragment]) -> List<Event> {
-  var gathered = List<Hit>()
-  for fragment in fragments { gathered.extend(fragment.hits) }
-  hits = order.by_time(gathered)  // Ties stay in the sensors' order.
+// Events in the making, and the hits that have been copied for them.
+pub type Gathered { events: List<Event>, hits: List<Hit> = [] }
 
-  List.filled_by(windows.size, index => {
-    window = windows[index]
-    first = hits.partition_point(hit => hit.time < window.span.first)
-    end = hits.partition_point(hit => hit.time <= window.span.last)
-    var blind_sensors = List<SensorId>()
-    for fragment in fragments { blind_sensors.extend(fragment.blind_sensors[index]) }
-    Event {
+pub fn Gathered.new(windows: [Window]) -> Gathered {
+  Gathered {
+    events: windows.map(window => Event {
       number: window.number,
       window: window.span,
       triggers: window.triggers,
-      hits: copy hits[first..end],
-      blind_sensors,
-    }
-  })
+      hits: [],
+      blind_sensors: [],
+    }),
+  }
+}
+
+// Adds one reader's hits, and its blind sensors for each window if it has any. The readers have to
+// come in order.
+pub fn Gathered.add(edit self, hits: [Hit], blind_sensors: [List<SensorId>]) {
+  @hits.extend(hits)
+  for index, sensors in blind_sensors { @events[index].blind_sensors.extend(sensors) }
+}
+
+pub fn Gathered.finish(take self) -> List<Event> {
+  hits = order.by_time(@hits)  // Ties stay in the sensors' order.
+  for edit event in @events {
+    first = hits.partition_point(hit => hit.time < event.window.first)
+    end = hits.partition_point(hit => hit.time <= event.window.last)
+    event.hits = copy hits[first..end]
+  }
+
+  @events
 }

@@ -1,7 +1,12 @@
-// Where the threads meet. Readers leave summaries here, triggers pin windows, and builders pick
-// them up. Each method is one step under one lock, and wakes whoever it lets go on.
+// Where the threads meet. Readers leave summaries and fragments here, triggers pin windows, and
+// builders pick them up. Each method is one step under one lock.
+//
+// Waking a thread takes longer than storing a small batch, and so does a pass over the rings. So
+// while hits are pouring in, a trigger or builder is left to nap until it has a good amount to do.
+// Its nap is short, and if it finds nothing afterward, it sleeps until there's anything at all.
 
 import tasks { Notify }
+import ./bank { Fragment }
 import ./board { Board, Window }
 import ./hits { Hit, Span }
 
@@ -22,7 +27,20 @@ pub data Delivery { summaries: List<Frozen<List<Hit>>>, until: Int }
 // too long, and leave the other builders idle.
 const windows_at_once = 128
 
-pub type Assignment = build(List<Window>) | all_done
+// Windows that closed together, with the fragment of each reader that has handed one in.
+pub data Job { windows: List<Window>, fragments: List<Fragment?> }
+
+pub fn Job.spans(self) -> List<Span> { @windows.map(window => window.span) }
+
+// Asks a reader for its fragment of a job. It has the hits in its own core's cache, so it can copy
+// them much faster than a builder could.
+pub data Request { job: Int, spans: List<Span> }
+
+// What a reader does next. It either copies fragments, or releases the hits before a time and goes
+// on.
+pub type Order = copy_out(List<Request>) | release(Int)
+
+pub type Assignment = build(List<Job>) | sleep | all_done
 
 pub type Exchange {
   wakers: Wakers,
@@ -31,60 +49,152 @@ pub type Exchange {
   read_until: List<Int>,
   // For each trigger, the summaries that it hasn't taken. The triggers share one copy of each.
   inboxes: List<List<Frozen<List<Hit>>>>,
+  // The triggers are woken each time that the readers get this much further.
+  stride_ns: Int,
+  // How far the readers had got when they last were.
+  due_until: Int = 0,
+  is_trigger_asleep: Bool = false,
+  // The jobs that no builder has taken, and how many came before them.
+  jobs: Deque<Job> = Deque(),
+  taken: Int = 0,
+  // For each reader, the number of the first job that it hasn't been asked about.
+  next_request: List<Int>,
+  // The jobs before this number have waited long enough for the readers.
+  overdue: Int = 0,
+  is_builder_asleep: Bool = false,
 }
 
-pub fn Exchange.new(wakers: Wakers, reader_count: Size, lookbacks: [Int]) -> Exchange {
+pub fn Exchange.new(
+  wakers: Wakers,
+  reader_count: Size,
+  lookbacks: [Int],
+  max_lead_ns: Int,
+) -> Exchange {
   Exchange {
     wakers,
     board: Board(lookbacks),
     read_until: List.filled(reader_count, 0),
     inboxes: List.filled_by(lookbacks.size, _ => []),
+    // The rest of the lead lets the readers go on while a stride is searched and gathered.
+    stride_ns: max_lead_ns / 4,
+    next_request: List.filled(reader_count, 0),
   }
 }
 
-// Returns the time before which hits may be released, or none while any trigger or builder is still
-// short of `time`.
-pub fn Exchange.horizon_after(self, time: Int) -> Int? {
-  if @board.slowest() >= time { @board.horizon() } else { none }
+// Returns none if the reader has nothing to copy, and any trigger or builder is short of `time`.
+pub fn Exchange.order_for(edit self, reader: Int, time: Int) -> Order? {
+  (first, end) = (max(@next_request[reader], @taken), @taken + @jobs.size)
+  if first < end {
+    @next_request[reader] = end
+    return :copy_out(List.filled_by(end - first, k => Request {
+      job: first + k,
+      spans: @jobs[first + k - @taken].spans(),
+    }))
+  }
+
+  if @board.slowest() >= time { :release(@board.horizon()) } else { none }
+}
+
+// The fragment is dropped if a builder has stopped waiting for it.
+pub fn Exchange.hand_in(edit self, reader: Int, job: Int, take fragment: Fragment) {
+  if job < @taken { return }
+  @jobs[job - @taken].fragments[reader] = fragment
+  if @is_job_due() { @wakers.builders.wake_all() }
 }
 
 // Sends a summary to every trigger. The batch has to be in its rings already, since this can let a
 // window close.
-pub fn Exchange.post(edit self, reader: Int, summary: Frozen<List<Hit>>, until: Int) {
+pub fn Exchange.post(
+  edit self,
+  reader: Int,
+  summary: Frozen<List<Hit>>,
+  until: Int,
+  is_urgent: Bool,
+) {
   if not summary.is_empty() {
     for edit inbox in @inboxes { inbox.push(summary) }
   }
 
   before = @all_read_until()
   @read_until[reader] = until
-  if @all_read_until() > before { @wakers.triggers.wake_all() }
+  after = @all_read_until()
+  is_awaited = @is_trigger_asleep and after > before
+  if after > @due_until
+      and (is_urgent or is_awaited or after - @due_until >= @stride_ns or after == end_of_time) {
+    (@due_until, @is_trigger_asleep) = (after, false)
+    @wakers.triggers.wake_all()
+  }
 }
+
+// Whether a trigger should cut its nap short.
+pub fn Exchange.is_search_due(self, searched: Int) -> Bool { searched < @due_until }
 
 // Empties a trigger's inbox, or returns none while any reader has got no further than `searched`.
 pub fn Exchange.collect(edit self, trigger: Int, searched: Int) -> Delivery? {
   until = @all_read_until()
-  if until <= searched { return none }
+  if until <= searched {
+    @is_trigger_asleep = true
+    return none
+  }
+
   Delivery { summaries: replace(edit @inboxes[trigger], []), until }
 }
 
 pub fn Exchange.report(edit self, trigger: Int, spans: [Span], searched: Int) {
   // allow(slow-guard): one comparison for each window stops a late pin from spoiling an event.
   @board.report(trigger, spans, searched)
+  while @board.has_work() {
+    var windows = List<Window>()
+    while windows.size < windows_at_once and @board.assign() is some(window) {
+      windows.push(window)
+    }
+
+    @jobs.push_back(Job { windows, fragments: @read_until.map(_ => none) })
+  }
+
   @wakers.readers.wake_all()
-  if @board.has_work() or not @board.expects_work() { @wakers.builders.wake_all() }
+  if (@is_builder_asleep and not @jobs.is_empty()) or not @board.expects_work() {
+    @is_builder_asleep = false
+    @wakers.builders.wake_all()
+  }
 }
 
-// Returns none if the builder should wait.
-pub fn Exchange.assign(edit self) -> Assignment? {
-  var windows = List<Window>()
-  while windows.size < windows_at_once and @board.assign() is some(window) { windows.push(window) }
-  if not windows.is_empty() { return :build(windows) }
-  if @board.expects_work() { none } else { :all_done }
+// Whether a builder should cut its nap short.
+pub fn Exchange.is_job_due(self) -> Bool {
+  next = @jobs.first() else return not @board.expects_work()
+  @taken < @overdue or next.is_whole()
 }
 
-pub fn Exchange.unpin(edit self, windows: [Window]) {
-  for window in windows { @board.unpin(window.number) }
+// Whether a builder that found no job should get up. If not, it's woken by the next one.
+pub fn Exchange.can_get_up(edit self) -> Bool {
+  @is_builder_asleep = @jobs.is_empty() and @board.expects_work()
+  not @is_builder_asleep
+}
+
+// A builder calls this after its nap.
+pub fn Exchange.assign(edit self) -> Assignment {
+  if @jobs.is_empty() {
+    return if @board.expects_work() { :sleep } else { :all_done }
+  }
+
+  // A reader is held up, perhaps by its source, so builders copy from its rings themselves.
+  if not @is_job_due() { @overdue = @taken + @jobs.size }
+
+  var jobs = List<Job>(), room = windows_at_once
+  while @jobs.first() is some(next) and next.windows.size <= room and @is_job_due() {
+    room -= next.windows.size
+    jobs.push(@jobs.pop_front() else panic("there's a first job"))
+    @taken += 1
+  }
+
+  :build(jobs)
+}
+
+pub fn Exchange.unpin(edit self, numbers: [Int]) {
+  for number in numbers { @board.unpin(number) }
   @wakers.readers.wake_all()
 }
 
 fn Exchange.all_read_until(self) -> Int { @read_until.min() else end_of_time }
+
+fn Job.is_whole(self) -> Bool { @fragments.all(fragment => fragment is not none) }

@@ -43,7 +43,7 @@ pub type Rings {
   earlier_peaks: List<Int>,
   losses: List<Losses>,
   // Whether any of those has a blind span, which saves a visit to each.
-  has_blind_spans: Bool = false,
+  pub readonly has_blind_spans: Bool = false,
 }
 
 pub fn Rings.new(share: Share, capacity: Size) -> Rings {
@@ -195,6 +195,14 @@ pub fn Rings.blind_in(self, window: Span) -> List<SensorId> {
   }
 
   sensors
+}
+
+// Returns how many more hits the fullest ring can take.
+pub simd fn Rings.least_room(self) -> Int {
+  (tails, heads) = (@tails[..], @heads[..@tails.size])
+  var largest = 0
+  for ring in 0..tails.size { largest = max(largest, tails[ring] - heads[ring]) }
+  @capacity - largest
 }
 
 pub fn Rings.tallies(self) -> List<Tally> { List.filled_by(@count(), ring => @tally(ring)) }
