@@ -10,7 +10,7 @@ import tasks
 import ./stages/bank { Bank, Fragment, Gathered, Stored }
 import ./stages/exchange { Exchange, Job, Wakers, end_of_time }
 import ./stages/hits
-import ./stages/reader { Reader }
+import ./stages/reader
 import ./stages/rings
 import ./stages/trigger { Trigger }
 
@@ -89,7 +89,7 @@ pub Readout is Running {
   )
 
   with Banks = List.filled_by(@setup.readers, index => LockedBank {
-    bank: Bank(share_of(@setup, index), @setup.ring_size),
+    bank: Bank(share_of(@setup, index), @setup.ring_size, min_charge_of(@setup)),
   })
 }
 
@@ -146,6 +146,10 @@ fn Plan.wakers(self) -> Wakers { @wakers }
 
 locked port Plans = Plan { join, setup, wakers }
 
+fn min_charge_of(setup: Setup) -> u32 {
+  setup.triggers.map(rule => rule.min_charge).min() else panic("there's a trigger")
+}
+
 fn share_of(setup: Setup, index: Int) -> Share {
   Share {
     reader: index,
@@ -173,7 +177,7 @@ const nap = 500us
 // Each reader's rings have a lock of their own, which builders take only if the reader is held up
 // or has lost hits.
 port Banks {
-  store(index: Int, horizon: Int, batch: [Hit]) -> Stored
+  store(index: Int, horizon: Int, batch: [Hit], until: Int) -> Stored fails BadInput
   gather(index: Int, windows: [Span]) -> Fragment
   blind_in(index: Int, windows: [Span]) -> List<List<SensorId>>
   tallies(index: Int) -> List<Tally>
@@ -182,8 +186,9 @@ port Banks {
 locked type LockedBank { bank: Bank }
 
 LockedBank is Banks {
-  fn store(edit self, _index: Int, horizon: Int, batch: [Hit]) -> Stored {
-    @bank.store(horizon, batch)
+  fn store(edit self, _index: Int, horizon: Int, batch: [Hit], until: Int) -> Stored
+      fails BadInput {
+    @bank.store(horizon, batch, until)
   }
 
   fn gather(self, _index: Int, windows: [Span]) -> Fragment { @bank.gather(windows) }
@@ -202,22 +207,22 @@ fn run_reader<E>(
   read: fn(edit List<Hit>) -> Time? fails E,
   on_blind: fn(BlindSpan) fails E,
 ) fails E | BadInput | tasks.CancelReason {
-  min_charge = setup.triggers.map(rule => rule.min_charge).min() else panic("there's a trigger")
-  var checker = Reader(share, min_charge), batch = List<Hit>()
-  while checker.until < end_of_time {
-    must_reach = checker.until - setup.max_lead_ns
+  var batch = List<Hit>(), until = 0
+  while until < end_of_time {
+    must_reach = until - setup.max_lead_ns
     batch.clear()
     until = if read(edit batch) is some(time) { Int(time) } else { end_of_time }
-    summary = Frozen.of(checker.summarize(batch, until))
 
-    stored = Banks.store(share.reader, horizon_after(wakers, share.reader, must_reach), batch)
-    Meeting.post(share.reader, summary, until, stored.is_filling)
+    var stored =
+      Banks.store(share.reader, horizon_after(wakers, share.reader, must_reach), batch, until)
+    stored.bright.sort_by_int(hit => hit.time)
+    Meeting.post(share.reader, Frozen.of(take stored.bright), until, stored.is_filling)
     for span in stored.ended { on_blind(span) }
   }
 
   // The last blind spans can be reported once the last event has been gathered.
   horizon = horizon_after(wakers, share.reader, end_of_time)
-  for span in Banks.store(share.reader, horizon, []).ended { on_blind(span) }
+  for span in Banks.store(share.reader, horizon, [], until).ended { on_blind(span) }
 }
 
 // Hands in the fragments that a reader is asked for, until every trigger and builder has reached

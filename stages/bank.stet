@@ -3,7 +3,7 @@
 import ./board { Window }
 import ./hits { BlindSpan, Hit, SensorId, Span }
 import ./order
-import ./reader { Share }
+import ./reader { BadInput, Share }
 import ./rings { Rings, Tally }
 
 // What one reader's rings hold of some windows.
@@ -26,35 +26,57 @@ pub fn Event.is_complete(self) -> Bool { @blind_sensors.is_empty() }
 
 // What came of storing a batch.
 pub data Stored {
+  // The hits that are bright enough for a trigger. That includes any that didn't fit in their
+  // rings, so that a burst in blind time is still seen.
+  bright: List<Hit>,
   ended: List<BlindSpan>,  // The blind spans that ended before the horizon.
   is_filling: Bool,        // The rings need a release sooner than the lead alone would bring one.
 }
 
 pub type Bank {
+  share: Share,
   rings: Rings,
+  // The least charge that any trigger looks at.
+  min_charge: u32,
+  // Every hit from before this time has been read.
+  until: Int = 0,
   horizon: Int = 0,
   // The fullest ring's room at the last release, or when the bank last said that it was filling.
   earlier_room: Int,
 }
 
-pub fn Bank.new(share: Share, ring_size: Size) -> Bank {
-  Bank { rings: Rings(share, ring_size), earlier_room: ring_size }
+pub fn Bank.new(share: Share, ring_size: Size, min_charge: u32) -> Bank {
+  Bank { share, rings: Rings(share, ring_size), min_charge, earlier_room: ring_size }
 }
 
-// Frees what's before `horizon` in every ring, and stores a batch that a Reader has checked.
-pub fn Bank.store(edit self, horizon: Int, hits: [Hit]) -> Stored {
-  var ended = List<BlindSpan>()
+// Frees what's before `horizon` in every ring, and stores a batch that ends at `until`. None of a
+// bad batch is stored.
+pub fn Bank.store(edit self, horizon: Int, hits: [Hit], until: Int) -> Stored fails BadInput {
+  var ended = List<BlindSpan>(), bright = List<Hit>()
   if horizon > @horizon {
     ended = @rings.release(horizon)
     (@horizon, @earlier_room) = (horizon, @rings.least_room())
   }
 
-  for hit in hits { @rings.push(hit) }
+  bright.reserve(hits.size / 32)
+  count = @rings.store_quickly(hits, @until, until, @min_charge, edit bright)
+  if count < hits.size or until < @until {
+    reader.check(@share, hits, @until, until) catch problem {
+      @rings.take_back(hits[..count])
+      fail problem
+    }
 
+    for hit in hits[count..] {
+      @rings.push(hit)
+      if hit.charge >= @min_charge { bright.push(hit) }
+    }
+  }
+
+  @until = until
   room = @rings.least_room()
   is_filling = 2 * room <= @earlier_room
   if is_filling { @earlier_room = room }
-  Stored { ended, is_filling }
+  Stored { bright, ended, is_filling }
 }
 
 // The windows have to be in order and apart.

@@ -1,11 +1,13 @@
-fn hit(sensor: u32, time: Int) -> Hit { Hit { time, sensor, charge: 1 } }
+import random
+
+fn hit(sensor: u32, time: Int, charge: u32 = 1) -> Hit { Hit { time, sensor, charge } }
 
 // Two readers with two sensors each. Sensor 3 has lost its hit at time 14.
 fn filled_banks() -> List<Bank> {
-  var low = Bank(Share { reader: 0, first: 0, end: 2 }, 2)
-  var high = Bank(Share { reader: 1, first: 2, end: 4 }, 2)
-  _ = low.store(0, [hit(1, 11), hit(0, 9), hit(0, 12)])
-  _ = high.store(0, [hit(3, 10), hit(2, 11), hit(3, 13), hit(3, 14)])
+  var low = Bank(Share { reader: 0, first: 0, end: 2 }, 2, 3)
+  var high = Bank(Share { reader: 1, first: 2, end: 4 }, 2, 3)
+  _ = low.store(0, [hit(1, 11), hit(0, 9), hit(0, 12)], 15)
+  _ = high.store(0, [hit(3, 10), hit(2, 11), hit(3, 13), hit(3, 14)], 15)
   [low, high]
 }
 
@@ -37,15 +39,100 @@ test "windows that are gathered together each get their own hits and blind senso
 
 test "a release reaches every ring, and reports the blind spans that it passes" {
   var bank = copy filled_banks()[1]
-  expect bank.store(15, []).ended
+  expect bank.store(15, [], 15).ended
     == [BlindSpan { sensor: 3, span: Span { first: 14, last: 14 }, lost: 1 }]
   expect bank.gather([Span { first: 0, last: 99 }]) == Fragment { hits: [], has_blind_spans: false }
   expect bank.tallies().map(tally => (tally.stored, tally.lost)) == [(1, 0), (2, 1)]
 }
 
 test "a bank says that it's filling each time that its fullest ring's room halves" {
-  var bank = Bank(Share { reader: 0, first: 0, end: 2 }, 8)
-  answers = List.filled_by(9, time => bank.store(0, [hit(1, time)]).is_filling)
+  var bank = Bank(Share { reader: 0, first: 0, end: 2 }, 8, 3)
+  answers = List.filled_by(9, time => bank.store(0, [hit(1, time)], time + 1).is_filling)
   expect answers == [false, false, false, true, false, true, true, true, true]
-  expect not bank.store(9, [hit(1, 9)]).is_filling
+  expect not bank.store(9, [hit(1, 9)], 10).is_filling
+}
+
+// It has sensors 4 and 5, and has read up to time 100.
+fn started_bank() -> Bank {
+  var bank = Bank(Share { reader: 1, first: 4, end: 6 }, 8, 3)
+  _ = bank.store(0, [], 100)
+  bank
+}
+
+test "a summary has just the bright hits" {
+  var bank = started_bank()
+  hits = [hit(5, 199, 3), hit(4, 100, 2), hit(4, 100, 9)]
+  expect bank.store(0, hits, 200).bright == [hit(5, 199, 3), hit(4, 100, 9)]
+  expect bank.store(0, [], 200).bright.is_empty()
+}
+
+test "another reader's sensor is refused" {
+  var bank = started_bank()
+  expect bank.store(0, [hit(each(3, 6), 150)], 200) fails :wrong_sensor(_)
+}
+
+test "a hit outside its batch's time is refused" {
+  var bank = started_bank()
+  expect bank.store(0, [hit(4, each(99, 200))], 200) fails :outside_batch(_)
+}
+
+test "time can't go back, for a sensor or for a reader" {
+  var bank = started_bank()
+  expect bank.store(0, [], 99) fails :time_went_back(99)
+  expect bank.store(0, [hit(4, 151), hit(4, 150)], 200) fails :out_of_order(_)
+}
+
+// Makes a batch for sensors 4 to 6, in time order or by sensor. Now and then a hit is too bright
+// for a slot, or is spoiled.
+fn any_batch(edit rng: random.Rng, since: Int, until: Int) -> List<Hit> {
+  var hits = List.filled_by(rng.below(40), _ => {
+    charge = if rng.chance(0.01) { 255 + rng.below(2) } else { rng.below(4) }
+    hit(u32(4 + rng.below(3)), since + rng.below(until - since), u32(charge))
+  })
+
+  hits.sort_by(one => one.time)
+  if rng.chance(0.5) { hits.sort_by(one => one.sensor) }
+  if not hits.is_empty() and rng.chance(0.3) {
+    edit spoiled = hits[rng.below(hits.size)]
+    match rng.below(3) {
+      0 => spoiled.sensor = u32(3 + rng.below(5))
+      1 => spoiled.time = if rng.chance(0.5) { max(since - 1, 0) } else { until }
+      else => spoiled.time = since + rng.below(until - since)
+    }
+  }
+
+  hits
+}
+
+test "a bank stores and refuses just what a check and a push of each hit would" (seed: Int) {
+  var rng = random.new(seed)
+  (share, ring_size) = (Share { reader: 1, first: 4, end: 7 }, 1 + rng.below(40))
+  min_charge = u32(if rng.chance(0.8) { rng.below(4) } else { 255 + rng.below(3) })
+  var bank = Bank(share, ring_size, min_charge), plain = Rings(share, ring_size)
+  var since = 0, horizon = 0
+  for _ in 0..10 {
+    until = since + 1 + rng.below(if rng.chance(0.1) { 30_000_000 } else { 60 })
+    hits = any_batch(edit rng, since, until)
+    horizon = max(horizon, since - rng.below(40))
+    ended = plain.release(horizon)
+
+    var problem: BadInput? = none
+    reader.check(share, hits, since, until) catch found { problem = found }
+    if problem is some(expected) {
+      _ = bank.store(horizon, hits, until) catch found {
+        expect found == expected
+        problem = none
+      }
+
+      expect problem is none
+    } else {
+      stored = bank.store(horizon, hits, until)
+      for one in hits { plain.push(one) }
+      expect stored.bright == hits.filter(one => one.charge >= min_charge) and stored.ended == ended
+      since = until
+    }
+
+    always = [Span { first: 0, last: 1 << 40 }]
+    expect bank.gather(always).hits == plain.gather(always) and bank.tallies() == plain.tallies()
+  }
 }

@@ -1,4 +1,4 @@
-// What a reader does with a batch of hits before it takes any lock: checks it, and sums it up.
+// What a reader's source has to give it.
 
 import ./hits { Hit, SensorId }
 
@@ -25,36 +25,15 @@ pub BadInput is Shown {
 
 fn describe(hit: Hit) -> Text { "the hit on sensor {hit.sensor} at {hit.time} ns" }
 
-pub type Reader {
-  first: SensorId,
-  // The time of each sensor's latest hit.
-  latest: List<Int>,
-  // The least charge that any trigger looks at.
-  min_charge: u32,
-  // Every hit from before this time has been read.
-  pub readonly until: Int = 0,
-}
+// Checks a batch that covers the time `since..until`.
+pub fn check(share: Share, hits: [Hit], since: Int, until: Int) fails BadInput {
+  if until < since { fail :time_went_back(until) }
 
-pub fn Reader.new(share: Share, min_charge: u32) -> Reader {
-  Reader { first: share.first, latest: List.filled(Int(share.end - share.first), 0), min_charge }
-}
-
-// Checks a batch that ends at `until`, and returns the hits that are bright enough for a trigger,
-// in time order. That includes any that won't fit in their rings, so that a burst in blind time is
-// still seen.
-pub fn Reader.summarize(edit self, hits: [Hit], until: Int) -> List<Hit> fails BadInput {
-  if until < @until { fail :time_went_back(until) }
-
-  var summary = List<Hit>()
+  var latest_times = List.filled(Int(share.end - share.first), since)
   for hit in hits {
-    edit latest = @latest.get(Int(hit.sensor) - Int(@first)) else fail :wrong_sensor(hit)
-    if not (@until <= hit.time < until) { fail :outside_batch(hit) }
+    edit latest = latest_times.get(Int(hit.sensor) - Int(share.first)) else fail :wrong_sensor(hit)
+    if not (since <= hit.time < until) { fail :outside_batch(hit) }
     if hit.time < latest { fail :out_of_order(hit) }
     latest = hit.time
-    if hit.charge >= @min_charge { summary.push(hit) }
   }
-
-  summary.sort_by_int(hit => hit.time)
-  @until = until
-  summary
 }

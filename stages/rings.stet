@@ -4,6 +4,9 @@
 // horizon. While any hit isn't, the rings are "wide", and keep the other bits of every hit in a
 // second list.
 
+part quick_store
+
+import hint
 import masks
 import ./hits { BlindSpan, Hit, SensorId, Span }
 import ./losses { Losses }
@@ -38,6 +41,10 @@ pub type Rings {
   // For each ring, its tail less its size. That's the slot of its oldest hit, less `capacity` if
   // the hits wrap around.
   heads: List<Int>,
+  // For each ring, the tail at which it will be full or have to wrap around.
+  stops: List<Int>,
+  // For each ring, the time of its latest hit in the batch that is being stored.
+  latest: List<Int>,
   // The totals are worked out from these, so that storing a hit has nothing to count.
   released: List<Int>,
   earlier_peaks: List<Int>,
@@ -60,7 +67,9 @@ pub fn Rings.new(share: Share, capacity: Size) -> Rings {
     slots: List.filled(count * capacity + block_size, u32(0)),
     tails: heads,
     heads,
+    stops: List.filled_by(count, ring => (ring + 1) * capacity),
     released: List.filled(count, 0),
+    latest: List.filled(count, 0),
     earlier_peaks: List.filled(count, 0),
     losses: List.filled(count, Losses()),
   }
@@ -87,12 +96,7 @@ pub inline fn Rings.push(edit self, hit: Hit) {
   }
 
   ring = Int(hit.sensor) - Int(@first)
-  if @size(ring) == @capacity { return @lose(ring, hit) }
-  if @tails[ring] == (ring + 1) * @capacity {
-    @tails[ring] -= @capacity
-    @heads[ring] -= @capacity
-  }
-
+  if not @make_room(ring) { return @lose(ring, hit) }
   if hit.charge >= charge_limit or not (0 <= hit.time - @horizon < time_limit) {
     if not @is_wide { @widen() }
     @latest_wide = max(@latest_wide, hit.time)
@@ -103,6 +107,22 @@ pub inline fn Rings.push(edit self, hit: Hit) {
   if @is_wide { @upper_bits[slot] = upper_bits_of(hit) }
   @tails[ring] = slot + 1
 }
+
+// Returns whether a ring can take a hit at its tail, after wrapping it around if it has to.
+inline fn Rings.make_room(edit self, ring: Int) -> Bool {
+  if @tails[ring] < @stops[ring] { return true }
+  if @size(ring) == @capacity { return false }
+  @turn(ring, -@capacity)
+  true
+}
+
+inline fn Rings.turn(edit self, ring: Int, slots: Int) {
+  @tails[ring] += slots
+  @heads[ring] += slots
+  @stops[ring] = @stop_of(ring)
+}
+
+inline fn Rings.stop_of(self, ring: Int) -> Int { min(@heads[ring], ring * @capacity) + @capacity }
 
 fn Rings.lose(edit self, ring: Int, hit: Hit) {
   @losses[ring].add(hit, @released[ring] + @capacity)
@@ -140,6 +160,7 @@ pub simd fn Rings.release(edit self, horizon: Int) -> List<BlindSpan> {
     @earlier_peaks[ring] = max(@earlier_peaks[ring], @size(ring))
     @heads[ring] += count
     @released[ring] += count
+    @stops[ring] = @stop_of(ring)
   }
 
   @horizon = max(@horizon, horizon)
@@ -297,11 +318,12 @@ spec fn Rings.is_sound(self) -> Bool {
   count = @count()
   @capacity >= 1
     and @slots.size == count * @capacity + block_size
-    and [@heads.size, @released.size, @earlier_peaks.size, @losses.size] == [count; 4]
+    and [@heads.size, @released.size, @earlier_peaks.size, @losses.size, @stops.size] == [count; 5]
     and (@upper_bits.size == @slots.size or (@upper_bits.is_empty() and not @is_wide))
     and every ring in 0..count {
       0 <= @tails[ring] - ring * @capacity <= @capacity
         and 0 <= @size(ring) <= @capacity
+        and @stops[ring] == @stop_of(ring)
         and @hits_in(ring).is_sorted_by(hit => hit.time)
     }
 }
