@@ -12,7 +12,7 @@ import ./stages/exchange { Exchange, Job, Wakers, end_of_time }
 import ./stages/hits
 import ./stages/reader
 import ./stages/rings
-import ./stages/trigger { Trigger }
+import ./stages/trigger { Summary, Trigger }
 
 pub type Time = hits.Time
 pub type SensorId = hits.SensorId
@@ -209,14 +209,18 @@ fn run_reader<E>(
 ) fails E | BadInput | tasks.CancelReason {
   var batch = List<Hit>(), until = 0
   while until < end_of_time {
-    must_reach = until - setup.max_lead_ns
+    since = until
     batch.clear()
     until = if read(edit batch) is some(time) { Int(time) } else { end_of_time }
 
-    var stored =
-      Banks.store(share.reader, horizon_after(wakers, share.reader, must_reach), batch, until)
-    stored.bright.sort_by_int(hit => hit.time)
-    Meeting.post(share.reader, Frozen.of(take stored.bright), until, stored.is_filling)
+    var stored = Banks.store(
+      share.reader,
+      horizon_after(wakers, share.reader, since - setup.max_lead_ns),
+      batch,
+      until,
+    )
+    summary = Summary { hits: Frozen.of(take stored.bright), since, until }
+    Meeting.post(share.reader, summary, stored.is_filling)
     for span in stored.ended { on_blind(span) }
   }
 
@@ -245,8 +249,8 @@ fn run_trigger(setup: Setup, wakers: Wakers, index: Int) {
   while searched < end_of_time {
     _ = wakers.triggers.wait_until(nap, () => Meeting.is_search_due(searched))
     delivery = wait_for(wakers.triggers, () => Meeting.collect(index, searched))
-    for summary in delivery.summaries { finder.add(summary) }
     searched = delivery.until
+    for summary in take delivery.summaries { finder.add(summary) }
     Meeting.report(index, finder.search(searched), searched)
   }
 }

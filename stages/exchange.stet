@@ -8,7 +8,8 @@
 import tasks { Notify }
 import ./bank { Fragment }
 import ./board { Board, Window }
-import ./hits { Hit, Span }
+import ./hits { Span }
+import ./trigger { Summary }
 
 // How far a reader has read, or a trigger has searched, once its input has ended.
 pub const end_of_time = Int.max_value()
@@ -21,7 +22,7 @@ pub fn Wakers.new() -> Wakers {
 }
 
 // The summaries that a trigger hasn't seen, which complete the time before `until`.
-pub data Delivery { summaries: List<Frozen<List<Hit>>>, until: Int }
+pub data Delivery { summaries: List<Summary>, until: Int }
 
 // A builder gathers up to this many windows at once. More would keep readers from their rings for
 // too long, and leave the other builders idle.
@@ -48,7 +49,7 @@ pub type Exchange {
   // For each reader, the time before which it has stored and summed up every hit.
   read_until: List<Int>,
   // For each trigger, the summaries that it hasn't taken. The triggers share one copy of each.
-  inboxes: List<List<Frozen<List<Hit>>>>,
+  inboxes: List<List<Summary>>,
   // The triggers are woken each time that the readers get this much further.
   stride_ns: Int,
   // How far the readers had got when they last were.
@@ -104,19 +105,13 @@ pub fn Exchange.hand_in(edit self, reader: Int, job: Int, take fragment: Fragmen
 
 // Sends a summary to every trigger. The batch has to be in its rings already, since this can let a
 // window close.
-pub fn Exchange.post(
-  edit self,
-  reader: Int,
-  summary: Frozen<List<Hit>>,
-  until: Int,
-  is_urgent: Bool,
-) {
-  if not summary.is_empty() {
+pub fn Exchange.post(edit self, reader: Int, summary: Summary, is_urgent: Bool) {
+  if not summary.hits.is_empty() {
     for edit inbox in @inboxes { inbox.push(summary) }
   }
 
   before = @all_read_until()
-  @read_until[reader] = until
+  @read_until[reader] = summary.until
   after = @all_read_until()
   is_awaited = @is_trigger_asleep and after > before
   if after > @due_until

@@ -1,6 +1,7 @@
 // Looks for nearby sensors that fire together, and says which windows of time to keep.
 
 import ./hits { Hit, SensorId, Span }
+import ./order
 
 // Where a sensor is, in meters.
 pub data Position { x: F64, y: F64, z: F64 }
@@ -25,7 +26,19 @@ pub data Rule {
 // How long before a hit the window that it causes begins.
 pub fn Rule.lookback(self) -> Int { @within_ns + @before_ns }
 
-type Sensor { position: Position, fired_at: Int = 0, is_recent: Bool = false }
+// The bright hits of a batch that covers the time `since..until`, in any order.
+pub data Summary { hits: Frozen<List<Hit>>, since: Int, until: Int }
+
+type Sensor {
+  position: Position,
+  fired_at: Int = 0,
+  is_recent: Bool = false,
+  counted_in: Int = 0,  // The latest glance that counted it.
+}
+
+// A glance looks back over this many hits, and this many are taken for each try at a shortcut.
+const glance_size = 32
+const glances_at_once = 3
 
 pub type Trigger {
   rule: Rule,
@@ -33,47 +46,137 @@ pub type Trigger {
   // The sensors that have fired lately, each once. One that's too old stays until a search meets
   // it.
   recent: List<SensorId> = [],
-  // The summaries that go past the time that every reader has reached.
+  // The summaries that no search has reached.
   waiting: List<Summary> = [],
+  // What's left of those that a search ended in.
+  remainders: List<Remainder> = [],
+  glances: Int = 0,
 }
 
-type Summary { hits: Frozen<List<Hit>>, searched: Size = 0 }
+// Its hits are sorted, so that each short search needn't read them all again.
+type Remainder { hits: List<Hit>, searched: Size = 0 }
 
 pub fn Trigger.new(rule: Rule, positions: [Position]) -> Trigger {
   Trigger { rule, sensors: positions.map(position => Sensor { position }) }
 }
 
-// Takes a reader's bright hits, in time order, to be searched once every reader has got that far.
-pub fn Trigger.add(edit self, hits: Frozen<List<Hit>>) { @waiting.push(Summary { hits }) }
+// Takes a summary, to be searched once every reader has got that far.
+pub fn Trigger.add(edit self, take summary: Summary) { @waiting.push(summary) }
 
 // Searches the time before `until`, all of whose hits must have been added. Returns the windows to
 // keep, in order, with those that overlap already joined.
 pub fn Trigger.search(edit self, until: Int) -> List<Span> {
-  var ready = List<Hit>()
-  for edit summary in @waiting {
-    while summary.hits.get(summary.searched) is some(hit) and hit.time < until {
-      if hit.charge >= @rule.min_charge { ready.push(hit) }
-      summary.searched += 1
-    }
-  }
-
-  @waiting.retain(summary => summary.searched < summary.hits.size)
-  ready.sort_by_int(hit => hit.time)
-
   // Hits with the same time can be taken in any order, since the last of a group sees them all.
-  var windows = List<Span>()
-  for hit in ready {
-    @note(hit)
-    if not @fires_at(hit) { continue }
-    window = Span { first: max(hit.time - @rule.lookback(), 0), last: hit.time + @rule.after_ns }
+  hits = order.by_time(@take_before(until))
+  var windows = List<Span>(), index = 0, noted = 0, glanced = 0
+  while @next_crowded(hits, index) is some(crowded) {
+    @note_up_to(hits[noted..=crowded])
+    (index, noted) = (crowded + 1, crowded + 1)
+    if not @fires_at(hits[crowded]) { continue }
+
+    // A burst fires at most of its hits, but only the first and last of those matter.
+    var window = @window_at(hits[crowded])
+    if index >= glanced {
+      glanced = index
+      while glanced < hits.size and @window_at(hits[glanced]).first <= window.last { glanced += 1 }
+      if @find_late_firing(hits[..glanced], index) is some(late) {
+        window.last = @window_at(hits[late]).last
+        index = late + 1
+      }
+    }
+
     if edit windows.last() is some(latest) and window.first <= latest.last {
-      latest = Span { first: latest.first, last: window.last }
+      latest.last = window.last
     } else {
       windows.push(window)
     }
   }
 
+  @note_up_to(hits[noted..])
   windows
+}
+
+// Removes and returns the hits from before `until` that are bright enough for this trigger.
+fn Trigger.take_before(edit self, until: Int) -> List<Hit> {
+  min_charge = @rule.min_charge
+  var ready = List<Hit>()
+  for summary in @waiting {
+    if summary.until <= until {
+      for hit in summary.hits.value {
+        if hit.charge >= min_charge { ready.push(hit) }
+      }
+    } else if summary.since < until {
+      @remainders.push(Remainder {
+        hits: order.by_time(summary.hits.filter(hit => hit.charge >= min_charge)),
+      })
+    }
+  }
+
+  for edit remainder in @remainders {
+    left = remainder.hits[remainder.searched..]
+    count = left.partition_point(hit => hit.time < until)
+    ready.extend(left[..count])
+    remainder.searched += count
+  }
+
+  @waiting.retain(summary => summary.since >= until and summary.until > until)
+  @remainders.retain(remainder => remainder.searched < remainder.hits.size)
+  ready
+}
+
+fn Trigger.window_at(self, hit: Hit) -> Span {
+  Span { first: max(hit.time - @rule.lookback(), 0), last: hit.time + @rule.after_ns }
+}
+
+// Whether enough hits may have come just before this one for the trigger to fire. Most are alone.
+inline fn Trigger.is_crowded(self, hits: [Hit], index: Int) -> Bool {
+  earlier = hits.get(index - (@rule.min_sensors - 1)) else return true
+  hits[index].time - earlier.time <= @rule.within_ns
+}
+
+fn Trigger.next_crowded(self, hits: [Hit], from: Int) -> Int? {
+  for index in from..hits.size {
+    if @is_crowded(hits, index) { return index }
+  }
+
+  none
+}
+
+// Looks at the last few hits from `from` on for one that's sure to fire the trigger.
+fn Trigger.find_late_firing(edit self, hits: [Hit], from: Int) -> Int? {
+  var glances_left = glances_at_once
+  for index in reverse from..hits.size {
+    if not @is_crowded(hits, index) { continue }
+    if @fires_at_a_glance(hits[..=index]) { return index }
+    glances_left -= 1
+    if glances_left == 0 { break }
+  }
+
+  none
+}
+
+// Returns true only if the trigger fires at the last of these hits, but may miss that it does.
+fn Trigger.fires_at_a_glance(edit self, hits: [Hit]) -> Bool {
+  center = hits[hits.size - 1]
+  @glances += 1
+  var count = 0
+  for hit in reverse hits.last_items(glance_size) {
+    if hit.time < center.time - @rule.within_ns { break }
+    count += Int(
+      (@sensors[hit.sensor].counted_in != @glances) & @are_near(center.sensor, hit.sensor)
+    )
+    @sensors[hit.sensor].counted_in = @glances
+    if count == @rule.min_sensors { return true }
+  }
+
+  false
+}
+
+// Notes those of the hits that can still count at the last one's time.
+fn Trigger.note_up_to(edit self, hits: [Hit]) {
+  last = hits.last() else return
+  too_old = hits.find_last_where(hit => hit.time < last.time - @rule.within_ns) else -1
+  for hit in hits[too_old + 1..] { @note(hit) }
 }
 
 fn Trigger.note(edit self, hit: Hit) {
@@ -85,6 +188,7 @@ fn Trigger.note(edit self, hit: Hit) {
 }
 
 fn Trigger.fires_at(edit self, hit: Hit) -> Bool {
+  if @recent.size < @rule.min_sensors { return false }
   since = hit.time - @rule.within_ns
   if @is_center(hit.sensor, since) { return true }
 

@@ -1,3 +1,4 @@
+import random
 import ./plain
 
 const triple = Rule {
@@ -9,10 +10,19 @@ const triple = Rule {
   after_ns: 7,
 }
 
+fn summary_of(hits: [Hit]) -> Summary {
+  times = hits.map(hit => Int(hit.time))
+  Summary {
+    hits: Frozen.of(hits.reversed()),
+    since: times.min() else 0,
+    until: (times.max() else 0) + 1,
+  }
+}
+
 // Each flash is a sensor and a time.
 fn windows_of(flashes: [(u32, Int)], charge: u32 = 2) -> List<(Int, Int)> {
   var trigger = Trigger(triple, plain.line_of(8))
-  trigger.add(Frozen.of(flashes.map(((sensor, time)) => Hit { time, sensor, charge })))
+  trigger.add(summary_of(flashes.map(((sensor, time)) => Hit { time, sensor, charge })))
   trigger.search(1000).map(window => (window.first, window.last))
 }
 
@@ -39,14 +49,14 @@ test "a window doesn't begin before time 0" {
 test "a long summary isn't read again by each short search" {
   count = 200_000
   var trigger = Trigger(triple, plain.line_of(3)), found = 0
-  trigger.add(Frozen.of(List.filled_by(count, time => Hit {
+  trigger.add(summary_of(List.filled_by(count, time => Hit {
     time,
     sensor: u32(time % 3),
     charge: 2,
   })))
 
   for until in 1..=count { found += trigger.search(until).size }
-  expect found == count - 2 and trigger.waiting.is_empty()
+  expect found == count - 2 and trigger.waiting.is_empty() and trigger.remainders.is_empty()
 }
 
 type Small = Int where 0 <= it <= 5
@@ -73,10 +83,41 @@ test "a trigger agrees with the plain one, however its input is cut up" (
     time += flash.delay
     hit = Hit { time, sensor: u32(flash.sensor), charge: u32(flash.charge) }
     hits.push(hit)
-    trigger.add(Frozen.of([hit].list()))
+    trigger.add(summary_of([hit].list()))
     if flash.is_searched { windows.append(trigger.search(time)) }
   }
 
   windows.append(trigger.search(time + 1))
   expect plain.merged(windows) == plain.merged(plain.pins(rule, positions, hits))
+}
+
+test "a trigger agrees with the plain one on long bursts, in summaries that overlap" (seed: Int) {
+  var rng = random.new(seed), time = 0
+  rule = Rule {
+    min_sensors: 1 + rng.below(6),
+    radius: 10.0 * F64(rng.below(5)),
+    within_ns: rng.below(25),
+    min_charge: u32(rng.below(2)),
+    before_ns: rng.below(10),
+    after_ns: rng.below(10),
+  }
+
+  hits = List.filled_by(120, _ => {
+    time += rng.below(if rng.chance(0.1) { 40 } else { 2 })
+    Hit { time, sensor: u32(rng.below(12)), charge: u32(rng.below(4)) }
+  })
+
+  var trigger = Trigger(rule, plain.line_of(12)), windows = List<Span>(), until = 0
+  for reader in 0..3 {
+    for batch in hits.filter(hit => hit.sensor % 3 == reader).chunks(1 + rng.below(30)) {
+      trigger.add(summary_of(batch))
+    }
+  }
+
+  while until <= time {
+    until += 1 + rng.below(150)
+    windows.append(trigger.search(until))
+  }
+
+  expect plain.merged(windows) == plain.merged(plain.pins(rule, plain.line_of(12), hits))
 }
