@@ -8,7 +8,7 @@ pub module
 
 import tasks
 import ./stages/bank { Bank, Fragment, Gathered, Stored }
-import ./stages/exchange { Exchange, Job, Wakers, end_of_time }
+import ./stages/exchange { Clearance, Exchange, Job, Wakers, end_of_time }
 import ./stages/hits
 import ./stages/reader
 import ./stages/rings
@@ -174,10 +174,13 @@ locked port Meeting = Exchange {
 // The longest that a trigger or builder leaves work waiting, in the hope of more.
 const nap = 500us
 
-// Each reader's rings have a lock of their own, which builders take only if the reader is held up
-// or has lost hits.
+// Each reader's rings have a lock of their own, which other threads take only if the reader is held
+// up or has lost hits.
 port Banks {
-  store(index: Int, horizon: Int, batch: [Hit], until: Int) -> Stored fails BadInput
+  store(index: Int, horizon: Int, batch: [Hit], until: Int, summary_due: Int) -> Stored
+    fails BadInput
+
+  fetch_summary(index: Int) -> Summary?
   gather(index: Int, windows: [Span]) -> Fragment
   blind_in(index: Int, windows: [Span]) -> List<List<SensorId>>
   tallies(index: Int) -> List<Tally>
@@ -186,10 +189,18 @@ port Banks {
 locked type LockedBank { bank: Bank }
 
 LockedBank is Banks {
-  fn store(edit self, _index: Int, horizon: Int, batch: [Hit], until: Int) -> Stored
-      fails BadInput {
-    @bank.store(horizon, batch, until)
+  fn store(
+    edit self,
+    _index: Int,
+    horizon: Int,
+    batch: [Hit],
+    until: Int,
+    summary_due: Int,
+  ) -> Stored fails BadInput {
+    @bank.store(horizon, batch, until, summary_due)
   }
+
+  fn fetch_summary(edit self, _index: Int) -> Summary? { @bank.fetch_summary() }
 
   fn gather(self, _index: Int, windows: [Span]) -> Fragment { @bank.gather(windows) }
 
@@ -207,34 +218,39 @@ fn run_reader<E>(
   read: fn(edit List<Hit>) -> Time? fails E,
   on_blind: fn(BlindSpan) fails E,
 ) fails E | BadInput | tasks.CancelReason {
-  var batch = List<Hit>(), until = 0
+  var batch = List<Hit>(), until = 0, summary_due = 0, clearance: Clearance? = none
   while until < end_of_time {
     since = until
     batch.clear()
     until = if read(edit batch) is some(time) { Int(time) } else { end_of_time }
+    if tasks.cancel_reason() is some(reason) { fail reason }
 
-    var stored = Banks.store(
-      share.reader,
-      horizon_after(wakers, share.reader, since - setup.max_lead_ns),
-      batch,
-      until,
-    )
-    summary = Summary { hits: Frozen.of(take stored.bright), since, until }
-    Meeting.post(share.reader, summary, stored.is_filling)
+    // All the readers compete for the meeting's lock, so each goes there only once in a sixteenth
+    // of the lead, and just before it would be too far ahead.
+    cleared = clearance else wait_for_clearance(wakers, share.reader, since - setup.max_lead_ns)
+    if clearance is none {
+      summary_due =
+        min(since + setup.max_lead_ns / 16, min(cleared.slowest, since) + setup.max_lead_ns + 1)
+      clearance = cleared
+    }
+
+    stored = Banks.store(share.reader, cleared.horizon, batch, until, summary_due)
+    if stored.summary is some(summary) { Meeting.post(share.reader, summary, stored.is_filling) }
+    if stored.summary is not none or until >= summary_due { clearance = none }
     for span in stored.ended { on_blind(span) }
   }
 
   // The last blind spans can be reported once the last event has been gathered.
-  horizon = horizon_after(wakers, share.reader, end_of_time)
-  for span in Banks.store(share.reader, horizon, [], until).ended { on_blind(span) }
+  horizon = wait_for_clearance(wakers, share.reader, end_of_time).horizon
+  for span in Banks.store(share.reader, horizon, [], until, until).ended { on_blind(span) }
 }
 
 // Hands in the fragments that a reader is asked for, until every trigger and builder has reached
-// `time`. Returns the time before which hits may then be released.
-fn horizon_after(wakers: Wakers, reader: Int, time: Int) -> Int {
+// `time`.
+fn wait_for_clearance(wakers: Wakers, reader: Int, time: Int) -> Clearance {
   loop {
     match wait_for(wakers.readers, () => Meeting.order_for(reader, time)) {
-      :release(horizon) => return horizon
+      :go_on(clearance) => return clearance
       :copy_out(requests) => {
         for request in requests {
           Meeting.hand_in(reader, request.job, Banks.gather(reader, request.spans))
@@ -247,7 +263,12 @@ fn horizon_after(wakers: Wakers, reader: Int, time: Int) -> Int {
 fn run_trigger(setup: Setup, wakers: Wakers, index: Int) {
   var finder = Trigger(setup.triggers[index], setup.sensors), searched = 0
   while searched < end_of_time {
-    _ = wakers.triggers.wait_until(nap, () => Meeting.is_search_due(searched))
+    if not wakers.triggers.wait_until(nap, () => Meeting.is_search_due(searched)) {
+      for reader in 0..setup.readers {
+        if Banks.fetch_summary(reader) is some(summary) { Meeting.post(reader, summary, true) }
+      }
+    }
+
     delivery = wait_for(wakers.triggers, () => Meeting.collect(index, searched))
     searched = delivery.until
     for summary in take delivery.summaries { finder.add(summary) }

@@ -5,6 +5,7 @@ import ./hits { BlindSpan, Hit, SensorId, Span }
 import ./order
 import ./reader { BadInput, Share }
 import ./rings { Rings, Tally }
+import ./trigger { Summary }
 
 // What one reader's rings hold of some windows.
 pub data Fragment {
@@ -26,9 +27,7 @@ pub fn Event.is_complete(self) -> Bool { @blind_sensors.is_empty() }
 
 // What came of storing a batch.
 pub data Stored {
-  // The hits that are bright enough for a trigger. That includes any that didn't fit in their
-  // rings, so that a burst in blind time is still seen.
-  bright: List<Hit>,
+  summary: Summary?,       // This covers every batch since the last one.
   ended: List<BlindSpan>,  // The blind spans that ended before the horizon.
   is_filling: Bool,        // The rings need a release sooner than the lead alone would bring one.
 }
@@ -40,9 +39,16 @@ pub type Bank {
   min_charge: u32,
   // Every hit from before this time has been read.
   until: Int = 0,
+  // The hits since `summed_until` that are bright enough for a trigger. That includes any that
+  // didn't fit in their rings, so that a burst in blind time is still seen.
+  bright: List<Hit> = [],
+  summed_until: Int = 0,
+  // Whether a trigger has come for a summary, and so is waiting for the next.
+  is_watched: Bool = false,
   horizon: Int = 0,
   // The fullest ring's room at the last release, or when the bank last said that it was filling.
   earlier_room: Int,
+  has_filled: Bool = false,  // Whether it has said so since the last release.
 }
 
 pub fn Bank.new(share: Share, ring_size: Size, min_charge: u32) -> Bank {
@@ -50,33 +56,58 @@ pub fn Bank.new(share: Share, ring_size: Size, min_charge: u32) -> Bank {
 }
 
 // Frees what's before `horizon` in every ring, and stores a batch that ends at `until`. None of a
-// bad batch is stored.
-pub fn Bank.store(edit self, horizon: Int, hits: [Hit], until: Int) -> Stored fails BadInput {
-  var ended = List<BlindSpan>(), bright = List<Hit>()
+// bad batch is stored. The summary is held back until `summary_due`, unless it's needed sooner.
+pub fn Bank.store(edit self, horizon: Int, hits: [Hit], until: Int, summary_due: Int) -> Stored
+    fails BadInput {
+  var ended = List<BlindSpan>()
   if horizon > @horizon {
     ended = @rings.release(horizon)
-    (@horizon, @earlier_room) = (horizon, @rings.least_room())
+    (@horizon, @earlier_room, @has_filled) = (horizon, @rings.least_room(), false)
   }
 
-  bright.reserve(hits.size / 32)
-  count = @rings.store_quickly(hits, @until, until, @min_charge, edit bright)
+  @add(hits, until)
+
+  room = @rings.least_room()
+  is_filling = 2 * room <= @earlier_room
+  if is_filling { (@earlier_room, @has_filled) = (room, true) }
+
+  summary = if until >= summary_due or @has_filled or @is_watched { @sum_up() } else { none }
+  if summary is not none { @is_watched = false }
+  Stored { summary, ended, is_filling }
+}
+
+fn Bank.add(edit self, hits: [Hit], until: Int) fails BadInput {
+  bright_count = @bright.size
+  count = @rings.store_quickly(hits, @until, until, @min_charge, edit @bright)
   if count < hits.size or until < @until {
     reader.check(@share, hits, @until, until) catch problem {
       @rings.take_back(hits[..count])
+      @bright.truncate(bright_count)
       fail problem
     }
 
     for hit in hits[count..] {
       @rings.push(hit)
-      if hit.charge >= @min_charge { bright.push(hit) }
+      if hit.charge >= @min_charge { @bright.push(hit) }
     }
   }
 
   @until = until
-  room = @rings.least_room()
-  is_filling = 2 * room <= @earlier_room
-  if is_filling { @earlier_room = room }
-  Stored { bright, ended, is_filling }
+}
+
+// Returns what has been held back, for a trigger that has waited long enough. The next batch that
+// moves time on won't be held back.
+pub fn Bank.fetch_summary(edit self) -> Summary? {
+  @is_watched = true
+  @sum_up()
+}
+
+fn Bank.sum_up(edit self) -> Summary? {
+  if @until == @summed_until { return none }
+  summary = Summary { hits: Frozen.of(copy @bright), since: @summed_until, until: @until }
+  @bright.clear()
+  @summed_until = @until
+  summary
 }
 
 // The windows have to be in order and apart.

@@ -6,8 +6,8 @@ fn hit(sensor: u32, time: Int, charge: u32 = 1) -> Hit { Hit { time, sensor, cha
 fn filled_banks() -> List<Bank> {
   var low = Bank(Share { reader: 0, first: 0, end: 2 }, 2, 3)
   var high = Bank(Share { reader: 1, first: 2, end: 4 }, 2, 3)
-  _ = low.store(0, [hit(1, 11), hit(0, 9), hit(0, 12)], 15)
-  _ = high.store(0, [hit(3, 10), hit(2, 11), hit(3, 13), hit(3, 14)], 15)
+  _ = low.store(0, [hit(1, 11), hit(0, 9), hit(0, 12)], 15, 0)
+  _ = high.store(0, [hit(3, 10), hit(2, 11), hit(3, 13), hit(3, 14)], 15, 0)
   [low, high]
 }
 
@@ -39,7 +39,7 @@ test "windows that are gathered together each get their own hits and blind senso
 
 test "a release reaches every ring, and reports the blind spans that it passes" {
   var bank = copy filled_banks()[1]
-  expect bank.store(15, [], 15).ended
+  expect bank.store(15, [], 15, 0).ended
     == [BlindSpan { sensor: 3, span: Span { first: 14, last: 14 }, lost: 1 }]
   expect bank.gather([Span { first: 0, last: 99 }]) == Fragment { hits: [], has_blind_spans: false }
   expect bank.tallies().map(tally => (tally.stored, tally.lost)) == [(1, 0), (2, 1)]
@@ -47,39 +47,52 @@ test "a release reaches every ring, and reports the blind spans that it passes" 
 
 test "a bank says that it's filling each time that its fullest ring's room halves" {
   var bank = Bank(Share { reader: 0, first: 0, end: 2 }, 8, 3)
-  answers = List.filled_by(9, time => bank.store(0, [hit(1, time)], time + 1).is_filling)
+  answers = List.filled_by(9, time => bank.store(0, [hit(1, time)], time + 1, 0).is_filling)
   expect answers == [false, false, false, true, false, true, true, true, true]
-  expect not bank.store(9, [hit(1, 9)], 10).is_filling
+  expect not bank.store(9, [hit(1, 9)], 10, 0).is_filling
 }
+
+fn Stored.bright(self) -> List<Hit> { (@summary else panic("a summary was due")).hits.value }
 
 // It has sensors 4 and 5, and has read up to time 100.
 fn started_bank() -> Bank {
   var bank = Bank(Share { reader: 1, first: 4, end: 6 }, 8, 3)
-  _ = bank.store(0, [], 100)
+  _ = bank.store(0, [], 100, 0)
   bank
 }
 
 test "a summary has just the bright hits" {
   var bank = started_bank()
   hits = [hit(5, 199, 3), hit(4, 100, 2), hit(4, 100, 9)]
-  expect bank.store(0, hits, 200).bright == [hit(5, 199, 3), hit(4, 100, 9)]
-  expect bank.store(0, [], 200).bright.is_empty()
+  expect bank.store(0, hits, 200, 0).bright() == [hit(5, 199, 3), hit(4, 100, 9)]
+  expect bank.store(0, [], 300, 0).bright().is_empty()
+}
+
+test "a summary is held back until it's due, or a trigger comes for it" {
+  var bank = started_bank()
+  expect bank.store(0, [hit(4, 100, 3)], 110, 120).summary is none
+  expect bank.store(0, [hit(5, 110, 3)], 120, 120).bright() == [hit(4, 100, 3), hit(5, 110, 3)]
+  expect bank.store(0, [], 130, 999).summary is none
+  expect bank.fetch_summary().map(summary => (summary.since, summary.until)) == (120, 130)
+  expect bank.store(0, [], 130, 999).summary is none
+  expect bank.store(0, [], 140, 999).summary is not none
+  expect bank.store(0, [], 150, 999).summary is none
 }
 
 test "another reader's sensor is refused" {
   var bank = started_bank()
-  expect bank.store(0, [hit(each(3, 6), 150)], 200) fails :wrong_sensor(_)
+  expect bank.store(0, [hit(each(3, 6), 150)], 200, 0) fails :wrong_sensor(_)
 }
 
 test "a hit outside its batch's time is refused" {
   var bank = started_bank()
-  expect bank.store(0, [hit(4, each(99, 200))], 200) fails :outside_batch(_)
+  expect bank.store(0, [hit(4, each(99, 200))], 200, 0) fails :outside_batch(_)
 }
 
 test "time can't go back, for a sensor or for a reader" {
   var bank = started_bank()
-  expect bank.store(0, [], 99) fails :time_went_back(99)
-  expect bank.store(0, [hit(4, 151), hit(4, 150)], 200) fails :out_of_order(_)
+  expect bank.store(0, [], 99, 0) fails :time_went_back(99)
+  expect bank.store(0, [hit(4, 151), hit(4, 150)], 200, 0) fails :out_of_order(_)
 }
 
 // Makes a batch for sensors 4 to 6, in time order or by sensor. Now and then a hit is too bright
@@ -119,16 +132,17 @@ test "a bank stores and refuses just what a check and a push of each hit would" 
     var problem: BadInput? = none
     reader.check(share, hits, since, until) catch found { problem = found }
     if problem is some(expected) {
-      _ = bank.store(horizon, hits, until) catch found {
+      _ = bank.store(horizon, hits, until, 0) catch found {
         expect found == expected
         problem = none
       }
 
       expect problem is none
     } else {
-      stored = bank.store(horizon, hits, until)
+      stored = bank.store(horizon, hits, until, 0)
       for one in hits { plain.push(one) }
-      expect stored.bright == hits.filter(one => one.charge >= min_charge) and stored.ended == ended
+      expect stored.bright() == hits.filter(one => one.charge >= min_charge)
+        and stored.ended == ended
       since = until
     }
 

@@ -37,17 +37,22 @@ pub fn Job.spans(self) -> List<Span> { @windows.map(window => window.span) }
 // them much faster than a builder could.
 pub data Request { job: Int, spans: List<Span> }
 
-// What a reader does next. It either copies fragments, or releases the hits before a time and goes
-// on.
-pub type Order = copy_out(List<Request>) | release(Int)
+// A reader may release the hits before `horizon`, and go on until it's a lead ahead of `slowest`.
+pub data Clearance { slowest: Int, horizon: Int }
+
+// What a reader does next.
+pub type Order = copy_out(List<Request>) | go_on(Clearance)
+
+// How much of a reader's time has been posted. A trigger that posts a summary for it can be
+// overtaken by the reader's next, so there may be a gap for a moment.
+type Posted { whole_until: Int = 0, furthest: Int = 0, length: Int = 0 }
 
 pub type Assignment = build(List<Job>) | sleep | all_done
 
 pub type Exchange {
   wakers: Wakers,
   board: Board,
-  // For each reader, the time before which it has stored and summed up every hit.
-  read_until: List<Int>,
+  posted: List<Posted>,
   // For each trigger, the summaries that it hasn't taken. The triggers share one copy of each.
   inboxes: List<List<Summary>>,
   // The triggers are woken each time that the readers get this much further.
@@ -74,7 +79,7 @@ pub fn Exchange.new(
   Exchange {
     wakers,
     board: Board(lookbacks),
-    read_until: List.filled(reader_count, 0),
+    posted: List.filled(reader_count, Posted {}),
     inboxes: List.filled_by(lookbacks.size, _ => []),
     // The rest of the lead lets the readers go on while a stride is searched and gathered.
     stride_ns: max_lead_ns / 4,
@@ -93,7 +98,8 @@ pub fn Exchange.order_for(edit self, reader: Int, time: Int) -> Order? {
     }))
   }
 
-  if @board.slowest() >= time { :release(@board.horizon()) } else { none }
+  slowest = @board.slowest()
+  if slowest >= time { :go_on(Clearance { slowest, horizon: @board.horizon() }) } else { none }
 }
 
 // The fragment is dropped if a builder has stopped waiting for it.
@@ -111,7 +117,11 @@ pub fn Exchange.post(edit self, reader: Int, summary: Summary, is_urgent: Bool) 
   }
 
   before = @all_read_until()
-  @read_until[reader] = summary.until
+  edit posted = @posted[reader]
+  posted.furthest = max(posted.furthest, summary.until)
+  posted.length += summary.until - summary.since
+  if posted.length == posted.furthest { posted.whole_until = posted.furthest }
+
   after = @all_read_until()
   is_awaited = @is_trigger_asleep and after > before
   if after > @due_until
@@ -144,7 +154,7 @@ pub fn Exchange.report(edit self, trigger: Int, spans: [Span], searched: Int) {
       windows.push(window)
     }
 
-    @jobs.push_back(Job { windows, fragments: @read_until.map(_ => none) })
+    @jobs.push_back(Job { windows, fragments: @posted.map(_ => none) })
   }
 
   @wakers.readers.wake_all()
@@ -190,6 +200,11 @@ pub fn Exchange.unpin(edit self, numbers: [Int]) {
   @wakers.readers.wake_all()
 }
 
-fn Exchange.all_read_until(self) -> Int { @read_until.min() else end_of_time }
+// Returns the time before which every hit has been stored and summed up.
+fn Exchange.all_read_until(self) -> Int {
+  var until = end_of_time
+  for posted in @posted { until = min(until, posted.whole_until) }
+  until
+}
 
 fn Job.is_whole(self) -> Bool { @fragments.all(fragment => fragment is not none) }

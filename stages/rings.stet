@@ -8,6 +8,7 @@ part quick_store
 
 import hint
 import masks
+import cpu/simd512
 import ./hits { BlindSpan, Hit, SensorId, Span }
 import ./losses { Losses }
 import ./reader { Share }
@@ -220,6 +221,7 @@ pub fn Rings.blind_in(self, window: Span) -> List<SensorId> {
 
 // Returns how many more hits the fullest ring can take.
 pub simd fn Rings.least_room(self) -> Int {
+  simd512.enable()
   (tails, heads) = (@tails[..], @heads[..@tails.size])
   var largest = 0
   for ring in 0..tails.size { largest = max(largest, tails[ring] - heads[ring]) }
