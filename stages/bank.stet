@@ -61,7 +61,7 @@ pub fn Bank.store(edit self, horizon: Int, hits: [Hit], until: Int, summary_due:
     fails BadInput {
   var ended = List<BlindSpan>()
   if horizon > @horizon {
-    ended = @rings.release(horizon)
+    ended = @rings.release(horizon, @until)
     (@horizon, @earlier_room, @has_filled) = (horizon, @rings.least_room(), false)
   }
 
@@ -112,7 +112,7 @@ fn Bank.sum_up(edit self) -> Summary? {
 
 // The windows have to be in order and apart.
 pub fn Bank.gather(self, windows: [Span]) -> Fragment {
-  Fragment { hits: @rings.gather(windows), has_blind_spans: @rings.has_blind_spans }
+  Fragment { hits: @rings.gather(windows, @until), has_blind_spans: @rings.has_blind_spans }
 }
 
 // Returns the sensors that may have lost hits in each window.

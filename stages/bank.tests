@@ -127,7 +127,7 @@ test "a bank stores and refuses just what a check and a push of each hit would" 
     until = since + 1 + rng.below(if rng.chance(0.1) { 30_000_000 } else { 60 })
     hits = any_batch(edit rng, since, until)
     horizon = max(horizon, since - rng.below(40))
-    ended = plain.release(horizon)
+    ended = plain.release(horizon, since)
 
     var problem: BadInput? = none
     reader.check(share, hits, since, until) catch found { problem = found }
@@ -147,6 +147,7 @@ test "a bank stores and refuses just what a check and a push of each hit would" 
     }
 
     always = [Span { first: 0, last: 1 << 40 }]
-    expect bank.gather(always).hits == plain.gather(always) and bank.tallies() == plain.tallies()
+    expect bank.gather(always).hits == plain.gather(always, since)
+      and bank.tallies() == plain.tallies()
   }
 }

@@ -17,6 +17,14 @@ import ./slots {
   within,
 }
 
+type Part = Int where 0 <= it <= 1024
+
+// How many hits early a guess is made, so that it's seldom late.
+const guess_margin = 28
+
+// How many slots there are in a cache line.
+const line_size = 16
+
 // What became of one sensor's hits. Each was either stored or lost.
 pub data Tally {
   stored: Int = 0,
@@ -146,8 +154,9 @@ fn Rings.widen(edit self) {
   @is_wide = true
 }
 
-// Frees the hits from before `horizon`, and returns the blind spans that ended before it.
-pub simd fn Rings.release(edit self, horizon: Int) -> List<BlindSpan> {
+// Frees the hits from before `horizon`, and returns the blind spans that ended before it. `now` is
+// about the time of the newest hits, and only affects the speed.
+pub simd fn Rings.release(edit self, horizon: Int, now: Int) -> List<BlindSpan> {
   // Just the hits from before the horizon go, and the rest are as they were.
   tested claim if (old self).is_sound() {
     @is_sound() and every ring in 0..@count() {
@@ -156,8 +165,10 @@ pub simd fn Rings.release(edit self, horizon: Int) -> List<BlindSpan> {
     }
   }
 
+  part = @part_before(horizon, now)
   for ring in 0..@count() {
-    count = @count_before(ring, horizon)
+    @prefetch(ring + 6, part, block_size / line_size + 1)
+    count = @count_before(ring, horizon, @start_near(ring, horizon, part))
     @earlier_peaks[ring] = max(@earlier_peaks[ring], @size(ring))
     @heads[ring] += count
     @released[ring] += count
@@ -177,8 +188,8 @@ pub simd fn Rings.release(edit self, horizon: Int) -> List<BlindSpan> {
 }
 
 // Returns the hits in some windows, ring by ring and oldest first, along with a few that are
-// outside them. The windows have to be in order.
-pub simd fn Rings.gather(self, windows: [Span]) -> List<Hit> {
+// outside them. The windows have to be in order. `now` is as for `release`.
+pub simd fn Rings.gather(self, windows: [Span], now: Int) -> List<Hit> {
   require not windows.is_empty()
   tested claim if @is_sound()
       and windows.is_sorted_by(window => window.first)
@@ -189,24 +200,37 @@ pub simd fn Rings.gather(self, windows: [Span]) -> List<Hit> {
 
   sieve = Sieve(windows)
   (first, last) = (windows[0].first, windows[windows.size - 1].last)
-  var found = List<Hit>()
+  first_part = @part_before(first, now)
+  lines = @lines_in(max(@part_before(last, now) - first_part, 0))
+  var picks = List<Pick>(), total = 0
   for ring in 0..@count() {
-    var index = @count_before(ring, first)
+    @prefetch(ring + 2, first_part, lines)
+    var index = @start_near(ring, first, first_part)
     while index < @size(ring) {
       (slot, count) = @block_at(ring, index)
-      var chosen = sieve.sift(@slots[slot..slot + block_size]) & low_bits(count)
-      while chosen != 0 {
-        found.push(@hit_in(ring, slot + masks.first_set_bit(chosen)))
-        chosen = masks.clear_first_set_bit(chosen)
-      }
+      chosen = sieve.sift(@slots[slot..slot + block_size]) & low_bits(count)
+      total += chosen.count_ones()
 
+      // Whether any are chosen is too hard to predict for a branch.
+      picks.push(Pick { ring, slot, chosen })
+      picks.truncate(picks.size - Int(chosen == 0))
       if @time_in(slot + count - 1) > last { break }
       index += count
     }
   }
 
-  found
+  var at = 0
+  List.filled_by(total, _ => {
+    edit pick = picks[at]
+    slot = pick.slot + masks.first_set_bit(pick.chosen)
+    pick.chosen = masks.clear_first_set_bit(pick.chosen)
+    at += Int(pick.chosen == 0)
+    @hit_in(pick.ring, slot)
+  })
 }
+
+// The slots of a block that got through a sieve, with a bit for each.
+data Pick { ring: Int, slot: Int, chosen: u64 }
 
 // Returns the sensors that may have lost hits in a window.
 pub fn Rings.blind_in(self, window: Span) -> List<SensorId> {
@@ -275,33 +299,69 @@ inline fn Rings.block_at(self, ring: Int, index: Int) -> (Int, Int) {
 
 inline fn low_bits(count: Int) -> u64 { u64.max_value() >> (64 - count) }
 
-// Returns how many of a ring's hits are from before `time`. It's usually few, so the search takes
-// doubling strides before it halves, and vector code counts the last block.
-inline fn Rings.count_before(self, ring: Int, time: Int) -> Int {
-  size = @size(ring)
-  var low = 0, high = min(block_size, size), stride = block_size
-  while high < size and @time_at(ring, high) < time {
-    low = high
-    high = min(high + stride, size)
-    if low >= 4 * stride { stride *= 2 }
+// Hits come at a steady rate, mostly, so a time's place in a ring can be guessed from the part of
+// the held time that's before it. This returns that part, in 1,024ths.
+fn Rings.part_before(self, time: Int, now: Int) -> Part {
+  if time <= @horizon { return 0 }
+  if time >= now { return 1024 }
+  Int(i128(time - @horizon) * 1024 / i128(now - @horizon))
+}
+
+// Returns an index that's likely to be a little before that part of a ring's hits.
+inline fn Rings.guess(self, ring: Int, part: Part) -> Int {
+  max(((@size(ring) * part) >> 10) - guess_margin, 0)
+}
+
+// Returns how many cache lines to prefetch for a part of an average ring. The processor sees for
+// itself that a longer stretch is being read.
+fn Rings.lines_in(self, part: Part) -> Int {
+  average = (@tails.sum() - @heads.sum()) / max(@count(), 1)
+  min((((average * part) >> 10) + block_size) / line_size, 16)
+}
+
+// Starts to load a ring's hits from some part on, since they have usually left the cache.
+inline fn Rings.prefetch(self, ring: Int, first: Part, lines: Int) {
+  if ring >= @count() { return }
+  slot = @slot_of(ring, @guess(ring, first))
+  for line in 0..lines { @slots.prefetch(slot + line_size * line) }
+}
+
+// Returns a count of a ring's hits that are all from before `time`, and leaves out no more than a
+// block of those that are.
+inline fn Rings.start_near(self, ring: Int, time: Int, part: Part) -> Int {
+  var low = 0, high = @size(ring)
+  guess = @guess(ring, part)
+  if guess > 0 {
+    if @time_at(ring, guess - 1) < time { low = guess } else { high = guess }
   }
 
-  length = time - @horizon
-  is_direct = not @is_wide and 0 <= length < time_limit
-  while high - low > if is_direct { block_size } else { 0 } {
-    middle = (low + high) / 2
-    if @time_at(ring, middle) < time { low = middle + 1 } else { high = middle }
-  }
-
-  while low < high {
-    (slot, count) = @block_at(ring, low)
-    early =
-      (within(@slots[slot..slot + block_size], @horizon, length) & low_bits(count)).count_ones()
-    low += early
-    if early < count { break }
+  var probe = low + block_size
+  while probe < high {
+    if @time_at(ring, probe) < time { low = probe + 1 } else { high = probe }
+    probe = low + max((high - low) / 2, block_size)
   }
 
   low
+}
+
+// Returns how many of a ring's hits are from before `time`, given that the first `known` are.
+inline fn Rings.count_before(self, ring: Int, time: Int, known: Int) -> Int {
+  var count = known
+  length = time - @horizon
+  if @is_wide or not (0 <= length < time_limit) {
+    while count < @size(ring) and @time_at(ring, count) < time { count += 1 }
+    return count
+  }
+
+  while count < @size(ring) {
+    (slot, held) = @block_at(ring, count)
+    early =
+      (within(@slots[slot..slot + block_size], @horizon, length) & low_bits(held)).count_ones()
+    count += early
+    if early < held { break }
+  }
+
+  count
 }
 
 // The claims above are written in these terms.

@@ -9,7 +9,7 @@ fn ring_with(capacity: Size, times: [Int]) -> Rings {
 }
 
 fn Rings.hits_between(self, first: Int, last: Int) -> List<Hit> {
-  @gather([Span { first, last }]).filter(hit => first <= hit.time <= last)
+  @gather([Span { first, last }], last).filter(hit => first <= hit.time <= last)
 }
 
 fn Rings.times_in(self, first: Int, last: Int) -> List<Int> {
@@ -32,15 +32,15 @@ test "a full ring keeps its old hits, and counts the new ones as lost" {
 
 test "a blind span is kept until the horizon has passed its end" {
   var ring = ring_with(1, [10, 30, 35]), ended = List<BlindSpan>()
-  ended += ring.release(35)
+  ended += ring.release(35, 0)
   expect ended.is_empty() and ring.blind_in(Span { first: 35, last: 40 }) == [7]
-  ended += ring.release(36)
+  ended += ring.release(36, 0)
   expect ended == [BlindSpan { sensor: 7, span: Span { first: 30, last: 35 }, lost: 2 }]
 }
 
 test "a nanosecond that two blind spans share is counted once" {
   var ring = ring_with(1, [10, 30]), ended = List<BlindSpan>()
-  ended += ring.release(11)
+  ended += ring.release(11, 0)
   ring.push(hit_at(30))
   ring.push(hit_at(30))
   expect ring.tally(0) == Tally { stored: 2, lost: 2, blind_ns: 1, peak: 1 }
@@ -60,7 +60,7 @@ test "a ring agrees with a plain list" (spare: Small, steps: List<Step>) {
       :push(delay) => [delay]
       :burst(count) => List.filled(count, 1)
       :release(age) => {
-        ended += ring.release(now - age)
+        ended += ring.release(now - age, now)
         held.retain(time => time >= now - age)
         []
       }
@@ -81,7 +81,7 @@ test "a ring agrees with a plain list" (spare: Small, steps: List<Step>) {
     expect ring.times_in(now / 2, now * 3 / 4) == held.filter(t => now / 2 <= t <= now * 3 / 4)
   }
 
-  ended += ring.release(now + 1)
+  ended += ring.release(now + 1, now)
   expect ended.map(run => (run.span.first, run.span.last, run.lost))
     == runs.map(run => (run[0], run[run.size - 1], run.size))
 
@@ -94,8 +94,8 @@ test "a ring agrees with a plain list" (spare: Small, steps: List<Step>) {
 const odd_delays = [0, 1, 700, time_limit / 2, time_limit - 1, time_limit, time_limit + 1, 1 << 50]
 const odd_charges: [u32; 8] = [0, 1, 1, 2, 255, 255, 256, 0xffff_ffff]
 
-type Pick = Int where 0 <= it < 8
-type WideStep = push(Pick, Pick, Bool) | release(Pick)
+type Choice = Int where 0 <= it < 8
+type WideStep = push(Choice, Choice, Bool) | release(Choice)
 
 test "hits come back whole, whatever their times and charges" (steps: List<WideStep>) {
   var rings = Rings(Share { reader: 0, first: 7, end: 9 }, 3), held = List<Hit>(), now = 0
@@ -108,7 +108,7 @@ test "hits come back whole, whatever their times and charges" (steps: List<WideS
         if held.count(other => other.sensor == hit.sensor) < 3 { held.push(hit) }
       }
       :release(age) => {
-        _ = rings.release(now - odd_delays[age])
+        _ = rings.release(now - odd_delays[age], now)
         held.retain(hit => hit.time >= now - odd_delays[age])
       }
     }
@@ -122,27 +122,31 @@ test "the rings are wide only until a hit that didn't fit has been released" {
   expect not rings.is_wide
   rings.push(Hit { time: time_limit - 1, sensor: 7, charge: 256 })
   rings.push(hit_at(time_limit + 9))
-  _ = rings.release(time_limit)
+  _ = rings.release(time_limit, 0)
   rings.push(hit_at(time_limit + 10))
   expect rings.is_wide
-  _ = rings.release(time_limit + 10)
+  _ = rings.release(time_limit + 10, 0)
   expect not rings.is_wide and rings.times_in(0, 1 << 40) == [time_limit + 10]
 }
 
 test "a ring of many blocks releases and gathers exactly, wherever it has wrapped" (
   counts: [u16; 3],
   cuts: [u8; 3],
+  pause_at: u8,
 ) {
   var ring = Rings(only_7, 700), held = List<Int>(), now = 0
   gap = each(300, 40_000)
   for round in 0..3 {
-    times = List.filled_by(Int(counts[round]) % (701 - held.size), index => now + index / 2 * gap)
+    times = List.filled_by(
+      Int(counts[round]) % (701 - held.size),
+      index => now + (index / 2 + Int(index >= pause_at) * 500) * gap,
+    )
     for time in times { ring.push(hit_at(time)) }
     held += times
     now = held.last() else now
     cut = held.get(held.size * Int(cuts[round]) / 255) else now + 1
     expect ring.times_in(cut, cut + 90 * gap) == held.filter(time => cut <= time <= cut + 90 * gap)
-    _ = ring.release(cut)
+    _ = ring.release(cut, now)
     held.retain(time => time >= cut)
     expect ring.times_in(0, now) == held
   }
