@@ -33,7 +33,6 @@ pub data Stored {
 }
 
 pub type Bank {
-  share: Share,
   rings: Rings,
   // The least charge that any trigger looks at.
   min_charge: u32,
@@ -52,7 +51,7 @@ pub type Bank {
 }
 
 pub fn Bank.new(share: Share, ring_size: Size, min_charge: u32) -> Bank {
-  Bank { share, rings: Rings(share, ring_size), min_charge, earlier_room: ring_size }
+  Bank { rings: Rings(share, ring_size), min_charge, earlier_room: ring_size }
 }
 
 // Frees what's before `horizon` in every ring, and stores a batch that ends at `until`. None of a
@@ -65,7 +64,8 @@ pub fn Bank.store(edit self, horizon: Int, hits: [Hit], until: Int, summary_due:
     (@horizon, @earlier_room, @has_filled) = (horizon, @rings.least_room(), false)
   }
 
-  @add(hits, until)
+  @rings.store(hits, @until, until, @min_charge, edit @bright)
+  @until = until
 
   room = @rings.least_room()
   is_filling = 2 * room <= @earlier_room
@@ -74,25 +74,6 @@ pub fn Bank.store(edit self, horizon: Int, hits: [Hit], until: Int, summary_due:
   summary = if until >= summary_due or @has_filled or @is_watched { @sum_up() } else { none }
   if summary is not none { @is_watched = false }
   Stored { summary, ended, is_filling }
-}
-
-fn Bank.add(edit self, hits: [Hit], until: Int) fails BadInput {
-  bright_count = @bright.size
-  count = @rings.store_quickly(hits, @until, until, @min_charge, edit @bright)
-  if count < hits.size or until < @until {
-    reader.check(@share, hits, @until, until) catch problem {
-      @rings.take_back(hits[..count])
-      @bright.truncate(bright_count)
-      fail problem
-    }
-
-    for hit in hits[count..] {
-      @rings.push(hit)
-      if hit.charge >= @min_charge { @bright.push(hit) }
-    }
-  }
-
-  @until = until
 }
 
 // Returns what has been held back, for a trigger that has waited long enough. The next batch that

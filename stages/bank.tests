@@ -95,16 +95,21 @@ test "time can't go back, for a sensor or for a reader" {
   expect bank.store(0, [hit(4, 151), hit(4, 150)], 200, 0) fails :out_of_order(_)
 }
 
-// Makes a batch for sensors 4 to 6, in time order or by sensor. Now and then a hit is too bright
-// for a slot, or is spoiled.
+// Makes a batch for sensors 4 to 6, in time order, by sensor or as from two cables. Now and then a
+// hit is too bright for a slot, or is spoiled.
 fn any_batch(edit rng: random.Rng, since: Int, until: Int) -> List<Hit> {
-  var hits = List.filled_by(rng.below(40), _ => {
+  var hits = List.filled_by(rng.below(if rng.chance(0.2) { 120 } else { 40 }), _ => {
     charge = if rng.chance(0.01) { 255 + rng.below(2) } else { rng.below(4) }
     hit(u32(4 + rng.below(3)), since + rng.below(until - since), u32(charge))
   })
 
   hits.sort_by(one => one.time)
-  if rng.chance(0.5) { hits.sort_by(one => one.sensor) }
+  match rng.below(5) {
+    0 | 1 => hits.sort_by(one => one.sensor)
+    2 => hits.sort_by(one => one.sensor % 2)
+    else => {}
+  }
+
   if not hits.is_empty() and rng.chance(0.3) {
     edit spoiled = hits[rng.below(hits.size)]
     match rng.below(3) {
@@ -119,7 +124,7 @@ fn any_batch(edit rng: random.Rng, since: Int, until: Int) -> List<Hit> {
 
 test "a bank stores and refuses just what a check and a push of each hit would" (seed: Int) {
   var rng = random.new(seed)
-  (share, ring_size) = (Share { reader: 1, first: 4, end: 7 }, 1 + rng.below(40))
+  (share, ring_size) = (Share { reader: 1, first: 4, end: 7 }, 1 + rng.below(70))
   min_charge = u32(if rng.chance(0.8) { rng.below(4) } else { 255 + rng.below(3) })
   var bank = Bank(share, ring_size, min_charge), plain = Rings(share, ring_size)
   var since = 0, horizon = 0

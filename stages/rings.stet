@@ -4,17 +4,17 @@
 // horizon. While any hit isn't, the rings are "wide", and keep the other bits of every hit in a
 // second list.
 
-part quick_store
+part batches
 
 import hint
 import masks
 import cpu/simd512
 import ./hits { BlindSpan, Hit, SensorId, Span }
 import ./losses { Losses }
-import ./reader { Share }
+import ./reader { BadInput, Share }
 import ./slots {
-  Sieve, block_size, charge_bits, charge_limit, lower_bits_of, time_bits, time_limit, upper_bits_of,
-  within,
+  Sieve, block_size, charge_bits, charge_limit, lower_bits_of, pack, time_bits, time_limit,
+  upper_bits_of, within,
 }
 
 type Part = Int where 0 <= it <= 1024
@@ -34,7 +34,7 @@ pub data Tally {
 }
 
 pub type Rings {
-  first: SensorId,
+  share: Share,
   capacity: Size,
   // The rings lie end to end. Spare slots after them let a whole block be read from anywhere.
   slots: List<u32>,
@@ -52,8 +52,6 @@ pub type Rings {
   heads: List<Int>,
   // For each ring, the tail at which it will be full or have to wrap around.
   stops: List<Int>,
-  // For each ring, the time of its latest hit in the batch that is being stored.
-  latest: List<Int>,
   // The totals are worked out from these, so that storing a hit has nothing to count.
   released: List<Int>,
   earlier_peaks: List<Int>,
@@ -71,24 +69,25 @@ pub fn Rings.new(share: Share, capacity: Size) -> Rings {
   // The rings begin at different slots, or else their tails would compete for a few cache lines.
   heads = List.filled_by(count, ring => ring * capacity + ring * 16 % capacity)
   Rings {
-    first: share.first,
+    share,
     capacity,
     slots: List.filled(count * capacity + block_size, u32(0)),
     tails: heads,
     heads,
     stops: List.filled_by(count, ring => (ring + 1) * capacity),
     released: List.filled(count, 0),
-    latest: List.filled(count, 0),
     earlier_peaks: List.filled(count, 0),
     losses: List.filled(count, Losses()),
   }
 }
 
+fn Rings.ring_of(self, hit: Hit) -> Int { Int(hit.sensor) - Int(@share.first) }
+
 fn Rings.count(self) -> Size { @tails.size }
 
 // Stores a hit, or counts it as lost if its ring is full. Each sensor's have to come in time order.
 pub inline fn Rings.push(edit self, hit: Hit) {
-  spec own = Int(hit.sensor) - Int(old @first)
+  spec own = (old self).ring_of(hit)
 
   tested claim if (old self).can_take(hit) {
     @is_sound() and @released == old @released and every ring in 0..@count() {
@@ -104,7 +103,7 @@ pub inline fn Rings.push(edit self, hit: Hit) {
     }
   }
 
-  ring = Int(hit.sensor) - Int(@first)
+  ring = @ring_of(hit)
   if not @make_room(ring) { return @lose(ring, hit) }
   if hit.charge >= charge_limit or not (0 <= hit.time - @horizon < time_limit) {
     if not @is_wide { @widen() }
@@ -237,7 +236,7 @@ pub fn Rings.blind_in(self, window: Span) -> List<SensorId> {
   var sensors = List<SensorId>()
   if not @has_blind_spans { return sensors }
   for ring, losses in @losses {
-    if losses.was_blind_in(window) { sensors.push(@first + u32(ring)) }
+    if losses.was_blind_in(window) { sensors.push(@share.first + u32(ring)) }
   }
 
   sensors
@@ -286,7 +285,7 @@ inline fn Rings.hit_in(self, ring: Int, slot: Int) -> Hit {
   high = if @is_wide { u32.wrap(@upper_bits[slot]) <<% charge_bits } else { 0 }
   Hit {
     time: @time_in(slot),
-    sensor: @first + u32(ring),
+    sensor: @share.first + u32(ring),
     charge: high | (@slots[slot] % charge_limit),
   }
 }
@@ -391,7 +390,7 @@ spec fn Rings.is_sound(self) -> Bool {
 }
 
 spec fn Rings.can_take(self, hit: Hit) -> Bool {
-  ring = Int(hit.sensor) - Int(@first)
+  ring = @ring_of(hit)
   @is_sound()
     and 0 <= ring < @count()
     and @losses[ring].is_in_order(hit.time)

@@ -15,9 +15,10 @@ pub const time_limit = 1 << time_bits
 // How many slots are tested at once.
 pub const block_size = 64
 
-pub inline fn lower_bits_of(hit: Hit) -> u32 {
-  (u32.wrap(hit.time) <<% charge_bits) | (hit.charge % charge_limit)
-}
+// The charge has to be below `charge_limit`.
+pub inline fn pack(time: Int, charge: u32) -> u32 { (u32.wrap(time) <<% charge_bits) | charge }
+
+pub inline fn lower_bits_of(hit: Hit) -> u32 { pack(hit.time, hit.charge % charge_limit) }
 
 pub inline fn upper_bits_of(hit: Hit) -> u64 {
   (u64(hit.time >> time_bits) << time_bits) | u64(hit.charge >> charge_bits)
