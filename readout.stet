@@ -7,9 +7,10 @@
 pub module
 
 import tasks
-import ./stages/bank { Bank, Fragment, Gathered, Stored }
+import ./stages/bank { Assembler, Bank, Fragment, Gathered, Stored }
 import ./stages/exchange { Clearance, Exchange, Job, Wakers, end_of_time }
 import ./stages/hits
+import ./stages/loans { Loans }
 import ./stages/reader
 import ./stages/rings
 import ./stages/trigger { Summary, Trigger }
@@ -219,6 +220,7 @@ fn run_reader<E>(
   on_blind: fn(BlindSpan) fails E,
 ) fails E | BadInput | tasks.CancelReason {
   var batch = List<Hit>(), until = 0, summary_due = 0, clearance: Clearance? = none
+  var loans = Loans()
   while until < end_of_time {
     since = until
     batch.clear()
@@ -227,7 +229,8 @@ fn run_reader<E>(
 
     // All the readers compete for the meeting's lock, so each goes there only once in a sixteenth
     // of the lead, and just before it would be too far ahead.
-    cleared = clearance else wait_for_clearance(wakers, share.reader, since - setup.max_lead_ns)
+    cleared =
+      clearance else wait_for_clearance(wakers, share.reader, since - setup.max_lead_ns, edit loans)
     if clearance is none {
       summary_due =
         min(since + setup.max_lead_ns / 16, min(cleared.slowest, since) + setup.max_lead_ns + 1)
@@ -235,25 +238,34 @@ fn run_reader<E>(
     }
 
     stored = Banks.store(share.reader, cleared.horizon, batch, until, summary_due)
-    if stored.summary is some(summary) { Meeting.post(share.reader, summary, stored.is_filling) }
+    if stored.summary is some(summary) {
+      loans.add(summary.hits, until)
+      Meeting.post(share.reader, summary, stored.is_filling)
+    }
+
     if stored.summary is not none or until >= summary_due { clearance = none }
     for span in stored.ended { on_blind(span) }
   }
 
   // The last blind spans can be reported once the last event has been gathered.
-  horizon = wait_for_clearance(wakers, share.reader, end_of_time).horizon
+  horizon = wait_for_clearance(wakers, share.reader, end_of_time, edit loans).horizon
   for span in Banks.store(share.reader, horizon, [], until, until).ended { on_blind(span) }
 }
 
 // Hands in the fragments that a reader is asked for, until every trigger and builder has reached
 // `time`.
-fn wait_for_clearance(wakers: Wakers, reader: Int, time: Int) -> Clearance {
+fn wait_for_clearance(wakers: Wakers, reader: Int, time: Int, edit loans: Loans) -> Clearance {
   loop {
     match wait_for(wakers.readers, () => Meeting.order_for(reader, time)) {
-      :go_on(clearance) => return clearance
+      :go_on(clearance) => {
+        loans.end_old(clearance.horizon)
+        return clearance
+      }
       :copy_out(requests) => {
         for request in requests {
-          Meeting.hand_in(reader, request.job, Banks.gather(reader, request.spans))
+          fragment = Banks.gather(reader, request.spans)
+          loans.add(fragment.hits, request.spans[request.spans.size - 1].last)
+          Meeting.hand_in(reader, request.job, fragment)
         }
       }
     }
@@ -277,18 +289,20 @@ fn run_trigger(setup: Setup, wakers: Wakers, index: Int) {
 }
 
 fn run_builder<E>(wakers: Wakers, on_event: fn(take Event) fails E) fails E | tasks.CancelReason {
+  var assembler = Assembler()
   loop {
     _ = wakers.builders.wait_until(nap, () => Meeting.is_job_due())
     if tasks.cancel_reason() is some(reason) { fail reason }
     match Meeting.assign() {
-      :build(jobs) => build(jobs, on_event)
+      :build(jobs) => build(jobs, edit assembler, on_event)
       :sleep => _ = wakers.builders.wait_until(forever, () => Meeting.can_get_up())
       :all_done => return
     }
   }
 }
 
-fn build<E>(take jobs: List<Job>, on_event: fn(take Event) fails E) fails E {
+fn build<E>(take jobs: List<Job>, edit assembler: Assembler, on_event: fn(take Event) fails E)
+    fails E {
   var gathered = List<Gathered>(), numbers = List<Int>()
   for job in take jobs {
     for window in job.windows { numbers.push(window.number) }
@@ -297,9 +311,7 @@ fn build<E>(take jobs: List<Job>, on_event: fn(take Event) fails E) fails E {
 
   // The rings can move on while the events are sorted and delivered.
   Meeting.unpin(numbers)
-  for part in take gathered {
-    for event in take part.finish() { on_event(event) }
-  }
+  for part in take gathered { assembler.deliver(part, on_event) }
 }
 
 fn gather(take job: Job) -> Gathered {
@@ -309,10 +321,13 @@ fn gather(take job: Job) -> Gathered {
     fragment = handed_in.take() else Banks.gather(reader, spans)
 
     // This is asked last, since a blind span may have grown since the hits were copied.
-    gathered.add(
-      fragment.hits,
-      if fragment.has_blind_spans { Banks.blind_in(reader, spans) } else { [] },
-    )
+    blind_sensors: List<List<SensorId>> = if fragment.has_blind_spans {
+      Banks.blind_in(reader, spans)
+    } else {
+      []
+    }
+
+    gathered.add(fragment.hits, blind_sensors)
   }
 
   gathered

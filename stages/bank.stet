@@ -2,14 +2,15 @@
 
 import ./board { Window }
 import ./hits { BlindSpan, Hit, SensorId, Span }
-import ./order
+import ./loans
+import ./order { Sorter }
 import ./reader { BadInput, Share }
 import ./rings { Rings, Tally }
 import ./trigger { Summary }
 
 // What one reader's rings hold of some windows.
 pub data Fragment {
-  hits: List<Hit>,  // These go sensor by sensor, and a few are outside the windows.
+  hits: Frozen<List<Hit>>,  // These go sensor by sensor, and a few are outside the windows.
   has_blind_spans: Bool,
 }
 
@@ -85,7 +86,9 @@ pub fn Bank.fetch_summary(edit self) -> Summary? {
 
 fn Bank.sum_up(edit self) -> Summary? {
   if @until == @summed_until { return none }
-  summary = Summary { hits: Frozen.of(copy @bright), since: @summed_until, until: @until }
+  var hits = loans.list_for<Hit>(@bright.size)
+  hits.extend(@bright)
+  summary = Summary { hits: Frozen.of(hits), since: @summed_until, until: @until }
   @bright.clear()
   @summed_until = @until
   summary
@@ -93,7 +96,10 @@ fn Bank.sum_up(edit self) -> Summary? {
 
 // The windows have to be in order and apart.
 pub fn Bank.gather(self, windows: [Span]) -> Fragment {
-  Fragment { hits: @rings.gather(windows, @until), has_blind_spans: @rings.has_blind_spans }
+  Fragment {
+    hits: Frozen.of(@rings.gather(windows, @until)),
+    has_blind_spans: @rings.has_blind_spans,
+  }
 }
 
 // Returns the sensors that may have lost hits in each window.
@@ -103,8 +109,8 @@ pub fn Bank.blind_in(self, windows: [Span]) -> List<List<SensorId>> {
 
 pub fn Bank.tallies(self) -> List<Tally> { @rings.tallies() }
 
-// Events in the making, and the hits that have been copied for them.
-pub type Gathered { events: List<Event>, hits: List<Hit> = [] }
+// Events in the making, and each reader's hits for them.
+pub type Gathered { events: List<Event>, parts: List<Frozen<List<Hit>>> = [] }
 
 pub fn Gathered.new(windows: [Window]) -> Gathered {
   Gathered {
@@ -120,18 +126,27 @@ pub fn Gathered.new(windows: [Window]) -> Gathered {
 
 // Adds one reader's hits, and its blind sensors for each window if it has any. The readers have to
 // come in order.
-pub fn Gathered.add(edit self, hits: [Hit], blind_sensors: [List<SensorId>]) {
-  @hits.extend(hits)
+pub fn Gathered.add(edit self, take hits: Frozen<List<Hit>>, blind_sensors: [List<SensorId>]) {
+  @parts.push(hits)
   for index, sensors in blind_sensors { @events[index].blind_sensors.extend(sensors) }
 }
 
-pub fn Gathered.finish(take self) -> List<Event> {
-  hits = order.by_time(@hits)  // Ties stay in the sensors' order.
-  for edit event in @events {
-    first = hits.partition_point(hit => hit.time < event.window.first)
-    end = hits.partition_point(hit => hit.time <= event.window.last)
-    event.hits = copy hits[first..end]
-  }
+// A builder keeps one of these, to use its memory again.
+pub type Assembler { hits: List<Hit> = [], sorter: Sorter = Sorter() }
 
-  @events
+pub fn Assembler.new() -> Assembler { Assembler {} }
+
+// Gives each event its hits just before it's delivered, so that only one need be in memory.
+pub fn Assembler.deliver<E>(edit self, take gathered: Gathered, on_event: fn(take Event) fails E)
+    fails E {
+  Gathered { events, parts } = take gathered
+  @hits.clear()
+  for part in take parts { @hits.extend(part.value) }
+  @sorter.sort(edit @hits)  // Ties stay in the sensors' order.
+
+  for event in take events {
+    first = @hits.partition_point(hit => hit.time < event.window.first)
+    end = @hits.partition_point(hit => hit.time <= event.window.last)
+    on_event(Event { ..event, hits: copy @hits[first..end] })
+  }
 }

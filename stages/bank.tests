@@ -15,7 +15,9 @@ fn events_of(banks: [Bank], bounds: [(Int, Int)]) -> List<Event> {
   spans = bounds.map(((first, last)) => Span { first, last })
   var gathered = Gathered(spans.map(span => Window { number: 5, span, triggers: [1] }))
   for bank in banks { gathered.add(bank.gather(spans).hits, bank.blind_in(spans)) }
-  gathered.finish()
+  var assembler = Assembler(), events = List<Event>()
+  assembler.deliver(gathered, event => events.push(event))
+  events
 }
 
 fn event_of(first: Int, last: Int) -> Event { events_of(filled_banks(), [(first, last)])[0] }
@@ -41,7 +43,8 @@ test "a release reaches every ring, and reports the blind spans that it passes" 
   var bank = copy filled_banks()[1]
   expect bank.store(15, [], 15, 0).ended
     == [BlindSpan { sensor: 3, span: Span { first: 14, last: 14 }, lost: 1 }]
-  expect bank.gather([Span { first: 0, last: 99 }]) == Fragment { hits: [], has_blind_spans: false }
+  expect bank.gather([Span { first: 0, last: 99 }])
+    == Fragment { hits: Frozen.of([]), has_blind_spans: false }
   expect bank.tallies().map(tally => (tally.stored, tally.lost)) == [(1, 0), (2, 1)]
 }
 
@@ -152,7 +155,7 @@ test "a bank stores and refuses just what a check and a push of each hit would" 
     }
 
     always = [Span { first: 0, last: 1 << 40 }]
-    expect bank.gather(always).hits == plain.gather(always, since)
+    expect bank.gather(always).hits.value == plain.gather(always, since)
       and bank.tallies() == plain.tallies()
   }
 }

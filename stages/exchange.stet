@@ -24,9 +24,11 @@ pub fn Wakers.new() -> Wakers {
 // The summaries that a trigger hasn't seen, which complete the time before `until`.
 pub data Delivery { summaries: List<Summary>, until: Int }
 
-// A builder gathers up to this many windows at once. More would keep readers from their rings for
-// too long, and leave the other builders idle.
+// A builder takes up to this many windows at once. More would leave the other builders idle.
 const windows_at_once = 128
+
+// This is enough to pay for a pass over the rings, and keeps the fragments small.
+const windows_in_a_job = 40
 
 // Windows that closed together, with the fragment of each reader that has handed one in.
 pub data Job { windows: List<Window>, fragments: List<Fragment?> }
@@ -150,7 +152,7 @@ pub fn Exchange.report(edit self, trigger: Int, spans: [Span], searched: Int) {
   @board.report(trigger, spans, searched)
   while @board.has_work() {
     var windows = List<Window>()
-    while windows.size < windows_at_once and @board.assign() is some(window) {
+    while windows.size < windows_in_a_job and @board.assign() is some(window) {
       windows.push(window)
     }
 

@@ -8,5 +8,7 @@ test "hits are sorted, and ties keep their order, however far apart the times ar
     charge: 1,
   })
 
-  expect by_time(hits) == hits.sorted_by(hit => (hit.time, hit.sensor))
+  var sorter = Sorter(), sorted = copy hits
+  sorter.sort(edit sorted)
+  expect sorted == hits.sorted_by(hit => (hit.time, hit.sensor))
 }

@@ -10,6 +10,7 @@ import hint
 import masks
 import cpu/simd512
 import ./hits { BlindSpan, Hit, SensorId, Span }
+import ./loans
 import ./losses { Losses }
 import ./reader { BadInput, Share }
 import ./slots {
@@ -201,7 +202,7 @@ pub simd fn Rings.gather(self, windows: [Span], now: Int) -> List<Hit> {
   (first, last) = (windows[0].first, windows[windows.size - 1].last)
   first_part = @part_before(first, now)
   lines = @lines_in(max(@part_before(last, now) - first_part, 0))
-  var picks = List<Pick>(), total = 0
+  var picks = loans.list_for<Pick>(4 * @count()), total = 0
   for ring in 0..@count() {
     @prefetch(ring + 2, first_part, lines)
     var index = @start_near(ring, first, first_part)
@@ -218,14 +219,16 @@ pub simd fn Rings.gather(self, windows: [Span], now: Int) -> List<Hit> {
     }
   }
 
-  var at = 0
-  List.filled_by(total, _ => {
+  var at = 0, found = loans.list_for<Hit>(total)
+  for _ in 0..total {
     edit pick = picks[at]
     slot = pick.slot + masks.first_set_bit(pick.chosen)
     pick.chosen = masks.clear_first_set_bit(pick.chosen)
     at += Int(pick.chosen == 0)
-    @hit_in(pick.ring, slot)
-  })
+    found.push(@hit_in(pick.ring, slot))
+  }
+
+  found
 }
 
 // The slots of a block that got through a sieve, with a bit for each.

@@ -1,7 +1,7 @@
 // Looks for nearby sensors that fire together, and says which windows of time to keep.
 
 import ./hits { Hit, SensorId, Span }
-import ./order
+import ./order { Sorter }
 
 // Where a sensor is, in meters.
 pub data Position { x: F64, y: F64, z: F64 }
@@ -51,6 +51,9 @@ pub type Trigger {
   // What's left of those that a search ended in.
   remainders: List<Remainder> = [],
   glances: Int = 0,
+  // These are kept only so that their memory is used again.
+  ready: List<Hit> = [],
+  sorter: Sorter = Sorter(),
 }
 
 // Its hits are sorted, so that each short search needn't read them all again.
@@ -67,7 +70,8 @@ pub fn Trigger.add(edit self, take summary: Summary) { @waiting.push(summary) }
 // keep, in order, with those that overlap already joined.
 pub fn Trigger.search(edit self, until: Int) -> List<Span> {
   // Hits with the same time can be taken in any order, since the last of a group sees them all.
-  hits = order.by_time(@take_before(until))
+  var hits = @take_before(until)
+  @sorter.sort(edit hits)
   var windows = List<Span>(), index = 0, noted = 0, glanced = 0
   while @next_crowded(hits, index) is some(crowded) {
     @note_up_to(hits[noted..=crowded])
@@ -93,22 +97,24 @@ pub fn Trigger.search(edit self, until: Int) -> List<Span> {
   }
 
   @note_up_to(hits[noted..])
+  @ready = hits
   windows
 }
 
 // Removes and returns the hits from before `until` that are bright enough for this trigger.
 fn Trigger.take_before(edit self, until: Int) -> List<Hit> {
   min_charge = @rule.min_charge
-  var ready = List<Hit>()
+  var ready = @ready.take()
+  ready.clear()
   for summary in @waiting {
     if summary.until <= until {
       for hit in summary.hits.value {
         if hit.charge >= min_charge { ready.push(hit) }
       }
     } else if summary.since < until {
-      @remainders.push(Remainder {
-        hits: order.by_time(summary.hits.filter(hit => hit.charge >= min_charge)),
-      })
+      var hits = summary.hits.filter(hit => hit.charge >= min_charge)
+      @sorter.sort(edit hits)
+      @remainders.push(Remainder { hits })
     }
   }
 
