@@ -26,13 +26,17 @@ fn Replay.read(edit self, all: [Hit], step: Int, edit batch: List<Hit>) -> Time?
   if batch.size == left.size { none } else { @until }
 }
 
-fn replay(setup: Setup, all: [Hit], step: Int) -> Outcome {
+// Before each batch, a source waits for `pause` times its reader's number plus one.
+fn replay(setup: Setup, all: [Hit], step: Int, pause: Duration = 0s) -> Outcome {
   with Delivered = Output {}, Running = Readout(setup) {
     cores.each(
       setup.thread_count(),
       _ => work(
         share => Replay { share },
-        (edit source, edit batch) => source.read(all, step, edit batch),
+        (edit source, edit batch) => {
+          if pause > 0s { _ = tasks.sleep(pause * (source.share.reader + 1)) }
+          source.read(all, step, edit batch)
+        },
         event => Delivered.add_event(event),
         span => Delivered.add_blind(span),
       ),
@@ -169,11 +173,27 @@ test "the rules hold in whatever order the threads run" {
   expect_rules(setup, all, outcome)
 }
 
+test "the rules hold when naps run out, so that other threads do the readers' chores" {
+  setup = Setup { ..small_setup(each(3, 30)), triggers: noise_rules, max_lead_ns: each(40, 1000) }
+  all = noise(3, 30, 4)
+  pause = each(nap / 2, 3 * nap)
+  outcome = simulate(only: [], () => replay(setup, all, 15, pause))
+  expect outcome.events.size >= 2 and (outcome.account.lost() == 0 or setup.ring_size == 3)
+  expect_rules(setup, all, outcome)
+}
+
 test "background is released in time, so a small ring loses none of it" {
   // A ring has to hold the lead, a batch and the longest lookback, which are 2 + 6 + 8 ns.
   all = List.filled_by(60, time => hit(3, time))
   outcome = simulate(only: [], () => replay(Setup { ..small_setup(16), max_lead_ns: 2 }, all, 5))
   expect outcome.account.stored() == 60 and outcome.events.is_empty()
+}
+
+test "a ring that holds the lead loses nothing, though its reader holds summaries back" {
+  // That's 64 ns of lead, a batch of 2 and a lookback of 8.
+  all = List.filled_by(160, time => hit(3, time))
+  outcome = simulate(only: [], () => replay(Setup { ..small_setup(74), max_lead_ns: 64 }, all, 1))
+  expect outcome.account.stored() == 160
 }
 
 test "a burst that outlasts the rings is one incomplete event, and the readout recovers" {

@@ -25,12 +25,16 @@ fn check(holds: Bool, rule: Str) {
   if not holds { fail Broken { rule } }
 }
 
-fn read_out(setup: Setup) -> Outcome {
+fn read_out(setup: Setup, batch_ns: Int = sea.batch_ns, is_mixed: Bool = false) -> Outcome {
   with Delivered = Output {}, readout.Running = Readout(setup) {
     cores.each(setup.thread_count(), _ => {
       readout.work(
-        share => Source(sea, setup.sensors, share),
-        Source.read,
+        share => Source(Sea { ..sea, batch_ns }, setup.sensors, share),
+        (edit source, edit batch) => {
+          until = source.read(edit batch)
+          if is_mixed { batch.sort_by_int(hit => hit.time) }
+          until
+        },
         event => Delivered.add_event(event),
         span => Delivered.add_blind(span),
       )
@@ -96,6 +100,13 @@ fn main() {
   truth = replay(setup, windows)
   compare(roomy, windows, truth)
   compare(tight, windows, truth)
+
+  // Short batches in time order take the other quick loop, and long ones need wide rings.
+  mixed = read_out(setup, 100_000, true)
+  wide = read_out(Setup { ..setup, ring_size: 4096 }, 20_000_000)
+  compare(mixed, windows, truth)
+  compare(wide, windows, truth)
+  check(mixed.events == roomy.events and wide.events == roomy.events, "batches don't change events")
   check(roomy.account.lost() == 0, "rings that hold the lead, a batch and a window lose nothing")
   check(roomy.events.all(event => event.is_complete()), "without a loss, every event is complete")
   check(tight.account.lost() > 0, "the tight rings are overloaded")
