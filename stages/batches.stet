@@ -103,7 +103,7 @@ fn Rings.store_in_time_order(
   0
 }
 
-// This is a function of its own, so that its loop has all the registers.
+// Stores hits from the start of a list for as long as they are in time order, and returns how many.
 fn scatter(
   hits: [Hit],
   first: SensorId,
@@ -116,7 +116,6 @@ fn scatter(
 ) -> Int {
   require stops.size == tails.size
 
-  hint.no_inline()
   var latest = since
   for index, hit in hits {
     ring = Int(hit.sensor -% first)  // A sensor before the first wraps to a large number.
@@ -126,9 +125,8 @@ fn scatter(
     charge = hit.charge
     latest = hit.time
     if charge >= dim_limit {
-      hint.cold_path()
       if charge >= charge_limit { return index }
-      add_bright(hits, index, edit bright)
+      bright.push(hits[index])
     }
 
     slots[tail] = pack(hit.time, charge)
@@ -136,11 +134,6 @@ fn scatter(
   }
 
   hits.size
-}
-
-fn add_bright(hits: [Hit], index: Int, edit bright: List<Hit>) {
-  hint.no_inline()
-  bright.push(hits[index])
 }
 
 fn Rings.store_by_sensor(edit self, hits: [Hit], bounds: Bounds, edit bright: List<Hit>) -> Int {
@@ -190,9 +183,8 @@ inline fn copy_run(
     charge = hit.charge
     latest = hit.time
     if charge >= dim_limit {
-      hint.cold_path()
       if charge >= charge_limit { return index }
-      add_bright(hits, index, edit bright)
+      bright.push(hits[index])
     }
 
     slots[index] = pack(hit.time, charge)

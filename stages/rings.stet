@@ -6,7 +6,6 @@
 
 part batches
 
-import hint
 import masks
 import cpu/simd512
 import ./hits { BlindSpan, Hit, SensorId, Span }
@@ -63,7 +62,7 @@ pub type Rings {
 
 pub fn Rings.new(share: Share, capacity: Size) -> Rings {
   require capacity >= 1
-  tested claim result.is_sound() and every ring in 0..result.count() { result.size(ring) == 0 }
+  claim result.is_sound() and every ring in 0..result.count() { result.size(ring) == 0 }
 
   count = Int(share.end - share.first)
 
