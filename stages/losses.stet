@@ -22,9 +22,9 @@ pub fn Losses.new() -> Losses {
 // Counts a hit that met a full ring, which has stored `stored` in all. Hits have to come in time
 // order.
 pub fn Losses.add(edit self, hit: Hit, stored: Int) {
-  claim @lost == old @lost + 1
+  claim @lost == old @lost + 1 and @is_blind_at(hit.time)
   claim if (old self).is_in_order(hit.time) {
-    @is_in_order(hit.time) and @is_blind_at(hit.time) and every time: Int {
+    @is_in_order(hit.time) and every time: Int {
       if (old self).is_blind_at(time) { @is_blind_at(time) }
     }
   }

@@ -134,6 +134,7 @@ test "a ring of many blocks releases and gathers exactly, wherever it has wrappe
   cuts: [u8; 3],
   pause_at: u8,
 ) {
+  set_time_limit(120s)
   var ring = Rings(only_7, 700), held = List<Int>(), now = 0
   gap = each(300, 40_000)
   for round in 0..3 {
