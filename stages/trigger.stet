@@ -235,5 +235,8 @@ fn Trigger.are_near(self, one: SensorId, other: SensorId) -> Bool {
   a = @sensors[one].position
   b = @sensors[other].position
   (x, y, z) = (a.x - b.x, a.y - b.y, a.z - b.z)
+
+  // The square of such a radius would overflow or vanish, and so equal those of other distances.
+  if not (1e-150 <= @rule.radius <= 1e150) { return x.hypot(y).hypot(z) <= @rule.radius }
   x * x + y * y + z * z <= @rule.radius * @rule.radius
 }

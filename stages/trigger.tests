@@ -46,6 +46,28 @@ test "a window doesn't begin before time 0" {
   expect windows_of([(0, 0), (1, 0), (2, 1)]) == [(0, 8)]
 }
 
+// Whether two sensors at these places fire a trigger together.
+fn fire_together(radius: F64, one: F64, other: F64) -> Bool {
+  positions = [one, other].map(at => Position { x: at, y: at, z: at })
+  var trigger = Trigger(Rule { min_sensors: 2, radius, within_ns: 0 }, positions)
+  trigger.add(summary_of([0, 1].map(sensor => Hit { time: 5, sensor: u32(sensor), charge: 0 })))
+  not trigger.search(10).is_empty()
+}
+
+// The sensors are 1.73 times as far apart as their places.
+test fire_together {
+  1e200, 0.0, 1e300             => false
+  1.7e200, 0.0, 1e200           => false
+  1.8e200, 0.0, 1e200           => true
+  1.0, 0.0, 1e300               => false
+  1.7e308, -1e308, 1e308        => false
+  F64.infinity(), -1e308, 1e308 => true
+  0.0, 0.0, 1e-200              => false
+  1.7e-200, 0.0, 1e-200         => false
+  1.8e-200, 0.0, 1e-200         => true
+  0.0, 1e300, 1e300             => true
+}
+
 test "a long summary isn't read again by each short search" {
   count = 200_000
   var trigger = Trigger(triple, plain.line_of(3)), found = 0
