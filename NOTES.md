@@ -25,4 +25,4 @@
 - None of a bad batch is stored or counted.
 - A sensor's blind time runs from the first to the last hit of each unbroken run of losses, so a single lost hit counts as 1 ns.
 - A source that has ended is taken to have no more hits, so a window that runs past its end is still complete.
-- After a failure or a cancel, windows that hadn't been delivered are dropped. The account can still be read.
+- After a failure or a cancel, windows that hadn't been delivered are dropped. The account can still be read, and each blind span still goes to `on_blind` once, even if that has failed on another. Its waits keep working for 5 s after a cancel.

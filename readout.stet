@@ -106,7 +106,8 @@ pub Readout is Running {
 // builder, events come in order.
 //
 // This fails if any of the four functions does, or if it's canceled. The other threads can't finish
-// without this one, so let the failure reach `cores.each`, which cancels them.
+// without this one, so let the failure reach `cores.each`, which cancels them. A reader that's
+// stopped still reports all of its blind spans first.
 pub fn work<Source: Owned, E>(
   open: fn(Share) -> Source fails E,
   read: fn(edit Source, edit List<Hit>) -> Time? fails E,
@@ -118,7 +119,10 @@ pub fn work<Source: Owned, E>(
   if thread < setup.readers {
     share = share_of(setup, thread)
     var source = open(share)
-    run_reader(setup, wakers, share, batch => read(edit source, edit batch), on_blind)
+    run_reader(setup, wakers, share, batch => read(edit source, edit batch), on_blind) catch cause {
+      report_blind(Banks.unreported(thread), on_blind) catch _ {}  // The cause matters more.
+      fail cause
+    }
   } else if thread < setup.readers + setup.triggers.size {
     run_trigger(setup, wakers, thread - setup.readers)
   } else {
@@ -184,6 +188,7 @@ port Banks {
   fetch_summary(index: Int) -> Summary?
   gather(index: Int, windows: [Span]) -> Fragment
   blind_in(index: Int, windows: [Span]) -> List<List<SensorId>>
+  unreported(index: Int) -> List<BlindSpan>
   tallies(index: Int) -> List<Tally>
 }
 
@@ -208,6 +213,8 @@ LockedBank is Banks {
   fn blind_in(self, _index: Int, windows: [Span]) -> List<List<SensorId>> {
     @bank.blind_in(windows)
   }
+
+  fn unreported(self, _index: Int) -> List<BlindSpan> { @bank.unreported() }
 
   fn tallies(self, _index: Int) -> List<Tally> { @bank.tallies() }
 }
@@ -244,12 +251,25 @@ fn run_reader<E>(
     }
 
     if stored.summary is not none or until >= summary_due { clearance = none }
-    for span in stored.ended { on_blind(span) }
+    report_blind(stored.ended, on_blind)
   }
 
   // The last blind spans can be reported once the last event has been gathered.
   horizon = wait_for_clearance(wakers, share.reader, end_of_time, edit loans).horizon
-  for span in Banks.store(share.reader, horizon, [], until, until).ended { on_blind(span) }
+  report_blind(Banks.store(share.reader, horizon, [], until, until).ended, on_blind)
+}
+
+// Reports every span, even after a cancel or a failure, since there's no other record of it.
+fn report_blind<E>(spans: [BlindSpan], on_blind: fn(BlindSpan) fails E) fails E {
+  for index, span in spans {
+    as_cleanup(() => on_blind(span)) catch first_failure {
+      for later in spans[index + 1..] {
+        as_cleanup(() => on_blind(later)) catch _ {}
+      }
+
+      fail first_failure
+    }
+  }
 }
 
 // Hands in the fragments that a reader is asked for, until every trigger and builder has reached

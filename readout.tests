@@ -325,6 +325,52 @@ test "a canceled run fails, so that it can't be taken for a whole one" {
   })
 }
 
+type Mishap = bad_batch | source_fails | on_event_fails | on_blind_fails | cancel
+
+// Each sensor has nine hits for its ring of four, and then the run is stopped. Returns the blind
+// spans that were reported, and the account.
+fn lose_and_stop(mishap: Mishap, max_lead_ns: Nanoseconds) -> (List<BlindSpan>, Account) {
+  setup = Setup { ..small_setup(4), builders: 1, max_lead_ns }
+  all = List.filled_by(36, k => hit(u32(k % 4), 10 + k / 4, if k == 0 { 9 } else { 1 }))
+  with Delivered = Output {}, Running = Readout(setup) {
+    _ = tasks.within(20ms, () => {
+      expect cores.each(
+        setup.thread_count(),
+        _ => work(
+          share => Replay { share },
+          (edit source, edit batch) => {
+            if source.until > 0 {
+              _ = tasks.sleep(5ms)
+              if mishap is :source_fails { fail DiskFull {} }
+              if mishap is :bad_batch { batch.push(hit(0, 0)) }
+            }
+
+            _ = source.read(all, 100, edit batch)
+            source.until
+          },
+          _ => if mishap is :on_event_fails { fail DiskFull {} },
+          span => {
+            // Saving a span takes a wait, which has to work after a cancel too.
+            if tasks.sleep(100us) is :woke { Delivered.add_blind(span) }
+            if mishap is :on_blind_fails { fail DiskFull {} }
+          },
+        ),
+      ) fails _
+    })
+
+    (Delivered.all().blind.sorted_by(run => run.sensor), account())
+  }
+}
+
+test "every lost hit is in a reported span, however a run is stopped" {
+  sim.set_max_delay(0ms)
+  (mishap, max_lead_ns) = (each(Mishap.all), each(0, 1000))
+  (blind, totals) = simulate(only: [], () => lose_and_stop(mishap, max_lead_ns))
+  span = Span { first: 14, last: 18 }
+  expect totals.lost() == 20
+  expect blind == List.filled_by(4, sensor => BlindSpan { sensor: u32(sensor), span, lost: 5 })
+}
+
 test "a position that isn't finite is refused" {
   var setup = small_setup(1)
   setup.sensors[2].y = 0.0 / 0.0

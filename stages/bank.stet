@@ -46,6 +46,8 @@ pub type Bank {
   // Whether a trigger has come for a summary, and so is waiting for the next.
   is_watched: Bool = false,
   horizon: Int = 0,
+  // The blind spans that have left the rings. They stay here only if a batch is then refused.
+  ended: List<BlindSpan> = [],
   // The fullest ring's room at the last release, or when the bank last said that it was filling.
   earlier_room: Int,
   has_filled: Bool = false,  // Whether it has said so since the last release.
@@ -59,9 +61,8 @@ pub fn Bank.new(share: Share, ring_size: Size, min_charge: u32) -> Bank {
 // bad batch is stored. The summary is held back until `summary_due`, unless it's needed sooner.
 pub fn Bank.store(edit self, horizon: Int, hits: [Hit], until: Int, summary_due: Int) -> Stored
     fails BadInput {
-  var ended = List<BlindSpan>()
   if horizon > @horizon {
-    ended = @rings.release(horizon, @until)
+    @ended += @rings.release(horizon, @until)
     (@horizon, @earlier_room, @has_filled) = (horizon, @rings.least_room(), false)
   }
 
@@ -74,7 +75,7 @@ pub fn Bank.store(edit self, horizon: Int, hits: [Hit], until: Int, summary_due:
 
   summary = if until >= summary_due or @has_filled or @is_watched { @sum_up() } else { none }
   if summary is not none { @is_watched = false }
-  Stored { summary, ended, is_filling }
+  Stored { summary, ended: @ended.take(), is_filling }
 }
 
 // Returns what has been held back, for a trigger that has waited long enough. The next batch that
@@ -106,6 +107,10 @@ pub fn Bank.gather(self, windows: [Span]) -> Fragment {
 pub fn Bank.blind_in(self, windows: [Span]) -> List<List<SensorId>> {
   windows.map(window => @rings.blind_in(window))
 }
+
+// Returns the blind spans that `store` hasn't. They stay in the rings, where a builder may need
+// them.
+pub fn Bank.unreported(self) -> List<BlindSpan> { @ended + @rings.blind_spans() }
 
 pub fn Bank.tallies(self) -> List<Tally> { @rings.tallies() }
 

@@ -130,12 +130,12 @@ test "a bank stores and refuses just what a check and a push of each hit would" 
   (share, ring_size) = (Share { reader: 1, first: 4, end: 7 }, 1 + rng.below(70))
   min_charge = u32(if rng.chance(0.8) { rng.below(4) } else { 255 + rng.below(3) })
   var bank = Bank(share, ring_size, min_charge), plain = Rings(share, ring_size)
-  var since = 0, horizon = 0
+  var since = 0, horizon = 0, ended = List<BlindSpan>()
   for _ in 0..10 {
     until = since + 1 + rng.below(if rng.chance(0.1) { 30_000_000 } else { 60 })
     hits = any_batch(edit rng, since, until)
     horizon = max(horizon, since - rng.below(40))
-    ended = plain.release(horizon, since)
+    ended += plain.release(horizon, since)
 
     var problem: BadInput? = none
     reader.check(share, hits, since, until) catch found { problem = found }
@@ -150,7 +150,7 @@ test "a bank stores and refuses just what a check and a push of each hit would" 
       stored = bank.store(horizon, hits, until, 0)
       for one in hits { plain.push(one) }
       expect stored.bright() == hits.filter(one => one.charge >= min_charge)
-        and stored.ended == ended
+        and stored.ended == ended.take()
       since = until
     }
 

@@ -4,7 +4,7 @@ import ./hits { BlindSpan, Hit, Span }
 
 pub type Losses {
   // The blind spans that a window may still touch, oldest first.
-  blind: List<BlindSpan> = [],
+  pub readonly blind: List<BlindSpan> = [],
   pub readonly lost: Int = 0,
   pub readonly blind_ns: Int = 0,
   latest_loss: Int = -1,

@@ -244,6 +244,9 @@ pub fn Rings.blind_in(self, window: Span) -> List<SensorId> {
   sensors
 }
 
+// Returns the blind spans that no release has handed over yet.
+pub fn Rings.blind_spans(self) -> List<BlindSpan> { @losses.flat_map(losses => losses.blind) }
+
 // Returns how many more hits the fullest ring can take.
 pub simd fn Rings.least_room(self) -> Int {
   simd512.enable()
