@@ -2,7 +2,7 @@
 
 ## Open questions
 - **Should a burst that outlasts the rings be split?** SPEC.md says that overlapping windows become one event, so it isn't. The rings fill, and the one event is marked incomplete.
-- **Which events are "affected" by a loss?** A full ring has no room for the time of each hit that it loses, so it keeps only the first and last of each unbroken run of losses. An event is marked if its window touches such a span. That never misses a loss, but can mark an event whose window fell between two lost hits.
+- **Which events are "affected" by a loss?** A full ring has no room for the time of each hit that it loses, so it keeps only the first and last of each unbroken run of losses. An event is marked if its window touches such a span. That never misses a loss, but can mark an event whose window fell between two lost hits. If the event is built before the second of those is lost, it isn't marked, and that loss begins a new span. So an event always names just the sensors whose reported spans touch it.
 
 ## Rules that must always hold
 1. No stored hit is thrown away until every trigger has passed its time and no window needs it.

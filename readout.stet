@@ -210,7 +210,7 @@ LockedBank is Banks {
 
   fn gather(self, _index: Int, windows: [Span]) -> Fragment { @bank.gather(windows) }
 
-  fn blind_in(self, _index: Int, windows: [Span]) -> List<List<SensorId>> {
+  fn blind_in(edit self, _index: Int, windows: [Span]) -> List<List<SensorId>> {
     @bank.blind_in(windows)
   }
 

@@ -205,6 +205,14 @@ test "a burst that outlasts the rings is one incomplete event, and the readout r
   expect outcome.blind == [BlindSpan { sensor: 0, span: Span { first: 10, last: 99 }, lost: 90 }]
 }
 
+test "a blind span doesn't grow across an event that's already built" {
+  // The first window keeps sensor 0's ring full, and the second falls between two of its losses.
+  setup = Setup { ..small_setup(1), readers: 1, builders: 1, max_lead_ns: each(60, 1000) }
+  all = [hit(0, 1, 9), hit(0, 2), hit(1, 30, 9), hit(0, 70), hit(0, 130), hit(0, 190)]
+  pause = each(0us, nap / 2)
+  expect_rules(setup, all, simulate(only: [], () => replay(setup, all, 60, pause)))
+}
+
 test "the latest time and the longest windows don't overflow" {
   (latest, longest) = ((1 << 62) - 1, 1 << 60)
   rule = Rule { ..flash, within_ns: longest, before_ns: longest, after_ns: longest }

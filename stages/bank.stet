@@ -104,7 +104,7 @@ pub fn Bank.gather(self, windows: [Span]) -> Fragment {
 }
 
 // Returns the sensors that may have lost hits in each window.
-pub fn Bank.blind_in(self, windows: [Span]) -> List<List<SensorId>> {
+pub fn Bank.blind_in(edit self, windows: [Span]) -> List<List<SensorId>> {
   windows.map(window => @rings.blind_in(window))
 }
 

@@ -11,10 +11,10 @@ fn filled_banks() -> List<Bank> {
   [low, high]
 }
 
-fn events_of(banks: [Bank], bounds: [(Int, Int)]) -> List<Event> {
+fn events_of(take banks: List<Bank>, bounds: [(Int, Int)]) -> List<Event> {
   spans = bounds.map(((first, last)) => Span { first, last })
   var gathered = Gathered(spans.map(span => Window { number: 5, span, triggers: [1] }))
-  for bank in banks { gathered.add(bank.gather(spans).hits, bank.blind_in(spans)) }
+  for edit bank in banks { gathered.add(bank.gather(spans).hits, bank.blind_in(spans)) }
   var assembler = Assembler(), events = List<Event>()
   assembler.deliver(gathered, event => events.push(event))
   events

@@ -11,6 +11,8 @@ pub type Losses {
   // How many hits the ring had stored by the latest loss. A run of losses lasts until it stores
   // one.
   stored: Int = 0,
+  // A span that ends before this time can't grow, since an event from then has been marked.
+  sealed_until: Int = 0,
 }
 
 pub fn Losses.new() -> Losses {
@@ -30,7 +32,7 @@ pub fn Losses.add(edit self, hit: Hit, stored: Int) {
   }
 
   @lost += 1
-  if stored == @stored and edit @blind.last() is some(run) {
+  if stored == @stored and edit @blind.last() is some(run) and run.span.last >= @sealed_until {
     @blind_ns += hit.time - @latest_loss
     run.span = Span { first: run.span.first, last: hit.time }
     run.lost += 1
@@ -62,6 +64,9 @@ pub fn Losses.release(edit self, horizon: Int, edit ended: List<BlindSpan>) {
   ended.extend(@blind[..ended_count])
   @blind.remove_range(0, ended_count)
 }
+
+// Ends any run of losses whose last hit is before `time`.
+pub fn Losses.seal(edit self, time: Int) { @sealed_until = max(@sealed_until, time) }
 
 pub fn Losses.has_blind_spans(self) -> Bool { not @blind.is_empty() }
 

@@ -233,11 +233,13 @@ pub simd fn Rings.gather(self, windows: [Span], now: Int) -> List<Hit> {
 // The slots of a block that got through a sieve, with a bit for each.
 data Pick { ring: Int, slot: Int, chosen: u64 }
 
-// Returns the sensors that may have lost hits in a window.
-pub fn Rings.blind_in(self, window: Span) -> List<SensorId> {
+// Returns the sensors that may have lost hits in a window. Hits that are lost after its end won't
+// change the answer.
+pub fn Rings.blind_in(edit self, window: Span) -> List<SensorId> {
   var sensors = List<SensorId>()
   if not @has_blind_spans { return sensors }
-  for ring, losses in @losses {
+  for ring, edit losses in @losses {
+    losses.seal(window.first)
     if losses.was_blind_in(window) { sensors.push(@share.first + u32(ring)) }
   }
 

@@ -21,7 +21,7 @@ test "a window includes both of its ends" {
 }
 
 test "a full ring keeps its old hits, and counts the new ones as lost" {
-  ring = ring_with(2, [10, 20, 30, 35])
+  var ring = ring_with(2, [10, 20, 30, 35])
   expect ring.times_in(0, 99) == [10, 20]
   expect ring.tally(0) == Tally { stored: 2, lost: 2, blind_ns: 6, peak: 2 }
   expect ring.blind_in(Span { first: 0, last: 30 }) == [7]
@@ -36,6 +36,17 @@ test "a blind span is kept until the horizon has passed its end" {
   expect ended.is_empty() and ring.blind_in(Span { first: 35, last: 40 }) == [7]
   ended += ring.release(36, 0)
   expect ended == [BlindSpan { sensor: 7, span: Span { first: 30, last: 35 }, lost: 2 }]
+}
+
+test "a run of losses ends at a window that's been found clear, and goes on through a blind one" {
+  var ring = ring_with(1, [1, 10])
+  expect ring.blind_in(Span { first: 10, last: 12 }) == [7]
+  ring.push(hit_at(19))
+  expect ring.blind_in(Span { first: 20, last: 30 }).is_empty()
+  for time in [40, 41] { ring.push(hit_at(time)) }
+  expect ring.blind_spans().map(run => (run.span.first, run.span.last, run.lost))
+    == [(10, 19, 2), (40, 41, 2)]
+  expect ring.tally(0).blind_ns == 12
 }
 
 test "a nanosecond that two blind spans share is counted once" {
