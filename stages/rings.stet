@@ -13,8 +13,8 @@ import ./loans
 import ./losses { Losses }
 import ./reader { BadInput, Share }
 import ./slots {
-  Sieve, block_size, charge_bits, charge_limit, lower_bits_of, pack, time_bits, time_limit,
-  upper_bits_of, within,
+  Sieve, block_size, charge_limit, charge_of, lower_bits_of, narrow_time, pack, time_limit,
+  upper_bits_of, wide_time, within,
 }
 
 type Part = Int where 0 <= it <= 1024
@@ -278,22 +278,20 @@ inline fn Rings.slot_of(self, ring: Int, index: Int) -> Int {
 }
 
 inline fn Rings.time_in(self, slot: Int) -> Int {
-  low = Int(@slots[slot] >> charge_bits)
   if @is_wide {
-    return Int(@upper_bits[slot] >> time_bits << time_bits) | low
+    wide_time(@slots[slot], @upper_bits[slot])
+  } else {
+    narrow_time(@slots[slot], @horizon)
   }
-
-  @horizon + ((low - @horizon) & (time_limit - 1))
 }
 
 inline fn Rings.time_at(self, ring: Int, index: Int) -> Int { @time_in(@slot_of(ring, index)) }
 
 inline fn Rings.hit_in(self, ring: Int, slot: Int) -> Hit {
-  high = if @is_wide { u32.wrap(@upper_bits[slot]) <<% charge_bits } else { 0 }
   Hit {
     time: @time_in(slot),
     sensor: @share.first + u32(ring),
-    charge: high | (@slots[slot] % charge_limit),
+    charge: charge_of(@slots[slot], if @is_wide { @upper_bits[slot] } else { 0 }),
   }
 }
 
