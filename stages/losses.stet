@@ -1,36 +1,51 @@
 // The record of the hits that didn't fit in one sensor's ring.
 
-import ./hits { BlindSpan, Hit, Span }
+import ./hits { BlindSpan, Hit, SensorId, Span }
 
 pub type Losses {
   // The blind spans that a window may still touch, oldest first.
   pub readonly blind: List<BlindSpan> = [],
   pub readonly lost: Int = 0,
   pub readonly blind_ns: Int = 0,
-  latest_loss: Int = -1,
+  pub readonly latest_loss: Int = -1,
   // How many hits the ring had stored by the latest loss. A run of losses lasts until it stores
   // one.
   stored: Int = 0,
   // A span that ends before this time can't grow, since an event from then has been marked.
-  sealed_until: Int = 0,
+  pub readonly sealed_until: Int = 0,
+  // Every hit that was lost, and the spans that releases have handed over.
+  pub readonly missed: ProofOnly<List<Hit>> = proof_only([]),
+  pub readonly ended: ProofOnly<List<BlindSpan>> = proof_only([]),
 }
+  // Every lost hit is counted, in the total and in the spans, and its time is in one of them.
+  claim @lost == @missed.size and @lost == @ended.sum(run => run.lost) + @blind.sum(run => run.lost)
+  claim every hit in @missed { covers(@ended, hit.time) or covers(@blind, hit.time) }
+  claim are_in_order(@blind) and every run in @blind { run.span.last <= @latest_loss }
 
 pub fn Losses.new() -> Losses {
-  claim result.lost == 0 and result.is_in_order(0)
+  claim result.missed.is_empty() and result.blind.is_empty() and result.latest_loss < 0
 
   Losses {}
 }
 
-// Counts a hit that met a full ring, which has stored `stored` in all. Hits have to come in time
-// order.
+// Counts a hit that met a full ring, which has stored `stored` in all.
 pub fn Losses.add(edit self, hit: Hit, stored: Int) {
-  claim @lost == old @lost + 1 and @is_blind_at(hit.time)
-  claim if (old self).is_in_order(hit.time) {
-    @is_in_order(hit.time) and every time: Int {
-      if (old self).is_blind_at(time) { @is_blind_at(time) }
+  proved require hit.time >= @latest_loss
+  claim @missed == old @missed + [hit] and @latest_loss == hit.time and @is_blind_at(hit.time)
+  claim @ended == old @ended and @sealed_until == old @sealed_until
+  claim if (old self).is_about(hit.sensor) { @is_about(hit.sensor) }
+  claim every time: Int {
+    if (old self).is_blind_at(time) { @is_blind_at(time) }
+  }
+
+  // No span grows across an event that has been marked.
+  claim every window: Span {
+    if window.first <= @sealed_until and window.last < hit.time {
+      @touches(window) == (old self).touches(window)
     }
   }
 
+  @missed = proof_only(@missed + [hit])
   @lost += 1
   if stored == @stored and edit @blind.last() is some(run) and run.span.last >= @sealed_until {
     @blind_ns += hit.time - @latest_loss
@@ -49,18 +64,11 @@ pub fn Losses.add(edit self, hit: Hit, stored: Int) {
 
 // Moves the blind spans that ended before `horizon` to `ended`.
 pub fn Losses.release(edit self, horizon: Int, edit ended: List<BlindSpan>) {
-  // No blind span is dropped, or moved while a window could still touch it.
-  claim ended + @blind == old ended + old @blind and @lost == old @lost
-  claim every time: Int {
-    if time >= horizon and (old self).is_blind_at(time) { @is_blind_at(time) }
-  }
-
-  claim every now: Int {
-    if (old self).is_in_order(now) { @is_in_order(now) }
-  }
+  claim ended == old ended + (old self).ended_before(horizon) and @is_released(old self, horizon)
 
   if @blind.is_empty() { return }
   ended_count = @blind.find_where(run => run.span.last >= horizon) else @blind.size
+  @ended = proof_only(@ended + @blind[..ended_count])
   ended.extend(@blind[..ended_count])
   @blind.remove_range(0, ended_count)
 }
@@ -71,11 +79,7 @@ pub fn Losses.seal(edit self, time: Int) { @sealed_until = max(@sealed_until, ti
 pub fn Losses.has_blind_spans(self) -> Bool { not @blind.is_empty() }
 
 pub fn Losses.was_blind_in(self, window: Span) -> Bool {
-  claim if @has_sorted_spans() {
-    result == any run in @blind {
-      run.span.first <= window.last and window.first <= run.span.last
-    }
-  }
+  claim result == @touches(window)
 
   index = @blind.partition_point(run => run.span.last < window.first)
   index < @blind.size and @blind[index].span.first <= window.last
@@ -83,17 +87,42 @@ pub fn Losses.was_blind_in(self, window: Span) -> Bool {
 
 // The claims above are written in these terms.
 
-pub spec fn Losses.is_blind_at(self, time: Int) -> Bool {
-  any run in @blind { run.span.first <= time <= run.span.last }
+spec fn covers(runs: [BlindSpan], time: Int) -> Bool {
+  any run in runs { run.span.first <= time <= run.span.last }
 }
 
-spec fn Losses.has_sorted_spans(self) -> Bool {
-  every later in 0..@blind.size {
-    every earlier in 0..later { @blind[earlier].span.last <= @blind[later].span.first }
+spec fn are_in_order(runs: [BlindSpan]) -> Bool {
+  every later in 0..runs.size {
+    every earlier in 0..later { runs[earlier].span.last <= runs[later].span.first }
   }
 }
 
-// What holds as long as hits are added in time order, and none was later than `now`.
-pub spec fn Losses.is_in_order(self, now: Int) -> Bool {
-  @has_sorted_spans() and every run in @blind { run.span.last <= now }
+pub spec fn Losses.is_blind_at(self, time: Int) -> Bool { covers(@blind, time) }
+
+pub spec fn Losses.touches(self, window: Span) -> Bool {
+  any run in @blind {
+    run.span.first <= window.last and window.first <= run.span.last
+  }
+}
+
+pub spec fn Losses.is_about(self, sensor: Int) -> Bool {
+  every run in @blind { run.sensor == sensor }
+}
+
+pub spec fn Losses.ended_before(self, horizon: Int) -> List<BlindSpan> {
+  @blind[..@blind.find_where(run => run.span.last >= horizon) else @blind.size]
+}
+
+// No blind span is dropped, and just those that a window could still touch are kept.
+pub spec fn Losses.is_released(self, before: Losses, horizon: Int) -> Bool {
+  before.ended_before(horizon) + @blind == before.blind
+    and @ended == before.ended + before.ended_before(horizon)
+    and @missed == before.missed
+    and @latest_loss == before.latest_loss
+    and @sealed_until == before.sealed_until
+    and @blind_ns == before.blind_ns
+    and (every run in @blind { run.span.last >= horizon and before.blind.has(run) })
+    and every time: Int {
+      if time >= horizon and before.is_blind_at(time) { @is_blind_at(time) }
+    }
 }

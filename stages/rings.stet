@@ -398,6 +398,6 @@ spec fn Rings.can_take(self, hit: Hit) -> Bool {
   ring = @ring_of(hit)
   @is_sound()
     and 0 <= ring < @count()
-    and @losses[ring].is_in_order(hit.time)
+    and @losses[ring].latest_loss <= hit.time
     and @hits_in(ring).all(held => held.time <= hit.time)
 }
