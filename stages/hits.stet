@@ -18,3 +18,9 @@ pub fn Span.has(self, time: Int) -> Bool { @first <= time <= @last }
 // An unbroken run of hits that one sensor lost, from the first to the last. Its ring was full for
 // all of that time.
 pub data BlindSpan { sensor: SensorId, span: Span, lost: Int }
+
+// Claims are written in these terms.
+
+pub spec fn on_sensor(hits: [Hit], sensor: Int) -> List<Hit> {
+  hits.filter(hit => hit.sensor == sensor)
+}

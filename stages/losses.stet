@@ -32,18 +32,13 @@ pub fn Losses.new() -> Losses {
 pub fn Losses.add(edit self, hit: Hit, stored: Int) {
   proved require hit.time >= @latest_loss
   claim @missed == old @missed + [hit] and @latest_loss == hit.time and @is_blind_at(hit.time)
-  claim @ended == old @ended and @sealed_until == old @sealed_until
+  claim @ended == old @ended
   claim if (old self).is_about(hit.sensor) { @is_about(hit.sensor) }
   claim every time: Int {
     if (old self).is_blind_at(time) { @is_blind_at(time) }
   }
 
-  // No span grows across an event that has been marked.
-  claim every window: Span {
-    if window.first <= @sealed_until and window.last < hit.time {
-      @touches(window) == (old self).touches(window)
-    }
-  }
+  claim @keeps_marks(old self, hit.time)
 
   @missed = proof_only(@missed + [hit])
   @lost += 1
@@ -102,6 +97,15 @@ pub spec fn Losses.is_blind_at(self, time: Int) -> Bool { covers(@blind, time) }
 pub spec fn Losses.touches(self, window: Span) -> Bool {
   any run in @blind {
     run.span.first <= window.last and window.first <= run.span.last
+  }
+}
+
+// No span has grown across an event that was marked, and that ended before `now`.
+pub spec fn Losses.keeps_marks(self, before: Losses, now: Int) -> Bool {
+  @sealed_until == before.sealed_until and every window: Span {
+    if window.first <= @sealed_until and window.last < now {
+      @touches(window) == before.touches(window)
+    }
   }
 }
 

@@ -4,17 +4,17 @@
 // horizon. While any hit isn't, the rings are "wide", and keep the other bits of every hit in a
 // second list.
 
-part batches
+part batches, ring_terms
 
 import masks
 import cpu/simd512
-import ./hits { BlindSpan, Hit, SensorId, Span }
+import ./hits { BlindSpan, Hit, SensorId, Span, on_sensor }
 import ./loans
 import ./losses { Losses }
 import ./reader { BadInput, Share }
 import ./slots {
-  Sieve, block_size, charge_limit, charge_of, lower_bits_of, narrow_time, pack, time_limit,
-  upper_bits_of, wide_time, within,
+  Sieve, block_size, charge_limit, charge_of, fits, lower_bits_of, narrow_time, pack, reads_back,
+  time_limit, upper_bits_of, wide_time, within,
 }
 
 type Part = Int where 0 <= it <= 1024
@@ -34,8 +34,8 @@ pub data Tally {
 }
 
 pub type Rings {
-  share: Share,
-  capacity: Size,
+  pub readonly share: Share,
+  pub readonly capacity: Size,
   // The rings lie end to end. Spare slots after them let a whole block be read from anywhere.
   slots: List<u32>,
   // The other bits of each slot's hit. This is empty until the rings are first wide.
@@ -44,7 +44,7 @@ pub type Rings {
   // The time of the latest hit that didn't fit in its slot.
   latest_wide: Int = 0,
   // The latest time that the hits were released up to.
-  horizon: Int = 0,
+  pub readonly horizon: Int = 0,
   // For each ring, the slot after its newest hit.
   tails: List<Int>,
   // For each ring, its tail less its size. That's the slot of its oldest hit, less `capacity` if
@@ -53,16 +53,24 @@ pub type Rings {
   // For each ring, the tail at which it will be full or have to wrap around.
   stops: List<Int>,
   // The totals are worked out from these, so that storing a hit has nothing to count.
-  released: List<Int>,
+  pub readonly released: List<Int>,
   earlier_peaks: List<Int>,
-  losses: List<Losses>,
+  pub readonly losses: List<Losses>,
   // Whether any of those has a blind span, which saves a visit to each.
   pub readonly has_blind_spans: Bool = false,
+  // Each ring's hits, oldest first. `is_sound` says that the slots hold just these.
+  pub readonly held: ProofOnly<List<List<Hit>>>,
 }
 
 pub fn Rings.new(share: Share, capacity: Size) -> Rings {
   require capacity >= 1
-  claim result.is_sound() and every ring in 0..result.count() { result.size(ring) == 0 }
+  claim result.is_sound() and result.share == share and result.capacity == capacity
+  claim result.horizon == 0 and every ring, hits in result.held {
+    hits.is_empty()
+      and result.released[ring] == 0
+      and result.losses[ring].missed.is_empty()
+      and result.losses[ring].latest_loss < 0
+  }
 
   count = Int(share.end - share.first)
 
@@ -78,6 +86,7 @@ pub fn Rings.new(share: Share, capacity: Size) -> Rings {
     released: List.filled(count, 0),
     earlier_peaks: List.filled(count, 0),
     losses: List.filled(count, Losses()),
+    held: proof_only(List.filled(count, List<Hit>())),
   }
 }
 
@@ -87,20 +96,15 @@ fn Rings.count(self) -> Size { @tails.size }
 
 // Stores a hit, or counts it as lost if its ring is full. Each sensor's have to come in time order.
 pub inline fn Rings.push(edit self, hit: Hit) {
-  spec own = (old self).ring_of(hit)
+  spec own = hit.sensor - old @share.first
 
-  tested claim if (old self).can_take(hit) {
-    @is_sound() and @released == old @released and every ring in 0..@count() {
-      before = (old self).hits_in(ring)
-      lost = @losses[ring].lost - (old @losses)[ring].lost
-      if ring != own {
-        @hits_in(ring) == before and lost == 0
-      } else if before.size < @capacity {
-        @hits_in(ring) == before + [hit] and lost == 0
-      } else {
-        @hits_in(ring) == before and lost == 1 and @losses[ring].is_blind_at(hit.time)
-      }
-    }
+  proved require @is_sound() and 0 <= own < @held.size and @losses[own].latest_loss <= hit.time
+  claim @is_sound() and @has_same_past(old self)
+  claim if (old @held)[own].size < @capacity {
+    @held == (old @held).with_item_at(own, (old @held)[own] + [hit])
+      and identical(@losses, old @losses)
+  } else {
+    @held == old @held and has_lost(@losses, old @losses, own, hit)
   }
 
   ring = @ring_of(hit)
@@ -110,21 +114,41 @@ pub inline fn Rings.push(edit self, hit: Hit) {
     @latest_wide = max(@latest_wide, hit.time)
   }
 
+  @append(ring, hit)
+}
+
+inline fn Rings.append(edit self, ring: Int, hit: Hit) {
+  proved require @is_laid_out() and 0 <= ring < @held.size and @tails[ring] < @stops[ring]
+  proved require hit.sensor == @share.first + ring
+  claim @is_laid_out() and @held == (old @held).with_item_at(ring, (old @held)[ring] + [hit])
+
+  proof rings_are_apart(@held.size, @capacity)
   slot = @tails[ring]
   @slots[slot] = lower_bits_of(hit)
   if @is_wide { @upper_bits[slot] = upper_bits_of(hit) }
   @tails[ring] = slot + 1
+  @held = proof_only(@held.with_item_at(ring, @held[ring] + [hit]))
 }
 
 // Returns whether a ring can take a hit at its tail, after wrapping it around if it has to.
 inline fn Rings.make_room(edit self, ring: Int) -> Bool {
+  proved require @is_laid_out() and 0 <= ring < @held.size
+  claim @is_laid_out() and result == (@held[ring].size < @capacity)
+  claim result == (@tails[ring] < @stops[ring])
+
   if @tails[ring] < @stops[ring] { return true }
   if @size(ring) == @capacity { return false }
   @turn(ring, -@capacity)
   true
 }
 
+// Moves a ring's tail from one end of its slots to the other. Its hits stay where they are.
 inline fn Rings.turn(edit self, ring: Int, slots: Int) {
+  proved require @is_laid_out() and 0 <= ring < @held.size
+  proved require (slots == @capacity and @tails[ring] == ring * @capacity)
+    or (slots == -@capacity and @tails[ring] == ring * @capacity + @capacity)
+  claim @is_laid_out() and @tails[ring] == (old @tails)[ring] + slots
+
   @tails[ring] += slots
   @heads[ring] += slots
   @stops[ring] = @stop_of(ring)
@@ -133,6 +157,10 @@ inline fn Rings.turn(edit self, ring: Int, slots: Int) {
 inline fn Rings.stop_of(self, ring: Int) -> Int { min(@heads[ring], ring * @capacity) + @capacity }
 
 fn Rings.lose(edit self, ring: Int, hit: Hit) {
+  proved require @knows_its_losses() and 0 <= ring < @losses.size
+  proved require hit.sensor == @share.first + ring and @losses[ring].latest_loss <= hit.time
+  claim @knows_its_losses() and has_lost(@losses, old @losses, ring, hit)
+
   @losses[ring].add(hit, @released[ring] + @capacity)
   @has_blind_spans = true
 }
@@ -140,11 +168,22 @@ fn Rings.lose(edit self, ring: Int, hit: Hit) {
 // The rings stay wide until all that they hold now has been released, so this is done at most once
 // for each hit.
 fn Rings.widen(edit self) {
+  proved require @is_sound() and not @is_wide
+  claim @is_laid_out() and @is_wide
+
+  proof rings_are_apart(@held.size, @capacity)
   if @upper_bits.is_empty() { @upper_bits = List.filled(@slots.size, u64(0)) }
   for ring in 0..@count() {
+    invariant @upper_bits.size == @slots.size
+    invariant every done in 0..ring { @has_upper_bits(done, @held[done].size) }
+
     for index in 0..@size(ring) {
+      invariant @upper_bits.size == @slots.size and @has_upper_bits(ring, index)
+      invariant every done in 0..ring { @has_upper_bits(done, @held[done].size) }
+
       slot = @slot_of(ring, index)
       hit = @hit_in(ring, slot)
+      prove hit == @held[ring][index] by { reads_back(@held[ring][index], @horizon) }
       @upper_bits[slot] = upper_bits_of(hit)
       @latest_wide = max(@latest_wide, hit.time)
     }
@@ -377,27 +416,4 @@ spec fn Rings.hits_in(self, ring: Int) -> List<Hit> {
 
 spec fn in_windows(hits: [Hit], windows: [Span]) -> List<Hit> {
   hits.filter(hit => windows.any(window => window.has(hit.time)))
-}
-
-// What holds as long as each sensor's hits are pushed in time order.
-spec fn Rings.is_sound(self) -> Bool {
-  count = @count()
-  @capacity >= 1
-    and @slots.size == count * @capacity + block_size
-    and [@heads.size, @released.size, @earlier_peaks.size, @losses.size, @stops.size] == [count; 5]
-    and (@upper_bits.size == @slots.size or (@upper_bits.is_empty() and not @is_wide))
-    and every ring in 0..count {
-      0 <= @tails[ring] - ring * @capacity <= @capacity
-        and 0 <= @size(ring) <= @capacity
-        and @stops[ring] == @stop_of(ring)
-        and @hits_in(ring).is_sorted_by(hit => hit.time)
-    }
-}
-
-spec fn Rings.can_take(self, hit: Hit) -> Bool {
-  ring = @ring_of(hit)
-  @is_sound()
-    and 0 <= ring < @count()
-    and @losses[ring].latest_loss <= hit.time
-    and @hits_in(ring).all(held => held.time <= hit.time)
 }

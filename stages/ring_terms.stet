@@ -1,0 +1,92 @@
+// The terms that the rings' claims are written in.
+
+part of rings
+
+// What holds between any two calls.
+pub spec fn Rings.is_sound(self) -> Bool {
+  @is_laid_out() and @is_wide_enough() and @knows_its_losses()
+}
+
+// Each ring's slots have the bits of its hits, in order from its head.
+spec fn Rings.is_laid_out(self) -> Bool {
+  @has_shape() and every ring, hits in @held {
+    (every index, hit in hits {
+      hit.sensor == @share.first + ring and @slots.get(@place_of(ring, index)) == lower_bits_of(hit)
+    }) and (not @is_wide or @has_upper_bits(ring, hits.size))
+  }
+}
+
+spec fn Rings.has_upper_bits(self, ring: Int, count: Int) -> Bool {
+  every index in 0..count {
+    @upper_bits.get(@place_of(ring, index)) == upper_bits_of(@held[ring][index])
+  }
+}
+
+spec fn Rings.has_shape(self) -> Bool {
+  count = @held.size
+  @capacity >= 1
+    and count == @share.end - @share.first
+    and count == @tails.size == @heads.size == @stops.size
+    and count == @released.size == @earlier_peaks.size == @losses.size
+    and @slots.size == count * @capacity + block_size
+    and (@upper_bits.size == @slots.size or (@upper_bits.is_empty() and not @is_wide))
+    and every ring in 0..count {
+      0 <= @tails[ring] - ring * @capacity <= @capacity
+        and @tails[ring] - @heads[ring] == @held[ring].size
+        and @held[ring].size <= @capacity
+        and @stops[ring] == min(@heads[ring], ring * @capacity) + @capacity
+    }
+}
+
+spec fn Rings.place_of(self, ring: Int, index: Int) -> Int {
+  slot = @heads[ring] + index
+  if slot < ring * @capacity { slot + @capacity } else { slot }
+}
+
+// The bits that are kept are enough to tell each hit's time and charge.
+spec fn Rings.is_wide_enough(self) -> Bool {
+  every hits in @held {
+    every hit in hits {
+      fits(hit, @horizon) or (@is_wide and hit.time <= @latest_wide)
+    }
+  }
+}
+
+// `has_blind_spans` is right, each span names its own sensor, and none was handed over too soon.
+spec fn Rings.knows_its_losses(self) -> Bool {
+  @has_blind_spans == (any losses in @losses { not losses.blind.is_empty() })
+    and every ring, losses in @losses {
+      losses.is_about(@share.first + ring)
+        and every run in losses.ended { run.span.last < @horizon }
+    }
+}
+
+// Nothing has been released since `before`.
+pub spec fn Rings.has_same_past(self, before: Rings) -> Bool {
+  @share == before.share
+    and @capacity == before.capacity
+    and @horizon == before.horizon
+    and @released == before.released
+    and @earlier_peaks == before.earlier_peaks
+}
+
+// One ring has lost one more hit.
+spec fn has_lost(after: [Losses], before: [Losses], ring: Int, hit: Hit) -> Bool {
+  after.size == before.size
+    and (every other in 0..after.size { other == ring or identical(after[other], before[other]) })
+    and after[ring].missed == before[ring].missed + [hit]
+    and after[ring].latest_loss == hit.time
+    and after[ring].is_blind_at(hit.time)
+    and after[ring].keeps_marks(before[ring], hit.time)
+}
+
+proof fn rings_are_apart(count: Int, capacity: Int) {
+  require capacity >= 0
+  claim every ring in 0..count {
+    0 <= ring * capacity and ring * capacity + capacity <= count * capacity
+  }
+
+  claim every later in 0..count {
+    every earlier in 0..later { earlier * capacity + capacity <= later * capacity }
+  }
+}
