@@ -24,3 +24,13 @@ pub data BlindSpan { sensor: SensorId, span: Span, lost: Int }
 pub spec fn on_sensor(hits: [Hit], sensor: Int) -> List<Hit> {
   hits.filter(hit => hit.sensor == sensor)
 }
+
+pub spec fn at_least(hits: [Hit], charge: Int) -> List<Hit> {
+  hits.filter(hit => hit.charge >= charge)
+}
+
+pub spec fn are_in_time_order(hits: [Hit]) -> Bool {
+  every later in 0..hits.size {
+    every earlier in 0..later { hits[earlier].time <= hits[later].time }
+  }
+}

@@ -79,14 +79,3 @@ spec fn has_lost(after: [Losses], before: [Losses], ring: Int, hit: Hit) -> Bool
     and after[ring].is_blind_at(hit.time)
     and after[ring].keeps_marks(before[ring], hit.time)
 }
-
-proof fn rings_are_apart(count: Int, capacity: Int) {
-  require capacity >= 0
-  claim every ring in 0..count {
-    0 <= ring * capacity and ring * capacity + capacity <= count * capacity
-  }
-
-  claim every later in 0..count {
-    every earlier in 0..later { earlier * capacity + capacity <= later * capacity }
-  }
-}

@@ -4,14 +4,14 @@
 // horizon. While any hit isn't, the rings are "wide", and keep the other bits of every hit in a
 // second list.
 
-part batches, ring_terms
+part batches, ring_terms, proofs/storing
 
 import masks
 import cpu/simd512
-import ./hits { BlindSpan, Hit, SensorId, Span, on_sensor }
+import ./hits { BlindSpan, Hit, SensorId, Span, are_in_time_order, at_least, on_sensor }
 import ./loans
 import ./losses { Losses }
-import ./reader { BadInput, Share }
+import ./reader { BadInput, Share, are_valid }
 import ./slots {
   Sieve, block_size, charge_limit, charge_of, fits, lower_bits_of, narrow_time, pack, reads_back,
   time_limit, upper_bits_of, wide_time, within,
@@ -86,7 +86,7 @@ pub fn Rings.new(share: Share, capacity: Size) -> Rings {
     released: List.filled(count, 0),
     earlier_peaks: List.filled(count, 0),
     losses: List.filled(count, Losses()),
-    held: proof_only(List.filled(count, List<Hit>())),
+    held: proof_only(range_list(0, count).map(_ => List<Hit>())),
   }
 }
 
