@@ -24,39 +24,74 @@ pub fn Rings.store(
   min_charge: u32,
   edit bright: List<Hit>,
 ) fails BadInput {
-  proved require @is_sound()
+  proved require @is_sound() and @is_in_order(since)
+  claim succeeds == (since <= until and are_valid(@share, hits, since, until))
+  claim @is_sound() and @has_same_past(old self)
+  claim if succeeds {
+    @has_taken(old self, hits, since)
+      and @is_in_order(until)
+      and bright == old bright + at_least(hits, min_charge)
+  } else {
+    @held == old @held and identical(@losses, old @losses) and bright == old bright
+  }
 
   bounds = Bounds { since, until, dim_limit: min(min_charge, charge_limit) }
   times_fit = since >= @horizon
     and (until - @horizon <= time_limit or hits.all(hit => hit.time - @horizon < time_limit))
   bright_count = bright.size
   var count = if times_fit { @store_quickly(hits, bounds, edit bright) } else { 0 }
-  if count == hits.size and since <= until { return }
-
-  reader.check(@share, hits, since, until) catch problem {
-    @take_back(hits[..count], proof_only(old @held))
-    bright.truncate(bright_count)
-    fail problem
+  proof added_is_taken(self, old self, hits[..count], since)
+  prove bright == old bright + at_least(hits[..count], min_charge)
+  if count < hits.size or since > until {
+    reader.check(@share, hits, since, until) catch problem {
+      @take_back(hits[..count], proof_only(old @held))
+      bright.truncate(bright_count)
+      fail problem
+    }
   }
 
+  prove since <= until and are_valid(@share, hits, since, until)
   var stored = count
   while count < hits.size {
+    invariant 0 <= count <= hits.size and @is_sound() and @has_taken(old self, hits[..count], since)
+    invariant bright == old bright + at_least(hits[..count], min_charge)
+
     end = min(count + if stored < patience { patience } else { 1 }, hits.size)
-    for hit in hits[count..end] {
+    for index in count..end {
+      invariant @is_sound() and @has_taken(old self, hits[..index], since)
+      invariant bright == old bright + at_least(hits[..index], min_charge)
+
+      spec unpushed = self
+      proof is_ready_for_next(self, old self, hits, index, since, until)
+      hit = hits[index]
       @push(hit)
       if hit.charge >= min_charge { bright.push(hit) }
+      proof pushed_is_taken(self, unpushed, hit, since)
+      proof takes_twice(self, unpushed, old self, hits[..index], [hit], hits[..index + 1], since)
     }
 
+    spec pushed = self
     stored = if times_fit { @store_quickly(hits[end..], bounds, edit bright) } else { 0 }
     count = end + stored
+    spec quick = hits[end..][..stored]
+    prove hits[..count] == hits[..end] + quick
+    prove at_least(quick, bounds.dim_limit) == at_least(quick, min_charge)
+    proof added_is_taken(self, pushed, quick, since)
+    proof takes_twice(self, pushed, old self, hits[..end], quick, hits[..count], since)
   }
+
+  prove hits[..count] == hits
+  proof stays_in_order(self, old self, hits, since, until)
 }
 
 // Stores hits from the start of a list, and returns how many.
 fn Rings.store_quickly(edit self, hits: [Hit], bounds: Bounds, edit bright: List<Hit>) -> Int {
-  proved require @is_laid_out() and bounds.dim_limit <= charge_limit
+  proved require @is_sound() and bounds.dim_limit <= charge_limit and every hit in hits {
+    if bounds.since <= hit.time < bounds.until { 0 <= hit.time - @horizon < time_limit }
+  }
+
   claim 0 <= result <= hits.size and bounds.admit(@share, hits[..result])
-  claim @is_laid_out() and has_added(@held, old @held, @share.first, hits[..result])
+  claim @is_sound() and has_added(@held, old @held, @share.first, hits[..result])
   claim bright == old bright + at_least(hits[..result], bounds.dim_limit)
 
   if @is_wide or hits.is_empty() { return 0 }

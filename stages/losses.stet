@@ -32,7 +32,6 @@ pub fn Losses.new() -> Losses {
 pub fn Losses.add(edit self, hit: Hit, stored: Int) {
   proved require hit.time >= @latest_loss
   claim @missed == old @missed + [hit] and @latest_loss == hit.time and @is_blind_at(hit.time)
-  claim @ended == old @ended
   claim if (old self).is_about(hit.sensor) { @is_about(hit.sensor) }
   claim every time: Int {
     if (old self).is_blind_at(time) { @is_blind_at(time) }
@@ -100,9 +99,10 @@ pub spec fn Losses.touches(self, window: Span) -> Bool {
   }
 }
 
-// No span has grown across an event that was marked, and that ended before `now`.
+// No span has been handed over, or has grown across an event that was marked, and that ended before
+// `now`.
 pub spec fn Losses.keeps_marks(self, before: Losses, now: Int) -> Bool {
-  @sealed_until == before.sealed_until and every window: Span {
+  @ended == before.ended and @sealed_until == before.sealed_until and every window: Span {
     if window.first <= @sealed_until and window.last < now {
       @touches(window) == before.touches(window)
     }

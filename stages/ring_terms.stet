@@ -70,6 +70,47 @@ pub spec fn Rings.has_same_past(self, before: Rings) -> Bool {
     and @earlier_peaks == before.earlier_peaks
 }
 
+// Each ring's hits are in time order, and nothing was stored or lost after `now`.
+pub spec fn Rings.is_in_order(self, now: Int) -> Bool {
+  @is_sorted()
+    and (every hits in @held {
+      every hit in hits { hit.time <= now }
+    })
+    and every losses in @losses { losses.latest_loss <= now }
+}
+
+pub spec fn Rings.is_sorted(self) -> Bool {
+  every hits in @held { are_in_time_order(hits) }
+}
+
+// Each ring has stored its sensor's hits until it was full, and has lost all of the rest.
+pub spec fn Rings.has_taken(self, before: Rings, hits: [Hit], since: Int) -> Bool {
+  opaque
+
+  @held.size == before.held.size == @losses.size == before.losses.size
+    and every ring, losses in @losses {
+      earlier = before.losses[ring]
+      own = on_sensor(hits, @share.first + ring)
+      kept = min(own.size, max(@capacity - before.held[ring].size, 0))
+      @held[ring] == before.held[ring] + own[..kept]
+        and losses.missed == earlier.missed + own[kept..]
+        and losses.latest_loss
+          == (if kept < own.size { own[own.size - 1].time } else { earlier.latest_loss })
+        and losses.keeps_marks(earlier, since)
+    }
+}
+
+spec fn Rings.has_pushed(self, before: Rings, hit: Hit) -> Bool {
+  ring = hit.sensor - @share.first
+  0 <= ring < min(before.held.size, before.losses.size)
+    and if before.held[ring].size < @capacity {
+      @held == before.held.with_item_at(ring, before.held[ring] + [hit])
+        and identical(@losses, before.losses)
+    } else {
+      @held == before.held and has_lost(@losses, before.losses, ring, hit)
+    }
+}
+
 // One ring has lost one more hit.
 spec fn has_lost(after: [Losses], before: [Losses], ring: Int, hit: Hit) -> Bool {
   after.size == before.size

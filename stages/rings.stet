@@ -99,13 +99,7 @@ pub inline fn Rings.push(edit self, hit: Hit) {
   spec own = hit.sensor - old @share.first
 
   proved require @is_sound() and 0 <= own < @held.size and @losses[own].latest_loss <= hit.time
-  claim @is_sound() and @has_same_past(old self)
-  claim if (old @held)[own].size < @capacity {
-    @held == (old @held).with_item_at(own, (old @held)[own] + [hit])
-      and identical(@losses, old @losses)
-  } else {
-    @held == old @held and has_lost(@losses, old @losses, own, hit)
-  }
+  claim @is_sound() and @has_same_past(old self) and @has_pushed(old self, hit)
 
   ring = @ring_of(hit)
   if not @make_room(ring) { return @lose(ring, hit) }

@@ -86,3 +86,72 @@ proof fn stays_laid_out(rings: Rings, before: Rings, hits: [Hit]) {
     }
   }
 }
+
+proof fn added_is_taken(rings: Rings, before: Rings, hits: [Hit], since: Int) {
+  require rings.has_shape(), identical(rings.losses, before.losses)
+  require has_added(rings.held, before.held, rings.share.first, hits)
+  claim rings.has_taken(before, hits, since)
+
+  unfold rings.has_taken(before, hits, since)
+}
+
+proof fn pushed_is_taken(rings: Rings, before: Rings, hit: Hit, since: Int) {
+  require rings.has_shape(), rings.has_pushed(before, hit), since <= hit.time
+  claim rings.has_taken(before, [hit], since)
+
+  unfold rings.has_taken(before, [hit], since)
+  prove every ring in 0..rings.held.size {
+    on_sensor([hit], rings.share.first + ring)
+      == if hit.sensor == rings.share.first + ring { [hit] } else { [] }
+  }
+}
+
+proof fn takes_twice(
+  rings: Rings,
+  middle: Rings,
+  before: Rings,
+  hits: [Hit],
+  more: [Hit],
+  all: [Hit],
+  since: Int,
+) {
+  require middle.has_taken(before, hits, since), rings.has_taken(middle, more, since)
+  require rings.has_same_past(middle), all == hits + more
+  claim rings.has_taken(before, all, since)
+
+  unfold middle.has_taken(before, hits, since)
+  unfold rings.has_taken(middle, more, since)
+  unfold rings.has_taken(before, all, since)
+  prove every ring in 0..rings.held.size {
+    sensor = rings.share.first + ring
+    on_sensor(all, sensor) == on_sensor(hits, sensor) + on_sensor(more, sensor)
+  }
+}
+
+proof fn is_ready_for_next(
+  rings: Rings,
+  before: Rings,
+  hits: [Hit],
+  index: Int,
+  since: Int,
+  until: Int,
+) {
+  require 0 <= index < hits.size, are_valid(rings.share, hits, since, until), rings.has_shape()
+  require before.is_in_order(since), rings.has_taken(before, hits[..index], since)
+  claim rings.losses[hits[index].sensor - rings.share.first].latest_loss <= hits[index].time
+
+  unfold rings.has_taken(before, hits[..index], since)
+  prove every hit in on_sensor(hits[..index], hits[index].sensor) { hit.time <= hits[index].time }
+}
+
+proof fn stays_in_order(rings: Rings, before: Rings, hits: [Hit], since: Int, until: Int) {
+  require since <= until, are_valid(rings.share, hits, since, until)
+  require before.is_in_order(since), rings.has_taken(before, hits, since)
+  claim rings.is_in_order(until)
+
+  unfold rings.has_taken(before, hits, since)
+  prove every ring in 0..rings.held.size {
+    own = on_sensor(hits, rings.share.first + ring)
+    are_in_time_order(own) and every hit in own { since <= hit.time < until }
+  }
+}
