@@ -111,6 +111,27 @@ spec fn Rings.has_pushed(self, before: Rings, hit: Hit) -> Bool {
     }
 }
 
+// The first `count` rings have freed their hits from before `horizon`, and no total has changed.
+spec fn Rings.has_freed(self, before: Rings, horizon: Int, count: Int) -> Bool {
+  every ring, hits in before.held {
+    @held[ring] == (if ring < count { hits[count_earlier(hits, horizon)..] } else { hits })
+      and @released[ring] + @held[ring].size == before.released[ring] + hits.size
+      and @peak_of(ring) == before.peak_of(ring)
+  }
+}
+
+spec fn Rings.peak_of(self, ring: Int) -> Int { max(@earlier_peaks[ring], @held[ring].size) }
+
+// How many hits at the start of a list are from before `time`.
+spec fn count_earlier(hits: [Hit], time: Int) -> Int {
+  opaque
+
+  claim 0 <= result <= hits.size and every index in 0..result { hits[index].time < time }
+  claim result == hits.size or hits[result].time >= time
+
+  hits.find_where(hit => hit.time >= time) else hits.size
+}
+
 // One ring has lost one more hit.
 spec fn has_lost(after: [Losses], before: [Losses], ring: Int, hit: Hit) -> Bool {
   after.size == before.size

@@ -4,7 +4,7 @@
 // horizon. While any hit isn't, the rings are "wide", and keep the other bits of every hit in a
 // second list.
 
-part batches, ring_terms, proofs/storing
+part batches, ring_terms, proofs/storing, proofs/reading
 
 import masks
 import cpu/simd512
@@ -13,8 +13,8 @@ import ./loans
 import ./losses { Losses }
 import ./reader { BadInput, Share, are_valid }
 import ./slots {
-  Sieve, block_size, charge_limit, charge_of, fits, lower_bits_of, narrow_time, pack, reads_back,
-  time_limit, upper_bits_of, wide_time, within,
+  Sieve, block_size, charge_limit, charge_of, fits, is_within, lower_bits_of, narrow_time, pack,
+  reads_back, time_limit, upper_bits_of, wide_time, within,
 }
 
 type Part = Int where 0 <= it <= 1024
@@ -189,33 +189,76 @@ fn Rings.widen(edit self) {
 // Frees the hits from before `horizon`, and returns the blind spans that ended before it. `now` is
 // about the time of the newest hits, and only affects the speed.
 pub simd fn Rings.release(edit self, horizon: Int, now: Int) -> List<BlindSpan> {
+  proved require @is_sound() and @is_sorted()
+  claim @is_sound() and @is_sorted() and @horizon == max(old @horizon, horizon)
+
   // Just the hits from before the horizon go, and the rest are as they were.
-  tested claim if (old self).is_sound() {
-    @is_sound() and every ring in 0..@count() {
-      @hits_in(ring) == (old self).hits_in(ring).filter(hit => hit.time >= horizon)
-        and @tally(ring) == (old self).tally(ring)
-    }
+  claim every ring, hits in @held {
+    hits == (old @held)[ring].filter(hit => hit.time >= horizon)
+      and @tally(ring) == (old self).tally(ring)
   }
 
-  part = @part_before(horizon, now)
-  for ring in 0..@count() {
-    @prefetch(ring + 6, part, block_size / line_size + 1)
-    count = @count_before(ring, horizon, @start_near(ring, horizon, part))
-    @earlier_peaks[ring] = max(@earlier_peaks[ring], @size(ring))
-    @heads[ring] += count
-    @released[ring] += count
-    @stops[ring] = @stop_of(ring)
+  // No blind span is dropped, and all the blind time from the horizon on is kept.
+  claim result == (old @losses).flat_map(losses => losses.ended_before(horizon))
+  claim every ring, losses in @losses { losses.is_released((old @losses)[ring], horizon) }
+
+  @free_before(horizon, now)
+  prove every ring, hits in old @held {
+    @held[ring] == hits.filter(hit => hit.time >= horizon)
+  } by {
+    rest_is_later(hits, horizon)
   }
 
   @horizon = max(@horizon, horizon)
   if horizon > @latest_wide { @is_wide = false }
+  @hand_over_spans(horizon)
+}
+
+inline fn Rings.free_before(edit self, horizon: Int, now: Int) {
+  proved require @is_sound() and @is_sorted()
+  claim @is_sound() and @is_sorted() and @has_freed(old self, horizon, @held.size)
+
+  part = @part_before(horizon, now)
+  for ring in 0..@count() {
+    invariant @is_sound() and @is_sorted() and @has_freed(old self, horizon, ring)
+
+    @prefetch(ring + 6, part, block_size / line_size + 1)
+    @drop_oldest(ring, @count_before(ring, horizon, @start_near(ring, horizon, part)))
+  }
+}
+
+inline fn Rings.drop_oldest(edit self, ring: Int, count: Int) {
+  proved require @is_sound() and 0 <= ring < @held.size and 0 <= count <= @held[ring].size
+  claim @is_sound() and @held == (old @held).with_item_at(ring, (old @held)[ring][count..])
+  claim @released == (old @released).with_item_at(ring, (old @released)[ring] + count)
+  claim @earlier_peaks == (old @earlier_peaks).with_item_at(ring, (old self).peak_of(ring))
+
+  @earlier_peaks[ring] = max(@earlier_peaks[ring], @size(ring))
+  @heads[ring] += count
+  @released[ring] += count
+  @stops[ring] = @stop_of(ring)
+  @held = proof_only(@held.with_item_at(ring, @held[ring][count..]))
+}
+
+fn Rings.hand_over_spans(edit self, horizon: Int) -> List<BlindSpan> {
+  proved require @knows_its_losses() and horizon <= @horizon
+  claim @knows_its_losses() and @losses.size == old @losses.size
+  claim result == (old @losses).flat_map(losses => losses.ended_before(horizon))
+  claim every ring, losses in @losses { losses.is_released((old @losses)[ring], horizon) }
 
   var ended = List<BlindSpan>()
-  if @has_blind_spans {
-    for edit losses in @losses { losses.release(horizon, edit ended) }
-    @has_blind_spans = @losses.any(losses => losses.has_blind_spans())
+  if not @has_blind_spans { return ended }
+  for ring in 0..@losses.size {
+    invariant ended == (old @losses)[..ring].flat_map(losses => losses.ended_before(horizon))
+    invariant @losses.size == old @losses.size and every other, losses in @losses {
+      before = (old @losses)[other]
+      if other < ring { losses.is_released(before, horizon) } else { identical(losses, before) }
+    }
+
+    @losses[ring].release(horizon, edit ended)
   }
 
+  @has_blind_spans = @losses.any(losses => losses.has_blind_spans())
   ended
 }
 
@@ -318,7 +361,13 @@ inline fn Rings.time_in(self, slot: Int) -> Int {
   }
 }
 
-inline fn Rings.time_at(self, ring: Int, index: Int) -> Int { @time_in(@slot_of(ring, index)) }
+inline fn Rings.time_at(self, ring: Int, index: Int) -> Int {
+  proved require @is_sound() and 0 <= ring < @held.size and 0 <= index < @held[ring].size
+  claim result == @held[ring][index].time
+
+  proof reads_back(@held[ring][index], @horizon)
+  @time_in(@slot_of(ring, index))
+}
 
 inline fn Rings.hit_in(self, ring: Int, slot: Int) -> Hit {
   Hit {
@@ -330,11 +379,19 @@ inline fn Rings.hit_in(self, ring: Int, slot: Int) -> Hit {
 
 // Returns the slot of one of a ring's hits, and how many hits lie in the block that begins there.
 inline fn Rings.block_at(self, ring: Int, index: Int) -> (Int, Int) {
+  proved require @has_shape() and 0 <= ring < @held.size and 0 <= index < @held[ring].size
+  claim 1 <= result.1 <= min(block_size, @held[ring].size - index)
+  claim every at in index..index + result.1 { @place_of(ring, at) == result.0 + at - index }
+
   slot = @slot_of(ring, index)
   (slot, min(block_size, min(@size(ring) - index, (ring + 1) * @capacity - slot)))
 }
 
-inline fn low_bits(count: Int) -> u64 { u64.max_value() >> (64 - count) }
+inline fn low_bits(count: Int) -> u64 {
+  claim every k in 0..64 { has_bit(result, k) == (k < count) }
+
+  u64.max_value() >> (64 - count)
+}
 
 // Hits come at a steady rate, mostly, so a time's place in a ring can be guessed from the part of
 // the held time that's before it. This returns that part, in 1,024ths.
@@ -366,6 +423,9 @@ inline fn Rings.prefetch(self, ring: Int, first: Part, lines: Int) {
 // Returns a count of a ring's hits that are all from before `time`, and leaves out no more than a
 // block of those that are.
 inline fn Rings.start_near(self, ring: Int, time: Int, part: Part) -> Int {
+  proved require @is_sound() and @is_sorted() and 0 <= ring < @held.size
+  claim 0 <= result <= count_earlier(@held[ring], time)
+
   var low = 0, high = @size(ring)
   guess = @guess(ring, part)
   if guess > 0 {
@@ -374,6 +434,10 @@ inline fn Rings.start_near(self, ring: Int, time: Int, part: Part) -> Int {
 
   var probe = low + block_size
   while probe < high {
+    invariant 0 <= low <= count_earlier(@held[ring], time)
+      and low <= probe
+      and high <= @held[ring].size
+
     if @time_at(ring, probe) < time { low = probe + 1 } else { high = probe }
     probe = low + max((high - low) / 2, block_size)
   }
@@ -383,17 +447,38 @@ inline fn Rings.start_near(self, ring: Int, time: Int, part: Part) -> Int {
 
 // Returns how many of a ring's hits are from before `time`, given that the first `known` are.
 inline fn Rings.count_before(self, ring: Int, time: Int, known: Int) -> Int {
+  spec answer = count_earlier(@held[ring], time)
+
+  proved require @is_sound() and @is_sorted() and 0 <= ring < @held.size and 0 <= known <= answer
+  claim result == answer
+
   var count = known
   length = time - @horizon
   if @is_wide or not (0 <= length < time_limit) {
-    while count < @size(ring) and @time_at(ring, count) < time { count += 1 }
+    while count < @size(ring) and @time_at(ring, count) < time {
+      invariant 0 <= count <= answer
+
+      count += 1
+    }
+
     return count
   }
 
   while count < @size(ring) {
+    invariant 0 <= count <= answer
+
     (slot, held) = @block_at(ring, count)
-    early =
-      (within(@slots[slot..slot + block_size], @horizon, length) & low_bits(held)).count_ones()
+    block = @slots[slot..slot + block_size]
+    prove every k in 0..held {
+      is_within(block[k], @horizon, length) == (count + k < answer)
+    } by {
+      prove block[k] == lower_bits_of(@held[ring][count + k])
+      reads_back(@held[ring][count + k], @horizon)
+    }
+
+    mask = within(block, @horizon, length) & low_bits(held)
+    proof counts_low_bits(mask, min(held, answer - count))
+    early = mask.count_ones()
     count += early
     if early < held { break }
   }
