@@ -15,6 +15,18 @@ pub data Span { first: Int, last: Int } where 0 <= first <= last
 
 pub fn Span.has(self, time: Int) -> Bool { @first <= time <= @last }
 
+pub fn span_around(spans: [Span]) -> Span {
+  require not spans.is_empty()
+  claim every span in spans { result.first <= span.first and span.last <= result.last }
+
+  var whole = spans[0]
+  for span in spans {
+    whole = Span { first: min(whole.first, span.first), last: max(whole.last, span.last) }
+  }
+
+  whole
+}
+
 // An unbroken run of hits that one sensor lost, from the first to the last. Its ring was full for
 // all of that time.
 pub data BlindSpan { sensor: SensorId, span: Span, lost: Int }
@@ -33,4 +45,12 @@ pub spec fn are_in_time_order(hits: [Hit]) -> Bool {
   every later in 0..hits.size {
     every earlier in 0..later { hits[earlier].time <= hits[later].time }
   }
+}
+
+pub spec fn in_windows(hits: [Hit], windows: [Span]) -> List<Hit> {
+  hits.filter(hit => is_in_windows(hit.time, windows))
+}
+
+pub spec fn is_in_windows(time: Int, windows: [Span]) -> Bool {
+  any window in windows { window.first <= time <= window.last }
 }

@@ -31,6 +31,8 @@ pub fn Loans.end_old(edit self, horizon: Int) {
 // Returns an empty list with room for `size` items. Its room is rounded up to a power of two, so
 // that the allocator has only a few sizes of block to keep.
 pub fn list_for<T>(size: Size) -> List<T> {
+  claim result.is_empty()
+
   var list = List<T>()
   if size > 0 { list.reserve_exact(1 << u64(size - 1).bit_width()) }
   list

@@ -109,6 +109,16 @@ pub spec fn Losses.keeps_marks(self, before: Losses, now: Int) -> Bool {
   }
 }
 
+// Nothing has changed, except that no span can grow if it ends before `time`.
+pub spec fn Losses.is_sealed(self, before: Losses, time: Int) -> Bool {
+  @blind == before.blind
+    and @ended == before.ended
+    and @missed == before.missed
+    and @latest_loss == before.latest_loss
+    and @sealed_until >= before.sealed_until
+    and (@blind.is_empty() or @sealed_until >= time)
+}
+
 pub spec fn Losses.is_about(self, sensor: Int) -> Bool {
   every run in @blind { run.sensor == sensor }
 }

@@ -141,3 +141,41 @@ spec fn has_lost(after: [Losses], before: [Losses], ring: Int, hit: Hit) -> Bool
     and after[ring].is_blind_at(hit.time)
     and after[ring].keeps_marks(before[ring], hit.time)
 }
+
+pub spec fn Rings.all_held(self) -> List<Hit> { @held.flat_map(hits => hits) }
+
+pub spec fn Rings.is_blind_in(self, sensor: SensorId, window: Span) -> Bool {
+  @losses.get(sensor - @share.first) is some(losses) and losses.touches(window)
+}
+
+// These are just the sensors that have a blind span in the window.
+pub spec fn Rings.are_blind_in(self, sensors: [SensorId], window: Span) -> Bool {
+  every sensor: SensorId { sensors.has(sensor) == @is_blind_in(sensor, window) }
+}
+
+// The hits whose bits are set in a mask.
+spec fn picked(block: [Hit], mask: u64) -> List<Hit> {
+  claim mask != 0 or result.is_empty()
+
+  last = block.last() else return []
+  picked(block[..block.size - 1], mask) + if has_bit(mask, block.size - 1) { [last] } else { [] }
+}
+
+spec fn Pick.hits(self) -> List<Hit> { picked(@block, @chosen) }
+
+spec fn all_picked(picks: [Pick]) -> List<Hit> { picks.flat_map(pick => pick.hits()) }
+
+spec fn Rings.has_hit(self, ring: Int, slot: Int, hit: Hit) -> Bool {
+  hit.sensor == @share.first + ring
+    and @slots.get(slot) == lower_bits_of(hit)
+    and if @is_wide { @upper_bits.get(slot) == upper_bits_of(hit) } else { fits(hit, @horizon) }
+}
+
+spec fn Rings.has_block(self, pick: Pick) -> Bool {
+  (every k, hit in pick.block { @has_hit(pick.ring, pick.slot + k, hit) })
+    and every k in pick.block.size..64 { not has_bit(pick.chosen, k) }
+}
+
+spec fn Rings.can_copy(self, picks: [Pick], total: Int) -> Bool {
+  total == all_picked(picks).size and every pick in picks { pick.chosen != 0 and @has_block(pick) }
+}

@@ -8,13 +8,16 @@ part batches, ring_terms, proofs/storing, proofs/reading
 
 import masks
 import cpu/simd512
-import ./hits { BlindSpan, Hit, SensorId, Span, are_in_time_order, at_least, on_sensor }
+import ./hits {
+  BlindSpan, Hit, SensorId, Span, are_in_time_order, at_least, in_windows, is_in_windows, on_sensor,
+  span_around,
+}
 import ./loans
 import ./losses { Losses }
 import ./reader { BadInput, Share, are_valid }
 import ./slots {
-  Sieve, block_size, charge_limit, charge_of, fits, is_within, lower_bits_of, narrow_time, pack,
-  reads_back, time_limit, upper_bits_of, wide_time, within,
+  Sieve, block_size, charge_limit, charge_of, fits, gets_through, is_within, lower_bits_of,
+  narrow_time, pack, reads_back, time_limit, upper_bits_of, wide_time, within,
 }
 
 type Part = Int where 0 <= it <= 1024
@@ -263,60 +266,143 @@ fn Rings.hand_over_spans(edit self, horizon: Int) -> List<BlindSpan> {
 }
 
 // Returns the hits in some windows, ring by ring and oldest first, along with a few that are
-// outside them. The windows have to be in order. `now` is as for `release`.
+// outside them. `now` is as for `release`.
 pub simd fn Rings.gather(self, windows: [Span], now: Int) -> List<Hit> {
   require not windows.is_empty()
-  tested claim if @is_sound()
-      and windows.is_sorted_by(window => window.first)
-      and windows.is_sorted_by(window => window.last) {
-    held = List.filled_by(@count(), ring => @hits_in(ring)).flatten()
-    in_windows(result, windows) == in_windows(held, windows)
-  }
+  proved require @is_sound() and @is_sorted()
+  claim in_windows(result, windows) == in_windows(@all_held(), windows)
 
   sieve = Sieve(windows)
-  (first, last) = (windows[0].first, windows[windows.size - 1].last)
-  first_part = @part_before(first, now)
-  lines = @lines_in(max(@part_before(last, now) - first_part, 0))
+  whole = span_around(windows)
+  first_part = @part_before(whole.first, now)
+  lines = @lines_in(max(@part_before(whole.last, now) - first_part, 0))
   var picks = loans.list_for<Pick>(4 * @count()), total = 0
   for ring in 0..@count() {
+    invariant @can_copy(picks, total)
+    invariant in_windows(all_picked(picks), windows)
+      == in_windows(@held[..ring].flat_map(hits => hits), windows)
+
     @prefetch(ring + 2, first_part, lines)
-    var index = @start_near(ring, first, first_part)
+    var index = @start_near(ring, whole.first, first_part)
+    spec own = @held[ring]
+    spec earlier = in_windows(all_picked(picks), windows)
+    proof skips_none(own, 0, index, windows)
     while index < @size(ring) {
-      (slot, count) = @block_at(ring, index)
-      chosen = sieve.sift(@slots[slot..slot + block_size]) & low_bits(count)
-      total += chosen.count_ones()
+      invariant 0 <= index <= own.size and @can_copy(picks, total)
+      invariant in_windows(all_picked(picks), windows)
+        == earlier + in_windows(own[..index], windows)
+
+      (pick, count) = @pick_at(ring, index, sieve, proof_only(windows))
+      total += pick.chosen.count_ones()
+      prove own[..index + count] == own[..index] + own[index..index + count]
 
       // Whether any are chosen is too hard to predict for a branch.
-      picks.push(Pick { ring, slot, chosen })
-      picks.truncate(picks.size - Int(chosen == 0))
-      if @time_in(slot + count - 1) > last { break }
+      spec so_far = all_picked(picks)
+      picks.push(pick)
+      picks.truncate(picks.size - Int(pick.chosen == 0))
+      prove all_picked(picks) == so_far + pick.hits()
       index += count
+      prove @can_copy(picks, total)
+      prove in_windows(all_picked(picks), windows) == earlier + in_windows(own[..index], windows)
+      if @time_at(ring, index - 1) > whole.last { break }
     }
+
+    proof skips_none(own, index, own.size, windows)
   }
 
+  @copy_picks(picks, total)
+}
+
+// The slots of a block that got through a sieve, with a bit for each.
+data Pick { ring: Int, slot: Int, chosen: u64, block: ProofOnly<List<Hit>> }
+
+// Sifts the block that begins at one of a ring's hits, and also returns how many hits are in it.
+inline fn Rings.pick_at(
+  self,
+  ring: Int,
+  index: Int,
+  sieve: Sieve,
+  windows: ProofOnly<List<Span>>,
+) -> (Pick, Int) {
+  proved require @is_sound() and 0 <= ring < @held.size and 0 <= index < @held[ring].size
+  proved require every window in windows { sieve.is_open_in(window) }
+  claim 1 <= result.1 <= @held[ring].size - index and @has_block(result.0)
+  claim result.0.hits().size == result.0.chosen.count_ones()
+  claim in_windows(result.0.hits(), windows)
+    == in_windows(@held[ring][index..index + result.1], windows)
+
+  (slot, count) = @block_at(ring, index)
+  chosen = sieve.sift(@slots[slot..slot + block_size]) & low_bits(count)
+  spec block = @held[ring][index..index + count]
+  prove every k, hit in block { @has_hit(ring, slot + k, hit) } by {
+    prove @place_of(ring, index + k) == slot + k
+  }
+
+  prove every k, hit in block {
+    every window in windows {
+      if window.has(hit.time) { has_bit(chosen, k) }
+    }
+  } by {
+    gets_through(sieve, window, hit)
+  }
+
+  proof picks_all_wanted(block, chosen, windows)
+  proof counts_picked(block, chosen)
+  (Pick { ring, slot, chosen, block: proof_only(block) }, count)
+}
+
+inline fn Rings.copy_picks(self, take picks: List<Pick>, total: Int) -> List<Hit> {
+  proved require @can_copy(picks, total)
+  claim result == all_picked(picks)
+
+  spec all = all_picked(picks)
   var at = 0, found = loans.list_for<Hit>(total)
-  for _ in 0..total {
-    edit pick = picks[at]
-    slot = pick.slot + masks.first_set_bit(pick.chosen)
-    pick.chosen = masks.clear_first_set_bit(pick.chosen)
-    at += Int(pick.chosen == 0)
-    found.push(@hit_in(pick.ring, slot))
+  for count in 0..total {
+    invariant 0 <= at <= picks.size
+      and found.size == count
+      and found + all_picked(picks[at..]) == all
+    invariant every left in at..picks.size { picks[left].chosen != 0 and @has_block(picks[left]) }
+
+    spec later = picks[min(at + 1, picks.size)..]
+    prove at < picks.size and all_picked(picks[at..]) == picks[at].hits() + all_picked(later)
+    Pick { ring, slot, chosen, block } = picks[at]
+    (first, rest) = (masks.first_set_bit(chosen), masks.clear_first_set_bit(chosen))
+    proof picks_first(block, chosen)
+    proof reads_back(block[first], @horizon)
+    hit = @hit_in(ring, slot + first)
+    prove hit == block[first]
+    found.push(hit)
+    picks[at].chosen = rest
+    prove picks[at + 1..] == later
+      and all_picked(picks[at..]) == picked(block, rest) + all_picked(later)
+    at += Int(rest == 0)
   }
 
   found
 }
 
-// The slots of a block that got through a sieve, with a bit for each.
-data Pick { ring: Int, slot: Int, chosen: u64 }
-
 // Returns the sensors that may have lost hits in a window. Hits that are lost after its end won't
 // change the answer.
 pub fn Rings.blind_in(edit self, window: Span) -> List<SensorId> {
+  proved require @is_sound()
+  claim @is_sound() and (old self).are_blind_in(result, window)
+  claim every ring, losses in @losses { losses.is_sealed((old @losses)[ring], window.first) }
+
   var sensors = List<SensorId>()
   if not @has_blind_spans { return sensors }
-  for ring, edit losses in @losses {
-    losses.seal(window.first)
-    if losses.was_blind_in(window) { sensors.push(@share.first + u32(ring)) }
+  for ring in 0..@losses.size {
+    invariant every sensor: SensorId {
+      sensors.has(sensor)
+        == (sensor < @share.first + ring and (old self).is_blind_in(sensor, window))
+    }
+
+    invariant @losses.size == old @losses.size and every other, losses in @losses {
+      before = (old @losses)[other]
+      if other < ring { losses.is_sealed(before, window.first) } else { identical(losses, before) }
+    }
+
+    if @losses[ring].was_blind_in(window) { sensors.push(@share.first + u32(ring)) }
+    @losses[ring].seal(window.first)
   }
 
   sensors
@@ -484,15 +570,4 @@ inline fn Rings.count_before(self, ring: Int, time: Int, known: Int) -> Int {
   }
 
   count
-}
-
-// The claims above are written in these terms.
-
-// A ring's hits, oldest first.
-spec fn Rings.hits_in(self, ring: Int) -> List<Hit> {
-  List.filled_by(@size(ring), index => @hit_in(ring, @slot_of(ring, index)))
-}
-
-spec fn in_windows(hits: [Hit], windows: [Span]) -> List<Hit> {
-  hits.filter(hit => windows.any(window => window.has(hit.time)))
 }
