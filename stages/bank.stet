@@ -1,10 +1,13 @@
 // The rings of one reader's sensors, and the events that are built from all the readers' rings.
 
 import ./board { Window }
-import ./hits { BlindSpan, Hit, SensorId, Span }
+import ./hits {
+  BlindSpan, Hit, SensorId, Span, at_least, counts_in_windows, in_windows, is_in_windows, on_sensor,
+  spans_of,
+}
 import ./loans
 import ./order { Sorter }
-import ./reader { BadInput, Share }
+import ./reader { BadInput, Share, are_valid }
 import ./rings { Rings, Tally }
 import ./trigger { Summary }
 
@@ -51,9 +54,31 @@ pub type Bank {
   // The fullest ring's room at the last release, or when the bank last said that it was filling.
   earlier_room: Int,
   has_filled: Bool = false,  // Whether it has said so since the last release.
+  // Every hit of every good batch, and all that has been returned of the bright hits and the spans.
+  pub readonly accepted: ProofOnly<List<Hit>> = proof_only([]),
+  summed: ProofOnly<List<Hit>> = proof_only([]),
+  reported: ProofOnly<List<BlindSpan>> = proof_only([]),
 }
+  claim @rings.is_sound() and @rings.is_in_order(@until) and @rings.horizon == @horizon
+  // From the horizon on, each hit that was accepted is either held or lost, and no other is held.
+  claim every hit: Hit {
+    if hit.time >= @horizon {
+      @accepted.count_of(hit) == @rings.held_count(hit) + @rings.lost_count(hit)
+    }
+  }
+  claim every ring, losses in @rings.losses {
+    sensor = @rings.share.first + ring
+    on_sensor(@accepted, sensor).size == @rings.stored_count(ring) + losses.lost
+      and spans_of(@reported + @ended, sensor) == losses.ended
+  }
+  // The triggers get each bright hit once, whether it was stored or lost.
+  claim @summed + @bright == at_least(@accepted, @min_charge) and @summed_until <= @until
+  claim every hit in @bright { @summed_until <= hit.time < @until }
 
 pub fn Bank.new(share: Share, ring_size: Size, min_charge: u32) -> Bank {
+  claim result.accepted.is_empty() and result.reported.is_empty() and result.summed_until == 0
+  claim result.rings.share == share and result.rings.capacity == ring_size
+
   Bank { rings: Rings(share, ring_size), min_charge, earlier_room: ring_size }
 }
 
@@ -61,13 +86,19 @@ pub fn Bank.new(share: Share, ring_size: Size, min_charge: u32) -> Bank {
 // bad batch is stored. The summary is held back until `summary_due`, unless it's needed sooner.
 pub fn Bank.store(edit self, horizon: Int, hits: [Hit], until: Int, summary_due: Int) -> Stored
     fails BadInput {
-  if horizon > @horizon {
-    @ended += @rings.release(horizon, @until)
-    (@horizon, @earlier_room, @has_filled) = (horizon, @rings.least_room(), false)
+  claim succeeds == (old @until <= until and are_valid(@rings.share, hits, old @until, until))
+  claim @horizon == max(old @horizon, horizon)
+  claim if succeeds {
+    @accepted == old @accepted + hits
+      and @until == until
+      and @reported == old @reported + result.ended
+      and @has_summed(old self, result.summary)
+  } else {
+    @accepted == old @accepted and @reported == old @reported and @has_summed(old self, none)
   }
 
-  @rings.store(hits, @until, until, @min_charge, edit @bright)
-  @until = until
+  if horizon > @horizon { @release(horizon) }
+  @accept(hits, until)
 
   room = @rings.least_room()
   is_filling = 2 * room <= @earlier_room
@@ -75,44 +106,175 @@ pub fn Bank.store(edit self, horizon: Int, hits: [Hit], until: Int, summary_due:
 
   summary = if until >= summary_due or @has_filled or @is_watched { @sum_up() } else { none }
   if summary is not none { @is_watched = false }
+  @reported = proof_only(@reported + @ended)
   Stored { summary, ended: @ended.take(), is_filling }
+}
+
+fn Bank.release(edit self, horizon: Int) {
+  proved require horizon > @horizon
+  claim @horizon == horizon
+
+  ended = @rings.release(horizon, @until)
+  proof rings.splits_ended_spans(old @rings, horizon)
+  prove every hit: Hit {
+    if hit.time >= horizon { @rings.held_count(hit) == (old @rings).held_count(hit) }
+  }
+
+  @ended += ended
+  (@horizon, @earlier_room, @has_filled) = (horizon, @rings.least_room(), false)
+}
+
+inline fn Bank.accept(edit self, hits: [Hit], until: Int) fails BadInput {
+  claim succeeds == (old @until <= until and are_valid(@rings.share, hits, old @until, until))
+  claim if succeeds {
+    @accepted == old @accepted + hits and @until == until
+  } else {
+    @accepted == old @accepted
+  }
+
+  @rings.store(hits, @until, until, @min_charge, edit @bright)
+  proof rings.takes_each_hit(@rings, old @rings, hits, @until)
+  @until = until
+  @accepted = proof_only(@accepted + hits)
 }
 
 // Returns what has been held back, for a trigger that has waited long enough. The next batch that
 // moves time on won't be held back.
 pub fn Bank.fetch_summary(edit self) -> Summary? {
+  claim @has_summed(old self, result)
+
   @is_watched = true
   @sum_up()
 }
 
 fn Bank.sum_up(edit self) -> Summary? {
+  claim @has_summed(old self, result)
+
   if @until == @summed_until { return none }
   var hits = loans.list_for<Hit>(@bright.size)
   hits.extend(@bright)
   summary = Summary { hits: Frozen.of(hits), since: @summed_until, until: @until }
+  @summed = proof_only(@summed + @bright)
   @bright.clear()
   @summed_until = @until
   summary
 }
 
-// The windows have to be in order and apart.
 pub fn Bank.gather(self, windows: [Span]) -> Fragment {
-  Fragment {
-    hits: Frozen.of(@rings.gather(windows, @until)),
-    has_blind_spans: @rings.has_blind_spans,
+  claim in_windows(result.hits.value, windows) == in_windows(@rings.all_held(), windows)
+
+  // It has each accepted hit in the windows that wasn't lost, once, and it says so if any was.
+  claim every hit: Hit {
+    if is_in_windows(hit.time, windows) and hit.time >= @horizon {
+      result.hits.value.count_of(hit) == @accepted.count_of(hit) - @lost_count(hit)
+        and (@lost_count(hit) == 0 or result.has_blind_spans)
+    }
   }
+
+  proof rings.counts_all_held(@rings)
+  proof rings.loses_only_when_blind(@rings)
+  hits = @rings.gather(windows, @until)
+  proof counts_in_windows(hits, windows)
+  proof counts_in_windows(@rings.all_held(), windows)
+  Fragment { hits: Frozen.of(hits), has_blind_spans: @rings.has_blind_spans }
 }
 
 // Returns the sensors that may have lost hits in each window.
 pub fn Bank.blind_in(edit self, windows: [Span]) -> List<List<SensorId>> {
-  windows.map(window => @rings.blind_in(window))
+  claim result.size == windows.size and @has_same_spans(old self)
+  claim every index, window in windows {
+    (old self).are_blind_in(result[index], window) and @is_sealed(window)
+  }
+
+  var answers = List<List<SensorId>>()
+  for index, window in windows {
+    invariant answers.size == index and @has_same_spans(old self)
+    invariant every done in 0..index {
+      (old @rings).are_blind_in(answers[done], windows[done]) and @is_sealed(windows[done])
+    }
+
+    answers.push(@mark(window))
+  }
+
+  proof rings.loses_only_when_blind(old @rings)
+  answers
+}
+
+fn Bank.mark(edit self, window: Span) -> List<SensorId> {
+  claim (old @rings).are_blind_in(result, window)
+    and @has_same_spans(old self)
+    and @is_sealed(window)
+
+  @rings.blind_in(window)
 }
 
 // Returns the blind spans that `store` hasn't. They stay in the rings, where a builder may need
 // them.
-pub fn Bank.unreported(self) -> List<BlindSpan> { @ended + @rings.blind_spans() }
+pub fn Bank.unreported(self) -> List<BlindSpan> {
+  // With those that were returned before, they cover every lost hit, and count each once.
+  claim every ring, losses in @rings.losses {
+    runs = spans_of(@reported + result, @rings.share.first + ring)
+    runs.sum(run => run.lost) == losses.lost and every hit in losses.missed {
+      any run in runs { run.span.has(hit.time) }
+    }
+  }
 
-pub fn Bank.tallies(self) -> List<Tally> { @rings.tallies() }
+  unreported = @ended + @rings.blind_spans()
+  prove every ring, losses in @rings.losses {
+    spans_of(@reported + unreported, @rings.share.first + ring) == losses.ended + losses.blind
+  }
+
+  unreported
+}
+
+pub fn Bank.tallies(self) -> List<Tally> {
+  // Every accepted hit is counted as stored or as lost.
+  claim result.size == @rings.share.end - @rings.share.first and every ring, tally in result {
+    tally.lost == @rings.losses[ring].missed.size
+      and tally.stored + tally.lost == on_sensor(@accepted, @rings.share.first + ring).size
+  }
+
+  @rings.tallies()
+}
+
+// The claims above are written in these terms.
+
+pub spec fn Bank.lost_count(self, hit: Hit) -> Int { @rings.lost_count(hit) }
+
+// A summary has the bright hits since the last one, and begins where that ended.
+spec fn Bank.has_summed(self, before: Bank, summary: Summary?) -> Bool {
+  made = summary else return @summed == before.summed and @summed_until == before.summed_until
+  @summed == before.summed + made.hits.value
+    and @bright.is_empty()
+    and before.summed_until == made.since
+    and made.since < made.until
+    and made.until == @summed_until == @until
+    and every hit in made.hits.value { made.since <= hit.time < made.until }
+}
+
+// These are just the sensors whose blind spans touch a window, which include all that lost a hit in
+// it.
+pub spec fn Bank.are_blind_in(self, sensors: [SensorId], window: Span) -> Bool {
+  @rings.are_blind_in(sensors, window) and every hit: Hit {
+    if window.has(hit.time) and hit.time >= @horizon and @lost_count(hit) > 0 {
+      sensors.has(hit.sensor)
+    }
+  }
+}
+
+// No blind span that ends before this window can grow any more.
+spec fn Bank.is_sealed(self, window: Span) -> Bool {
+  every losses in @rings.losses {
+    losses.blind.is_empty() or losses.sealed_until >= window.first
+  }
+}
+
+spec fn Bank.has_same_spans(self, before: Bank) -> Bool {
+  @rings.losses.size == before.rings.losses.size and every ring, losses in @rings.losses {
+    earlier = before.rings.losses[ring]
+    losses.is_sealed(earlier, earlier.sealed_until)
+  }
+}
 
 // Events in the making, and each reader's hits for them.
 pub type Gathered { events: List<Event>, parts: List<Frozen<List<Hit>>> = [] }

@@ -54,3 +54,14 @@ pub spec fn in_windows(hits: [Hit], windows: [Span]) -> List<Hit> {
 pub spec fn is_in_windows(time: Int, windows: [Span]) -> Bool {
   any window in windows { window.first <= time <= window.last }
 }
+
+pub spec fn spans_of(runs: [BlindSpan], sensor: Int) -> List<BlindSpan> {
+  runs.filter(run => run.sensor == sensor)
+}
+
+pub proof fn counts_in_windows(hits: [Hit], windows: [Span]) {
+  claim every hit: Hit {
+    in_windows(hits, windows).count_of(hit)
+      == if is_in_windows(hit.time, windows) { hits.count_of(hit) } else { 0 }
+  }
+}

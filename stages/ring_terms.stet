@@ -142,6 +142,21 @@ spec fn has_lost(after: [Losses], before: [Losses], ring: Int, hit: Hit) -> Bool
     and after[ring].keeps_marks(before[ring], hit.time)
 }
 
+// How many hits just like this one are in its ring, and how many have been lost.
+pub spec fn Rings.held_count(self, hit: Hit) -> Int {
+  if @held.get(hit.sensor - @share.first) is some(hits) { hits.count_of(hit) } else { 0 }
+}
+
+pub spec fn Rings.lost_count(self, hit: Hit) -> Int {
+  if @losses.get(hit.sensor - @share.first) is some(losses) {
+    losses.missed.count_of(hit)
+  } else {
+    0
+  }
+}
+
+pub spec fn Rings.stored_count(self, ring: Int) -> Int { @released[ring] + @held[ring].size }
+
 pub spec fn Rings.all_held(self) -> List<Hit> { @held.flat_map(hits => hits) }
 
 pub spec fn Rings.is_blind_in(self, sensor: SensorId, window: Span) -> Bool {

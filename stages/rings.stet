@@ -4,13 +4,13 @@
 // horizon. While any hit isn't, the rings are "wide", and keep the other bits of every hit in a
 // second list.
 
-part batches, ring_terms, proofs/storing, proofs/reading
+part batches, ring_terms, proofs/storing, proofs/reading, proofs/counting
 
 import masks
 import cpu/simd512
 import ./hits {
   BlindSpan, Hit, SensorId, Span, are_in_time_order, at_least, in_windows, is_in_windows, on_sensor,
-  span_around,
+  span_around, spans_of,
 }
 import ./loans
 import ./losses { Losses }
@@ -200,6 +200,8 @@ pub simd fn Rings.release(edit self, horizon: Int, now: Int) -> List<BlindSpan> 
     hits == (old @held)[ring].filter(hit => hit.time >= horizon)
       and @tally(ring) == (old self).tally(ring)
   }
+
+  claim every ring in 0..@held.size { @stored_count(ring) == (old self).stored_count(ring) }
 
   // No blind span is dropped, and all the blind time from the horizon on is kept.
   claim result == (old @losses).flat_map(losses => losses.ended_before(horizon))
@@ -409,7 +411,13 @@ pub fn Rings.blind_in(edit self, window: Span) -> List<SensorId> {
 }
 
 // Returns the blind spans that no release has handed over yet.
-pub fn Rings.blind_spans(self) -> List<BlindSpan> { @losses.flat_map(losses => losses.blind) }
+pub fn Rings.blind_spans(self) -> List<BlindSpan> {
+  proved require @is_sound()
+  claim every ring, losses in @losses { spans_of(result, @share.first + ring) == losses.blind }
+
+  proof splits_spans(@losses, @share.first, losses => losses.blind)
+  @losses.flat_map(losses => losses.blind)
+}
 
 // Returns how many more hits the fullest ring can take.
 pub simd fn Rings.least_room(self) -> Int {
