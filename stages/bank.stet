@@ -2,8 +2,8 @@
 
 import ./board { Window }
 import ./hits {
-  BlindSpan, Hit, SensorId, Span, at_least, counts_in_windows, in_windows, is_in_windows, on_sensor,
-  spans_of,
+  BlindSpan, Hit, SensorId, Span, are_in_time_order, at_least, counts_in_windows, in_windows,
+  is_in_windows, on_sensor, spans_of,
 }
 import ./loans
 import ./order { Sorter }
@@ -277,9 +277,15 @@ spec fn Bank.has_same_spans(self, before: Bank) -> Bool {
 }
 
 // Events in the making, and each reader's hits for them.
-pub type Gathered { events: List<Event>, parts: List<Frozen<List<Hit>>> = [] }
+pub type Gathered {
+  pub readonly events: List<Event>,
+  pub readonly parts: List<Frozen<List<Hit>>> = [],
+}
 
 pub fn Gathered.new(windows: [Window]) -> Gathered {
+  claim result.is_for(windows) and result.parts.is_empty()
+  claim every event in result.events { event.blind_sensors.is_empty() }
+
   Gathered {
     events: windows.map(window => Event {
       number: window.number,
@@ -294,8 +300,14 @@ pub fn Gathered.new(windows: [Window]) -> Gathered {
 // Adds one reader's hits, and its blind sensors for each window if it has any. The readers have to
 // come in order.
 pub fn Gathered.add(edit self, take hits: Frozen<List<Hit>>, blind_sensors: [List<SensorId>]) {
+  claim @parts == old @parts + [hits] and @has_marked(old self, blind_sensors)
+
   @parts.push(hits)
-  for index, sensors in blind_sensors { @events[index].blind_sensors.extend(sensors) }
+  for index, sensors in blind_sensors {
+    invariant @has_marked(old self, blind_sensors[..index])
+
+    @events[index].blind_sensors.extend(sensors)
+  }
 }
 
 // A builder keeps one of these, to use its memory again.
@@ -306,14 +318,92 @@ pub fn Assembler.new() -> Assembler { Assembler {} }
 // Gives each event its hits just before it's delivered, so that only one need be in memory.
 pub fn Assembler.deliver<E>(edit self, take gathered: Gathered, on_event: fn(take Event) fails E)
     fails E {
-  Gathered { events, parts } = take gathered
-  @hits.clear()
-  for part in take parts { @hits.extend(part.value) }
-  @sorter.sort(edit @hits)  // Ties stay in the sensors' order.
-
-  for event in take events {
-    first = @hits.partition_point(hit => hit.time < event.window.first)
-    end = @hits.partition_point(hit => hit.time <= event.window.last)
-    on_event(Event { ..event, hits: copy @hits[first..end] })
+  // Each event is delivered once, in order, with just the hits in its window.
+  claim before hand_over(event, _) {
+    gathered.events.get(hand_over.calls.size) is some(draft)
+      and event.is_made_from(draft, gathered.all_hits())
   }
+
+  claim if succeeds { hand_over.calls.size == gathered.events.size }
+
+  Gathered { events, parts } = take gathered
+  @load(parts)
+  for index, draft in take events {
+    invariant hand_over.calls.size == index
+
+    hand_over(@fill(draft), on_event)
+  }
+}
+
+// A claim can count this function's calls, and not a callback's.
+fn hand_over<E>(take event: Event, on_event: fn(take Event) fails E) fails E { on_event(event) }
+
+fn Assembler.load(edit self, take parts: List<Frozen<List<Hit>>>) {
+  claim are_in_time_order(@hits)
+  claim every hit: Hit {
+    @hits.count_of(hit) == parts.flat_map(part => part.value).count_of(hit)
+  }
+
+  spec all = parts
+  @hits.clear()
+  for index, part in take parts {
+    invariant @hits == all[..index].flat_map(done => done.value)
+
+    @hits.extend(part.value)
+  }
+
+  @sorter.sort(edit @hits)  // Ties stay in the sensors' order.
+}
+
+fn Assembler.fill(self, take draft: Event) -> Event {
+  proved require are_in_time_order(@hits)
+  claim result.is_made_from(draft, @hits)
+
+  first = @hits.partition_point(hit => hit.time < draft.window.first)
+  end = @hits.partition_point(hit => hit.time <= draft.window.last)
+  prove every index, hit in @hits {
+    (index < first) == (hit.time < draft.window.first)
+      and (index < end) == (hit.time <= draft.window.last)
+  }
+
+  prove first <= end and @hits == @hits[..first] + @hits[first..end] + @hits[end..]
+  Event { ..draft, hits: copy @hits[first..end] }
+}
+
+// The claims about events are written in these terms.
+
+// It has each of the hits in its window as often as they do, in time order, and has no others.
+pub spec fn Event.is_made_from(self, draft: Event, hits: [Hit]) -> Bool {
+  @has_heading_of(draft)
+    and @blind_sensors == draft.blind_sensors
+    and are_in_time_order(@hits)
+    and every hit: Hit {
+      @hits.count_of(hit) == if @window.has(hit.time) { hits.count_of(hit) } else { 0 }
+    }
+}
+
+spec fn Event.has_heading_of(self, other: Event) -> Bool {
+  @number == other.number and @window == other.window and @triggers == other.triggers
+}
+
+pub spec fn Gathered.all_hits(self) -> List<Hit> { @parts.flat_map(part => part.value) }
+
+pub spec fn Gathered.is_for(self, windows: [Window]) -> Bool {
+  @events.size == windows.size and every index, event in @events {
+    window = windows[index]
+    event.number == window.number
+      and event.window == window.span
+      and event.triggers == window.triggers
+  }
+}
+
+spec fn Gathered.has_marked(self, before: Gathered, sensors: [List<SensorId>]) -> Bool {
+  sensors.size <= @events.size
+    and @events.size == before.events.size
+    and every index, event in @events {
+      event.has_heading_of(before.events[index])
+        and event.blind_sensors
+          == before.events[index].blind_sensors
+            + if index < sensors.size { sensors[index] } else { [] }
+    }
 }
