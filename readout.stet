@@ -208,15 +208,44 @@ LockedBank is Banks {
 
   fn fetch_summary(edit self, _index: Int) -> Summary? { @bank.fetch_summary() }
 
-  fn gather(self, _index: Int, windows: [Span]) -> Fragment { @bank.gather(windows) }
+  fn gather(self, _index: Int, windows: [Span]) -> Fragment {
+    // No hit in the windows is missing or repeated, unless it was lost and the fragment says so.
+    claim every hit: Hit {
+      if hits.is_in_windows(hit.time, windows) {
+        result.hits.value.count_of(hit) == @bank.accepted.count_of(hit) - @bank.lost_count(hit)
+          and (@bank.lost_count(hit) == 0 or result.has_blind_spans)
+      }
+    }
+
+    check_covered(@bank, windows)
+    @bank.gather(windows)
+  }
 
   fn blind_in(edit self, _index: Int, windows: [Span]) -> List<List<SensorId>> {
+    // Every sensor that lost a hit in a window is named.
+    claim result.size == windows.size and every index, window in windows {
+      every hit: Hit {
+        if window.has(hit.time) and (old @bank).lost_count(hit) > 0 {
+          result[index].has(hit.sensor)
+        }
+      }
+    }
+
+    check_covered(@bank, windows)
     @bank.blind_in(windows)
   }
 
   fn unreported(self, _index: Int) -> List<BlindSpan> { @bank.unreported() }
 
   fn tallies(self, _index: Int) -> List<Tally> { @bank.tallies() }
+}
+
+// No proof follows a horizon from one thread to another. If a bug there let hits go too soon, an
+// event would lack them and still be called complete.
+fn check_covered(bank: Bank, windows: [Span]) {
+  if not bank.covers(windows) {
+    panic("a window's hits have all been read, and none released")
+  }
 }
 
 fn run_reader<E>(
@@ -334,11 +363,24 @@ fn build<E>(take jobs: List<Job>, edit assembler: Assembler, on_event: fn(take E
   for part in take gathered { assembler.deliver(part, on_event) }
 }
 
-fn gather(take job: Job) -> Gathered {
+fn gather(job: Job) -> Gathered {
+  spec all_spans = job.windows.map(window => window.span)
+
+  // Each reader's hits are added once, and each event names every blind sensor that a reader gave.
+  claim result.is_for(job.windows) and result.parts.size == job.fragments.size
+  claim every reader, part in result.parts { is_part_from(reader, part, job) }
+  claim before Banks.gather(_, windows) { windows == all_spans }
+  claim before Banks.blind_in(_, windows) { windows == all_spans }
+  claim every Banks.blind_in(_, _) returned sensors { result.names(sensors) }
+
   spans = job.spans()
   var gathered = Gathered(job.windows)
-  for reader, edit handed_in in job.fragments {
-    fragment = handed_in.take() else Banks.gather(reader, spans)
+  for reader, handed_in in job.fragments {
+    invariant gathered.is_for(job.windows) and gathered.parts.size == reader
+    invariant every done, part in gathered.parts { is_part_from(done, part, job) }
+    invariant every Banks.blind_in(_, _) returned sensors { gathered.names(sensors) }
+
+    fragment = handed_in else Banks.gather(reader, spans)
 
     // This is asked last, since a blind span may have grown since the hits were copied.
     blind_sensors: List<List<SensorId>> = if fragment.has_blind_spans {
@@ -351,6 +393,23 @@ fn gather(take job: Job) -> Gathered {
   }
 
   gathered
+}
+
+// The hits are those that a reader handed in, or else were copied from its rings.
+spec fn is_part_from(reader: Int, part: Frozen<List<Hit>>, job: Job) -> Bool {
+  if job.fragments[reader] is some(handed_in) {
+    is_part_of(reader, part, handed_in)
+  } else {
+    any Banks.gather(asked, _) returned copied {
+      asked == reader and is_part_of(reader, part, copied)
+    }
+  }
+}
+
+// They are a fragment's hits, and if its reader had blind spans, it was asked about them.
+spec fn is_part_of(reader: Int, part: Frozen<List<Hit>>, fragment: Fragment) -> Bool {
+  part == fragment.hits
+    and (not fragment.has_blind_spans or Banks.blind_in(index: reader) returned _)
 }
 
 fn wait_for<T: Owned>(waker: tasks.Notify, pick: nonblocking fn() -> T?) -> T {

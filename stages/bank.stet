@@ -27,7 +27,11 @@ pub data Event {
 }
 
 // Whether the event is sure to have every hit that the sensors had in its window.
-pub fn Event.is_complete(self) -> Bool { @blind_sensors.is_empty() }
+pub fn Event.is_complete(self) -> Bool {
+  claim result == (@blind_sensors.size == 0)
+
+  @blind_sensors.is_empty()
+}
 
 // What came of storing a batch.
 pub data Stored {
@@ -158,6 +162,11 @@ fn Bank.sum_up(edit self) -> Summary? {
   @bright.clear()
   @summed_until = @until
   summary
+}
+
+// Whether all of the windows' time has been read, and none of it has been released.
+pub fn Bank.covers(self, windows: [Span]) -> Bool {
+  windows.all(window => @horizon <= window.first and window.last < @until)
 }
 
 pub fn Bank.gather(self, windows: [Span]) -> Fragment {
@@ -394,6 +403,13 @@ pub spec fn Gathered.is_for(self, windows: [Window]) -> Bool {
     event.number == window.number
       and event.window == window.span
       and event.triggers == window.triggers
+  }
+}
+
+// Each event names all of the sensors that are listed for it.
+pub spec fn Gathered.names(self, sensors: [List<SensorId>]) -> Bool {
+  sensors.size <= @events.size and every index, listed in sensors {
+    every sensor in listed { @events[index].blind_sensors.has(sensor) }
   }
 }
 

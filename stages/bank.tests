@@ -64,6 +64,14 @@ fn started_bank() -> Bank {
   bank
 }
 
+test "a bank covers only the time that it has read and not released" {
+  var bank = started_bank()
+  _ = bank.store(40, [], 100, 0)
+  answers =
+    [(40, 99), (39, 50), (50, 100)].map(((first, last)) => bank.covers([Span { first, last }]))
+  expect answers == [true, false, false]
+}
+
 test "a summary has just the bright hits" {
   var bank = started_bank()
   hits = [hit(5, 199, 3), hit(4, 100, 2), hit(4, 100, 9)]
