@@ -27,7 +27,16 @@ pub type Board {
   retired: Int = 0,
   // The last nanosecond of the latest window that a builder was given.
   assigned_through: ProofOnly<Int> = proof_only(-1),
+  // Every window that has been handed out.
+  pub readonly given: ProofOnly<List<Window>> = proof_only([]),
 }
+  // They're numbered from 0, and no two share a nanosecond.
+  claim @given.size == @retired + @assigned and @retired >= 0 and every number, window in @given {
+    window.number == number
+      and window.span.last <= @assigned_through
+      and (number < @retired or @windows.get(number - @retired)?.span == window.span)
+      and every earlier in 0..number { @given[earlier].span.last < window.span.first }
+  }
   claim @passed >= 0 and @assigned <= @windows.size and -1 <= @assigned_through < @passed
   claim every trigger in @progress { @passed <= max(trigger.searched - trigger.lookback, 0) }
   claim are_waiting(@pins, @passed) and are_apart(@windows.items())
@@ -41,6 +50,7 @@ pub type Board {
   }
 
 pub fn Board.new(lookbacks: [Int]) -> Board {
+  claim result.given.is_empty()
   claim result.progress.size == lookbacks.size and every index, trigger in result.progress {
     trigger.searched == 0 and trigger.lookback == lookbacks[index]
   }
@@ -54,6 +64,7 @@ pub fn Board.report(edit self, trigger: Int, spans: [Span], searched: Int) {
   require spans.all(span => span.first >= @passed)  // Its hits might be gone otherwise.
 
   claim @assigned_through == old @assigned_through
+  claim every number in 0..@given.size { @is_pinned(number) == (old self).is_pinned(number) }
   claim every index, state in @progress {
     before = (old @progress)[index]
     state.lookback == before.lookback
@@ -167,6 +178,11 @@ pub fn Board.assign(edit self) -> Window? {
   }
 
   claim every span: Span { @holds(span) == (old self).holds(span) }
+  claim if result is some(window) {
+    @given == old @given + [window] and @is_pinned(window.number)
+  } else {
+    @given == old @given
+  }
 
   if not @has_work() { return none }
   entry = @windows[@assigned]
@@ -178,6 +194,7 @@ pub fn Board.assign(edit self) -> Window? {
 
   @assigned += 1
   @assigned_through = proof_only(window.span.last)
+  @given = proof_only(@given + [window])
   window
 }
 
@@ -186,6 +203,10 @@ pub fn Board.unpin(edit self, number: Int) {
   require 0 <= number - @retired < @assigned
 
   claim @assigned_through == old @assigned_through and @progress == old @progress
+  claim every other in 0..@given.size {
+    @is_pinned(other) == (other != number and (old self).is_pinned(other))
+  }
+
   claim every span: Span {
     if (old self).holds(span) {
       @holds(span) or covers((old @windows.items())[number - old @retired].span, span)
@@ -202,6 +223,10 @@ pub fn Board.unpin(edit self, number: Int) {
 
 // Returns the time before which hits may be released.
 pub fn Board.horizon(self) -> Int {
+  claim every number, window in @given {
+    if @is_pinned(number) { result <= window.span.first }
+  }
+
   claim every trigger in @progress { result <= max(trigger.searched - trigger.lookback, 0) }
   claim every span: Span {
     if @holds(span) { result <= span.first }
@@ -234,8 +259,24 @@ spec fn covers(outer: Span, inner: Span) -> Bool {
 }
 
 // Whether all of `span` is in one pin, or in one window that hasn't been gathered.
-spec fn Board.holds(self, span: Span) -> Bool {
+pub spec fn Board.holds(self, span: Span) -> Bool {
   in_pins(@pins.items(), span) or in_windows(@windows.items(), span)
+}
+
+// Whether a window that was handed out has yet to be gathered.
+pub spec fn Board.is_pinned(self, number: Int) -> Bool {
+  @windows.items().get(number - @retired) is some(entry) and not entry.is_gathered
+}
+
+// Whether every trigger has passed the time before `horizon`, and no window needs any of it.
+pub spec fn Board.can_release(self, horizon: Int) -> Bool {
+  (every trigger in @progress { horizon <= max(trigger.searched - trigger.lookback, 0) })
+    and (every span: Span {
+      if @holds(span) { horizon <= span.first }
+    })
+    and every number, window in @given {
+      if @is_pinned(number) { horizon <= window.span.first }
+    }
 }
 
 spec fn in_pins(pins: [Pin], span: Span) -> Bool {

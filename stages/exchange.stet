@@ -70,7 +70,13 @@ pub type Exchange {
   // The jobs before this number have waited long enough for the readers.
   overdue: Int = 0,
   is_builder_asleep: Bool = false,
+  // The windows of all the jobs that builders have taken.
+  built: ProofOnly<List<Window>> = proof_only([]),
 }
+  // Each window that the board has closed goes to just one builder, in order.
+  claim @built + windows_of(@jobs.items()) == @board.given
+  // A window stays pinned until `unpin` names it.
+  claim every pub method except [unpin] { keeps_pins(@board, old @board) }
 
 pub fn Exchange.new(
   wakers: Wakers,
@@ -91,6 +97,14 @@ pub fn Exchange.new(
 
 // Returns none if the reader has nothing to copy, and any trigger or builder is short of `time`.
 pub fn Exchange.order_for(edit self, reader: Int, time: Int) -> Order? {
+  claim if result is some(:go_on(clearance)) { @board.can_release(clearance.horizon) }
+  claim if result is some(:copy_out(requests)) {
+    every request in requests {
+      @jobs.get(request.job - @taken) is some(job)
+        and request.spans == job.windows.map(window => window.span)
+    }
+  }
+
   (first, end) = (max(@next_request[reader], @taken), @taken + @jobs.size)
   if first < end {
     @next_request[reader] = end
@@ -106,8 +120,20 @@ pub fn Exchange.order_for(edit self, reader: Int, time: Int) -> Order? {
 
 // The fragment is dropped if a builder has stopped waiting for it.
 pub fn Exchange.hand_in(edit self, reader: Int, job: Int, take fragment: Fragment) {
+  claim @jobs.size == old @jobs.size and every index, waiting in @jobs.items() {
+    before = (old @jobs.items())[index]
+    waiting.windows == before.windows
+      and waiting.fragments
+        == if @taken + index == job {
+          before.fragments.with_item_at(reader, fragment)
+        } else {
+          before.fragments
+        }
+  }
+
   if job < @taken { return }
   @jobs[job - @taken].fragments[reader] = fragment
+  proof flat_map_same(@jobs.items(), each => each.windows, old @jobs.items(), each => each.windows)
   if @is_job_due() { @wakers.builders.wake_all() }
 }
 
@@ -148,11 +174,26 @@ pub fn Exchange.collect(edit self, trigger: Int, searched: Int) -> Delivery? {
 }
 
 pub fn Exchange.report(edit self, trigger: Int, spans: [Span], searched: Int) {
+  // Every span is pinned, and no window that has closed is left out of the jobs.
+  claim not @board.has_work() and every span in spans { @board.holds(span) }
+  claim every span: Span {
+    if (old @board).holds(span) { @board.holds(span) }
+  }
+
   // allow(slow-guard): one comparison for each window stops a late pin from spoiling an event.
   @board.report(trigger, spans, searched)
+  spec reported = @board
   while @board.has_work() {
+    invariant @built + windows_of(@jobs.items()) == @board.given
+    invariant keeps_pins(@board, old @board)
+    invariant every span: Span { @board.holds(span) == reported.holds(span) }
+
     var windows = List<Window>()
     while windows.size < windows_in_a_job and @board.assign() is some(window) {
+      invariant @built + windows_of(@jobs.items()) + windows == @board.given
+      invariant keeps_pins(@board, old @board)
+      invariant every span: Span { @board.holds(span) == reported.holds(span) }
+
       windows.push(window)
     }
 
@@ -180,6 +221,13 @@ pub fn Exchange.can_get_up(edit self) -> Bool {
 
 // A builder calls this after its nap.
 pub fn Exchange.assign(edit self) -> Assignment {
+  claim @taken + @jobs.size == old @taken + old @jobs.size
+  claim if result is :build(jobs) {
+    jobs + @jobs.items() == old @jobs.items() and @built == old @built + windows_of(jobs)
+  } else {
+    @built == old @built and @built == @board.given
+  }
+
   if @jobs.is_empty() {
     return if @board.expects_work() { :sleep } else { :all_done }
   }
@@ -189,7 +237,11 @@ pub fn Exchange.assign(edit self) -> Assignment {
 
   var jobs = List<Job>(), room = windows_at_once
   while @jobs.first() is some(next) and next.windows.size <= room and @is_job_due() {
+    invariant jobs + @jobs.items() == old @jobs.items() and @built == old @built + windows_of(jobs)
+    invariant @taken == old @taken + jobs.size
+
     room -= next.windows.size
+    @built = proof_only(@built + next.windows)
     jobs.push(@jobs.pop_front() else panic("there's a first job"))
     @taken += 1
   }
@@ -198,6 +250,10 @@ pub fn Exchange.assign(edit self) -> Assignment {
 }
 
 pub fn Exchange.unpin(edit self, numbers: [Int]) {
+  claim @board.given == (old @board).given and every number in 0..@board.given.size {
+    @board.is_pinned(number) == ((old @board).is_pinned(number) and not numbers.has(number))
+  }
+
   for number in numbers { @board.unpin(number) }
   @wakers.readers.wake_all()
 }
@@ -210,3 +266,14 @@ fn Exchange.all_read_until(self) -> Int {
 }
 
 fn Job.is_whole(self) -> Bool { @fragments.all(fragment => fragment is not none) }
+
+// The claims above are written in these terms.
+
+spec fn windows_of(jobs: [Job]) -> List<Window> { jobs.flat_map(job => job.windows) }
+
+// The windows that were pinned still are, and so are all that have closed since.
+spec fn keeps_pins(board: Board, before: Board) -> Bool {
+  before.given.is_prefix_of(board.given) and every number in 0..board.given.size {
+    board.is_pinned(number) == (number >= before.given.size or before.is_pinned(number))
+  }
+}
