@@ -5,6 +5,8 @@
 // while hits are pouring in, a trigger or builder is left to nap until it has a good amount to do.
 // Its nap is short, and if it finds nothing afterward, it sleeps until there's anything at all.
 
+part proofs/posting
+
 import tasks { Notify }
 import ./bank { Fragment }
 import ./board { Board, Window }
@@ -47,7 +49,28 @@ pub type Order = copy_out(List<Request>) | go_on(Clearance)
 
 // How much of a reader's time has been posted. A trigger that posts a summary for it can be
 // overtaken by the reader's next, so there may be a gap for a moment.
-type Posted { whole_until: Int = 0, furthest: Int = 0, length: Int = 0 }
+type Posted {
+  whole_until: Int = 0,
+  furthest: Int = 0,
+  length: Int = 0,
+  summaries: ProofOnly<List<Summary>> = proof_only([]),
+}
+  // As long as no time is posted twice, there's no gap before `whole_until`.
+  claim if are_apart(@summaries) {
+    @length == time_covered(@summaries, @furthest)
+      and every time in 0..@whole_until { is_covered(@summaries, time) }
+  }
+  claim @furthest >= 0 and every summary in @summaries { summary.until <= @furthest }
+
+fn Posted.add(edit self, summary: Summary) {
+  claim @summaries == old @summaries + [summary]
+
+  proof covers_more(@summaries, summary, @furthest)
+  @summaries = proof_only(@summaries + [summary])
+  @furthest = max(@furthest, summary.until)
+  @length += summary.until - summary.since
+  if @length == @furthest { @whole_until = @furthest }
+}
 
 pub type Assignment = build(List<Job>) | sleep | all_done
 
@@ -140,15 +163,21 @@ pub fn Exchange.hand_in(edit self, reader: Int, job: Int, take fragment: Fragmen
 // Sends a summary to every trigger. The batch has to be in its rings already, since this can let a
 // window close.
 pub fn Exchange.post(edit self, reader: Int, summary: Summary, is_urgent: Bool) {
+  claim @inboxes.size == old @inboxes.size and every trigger, inbox in @inboxes {
+    inbox == (old @inboxes)[trigger] + if summary.hits.is_empty() { [] } else { [summary] }
+  }
+
+  claim every index, posted in @posted {
+    posted.summaries
+      == (old @posted)[index].summaries + if index == reader { [summary] } else { [] }
+  }
+
   if not summary.hits.is_empty() {
     for edit inbox in @inboxes { inbox.push(summary) }
   }
 
   before = @all_read_until()
-  edit posted = @posted[reader]
-  posted.furthest = max(posted.furthest, summary.until)
-  posted.length += summary.until - summary.since
-  if posted.length == posted.furthest { posted.whole_until = posted.furthest }
+  @posted[reader].add(summary)
 
   after = @all_read_until()
   is_awaited = @is_trigger_asleep and after > before
@@ -164,6 +193,16 @@ pub fn Exchange.is_search_due(self, searched: Int) -> Bool { searched < @due_unt
 
 // Empties a trigger's inbox, or returns none while any reader has got no further than `searched`.
 pub fn Exchange.collect(edit self, trigger: Int, searched: Int) -> Delivery? {
+  // It gets all of its summaries once, and is never told to search time that hasn't been posted.
+  claim if result is some(delivery) {
+    delivery.summaries == (old @inboxes)[trigger]
+      and @inboxes == (old @inboxes).with_item_at(trigger, [])
+      and delivery.until > searched
+      and every posted in @posted { delivery.until <= posted.whole_until }
+  } else {
+    @inboxes == old @inboxes
+  }
+
   until = @all_read_until()
   if until <= searched {
     @is_trigger_asleep = true
@@ -268,6 +307,29 @@ fn Exchange.all_read_until(self) -> Int {
 fn Job.is_whole(self) -> Bool { @fragments.all(fragment => fragment is not none) }
 
 // The claims above are written in these terms.
+
+spec fn are_apart(summaries: [Summary]) -> Bool {
+  every index, one in summaries {
+    0 <= one.since <= one.until and every earlier in 0..index {
+      summaries[earlier].until <= one.since or one.until <= summaries[earlier].since
+    }
+  }
+}
+
+spec fn is_covered(summaries: [Summary], time: Int) -> Bool {
+  any summary in summaries { summary.since <= time < summary.until }
+}
+
+// How many of the nanoseconds before `until` are in a summary.
+spec fn time_covered(summaries: [Summary], until: Int) -> Int {
+  claim 0 <= result <= max(until, 0)
+  claim if result == until {
+    every time in 0..until { is_covered(summaries, time) }
+  }
+
+  if until <= 0 { return 0 }
+  time_covered(summaries, until - 1) + Int(is_covered(summaries, until - 1))
+}
 
 spec fn windows_of(jobs: [Job]) -> List<Window> { jobs.flat_map(job => job.windows) }
 
