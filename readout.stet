@@ -324,6 +324,8 @@ fn wait_for_clearance(wakers: Wakers, reader: Int, time: Int, edit loans: Loans)
 fn run_trigger(setup: Setup, wakers: Wakers, index: Int) {
   var finder = Trigger(setup.triggers[index], setup.sensors), searched = 0
   while searched < end_of_time {
+    invariant finder.is_sound()
+
     if not wakers.triggers.wait_until(nap, () => Meeting.is_search_due(searched)) {
       for reader in 0..setup.readers {
         if Banks.fetch_summary(reader) is some(summary) { Meeting.post(reader, summary, true) }

@@ -1,6 +1,8 @@
 // Looks for nearby sensors that fire together, and says which windows of time to keep.
 
-import ./hits { Hit, SensorId, Span }
+part trigger_terms, proofs/firing
+
+import ./hits { Hit, SensorId, Span, are_in_time_order }
 import ./order { Sorter }
 
 // Where a sensor is, in meters.
@@ -30,7 +32,6 @@ pub fn Rule.lookback(self) -> Int { @within_ns + @before_ns }
 pub data Summary { hits: Frozen<List<Hit>>, since: Int, until: Int }
 
 type Sensor {
-  position: Position,
   fired_at: Int = 0,
   is_recent: Bool = false,
   counted_in: Int = 0,  // The latest glance that counted it.
@@ -42,6 +43,7 @@ const glances_at_once = 3
 
 pub type Trigger {
   rule: Rule,
+  positions: List<Position>,
   sensors: List<Sensor>,
   // The sensors that have fired lately, each once. One that's too old stays until a search meets
   // it.
@@ -51,16 +53,23 @@ pub type Trigger {
   // What's left of those that a search ended in.
   remainders: List<Remainder> = [],
   glances: Int = 0,
+  latest_searched: Int = 0,  // The time of the latest hit in any search.
   // These are kept only so that their memory is used again.
   ready: List<Hit> = [],
   sorter: Sorter = Sorter(),
+  // The hits of all the earlier searches, in time order.
+  seen: ProofOnly<List<Hit>> = proof_only([]),
 }
 
 // Its hits are sorted, so that each short search needn't read them all again.
 type Remainder { hits: List<Hit>, searched: Size = 0 }
 
 pub fn Trigger.new(rule: Rule, positions: [Position]) -> Trigger {
-  Trigger { rule, sensors: positions.map(position => Sensor { position }) }
+  claim result.is_sound()
+    and result.seen.is_empty()
+    and identical(result.watch(), Watch { rule, positions })
+
+  Trigger { rule, positions, sensors: positions.map(_ => Sensor {}) }
 }
 
 // Takes a summary, to be searched once every reader has got that far.
@@ -69,36 +78,100 @@ pub fn Trigger.add(edit self, take summary: Summary) { @waiting.push(summary) }
 // Searches the time before `until`, all of whose hits must have been added. Returns the windows to
 // keep, in order, with those that overlap already joined.
 pub fn Trigger.search(edit self, until: Int) -> List<Span> {
+  proved require @is_sound()
+  claim @is_sound() and (old @seen).is_prefix_of(@seen)
+
+  // They're the windows of just the hits at which the rule fires, whatever shortcuts were taken.
+  claim @watch().search_of(old @seen, @seen[old @seen.size..]).gives(result)
+
   // Hits with the same time can be taken in any order, since the last of a group sees them all.
   var hits = @take_before(until)
   @sorter.sort(edit hits)
+  if not hits.is_empty() {
+    if hits[0].time < @latest_searched { panic("no hit is added after its time has been searched") }
+    @latest_searched = hits[hits.size - 1].time
+  }
+
+  windows = @windows_in(hits)
+  @seen = proof_only(@seen + hits)
+  prove @seen[old @seen.size..] == hits
+  @ready = hits
+  windows
+}
+
+fn Trigger.windows_in(edit self, hits: [Hit]) -> List<Span> {
+  spec search = (old self).watch().search_of(old @seen, hits)
+
+  proved require @is_tidy()
+    and @has_noted(@seen)
+    and are_in_time_order(@seen + hits)
+    and are_in_time_order(hits)
+  claim @is_tidy() and @has_noted(@seen + hits) and search.gives(result)
+
   var windows = List<Span>(), index = 0, noted = 0, glanced = 0
-  while @next_crowded(hits, index) is some(crowded) {
-    @note_up_to(hits[noted..=crowded])
+  loop {
+    invariant 0 <= noted <= index <= hits.size and @is_tidy() and @has_noted(@seen + hits[..noted])
+    invariant search.has_given(windows, index)
+
+    crowded = @next_crowded(hits, index)
+    proof passes_over(search, windows, index, crowded)
+    if crowded == hits.size { break }
+    @note_up_to(hits[..crowded + 1], noted)
     (index, noted) = (crowded + 1, crowded + 1)
-    if not @fires_at(hits[crowded]) { continue }
+    if not @fires_at(hits[..crowded + 1]) {
+      proof passes_over(search, windows, crowded, index)
+      continue
+    }
 
     // A burst fires at most of its hits, but only the first and last of those matter.
     var window = @window_at(hits[crowded])
     if index >= glanced {
       glanced = index
-      while glanced < hits.size and @window_at(hits[glanced]).first <= window.last { glanced += 1 }
-      if @find_late_firing(hits[..glanced], index) is some(late) {
+      while glanced < hits.size and @window_at(hits[glanced]).first <= window.last {
+        invariant index <= glanced <= hits.size
+          and every k in index..glanced { search.first_at(k) <= window.last }
+
+        glanced += 1
+      }
+
+      if @find_late_firing(hits, index, glanced) is some(late) {
         window.last = @window_at(hits[late]).last
         index = late + 1
       }
     }
 
-    if edit windows.last() is some(latest) and window.first <= latest.last {
-      latest.last = window.last
-    } else {
-      windows.push(window)
-    }
+    add_burst(edit windows, window, proof_only(search), proof_only(crowded), proof_only(index - 1))
   }
 
-  @note_up_to(hits[noted..])
-  @ready = hits
+  @note_up_to(hits, noted)
   windows
+}
+
+// Adds the window of a burst, which fired at the hits `first` and `last`.
+inline fn add_burst(
+  edit windows: List<Span>,
+  window: Span,
+  search: ProofOnly<Search>,
+  first: ProofOnly<Int>,
+  last: ProofOnly<Int>,
+) {
+  proved require 0 <= first <= last < search.hits.size and are_in_time_order(search.hits)
+  proved require search.has_given(windows, first) and search.fires[first] and search.fires[last]
+  proved require window.first == search.first_at(first) and window.last == search.last_at(last)
+  proved require search.first_at(last) <= search.last_at(first)
+  claim search.has_given(windows, last + 1)
+
+  prove search.needs_all_of(window)
+  if edit windows.last() is some(latest) and window.first <= latest.last {
+    latest.last = window.last
+  } else {
+    windows.push(window)
+  }
+
+  prove every k in first..last + 1 { search.is_inside(k, windows[windows.size - 1]) }
+  prove every k, earlier in old windows {
+    windows[k].first == earlier.first and windows[k].last >= earlier.last
+  }
 }
 
 // Removes and returns the hits from before `until` that are bright enough for this trigger.
@@ -140,20 +213,36 @@ inline fn Trigger.is_crowded(self, hits: [Hit], index: Int) -> Bool {
   hits[index].time - earlier.time <= @rule.within_ns
 }
 
-fn Trigger.next_crowded(self, hits: [Hit], from: Int) -> Int? {
+// Returns the index of the first crowded hit from `from` on, or the list's size if there's none.
+fn Trigger.next_crowded(self, hits: [Hit], from: Int) -> Int {
+  proved require 0 <= from <= hits.size and are_in_time_order(@seen + hits)
+  claim from <= result <= hits.size
+  claim every index in from..result { not @watch().search_of(@seen, hits).fires[index] }
+
   for index in from..hits.size {
+    invariant every passed in from..index { not @watch().search_of(@seen, hits).fires[passed] }
+
     if @is_crowded(hits, index) { return index }
+    proof needs_a_crowd(@watch(), @seen + hits[..index + 1])
   }
 
-  none
+  hits.size
 }
 
-// Looks at the last few hits from `from` on for one that's sure to fire the trigger.
-fn Trigger.find_late_firing(edit self, hits: [Hit], from: Int) -> Int? {
+// Looks at the last few hits in `from..end` for one that's sure to fire the trigger.
+fn Trigger.find_late_firing(edit self, hits: [Hit], from: Int, end: Int) -> Int? {
+  proved require @is_tidy()
+  claim @is_tidy() and has_same_notes(@sensors, old @sensors)
+  claim if result is some(index) {
+    from <= index < end and @watch().search_of(@seen, hits).fires[index]
+  }
+
   var glances_left = glances_at_once
-  for index in reverse from..hits.size {
+  for index in reverse from..end {
+    invariant @is_tidy() and has_same_notes(@sensors, old @sensors)
+
     if not @is_crowded(hits, index) { continue }
-    if @fires_at_a_glance(hits[..=index]) { return index }
+    if @fires_at_a_glance(hits[..index + 1]) { return index }
     glances_left -= 1
     if glances_left == 0 { break }
   }
@@ -163,29 +252,72 @@ fn Trigger.find_late_firing(edit self, hits: [Hit], from: Int) -> Int? {
 
 // Returns true only if the trigger fires at the last of these hits, but may miss that it does.
 fn Trigger.fires_at_a_glance(edit self, hits: [Hit]) -> Bool {
+  proved require @is_tidy()
+  claim @is_tidy() and has_same_notes(@sensors, old @sensors)
+  claim if result { @watch().fires(@seen + hits) }
+
   center = hits[hits.size - 1]
   @glances += 1
+  spec lately = @watch().fired_lately(@seen + hits)
+  spec var counted = List<SensorId>()
   var count = 0
-  for hit in reverse hits.last_items(glance_size) {
+  for index in reverse max(hits.size - glance_size, 0)..hits.size {
+    invariant has_same_notes(@sensors, old @sensors)
+      and count == @watch().count_near(center.sensor, counted)
+    invariant every sensor in counted { lately.has(sensor) }
+    invariant every id, sensor in @sensors {
+      sensor.counted_in <= @glances and (sensor.counted_in == @glances) == is_among(id, counted)
+    }
+
+    hit = hits[index]
     if hit.time < center.time - @rule.within_ns { break }
     count += Int(
       (@sensors[hit.sensor].counted_in != @glances) & @are_near(center.sensor, hit.sensor)
     )
     @sensors[hit.sensor].counted_in = @glances
+    prove (@seen + hits)[@seen.size + index] == hit and lately.has(hit.sensor)
+    proof counts_one_more(@watch(), center.sensor, counted, hit.sensor)
+    spec counted = counted + [hit.sensor]
+    proof counts_no_more(@watch(), center.sensor, counted, lately)
     if count == @rule.min_sensors { return true }
   }
 
   false
 }
 
-// Notes those of the hits that can still count at the last one's time.
-fn Trigger.note_up_to(edit self, hits: [Hit]) {
-  last = hits.last() else return
-  too_old = hits.find_last_where(hit => hit.time < last.time - @rule.within_ns) else -1
-  for hit in hits[too_old + 1..] { @note(hit) }
+// Notes those of `hits[from..]` that can still count at the last one's time.
+fn Trigger.note_up_to(edit self, hits: [Hit], from: Int) {
+  proved require 0 <= from <= hits.size and are_in_time_order(@seen + hits)
+  proved require @is_tidy() and @has_noted(@seen + hits[..from])
+  claim @is_tidy() and @has_noted(@seen + hits)
+
+  last = hits[from..].last() else return
+  since = last.time - @rule.within_ns
+  too_old = hits[from..].find_last_where(hit => hit.time < since) else -1
+  spec all = @seen + hits
+  prove every k, hit in @seen + hits[..from] { all[k] == hit }
+  prove every k in from..from + too_old + 1 {
+    all[@seen.size + k].time <= all[@seen.size + from + too_old].time < since
+  }
+
+  for index in from + too_old + 1..hits.size {
+    invariant @is_tidy() and @notes_only(all) and @notes_all(all[..@seen.size + index], since)
+
+    prove all[@seen.size + index] == hits[index]
+    @note(hits[index])
+  }
 }
 
 fn Trigger.note(edit self, hit: Hit) {
+  proved require @is_tidy()
+  claim @is_tidy()
+    and hit.sensor < @sensors.size
+    and @sensors == (old @sensors).with_item_at(hit.sensor, Sensor {
+      ..(old @sensors)[hit.sensor],
+      fired_at: hit.time,
+      is_recent: true,
+    })
+
   edit sensor = @sensors[hit.sensor]
   sensor.fired_at = hit.time
   if sensor.is_recent { return }
@@ -193,17 +325,34 @@ fn Trigger.note(edit self, hit: Hit) {
   @recent.push(hit.sensor)
 }
 
-fn Trigger.fires_at(edit self, hit: Hit) -> Bool {
-  if @recent.size < @rule.min_sensors { return false }
+// Whether the trigger fires at the last of these hits.
+fn Trigger.fires_at(edit self, hits: [Hit]) -> Bool {
+  spec all = old @seen + hits
+
+  proved require @is_tidy() and @has_noted(all) and not hits.is_empty()
+  claim @is_tidy() and @has_noted(all) and result == @watch().fires(all)
+
+  hit = hits[hits.size - 1]
   since = hit.time - @rule.within_ns
-  if @is_center(hit.sensor, since) { return true }
+  spec lately = @watch().fired_lately(all)
+  prove @lists(lately, since) and lately.has(hit.sensor)
+  proof needs_enough(@watch(), all, @recent)
+  if @recent.size < @rule.min_sensors { return false }
+  if @is_center(hit.sensor, since, proof_only(lately)) { return true }
 
   // That search went through the whole list, so only sensors that fired in time are left in it.
   // Fewer than `min_sensors` of them are near this one, and only those can be its group's center.
+  proof needs_enough(@watch(), all, @recent)
   if @recent.size < @rule.min_sensors { return false }
+  spec (recent, sensors) = (@recent, @sensors)
   for index in 0..@recent.size {
+    invariant @recent == recent and @sensors == sensors
+    invariant every tried in 0..index { not @watch().is_center(recent[tried], hit.sensor, lately) }
+
     other = @recent[index]
-    if other != hit.sensor and @are_near(other, hit.sensor) and @is_center(other, since) {
+    if other != hit.sensor
+        and @are_near(other, hit.sensor)
+        and @is_center(other, since, proof_only(lately)) {
       return true
     }
   }
@@ -213,30 +362,61 @@ fn Trigger.fires_at(edit self, hit: Hit) -> Bool {
 
 // Returns whether enough sensors near `center` have fired at or after `since`, and forgets the
 // older ones that it meets.
-fn Trigger.is_center(edit self, center: SensorId, since: Int) -> Bool {
+fn Trigger.is_center(
+  edit self,
+  center: SensorId,
+  since: Int,
+  lately: ProofOnly<List<SensorId>>,
+) -> Bool {
+  spec was_fresh = every sensor in old @recent { lately.has(sensor) }
+
+  proved require @is_tidy() and @lists(lately, since)
+  claim result == (@watch().count_near(center, lately) >= @rule.min_sensors)
+  claim @is_tidy() and has_forgotten(@sensors, old @sensors, since) and @lists(lately, since)
+  claim result or every sensor in @recent { lately.has(sensor) }
+  claim if was_fresh { @recent == old @recent and @sensors == old @sensors }
+
   var count = 0, index = 0
   while index < @recent.size {
+    invariant @is_tidy() and has_forgotten(@sensors, old @sensors, since) and @lists(lately, since)
+    invariant 0 <= index <= @recent.size and every k in 0..index { lately.has(@recent[k]) }
+    invariant count == @watch().count_near(center, @recent[..index]) and count < @rule.min_sensors
+    invariant if was_fresh { @recent == old @recent and @sensors == old @sensors }
+
+    spec counted = @recent[..index]
     other = @recent[index]
     if @sensors[other].fired_at < since {
       @sensors[other].is_recent = false
       _ = @recent.swap_remove(index)
+      prove @recent[..index] == counted
       continue
     }
 
+    prove @recent[..index + 1] == counted + [other]
+    proof counts_one_more(@watch(), center, counted, other)
+    proof counts_no_more(@watch(), center, counted + [other], lately)
     count += Int(@are_near(center, other))
     if count == @rule.min_sensors { return true }
     index += 1
   }
 
+  proof counts_no_more(@watch(), center, lately, @recent[..index])
   false
 }
 
 fn Trigger.are_near(self, one: SensorId, other: SensorId) -> Bool {
-  a = @sensors[one].position
-  b = @sensors[other].position
+  claim result == @watch().are_near(one, other)
+
+  is_within(@positions[one], @positions[other], @rule.radius)
+}
+
+inline fn is_within(a: Position, b: Position, radius: F64) -> Bool {
+  claim never panics
+  claim terminates
+
   (x, y, z) = (a.x - b.x, a.y - b.y, a.z - b.z)
 
   // The square of such a radius would overflow or vanish, and so equal those of other distances.
-  if not (1e-150 <= @rule.radius <= 1e150) { return x.hypot(y).hypot(z) <= @rule.radius }
-  x * x + y * y + z * z <= @rule.radius * @rule.radius
+  if not (1e-150 <= radius <= 1e150) { return x.hypot(y).hypot(z) <= radius }
+  x * x + y * y + z * z <= radius * radius
 }
