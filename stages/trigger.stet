@@ -2,7 +2,7 @@
 
 part trigger_terms, proofs/firing
 
-import ./hits { Hit, SensorId, Span, are_in_time_order }
+import ./hits { Hit, SensorId, Span, are_in_time_order, at_least }
 import ./order { Sorter }
 
 // Where a sensor is, in meters.
@@ -63,23 +63,36 @@ pub type Trigger {
 
 // Its hits are sorted, so that each short search needn't read them all again.
 type Remainder { hits: List<Hit>, searched: Size = 0 }
+  claim @searched <= @hits.size and are_in_time_order(@hits)
 
 pub fn Trigger.new(rule: Rule, positions: [Position]) -> Trigger {
   claim result.is_sound()
     and result.seen.is_empty()
     and identical(result.watch(), Watch { rule, positions })
+  claim result.has_true_summaries() and every hit: Hit { result.count_waiting(hit) == 0 }
 
   Trigger { rule, positions, sensors: positions.map(_ => Sensor {}) }
 }
 
 // Takes a summary, to be searched once every reader has got that far.
-pub fn Trigger.add(edit self, take summary: Summary) { @waiting.push(summary) }
+pub fn Trigger.add(edit self, take summary: Summary) {
+  claim @has_true_summaries() == ((old self).has_true_summaries() and summary.is_true())
+  claim every hit: Hit {
+    @count_waiting(hit)
+      == (old self).count_waiting(hit) + summary.count_bright(hit, @rule.min_charge)
+  }
+
+  @waiting.push(summary)
+}
 
 // Searches the time before `until`, all of whose hits must have been added. Returns the windows to
 // keep, in order, with those that overlap already joined.
 pub fn Trigger.search(edit self, until: Int) -> List<Span> {
   proved require @is_sound()
   claim @is_sound() and (old @seen).is_prefix_of(@seen)
+
+  // It searches each bright hit that was added once, as soon as `until` has passed it.
+  claim if (old self).has_true_summaries() { @has_taken(old self, @seen[old @seen.size..], until) }
 
   // They're the windows of just the hits at which the rule fires, whatever shortcuts were taken.
   claim @watch().search_of(old @seen, @seen[old @seen.size..]).gives(result)
@@ -176,31 +189,102 @@ inline fn add_burst(
 
 // Removes and returns the hits from before `until` that are bright enough for this trigger.
 fn Trigger.take_before(edit self, until: Int) -> List<Hit> {
-  min_charge = @rule.min_charge
+  claim if (old self).has_true_summaries() { @has_taken(old self, result, until) }
+
   var ready = @ready.take()
   ready.clear()
-  for summary in @waiting {
+  @open_summaries(until, edit ready)
+  @take_remainders(until, edit ready)
+  ready
+}
+
+// Moves the bright hits of each summary that a search reaches to `ready`, or else to a remainder.
+fn Trigger.open_summaries(edit self, until: Int, edit ready: List<Hit>) {
+  proved require ready.is_empty()
+  claim every hit: Hit {
+    ready.count_of(hit) + @count_waiting(hit) == (old self).count_waiting(hit)
+  }
+
+  claim if (old self).has_true_summaries() {
+    (every hit in ready { hit.time < until })
+      and every summary in @waiting { summary.is_true() and summary.since >= until }
+  }
+
+  min_charge = @rule.min_charge
+  for index, summary in @waiting {
+    invariant if @has_true_summaries() {
+      every hit in ready { hit.time < until }
+    }
+
+    invariant every hit: Hit {
+      ready.count_of(hit)
+          + count_left(@remainders, hit)
+          + count_bright(@waiting[..index].filter(each => each.is_after(until)), hit, min_charge)
+        == count_left(old @remainders, hit) + count_bright(@waiting[..index], hit, min_charge)
+    }
+
+    if summary.is_after(until) { continue }
     if summary.until <= until {
-      for hit in summary.hits.value {
-        if hit.charge >= min_charge { ready.push(hit) }
-      }
-    } else if summary.since < until {
-      var hits = summary.hits.filter(hit => hit.charge >= min_charge)
+      add_bright(edit ready, summary.hits.value, min_charge)
+    } else {
+      var hits = List<Hit>()
+      add_bright(edit hits, summary.hits.value, min_charge)
       @sorter.sort(edit hits)
       @remainders.push(Remainder { hits })
     }
   }
 
-  for edit remainder in @remainders {
-    left = remainder.hits[remainder.searched..]
-    count = left.partition_point(hit => hit.time < until)
-    ready.extend(left[..count])
-    remainder.searched += count
+  @waiting.retain(each => each.is_after(until))
+}
+
+fn Summary.is_after(self, time: Int) -> Bool { @since >= time and @until > time }
+
+inline fn add_bright(edit bright: List<Hit>, hits: [Hit], min_charge: u32) {
+  claim bright == old bright + at_least(hits, min_charge)
+
+  for hit in hits {
+    if hit.charge >= min_charge { bright.push(hit) }
+  }
+}
+
+fn Trigger.take_remainders(edit self, until: Int, edit ready: List<Hit>) {
+  claim every hit: Hit {
+    taken = if hit.time < until { count_left(old @remainders, hit) } else { 0 }
+    ready.count_of(hit) == (old ready).count_of(hit) + taken
+      and count_left(@remainders, hit) == count_left(old @remainders, hit) - taken
   }
 
-  @waiting.retain(summary => summary.since >= until and summary.until > until)
+  for index in 0..@remainders.size {
+    invariant @remainders.size == old @remainders.size
+      and every later in index..@remainders.size { @remainders[later] == (old @remainders)[later] }
+    invariant every hit: Hit {
+      before = count_left((old @remainders)[..index], hit)
+      taken = if hit.time < until { before } else { 0 }
+      ready.count_of(hit) == (old ready).count_of(hit) + taken
+        and count_left(@remainders[..index], hit) == before - taken
+    }
+
+    spec done = @remainders[..index]
+    @remainders[index].take_before(until, edit ready)
+    prove @remainders[..index + 1] == done + [@remainders[index]]
+  }
+
   @remainders.retain(remainder => remainder.searched < remainder.hits.size)
-  ready
+}
+
+fn Remainder.take_before(edit self, until: Int, edit ready: List<Hit>) {
+  claim every hit: Hit {
+    taken = if hit.time < until { (old self).count_left(hit) } else { 0 }
+    ready.count_of(hit) == (old ready).count_of(hit) + taken
+      and @count_left(hit) == (old self).count_left(hit) - taken
+  }
+
+  left = @hits[@searched..]
+  count = left.partition_point(hit => hit.time < until)
+  prove every index, hit in left { (index < count) == (hit.time < until) }
+  prove left == left[..count] + left[count..] and @hits[@searched + count..] == left[count..]
+  ready.extend(left[..count])
+  @searched += count
 }
 
 fn Trigger.window_at(self, hit: Hit) -> Span {

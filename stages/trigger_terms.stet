@@ -121,6 +121,42 @@ spec fn Search.first_at(self, index: Int) -> Int {
 
 spec fn Search.last_at(self, index: Int) -> Int { @hits[index].time + @rule.after_ns }
 
+// Its hits are all in the time that it says it covers.
+spec fn Summary.is_true(self) -> Bool {
+  every hit in @hits.value { @since <= hit.time < @until }
+}
+
+spec fn Trigger.has_true_summaries(self) -> Bool {
+  every summary in @waiting { summary.is_true() }
+}
+
+// These are just the waiting hits from before `until`, and the others are still waiting.
+spec fn Trigger.has_taken(self, before: Trigger, hits: [Hit], until: Int) -> Bool {
+  @has_true_summaries() and every hit: Hit {
+    taken = if hit.time < until { before.count_waiting(hit) } else { 0 }
+    hits.count_of(hit) == taken and @count_waiting(hit) == before.count_waiting(hit) - taken
+  }
+}
+
+// How many hits just like this one have yet to be searched.
+spec fn Trigger.count_waiting(self, hit: Hit) -> Int {
+  count_bright(@waiting, hit, @rule.min_charge) + count_left(@remainders, hit)
+}
+
+spec fn count_bright(summaries: [Summary], hit: Hit, min_charge: Int) -> Int {
+  summaries.sum(summary => summary.count_bright(hit, min_charge))
+}
+
+spec fn Summary.count_bright(self, hit: Hit, min_charge: Int) -> Int {
+  at_least(@hits.value, min_charge).count_of(hit)
+}
+
+spec fn count_left(remainders: [Remainder], hit: Hit) -> Int {
+  remainders.sum(remainder => remainder.count_left(hit))
+}
+
+spec fn Remainder.count_left(self, hit: Hit) -> Int { @hits[@searched..].count_of(hit) }
+
 // The rest are about how a trigger keeps track of all that.
 
 // What holds between any two searches.
