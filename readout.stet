@@ -152,6 +152,8 @@ fn Plan.wakers(self) -> Wakers { @wakers }
 locked port Plans = Plan { join, setup, wakers }
 
 fn min_charge_of(setup: Setup) -> u32 {
+  claim every rule in setup.triggers { result <= rule.min_charge }
+
   setup.triggers.map(rule => rule.min_charge).min() else panic("there's a trigger")
 }
 
@@ -161,6 +163,18 @@ fn share_of(setup: Setup, index: Int) -> Share {
     first: u32(setup.sensors.size * index / setup.readers),
     end: u32(setup.sensors.size * (index + 1) / setup.readers),
   }
+}
+
+// Each sensor has just one reader.
+proof fn shares_lie_end_to_end(setup: Setup, index: Int) {
+  require 0 <= index < setup.readers, setup.readers <= 256, setup.sensors.size < 1 << 32
+  claim share_of(setup, 0).first == 0
+  claim share_of(setup, index).end
+    == if index + 1 < setup.readers {
+      Int(share_of(setup, index + 1).first)
+    } else {
+      setup.sensors.size
+    }
 }
 
 locked port Meeting = Exchange {

@@ -1,24 +1,24 @@
 // Reads out 900 sensors on real threads, with roomy rings and with overloaded ones. Then it replays
 // the sea on one thread, to check every event and the account against the hits that there were.
 import cores
-import readout { Account, BlindSpan, Event, Hit, Readout, Rule, Setup, Share, Span }
+import readout { Account, BlindSpan, Event, Hit, Readout, Rule, SensorId, Setup, Share, Span }
 import readout/simulator { Sea, Source }
 
 const sea = Sea { duration_ns: 500_000_000, burst_hz: 2000 }
 const cluster = Rule { min_sensors: 4, radius: 50.0, within_ns: 300, min_charge: 2, after_ns: 900 }
 const bright = Rule { min_sensors: 1, radius: 0.0, within_ns: 0, min_charge: 4, before_ns: 5000 }
 
-type Output { events: List<Event> = [], lost_in_spans: Int = 0 }
+type Output { events: List<Event> = [], blind: List<BlindSpan> = [] }
 
 fn Output.add_event(edit self, take event: Event) { @events.push(event) }
 
-fn Output.add_blind(edit self, span: BlindSpan) { @lost_in_spans += span.lost }
+fn Output.add_blind(edit self, span: BlindSpan) { @blind.push(span) }
 
 fn Output.all(self) -> Output { self }
 
 locked port Delivered = Output { add_event, add_blind, all }
 
-data Outcome { events: List<Event>, lost_in_spans: Int, account: Account }
+data Outcome { events: List<Event>, blind: List<BlindSpan>, account: Account }
 data Broken { rule: Text }
 
 fn check(holds: Bool, rule: Str) {
@@ -42,7 +42,7 @@ fn read_out(setup: Setup, batch_ns: Int = sea.batch_ns, is_mixed: Bool = false) 
 
     output = Delivered.all()
     events = output.events.sorted_by(event => event.number)
-    Outcome { events, lost_in_spans: output.lost_in_spans, account: readout.account() }
+    Outcome { events, blind: output.blind, account: readout.account() }
   }
 }
 
@@ -68,6 +68,18 @@ fn replay(setup: Setup, windows: [Span]) -> Truth {
   truth
 }
 
+// Returns the sensors whose blind spans touch each window, in rising order.
+fn sensors_touching(windows: [Span], blind: [BlindSpan]) -> List<List<SensorId>> {
+  var sensors = windows.map(_ => List<SensorId>())
+  for run in blind.sorted_by(each => each.sensor) {
+    first = windows.partition_point(window => window.last < run.span.first)
+    end = windows.partition_point(window => window.first <= run.span.last)
+    for index in first..end { sensors[index].push_unique(run.sensor) }
+  }
+
+  sensors
+}
+
 fn compare(outcome: Outcome, windows: [Span], truth: Truth) {
   check(outcome.events.map(event => event.window) == windows, "the windows are always the same")
   for index, event in outcome.events {
@@ -76,9 +88,15 @@ fn compare(outcome: Outcome, windows: [Span], truth: Truth) {
     check(seeing == wanted, "an event has just the hits of each sensor that wasn't blind")
   }
 
+  marks = outcome.events.map(event => event.blind_sensors)
+  check(marks == sensors_touching(windows, outcome.blind), "events name just the blind sensors")
+
   counts = outcome.account.sensors.map(tally => tally.stored + tally.lost)
   check(counts == truth.counts, "every hit is stored or lost")
-  check(outcome.lost_in_spans == outcome.account.lost(), "every lost hit is in a blind span")
+  check(
+    outcome.blind.sum(run => run.lost) == outcome.account.lost(),
+    "every lost hit is in a blind span",
+  )
 }
 
 fn main() {
