@@ -166,7 +166,7 @@ fn share_of(setup: Setup, index: Int) -> Share {
 }
 
 // Each sensor has just one reader.
-proof fn shares_lie_end_to_end(setup: Setup, index: Int) {
+pub proof fn shares_lie_end_to_end(setup: Setup, index: Int) {
   require 0 <= index < setup.readers, setup.readers <= 256, setup.sensors.size < 1 << 32
   claim share_of(setup, 0).first == 0
   claim share_of(setup, index).end

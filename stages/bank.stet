@@ -82,6 +82,7 @@ pub type Bank {
 pub fn Bank.new(share: Share, ring_size: Size, min_charge: u32) -> Bank {
   claim result.accepted.is_empty() and result.reported.is_empty() and result.summed_until == 0
   claim result.rings.share == share and result.rings.capacity == ring_size
+  claim result.min_charge == min_charge
 
   Bank { rings: Rings(share, ring_size), min_charge, earlier_room: ring_size }
 }

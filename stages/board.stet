@@ -263,6 +263,8 @@ pub spec fn Board.holds(self, span: Span) -> Bool {
   in_pins(@pins.items(), span) or in_windows(@windows.items(), span)
 }
 
+pub spec fn Board.searched_by(self, trigger: Int) -> Int? { @progress.get(trigger)?.searched }
+
 // Whether a window that was handed out has yet to be gathered.
 pub spec fn Board.is_pinned(self, number: Int) -> Bool {
   @windows.items().get(number - @retired) is some(entry) and not entry.is_gathered

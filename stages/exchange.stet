@@ -213,6 +213,8 @@ pub fn Exchange.collect(edit self, trigger: Int, searched: Int) -> Delivery? {
 }
 
 pub fn Exchange.report(edit self, trigger: Int, spans: [Span], searched: Int) {
+  claim @board.searched_by(trigger) == searched
+
   // Every span is pinned, and no window that has closed is left out of the jobs.
   claim not @board.has_work() and every span in spans { @board.holds(span) }
   claim every span: Span {
