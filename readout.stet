@@ -393,8 +393,6 @@ fn gather(job: Job) -> Gathered {
   var gathered = Gathered(job.windows)
   for reader, handed_in in job.fragments {
     invariant gathered.is_for(job.windows) and gathered.parts.size == reader
-    invariant every done, part in gathered.parts { is_part_from(done, part, job) }
-    invariant every Banks.blind_in(_, _) returned sensors { gathered.names(sensors) }
 
     fragment = handed_in else Banks.gather(reader, spans)
 

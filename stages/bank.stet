@@ -185,7 +185,6 @@ pub fn Bank.gather(self, windows: [Span]) -> Fragment {
   proof rings.loses_only_when_blind(@rings)
   hits = @rings.gather(windows, @until)
   proof counts_in_windows(hits, windows)
-  proof counts_in_windows(@rings.all_held(), windows)
   Fragment { hits: Frozen.of(hits), has_blind_spans: @rings.has_blind_spans }
 }
 
@@ -313,11 +312,7 @@ pub fn Gathered.add(edit self, take hits: Frozen<List<Hit>>, blind_sensors: [Lis
   claim @parts == old @parts + [hits] and @has_marked(old self, blind_sensors)
 
   @parts.push(hits)
-  for index, sensors in blind_sensors {
-    invariant @has_marked(old self, blind_sensors[..index])
-
-    @events[index].blind_sensors.extend(sensors)
-  }
+  for index, sensors in blind_sensors { @events[index].blind_sensors.extend(sensors) }
 }
 
 // A builder keeps one of these, to use its memory again.
@@ -338,11 +333,7 @@ pub fn Assembler.deliver<E>(edit self, take gathered: Gathered, on_event: fn(tak
 
   Gathered { events, parts } = take gathered
   @load(parts)
-  for index, draft in take events {
-    invariant hand_over.calls.size == index
-
-    hand_over(@fill(draft), on_event)
-  }
+  for draft in take events { hand_over(@fill(draft), on_event) }
 }
 
 // A claim can count this function's calls, and not a callback's.
@@ -354,13 +345,8 @@ fn Assembler.load(edit self, take parts: List<Frozen<List<Hit>>>) {
     @hits.count_of(hit) == parts.flat_map(part => part.value).count_of(hit)
   }
 
-  spec all = parts
   @hits.clear()
-  for index, part in take parts {
-    invariant @hits == all[..index].flat_map(done => done.value)
-
-    @hits.extend(part.value)
-  }
+  for part in take parts { @hits.extend(part.value) }
 
   @sorter.sort(edit @hits)  // Ties stay in the sensors' order.
 }
@@ -371,12 +357,7 @@ fn Assembler.fill(self, take draft: Event) -> Event {
 
   first = @hits.partition_point(hit => hit.time < draft.window.first)
   end = @hits.partition_point(hit => hit.time <= draft.window.last)
-  prove every index, hit in @hits {
-    (index < first) == (hit.time < draft.window.first)
-      and (index < end) == (hit.time <= draft.window.last)
-  }
 
-  prove first <= end and @hits == @hits[..first] + @hits[first..end] + @hits[end..]
   Event { ..draft, hits: copy @hits[first..end] }
 }
 

@@ -50,15 +50,14 @@ pub fn Rings.store(
     }
   }
 
-  prove since <= until and are_valid(@share, hits, since, until)
   var stored = count
   while count < hits.size {
+    // Whichever way each hit went in, the rings are as if all of those so far had been pushed.
     invariant 0 <= count <= hits.size and @is_sound() and @has_taken(old self, hits[..count], since)
     invariant bright == old bright + at_least(hits[..count], min_charge)
 
     end = min(count + if stored < patience { patience } else { 1 }, hits.size)
     for index in count..end {
-      invariant @is_sound() and @has_taken(old self, hits[..index], since)
       invariant bright == old bright + at_least(hits[..index], min_charge)
 
       spec unpushed = self
@@ -76,11 +75,9 @@ pub fn Rings.store(
     spec quick = hits[end..][..stored]
     prove hits[..count] == hits[..end] + quick
     prove at_least(quick, bounds.dim_limit) == at_least(quick, min_charge)
-    proof added_is_taken(self, pushed, quick, since)
     proof takes_twice(self, pushed, old self, hits[..end], quick, hits[..count], since)
   }
 
-  prove hits[..count] == hits
   proof stays_in_order(self, old self, hits, since, until)
 }
 
@@ -116,10 +113,6 @@ fn Rings.take_back(edit self, hits: [Hit], before: ProofOnly<List<List<Hit>>>) {
     }
 
     ring = @ring_of(hit)
-    prove every sensor in @share.first..@share.end {
-      on_sensor(hits[index..], sensor).size
-        == Int(sensor == hit.sensor) + on_sensor(hits[index + 1..], sensor).size
-    }
 
     if @tails[ring] == ring * @capacity { @turn(ring, @capacity) }
     @drop_newest(ring)
@@ -157,15 +150,9 @@ fn Rings.store_in_time_order(
     invariant @is_laid_out() and has_added(@held, old @held, @share.first, hits[..count])
     invariant bright == old bright + at_least(hits[..count], bounds.dim_limit)
 
-    spec earlier = @held
     size = @store_scattered(hits[count..], latest, bounds.dim_limit, edit bright)
-    prove hits[..count + size] == hits[..count] + hits[count..][..size]
-    proof adds_twice(@held, earlier, old @held, @share.first, hits[..count], hits[count..][..size])
     count += size
     if size > 0 { latest = hits[count - 1].time }
-    prove are_usual(hits[..count], bounds.since)
-    prove every hit in hits[..count] { @share.first <= hit.sensor < @share.end }
-    prove bright == old bright + at_least(hits[..count], bounds.dim_limit)
 
     // It usually stops because a ring has to wrap around.
     ring = @ring_of(hits.get(count) else break)
@@ -195,7 +182,6 @@ inline fn Rings.store_scattered(
   size =
     scatter(hits, @share.first, since, dim_limit, edit @tails, @stops, edit @slots, edit bright)
   @held = proof_only(with_added(@held, @share.first, hits[..size]))
-  proof stays_laid_out(self, old self, hits[..size])
   size
 }
 
@@ -223,11 +209,8 @@ fn scatter(
 
   var latest = since
   for index, hit in hits {
-    invariant are_usual(hits[..index], since)
     invariant latest == if index == 0 { since } else { hits[index - 1].time }
-    invariant every done in hits[..index] { first <= done.sensor < first + tails.size }
     invariant has_written(slots, tails, old slots, old tails, stops, first, hits[..index])
-    invariant bright == old bright + at_least(hits[..index], dim_limit)
 
     ring = Int(hit.sensor -% first)  // A sensor before the first wraps to a large number.
     if ring >= tails.size or hit.time < latest { return index }
@@ -240,8 +223,6 @@ fn scatter(
       bright.push(hits[index])
     }
 
-    prove ring == hit.sensor - first and pack(hit.time, charge) == lower_bits_of(hit)
-    proof writes_one_more(slots, tails, old slots, old tails, stops, first, hits, index)
     slots[tail] = pack(hit.time, charge)
     tails[ring] = tail + 1
   }
@@ -257,22 +238,15 @@ fn Rings.store_by_sensor(edit self, hits: [Hit], bounds: Bounds, edit bright: Li
 
   var count = 0, earlier_ring = 0, latest = bounds.since
   while hits.get(count) is some(hit) {
-    invariant 0 <= count <= hits.size and bounds.admit(@share, hits[..count])
     invariant earlier_ring >= 0 and latest >= bounds.since and every done in hits[..count] {
       done.sensor < @share.first + earlier_ring
         or (done.sensor == @share.first + earlier_ring and done.time <= latest)
     }
 
-    invariant @is_laid_out() and has_added(@held, old @held, @share.first, hits[..count])
-    invariant bright == old bright + at_least(hits[..count], bounds.dim_limit)
-
     ring = @ring_of(hit)
     if not (earlier_ring <= ring < @count() and @make_room(ring)) { break }
     if ring > earlier_ring { latest = bounds.since }
-    spec earlier = @held
     size = @store_run(ring, hits[count..], Bounds { ..bounds, since: latest }, edit bright)
-    prove hits[..count + size] == hits[..count] + hits[count..][..size]
-    proof adds_twice(@held, earlier, old @held, @share.first, hits[..count], hits[count..][..size])
     if size == 0 { break }
 
     count += size
@@ -348,13 +322,7 @@ inline fn copy_run(
 
   var latest = since
   for index, hit in hits {
-    invariant are_usual(hits[..index], since)
     invariant latest == if index == 0 { since } else { hits[index - 1].time }
-    invariant every k in 0..index {
-      hits[k].sensor == sensor and slots[k] == lower_bits_of(hits[k])
-    }
-
-    invariant bright == old bright + at_least(hits[..index], dim_limit)
 
     if hit.sensor != sensor or hit.time < latest { return index }
     charge = hit.charge

@@ -226,8 +226,6 @@ pub fn Exchange.report(edit self, trigger: Int, spans: [Span], searched: Int) {
   spec reported = @board
   while @board.has_work() {
     invariant @built + windows_of(@jobs.items()) == @board.given
-    invariant keeps_pins(@board, old @board)
-    invariant every span: Span { @board.holds(span) == reported.holds(span) }
 
     var windows = List<Window>()
     while windows.size < windows_in_a_job and @board.assign() is some(window) {
@@ -278,9 +276,6 @@ pub fn Exchange.assign(edit self) -> Assignment {
 
   var jobs = List<Job>(), room = windows_at_once
   while @jobs.first() is some(next) and next.windows.size <= room and @is_job_due() {
-    invariant jobs + @jobs.items() == old @jobs.items() and @built == old @built + windows_of(jobs)
-    invariant @taken == old @taken + jobs.size
-
     room -= next.windows.size
     @built = proof_only(@built + next.windows)
     jobs.push(@jobs.pop_front() else panic("there's a first job"))

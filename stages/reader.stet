@@ -33,7 +33,6 @@ pub fn check(share: Share, hits: [Hit], since: Int, until: Int) fails BadInput {
 
   var latest_times = List.filled(Int(share.end - share.first), since)
   for index, hit in hits {
-    invariant are_valid(share, hits[..index], since, until)
     invariant every earlier in hits[..index] {
       earlier.time <= latest_times[earlier.sensor - share.first]
     }

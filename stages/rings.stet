@@ -119,7 +119,6 @@ inline fn Rings.append(edit self, ring: Int, hit: Hit) {
   proved require hit.sensor == @share.first + ring
   claim @is_laid_out() and @held == (old @held).with_item_at(ring, (old @held)[ring] + [hit])
 
-  proof rings_are_apart(@held.size, @capacity)
   slot = @tails[ring]
   @slots[slot] = lower_bits_of(hit)
   if @is_wide { @upper_bits[slot] = upper_bits_of(hit) }
@@ -171,7 +170,6 @@ fn Rings.widen(edit self) {
   proof rings_are_apart(@held.size, @capacity)
   if @upper_bits.is_empty() { @upper_bits = List.filled(@slots.size, u64(0)) }
   for ring in 0..@count() {
-    invariant @upper_bits.size == @slots.size
     invariant every done in 0..ring { @has_upper_bits(done, @held[done].size) }
 
     for index in 0..@size(ring) {
@@ -253,15 +251,7 @@ fn Rings.hand_over_spans(edit self, horizon: Int) -> List<BlindSpan> {
 
   var ended = List<BlindSpan>()
   if not @has_blind_spans { return ended }
-  for ring in 0..@losses.size {
-    invariant ended == (old @losses)[..ring].flat_map(losses => losses.ended_before(horizon))
-    invariant @losses.size == old @losses.size and every other, losses in @losses {
-      before = (old @losses)[other]
-      if other < ring { losses.is_released(before, horizon) } else { identical(losses, before) }
-    }
-
-    @losses[ring].release(horizon, edit ended)
-  }
+  for ring in 0..@losses.size { @losses[ring].release(horizon, edit ended) }
 
   @has_blind_spans = @losses.any(losses => losses.has_blind_spans())
   ended
@@ -336,10 +326,9 @@ inline fn Rings.pick_at(
   (slot, count) = @block_at(ring, index)
   chosen = sieve.sift(@slots[slot..slot + block_size]) & low_bits(count)
   spec block = @held[ring][index..index + count]
-  prove every k, hit in block { @has_hit(ring, slot + k, hit) } by {
-    prove @place_of(ring, index + k) == slot + k
-  }
+  prove every k, hit in block { @has_hit(ring, slot + k, hit) }
 
+  // The sieve can't miss a hit that's in a window.
   prove every k, hit in block {
     every window in windows {
       if window.has(hit.time) { has_bit(chosen, k) }
@@ -398,11 +387,6 @@ pub fn Rings.blind_in(edit self, window: Span) -> List<SensorId> {
         == (sensor < @share.first + ring and (old self).is_blind_in(sensor, window))
     }
 
-    invariant @losses.size == old @losses.size and every other, losses in @losses {
-      before = (old @losses)[other]
-      if other < ring { losses.is_sealed(before, window.first) } else { identical(losses, before) }
-    }
-
     if @losses[ring].was_blind_in(window) { sensors.push(@share.first + u32(ring)) }
     @losses[ring].seal(window.first)
   }
@@ -459,7 +443,6 @@ inline fn Rings.time_at(self, ring: Int, index: Int) -> Int {
   proved require @is_sound() and 0 <= ring < @held.size and 0 <= index < @held[ring].size
   claim result == @held[ring][index].time
 
-  proof reads_back(@held[ring][index], @horizon)
   @time_in(@slot_of(ring, index))
 }
 
@@ -566,7 +549,6 @@ inline fn Rings.count_before(self, ring: Int, time: Int, known: Int) -> Int {
     prove every k in 0..held {
       is_within(block[k], @horizon, length) == (count + k < answer)
     } by {
-      prove block[k] == lower_bits_of(@held[ring][count + k])
       reads_back(@held[ring][count + k], @horizon)
     }
 

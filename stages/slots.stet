@@ -63,11 +63,7 @@ pub fn Sieve.new(windows: [Span]) -> Sieve {
   claim every window in windows { result.is_open_in(window) }
 
   var sieve = Sieve { words: [0; bin_count / 32] }
-  for index, window in windows {
-    invariant every done in 0..index { sieve.is_open_in(windows[done]) }
-
-    sieve.open(window)
-  }
+  for window in windows { sieve.open(window) }
 
   sieve
 }
@@ -97,7 +93,6 @@ inline fn Sieve.open_bin(edit self, bin: Int) {
     @has_bin(other) == (other == bin or (old self).has_bin(other))
   }
 
-  proof set_bit_if32(@words[bin / 32], bin % 32, true)
   @words[bin / 32] |= u32(1) <<% (bin % 32)
 }
 
@@ -140,7 +135,6 @@ pub inline fn within(block: [u32], from: Int, length: Int) -> u64 {
   claim every k in 0..block_size { has_bit(result, k) == is_within(block[k], from, length) }
 
   (start, limit) = (u32.wrap(from) <<% charge_bits, u32(length << charge_bits))
-  prove every slot: u32 { (slot -% start < limit) == is_within(slot, from, length) }
   var found: u64 = 0
   for part in 0..block_size / 16 {
     invariant every k in 0..block_size {
@@ -189,9 +183,6 @@ pub spec fn Sieve.is_open_in(self, window: Span) -> Bool {
 pub proof fn gets_through(sieve: Sieve, window: Span, hit: Hit) {
   require sieve.is_open_in(window), window.has(hit.time)
   claim sieve.lets_through(lower_bits_of(hit))
-
-  prove lower_bits_of(hit) >> (charge_bits + bin_bits) == (hit.time >> bin_bits) % bin_count
-  prove sieve.has_bin((hit.time >> bin_bits) % bin_count)
 }
 
 proof fn shifts_to_sign(word: u32, bin: u32) {

@@ -107,7 +107,6 @@ pub fn Trigger.search(edit self, until: Int) -> List<Span> {
 
   windows = @windows_in(hits)
   @seen = proof_only(@seen + hits)
-  prove @seen[old @seen.size..] == hits
   @ready = hits
   windows
 }
@@ -124,6 +123,8 @@ fn Trigger.windows_in(edit self, hits: [Hit]) -> List<Span> {
   var windows = List<Span>(), index = 0, noted = 0, glanced = 0
   loop {
     invariant 0 <= noted <= index <= hits.size and @is_tidy() and @has_noted(@seen + hits[..noted])
+
+    // The windows are right for all the hits before `index`, including those that were skipped.
     invariant search.has_given(windows, index)
 
     crowded = @next_crowded(hits, index)
@@ -131,21 +132,13 @@ fn Trigger.windows_in(edit self, hits: [Hit]) -> List<Span> {
     if crowded == hits.size { break }
     @note_up_to(hits[..crowded + 1], noted)
     (index, noted) = (crowded + 1, crowded + 1)
-    if not @fires_at(hits[..crowded + 1]) {
-      proof passes_over(search, windows, crowded, index)
-      continue
-    }
+    if not @fires_at(hits[..crowded + 1]) { continue }
 
     // A burst fires at most of its hits, but only the first and last of those matter.
     var window = @window_at(hits[crowded])
     if index >= glanced {
       glanced = index
-      while glanced < hits.size and @window_at(hits[glanced]).first <= window.last {
-        invariant index <= glanced <= hits.size
-          and every k in index..glanced { search.first_at(k) <= window.last }
-
-        glanced += 1
-      }
+      while glanced < hits.size and @window_at(hits[glanced]).first <= window.last { glanced += 1 }
 
       if @find_late_firing(hits, index, glanced) is some(late) {
         window.last = @window_at(hits[late]).last
@@ -174,16 +167,10 @@ inline fn add_burst(
   proved require search.first_at(last) <= search.last_at(first)
   claim search.has_given(windows, last + 1)
 
-  prove search.needs_all_of(window)
   if edit windows.last() is some(latest) and window.first <= latest.last {
     latest.last = window.last
   } else {
     windows.push(window)
-  }
-
-  prove every k in first..last + 1 { search.is_inside(k, windows[windows.size - 1]) }
-  prove every k, earlier in old windows {
-    windows[k].first == earlier.first and windows[k].last >= earlier.last
   }
 }
 
@@ -281,8 +268,6 @@ fn Remainder.take_before(edit self, until: Int, edit ready: List<Hit>) {
 
   left = @hits[@searched..]
   count = left.partition_point(hit => hit.time < until)
-  prove every index, hit in left { (index < count) == (hit.time < until) }
-  prove left == left[..count] + left[count..] and @hits[@searched + count..] == left[count..]
   ready.extend(left[..count])
   @searched += count
 }
@@ -304,8 +289,6 @@ fn Trigger.next_crowded(self, hits: [Hit], from: Int) -> Int {
   claim every index in from..result { not @watch().search_of(@seen, hits).fires[index] }
 
   for index in from..hits.size {
-    invariant every passed in from..index { not @watch().search_of(@seen, hits).fires[passed] }
-
     if @is_crowded(hits, index) { return index }
     proof needs_a_crowd(@watch(), @seen + hits[..index + 1])
   }
@@ -323,8 +306,6 @@ fn Trigger.find_late_firing(edit self, hits: [Hit], from: Int, end: Int) -> Int?
 
   var glances_left = glances_at_once
   for index in reverse from..end {
-    invariant @is_tidy() and has_same_notes(@sensors, old @sensors)
-
     if not @is_crowded(hits, index) { continue }
     if @fires_at_a_glance(hits[..index + 1]) { return index }
     glances_left -= 1
@@ -348,7 +329,6 @@ fn Trigger.fires_at_a_glance(edit self, hits: [Hit]) -> Bool {
   for index in reverse max(hits.size - glance_size, 0)..hits.size {
     invariant has_same_notes(@sensors, old @sensors)
       and count == @watch().count_near(center.sensor, counted)
-    invariant every sensor in counted { lately.has(sensor) }
     invariant every id, sensor in @sensors {
       sensor.counted_in <= @glances and (sensor.counted_in == @glances) == is_among(id, counted)
     }
@@ -359,7 +339,6 @@ fn Trigger.fires_at_a_glance(edit self, hits: [Hit]) -> Bool {
       (@sensors[hit.sensor].counted_in != @glances) & @are_near(center.sensor, hit.sensor)
     )
     @sensors[hit.sensor].counted_in = @glances
-    prove (@seen + hits)[@seen.size + index] == hit and lately.has(hit.sensor)
     proof counts_one_more(@watch(), center.sensor, counted, hit.sensor)
     spec counted = counted + [hit.sensor]
     proof counts_no_more(@watch(), center.sensor, counted, lately)
@@ -379,15 +358,10 @@ fn Trigger.note_up_to(edit self, hits: [Hit], from: Int) {
   since = last.time - @rule.within_ns
   too_old = hits[from..].find_last_where(hit => hit.time < since) else -1
   spec all = @seen + hits
-  prove every k, hit in @seen + hits[..from] { all[k] == hit }
-  prove every k in from..from + too_old + 1 {
-    all[@seen.size + k].time <= all[@seen.size + from + too_old].time < since
-  }
 
   for index in from + too_old + 1..hits.size {
     invariant @is_tidy() and @notes_only(all) and @notes_all(all[..@seen.size + index], since)
 
-    prove all[@seen.size + index] == hits[index]
     @note(hits[index])
   }
 }
@@ -419,7 +393,6 @@ fn Trigger.fires_at(edit self, hits: [Hit]) -> Bool {
   hit = hits[hits.size - 1]
   since = hit.time - @rule.within_ns
   spec lately = @watch().fired_lately(all)
-  prove @lists(lately, since) and lately.has(hit.sensor)
   proof needs_enough(@watch(), all, @recent)
   if @recent.size < @rule.min_sensors { return false }
   if @is_center(hit.sensor, since, proof_only(lately)) { return true }
@@ -465,18 +438,15 @@ fn Trigger.is_center(
     invariant @is_tidy() and has_forgotten(@sensors, old @sensors, since) and @lists(lately, since)
     invariant 0 <= index <= @recent.size and every k in 0..index { lately.has(@recent[k]) }
     invariant count == @watch().count_near(center, @recent[..index]) and count < @rule.min_sensors
-    invariant if was_fresh { @recent == old @recent and @sensors == old @sensors }
 
     spec counted = @recent[..index]
     other = @recent[index]
     if @sensors[other].fired_at < since {
       @sensors[other].is_recent = false
       _ = @recent.swap_remove(index)
-      prove @recent[..index] == counted
       continue
     }
 
-    prove @recent[..index + 1] == counted + [other]
     proof counts_one_more(@watch(), center, counted, other)
     proof counts_no_more(@watch(), center, counted + [other], lately)
     count += Int(@are_near(center, other))

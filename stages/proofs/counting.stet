@@ -8,14 +8,6 @@ pub proof fn takes_each_hit(rings: Rings, before: Rings, hits: [Hit], since: Int
   claim every hit: Hit {
     rings.held_count(hit) + rings.lost_count(hit)
       == before.held_count(hit) + before.lost_count(hit) + hits.count_of(hit)
-  } by {
-    ring = hit.sensor - rings.share.first
-    if 0 <= ring < rings.held.size {
-      own = on_sensor(hits, hit.sensor)
-      kept = rings.held[ring].size - before.held[ring].size
-      prove own == own[..kept] + own[kept..]
-      prove hits.count_of(hit) == own[..kept].count_of(hit) + own[kept..].count_of(hit)
-    }
   }
 
   claim every ring, losses in rings.losses {
@@ -25,8 +17,6 @@ pub proof fn takes_each_hit(rings: Rings, before: Rings, hits: [Hit], since: Int
           + on_sensor(hits, rings.share.first + ring).size
       and losses.ended == before.losses[ring].ended
   }
-
-  unfold rings.has_taken(before, hits, since)
 }
 
 pub proof fn loses_only_when_blind(rings: Rings) {

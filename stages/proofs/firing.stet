@@ -7,8 +7,6 @@ proof fn counts_one_more(watch: Watch, center: SensorId, sensors: [SensorId], ne
     == watch.count_near(center, sensors)
       + Int(not is_among(next, sensors) and watch.are_near(center, next))
 
-  unfold watch.count_near(center, sensors + [next])
-  unfold watch.count_near(center, sensors)
   if next < watch.positions.size {
     count_differs_at(
       range_list(0, watch.positions.size),
@@ -22,9 +20,6 @@ proof fn counts_one_more(watch: Watch, center: SensorId, sensors: [SensorId], ne
 proof fn counts_no_more(watch: Watch, center: SensorId, part: [SensorId], whole: [SensorId]) {
   require every sensor in part { whole.has(sensor) }
   claim watch.count_near(center, part) <= watch.count_near(center, whole)
-
-  unfold watch.count_near(center, part)
-  unfold watch.count_near(center, whole)
 }
 
 proof fn counts_at_most_all(watch: Watch, center: SensorId, sensors: [SensorId]) {
@@ -32,7 +27,6 @@ proof fn counts_at_most_all(watch: Watch, center: SensorId, sensors: [SensorId])
 
   if sensors.last() is some(last) {
     rest = sensors[..sensors.size - 1]
-    prove sensors == rest + [last]
     counts_at_most_all(watch, center, rest)
     counts_one_more(watch, center, rest, last)
   }
@@ -62,7 +56,6 @@ proof fn needs_a_crowd(watch: Watch, hits: [Hit]) {
   claim not watch.fires(hits)
 
   sensors = hits[too_old + 1..].map(hit => hit.sensor)
-  prove every index in too_old + 1..hits.size { sensors[index - too_old - 1] == hits[index].sensor }
   needs_enough(watch, hits, sensors)
 }
 

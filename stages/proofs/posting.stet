@@ -12,14 +12,7 @@ proof fn covers_more(summaries: [Summary], next: Summary, furthest: Int) {
         == time_covered(summaries, furthest) + next.until - next.since
   }
 
-  if are_apart(summaries + [next]) {
-    prove (summaries + [next])[summaries.size] == next
-    prove every index, summary in summaries { (summaries + [next])[index] == summary }
-    covers_own_time(summaries, next, end)
-    prove every until in furthest..end + 1 {
-      time_covered(summaries, until) == time_covered(summaries, furthest)
-    }
-  }
+  if are_apart(summaries + [next]) { covers_own_time(summaries, next, end) }
 }
 
 proof fn covers_own_time(summaries: [Summary], next: Summary, until: Int) {

@@ -5,11 +5,6 @@ part of rings
 proof fn rest_is_later(hits: [Hit], time: Int) {
   require are_in_time_order(hits)
   claim hits[count_earlier(hits, time)..] == hits.filter(hit => hit.time >= time)
-
-  count = count_earlier(hits, time)
-  filter_none(hits[..count], hit => hit.time >= time)
-  filter_all(hits[count..], hit => hit.time >= time)
-  filter_join(hits[..count], hits[count..], hit => hit.time >= time)
 }
 
 proof fn counts_low_bits(mask: u64, count: Int) {
@@ -21,9 +16,6 @@ proof fn skips_none(hits: [Hit], from: Int, to: Int, windows: [Span]) {
   require 0 <= from <= to <= hits.size
   require every index in from..to { not is_in_windows(hits[index].time, windows) }
   claim in_windows(hits[..to], windows) == in_windows(hits[..from], windows)
-
-  prove hits[..to] == hits[..from] + hits[from..to]
-  prove in_windows(hits[from..to], windows).is_empty()
 }
 
 proof fn picks_all_wanted(block: [Hit], mask: u64, windows: [Span]) {

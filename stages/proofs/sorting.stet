@@ -38,12 +38,8 @@ proof fn sorts_by_keys(
   claim are_in_time_order(sorted) and keeps_ties(sorted, hits, (a, b) => a.time < b.time)
 
   sources = keys.map(key => Int(key & mask))
-  prove every k, key in keys {
-    key >> bits == sorted[k].time - earliest and unsorted[sources[k]] == key
-  }
 
   prove keys.sorted((a, b) => a < b)
-  prove unsorted.all_distinct(key => key)
   prove keys.all_distinct(key => key)
   prove every later in 0..keys.size {
     every earlier in 0..later {
