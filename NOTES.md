@@ -23,6 +23,6 @@
 - A ring is freed from its oldest end, so background that came after a pinned window stays until that window has been gathered.
 - Triggers and builders each leave work waiting for up to about half a millisecond, to do more at once. So an event can be delivered, and its hits released, a millisecond or two after its window has closed. It never waits for another batch.
 - None of a bad batch is stored or counted.
-- A sensor's blind time runs from the first to the last hit of each unbroken run of losses, so a single lost hit counts as 1 ns.
+- A sensor's blind time runs from the first to the last hit of each unbroken run of losses, so a single lost hit counts as 1 ns. A run is broken by a stored hit, or by an event that's built between two of its losses.
 - A source that has ended is taken to have no more hits, so a window that runs past its end is still complete.
 - After a failure or a cancel, windows that hadn't been delivered are dropped. The account can still be read, and each blind span still goes to `on_blind` once, even if that has failed on another. Its waits keep working for 5 s after a cancel.

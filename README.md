@@ -46,7 +46,7 @@ Your program starts the threads, and has to start all `setup.thread_count()` of 
 | `open(share)` | Returns one reader's source, of any type, for the sensors `share.first..share.end`. |
 | `read(edit source, edit batch)` | Pushes the next hits, with each sensor's in time order. It returns the time that the batch ends just before, or none after the last. A quiet source still has to return empty batches, so that time moves on. |
 | `on_event(event)` | Gets each event: its number, window, triggers, hits and blind sensors. With one builder they come in order. |
-| `on_blind(span)` | Gets each unbroken run of hits that a sensor lost. |
+| `on_blind(span)` | Gets each unbroken run of hits that a sensor lost, even if the run fails or is canceled. |
 
 `readout.account()` has each sensor's stored and lost hits, its blind time and its ring's peak. You can call it during a run too. A batch that breaks the rules above fails the run with a `BadInput`.
 
@@ -76,26 +76,43 @@ Any valid input gives the right events, but the readout is fastest, by a factor 
 A lead of several batches lets the threads work at the same time.
 
 ## What's proved
-These are about two of the parts that hold the state, one call at a time.
+Each stage is proved on its own, for any order of calls to it. No proof follows a value from one thread to another, so the rules in NOTES.md aren't proved of a whole run. The next two sections say what covers that.
 
-**The board of windows** (stages/board.stet):
-- The time before which it lets hits go is never later than what any trigger has reported as passed, or than the start of any pinned window that hasn't been gathered.
+**A reader's rings** (stages/rings.stet, batches.stet, losses.stet and bank.stet), including the quick loops and the vector code:
+- A batch is refused exactly when it breaks the rules above. None of a refused batch is stored, counted or sent to the triggers.
+- Each hit of a good batch is stored whole if its ring has room, and is lost if not. A sensor's counts of stored and lost hits add up to those that it had.
+- A release frees exactly the hits from before its time. It keeps all the blind time from then on, and hands over each blind span that it doesn't keep.
+- Each lost hit's time is in one of its sensor's blind spans, which has either been returned or is listed as unreported. Their counts add up to the sensor's losses.
+- A fragment has each stored hit in its windows once, and no other hit in them. If a hit in them was lost, it says that there are blind spans.
+- The sensors that are named for a window are just those whose blind spans touch it, which include all that lost a hit in it. Hits that are lost after its end don't make a span grow across it.
+- Each summary begins where the last one ended, and has each bright hit since then once, whether it was stored or lost.
+
+**A trigger** (stages/trigger.stet), including its shortcuts:
+- A search takes just the bright hits that are waiting from before its time, once each, as long as each summary's hits are in the time that it covers.
+- It returns the windows of just the hits at which the rule fires, in order, with just those that overlap joined. The proof takes the test of whether two sensors are near as given, and judges each hit by those up to it in time order. That the order of ties doesn't matter is only tested.
+
+**The board of windows and the exchange** (stages/board.stet and exchange.stet):
+- The time before which a reader may let hits go is never later than what any trigger has reported as passed, or than the start of any pinned window that hasn't been gathered.
 - A pinned window stays pinned, whole, until a builder says that it has gathered the merged window that contains it.
-- Each window that it hands out to be gathered begins after the one before it ended, and contains every pinned window that overlaps it. That no trigger pins time that has already been passed is checked on every call.
+- Each merged window begins after the one before it ended, and contains every pinned window that overlaps it. They're numbered in order, and each that has closed is either waiting in a job or has gone to just one builder.
+- A reader is asked for its job's own windows, and its fragment is kept in that job and no other.
+- Each summary that has hits goes to every trigger once. A trigger is never told to search time that any reader hasn't posted, as long as no reader's summaries overlap.
 
-**A sensor's record of losses** (stages/losses.stet), as long as its hits come in time order:
-- Each lost hit that it's given is counted, and its time is in a blind span.
-- A release keeps all the blind time from the time that it's given on, and hands over each blind span that it doesn't keep.
-- It says that the sensor was blind in a window exactly when one of its blind spans touches it.
+**A builder** (`gather` in readout.stet, and stages/bank.stet and order.stet):
+- It uses one fragment from each reader. It asks each whose fragment has blind spans for its blind sensors, and each event names all that it's given. An event is complete exactly when it names none.
+- Unless `on_event` fails, it delivers one event for each window that it has gathered, in order. That has the window's number and triggers, and has each of the fragments' hits in the window once, in time order, and no others.
 
-New rings are also proved to be empty.
+## What's checked as it runs
+These hold between the threads. Each is checked on every call, and a failure is a panic:
+- A reader's rings have read all of a window's time, and released none of it, whenever its hits are copied or its blind sensors are named. The proofs about fragments and named sensors rely on this check.
+- No trigger pins time that has already been passed.
+- No search has a hit from before the last one of an earlier search.
+
+So are the indexes and sums that aren't proved safe.
 
 ## What's only tested
-- The rings (stages/rings.stet): that a hit is stored whole if there's room and is recorded as lost if not, that a release frees exactly the hits from before its time, and that gathering finds each stored hit in a window once. Those are `tested` claims, as is the sorting of hits.
-- The quick loops that check and store a batch (stages/batches.stet). They're compared with a plain check and a push of each hit, on generated batches both good and bad.
-- The threads, and the code that joins the proved parts into events and an account. Whole runs are compared with a slow, plain readout, on generated input and in simulated orders of the threads. test/full_size.stet checks 27 million hits on real threads, with both orders of batch and both sizes of hit.
+- The threads' loops in readout.stet, which carry batches, summaries, horizons, fragments and blind spans between the proved stages, and add up the account. Whole runs are compared with a slow, plain readout, on generated input and in simulated orders of the threads. test/full_size.stet checks 27 million hits on real threads, with both orders of batch and both sizes of hit.
+- That every blind span reaches `on_blind`, even after a failure or a cancel, and that an event names no sensor whose spans don't touch it.
 - That a run ends, that background is released in time, that a slow source doesn't hold back a finished event, and that a failure or a cancel stops every thread.
-- Which hits fire a trigger, and that a merged window is no longer than its parts.
-- The checks on a batch, the totals of blind time, each blind span's count, and the simulator.
-
-Indexes and sums that aren't proved safe are checked at run time.
+- Distances between sensors, that the board's merged window is no longer than its parts, which triggers it lists, and that an event's hits with the same time are in their sensors' order.
+- Which `BadInput` a bad batch gets, where each blind span begins and ends, its own count, the totals of blind time, the rings' peaks, and the simulator.
