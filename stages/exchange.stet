@@ -98,6 +98,8 @@ pub type Exchange {
 }
   // Each window that the board has closed goes to just one builder, in order.
   claim @built + windows_of(@jobs.items()) == @board.given
+  // A summary stays in an inbox until its trigger collects it.
+  claim every pub method except [post, collect] { @inboxes == old @inboxes }
   // A window stays pinned until `unpin` names it.
   claim every pub method except [unpin] { keeps_pins(@board, old @board) }
 
@@ -107,6 +109,8 @@ pub fn Exchange.new(
   lookbacks: [Int],
   max_lead_ns: Int,
 ) -> Exchange {
+  claim result.posted.size == reader_count and result.inboxes.size == lookbacks.size
+
   Exchange {
     wakers,
     board: Board(lookbacks),
