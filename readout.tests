@@ -196,6 +196,45 @@ test "a ring that holds the lead loses nothing, though its reader holds summarie
   expect outcome.account.stored() == 160
 }
 
+// One sensor's batch, which lasts 20 ns and has its hits at the start. The first may be bright.
+data Batch { count: Int where 0 <= it <= 8, is_bright: Bool = false, is_late: Bool = false }
+
+// Returns how many hits of each batch a ring of eight lost. The source takes a second over a late
+// batch, and no time over any other.
+fn losses_in(batches: [Batch], max_lead_ns: Nanoseconds) -> List<Int> {
+  setup = Setup { ..small_setup(8), readers: 1, max_lead_ns }
+  with Delivered = Output {}, Running = Readout(setup) {
+    cores.each(
+      setup.thread_count(),
+      _ => work(
+        share => Replay { share },
+        (edit source, edit batch) => {
+          next = try batches.get(source.until / 20)
+          if next.is_late { _ = tasks.sleep(1s) }
+          for k in 0..next.count {
+            batch.push(hit(0, source.until + k, if k == 0 and next.is_bright { 9 } else { 1 }))
+          }
+
+          source.until += 20
+          source.until
+        },
+        _ => {},
+        span => Delivered.add_blind(span),
+      ),
+    )
+
+    var losses = List.filled(batches.size, 0)
+    for run in Delivered.all().blind { losses[run.span.first / 20] += run.lost }
+    losses
+  }
+}
+
+test "a ring loses no hit for the sake of background that every trigger passed long ago" {
+  sim.set_max_delay(0ms)
+  batches = [Batch { count: 0 }, Batch { count: 3 }, Batch { count: 8, is_late: true }]
+  expect simulate(only: [], () => losses_in(batches, 10_000_000)) == [0, 0, 0]
+}
+
 test "a burst that outlasts the rings is one incomplete event, and the readout recovers" {
   all = List.filled_by(100, time => hit(0, time, 9)) + [hit(0, 200, 9)]
   outcome = replay(Setup { ..small_setup(10), builders: 1 }, all, 5)
