@@ -200,7 +200,7 @@ test "a ring that holds the lead loses nothing, though its reader holds summarie
 data Batch { count: Int where 0 <= it <= 8, is_bright: Bool = false, is_late: Bool = false }
 
 // Returns how many hits of each batch a ring of eight lost. The source takes a second over a late
-// batch, and no time over any other.
+// batch, and no time over any other. An event takes 10 ms to deliver.
 fn losses_in(batches: [Batch], max_lead_ns: Nanoseconds) -> List<Int> {
   setup = Setup { ..small_setup(8), readers: 1, max_lead_ns }
   with Delivered = Output {}, Running = Readout(setup) {
@@ -218,7 +218,7 @@ fn losses_in(batches: [Batch], max_lead_ns: Nanoseconds) -> List<Int> {
           source.until += 20
           source.until
         },
-        _ => {},
+        _ => { _ = tasks.sleep(10ms) },
         span => Delivered.add_blind(span),
       ),
     )
@@ -233,6 +233,17 @@ test "a ring loses no hit for the sake of background that every trigger passed l
   sim.set_max_delay(0ms)
   batches = [Batch { count: 0 }, Batch { count: 3 }, Batch { count: 8, is_late: true }]
   expect simulate(only: [], () => losses_in(batches, 10_000_000)) == [0, 0, 0]
+}
+
+type Batches = List<Batch> where it.size <= 12
+
+test "once the triggers and builders have caught up, a batch has the whole ring" (
+  batches: Batches,
+) {
+  sim.set_max_delay(0ms)
+  for index, lost in losses_in(batches, each(0, 30, 700, 10_000_000)) {
+    expect lost == 0 or not batches[index].is_late
+  }
 }
 
 test "a burst that outlasts the rings is one incomplete event, and the readout recovers" {
