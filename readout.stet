@@ -179,6 +179,7 @@ pub proof fn shares_lie_end_to_end(setup: Setup, index: Int) {
 
 locked port Meeting = Exchange {
   order_for,
+  horizon,
   hand_in,
   post,
   is_search_due,
@@ -270,15 +271,15 @@ fn run_reader<E>(
   on_blind: fn(BlindSpan) fails E,
 ) fails E | BadInput | tasks.CancelReason {
   var batch = List<Hit>(), until = 0, summary_due = 0, clearance: Clearance? = none
-  var loans = Loans()
+  var loans = Loans(), room: Int = setup.ring_size
   while until < end_of_time {
     since = until
     batch.clear()
     until = if read(edit batch) is some(time) { Int(time) } else { end_of_time }
     if tasks.cancel_reason() is some(reason) { fail reason }
 
-    // All the readers compete for the meeting's lock, so each goes there only once in a sixteenth
-    // of the lead, and just before it would be too far ahead.
+    // All the readers compete for the meeting's lock, so each gets clearance only once in a
+    // sixteenth of the lead, and just before it would be too far ahead.
     cleared =
       clearance else wait_for_clearance(wakers, share.reader, since - setup.max_lead_ns, edit loans)
     if clearance is none {
@@ -287,7 +288,10 @@ fn run_reader<E>(
       clearance = cleared
     }
 
-    stored = Banks.store(share.reader, cleared.horizon, batch, until, summary_due)
+    // The source may have paused since that clearance, and an old horizon mustn't cost a hit.
+    horizon = if batch.size <= room { cleared.horizon } else { Meeting.horizon() }
+    stored = Banks.store(share.reader, horizon, batch, until, summary_due)
+    room = stored.room
     if stored.summary is some(summary) {
       loans.add(summary.hits, until)
       Meeting.post(share.reader, summary, stored.is_filling)

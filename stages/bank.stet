@@ -38,6 +38,7 @@ pub data Stored {
   summary: Summary?,       // This covers every batch since the last one.
   ended: List<BlindSpan>,  // The blind spans that ended before the horizon.
   is_filling: Bool,        // The rings need a release sooner than the lead alone would bring one.
+  room: Int,               // How many more hits the fullest ring can take.
 }
 
 pub type Bank {
@@ -112,7 +113,7 @@ pub fn Bank.store(edit self, horizon: Int, hits: [Hit], until: Int, summary_due:
   summary = if until >= summary_due or @has_filled or @is_watched { @sum_up() } else { none }
   if summary is not none { @is_watched = false }
   @reported = proof_only(@reported + @ended)
-  Stored { summary, ended: @ended.take(), is_filling }
+  Stored { summary, ended: @ended.take(), is_filling, room }
 }
 
 fn Bank.release(edit self, horizon: Int) {

@@ -145,6 +145,13 @@ pub fn Exchange.order_for(edit self, reader: Int, time: Int) -> Order? {
   if slowest >= time { :go_on(Clearance { slowest, horizon: @board.horizon() }) } else { none }
 }
 
+// Returns the time before which hits may be released.
+pub fn Exchange.horizon(self) -> Int {
+  claim @board.can_release(result)
+
+  @board.horizon()
+}
+
 // The fragment is dropped if a builder has stopped waiting for it.
 pub fn Exchange.hand_in(edit self, reader: Int, job: Int, take fragment: Fragment) {
   claim @jobs.size == old @jobs.size and every index, waiting in @jobs.items() {
