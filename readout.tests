@@ -344,6 +344,44 @@ test "an event is delivered soon, even while its readers are held up by their so
   }
 }
 
+// Each source ends after its last hit, except that of the reader `lingering`, which goes on quietly
+// for a second. Returns what had been delivered halfway through that.
+fn replay_and_linger(setup: Setup, all: [Hit], step: Int, lingering: Int) -> Outcome {
+  with Delivered = Output {}, Running = Readout(setup) {
+    (_, early) = tasks.all(
+      () => cores.each(
+        setup.thread_count(),
+        _ => work(
+          share => Replay { share },
+          (edit source, edit batch) => {
+            if source.read(all, step, edit batch) is some(until) { return until }
+            if source.share.reader != lingering or source.until > 10_000 { return none }
+            _ = tasks.sleep(100ms)
+            source.until += 1000
+            source.until
+          },
+          event => Delivered.add_event(event),
+          span => Delivered.add_blind(span),
+        ),
+      ),
+      () => {
+        _ = tasks.sleep(500ms)
+        output = Delivered.all()
+        Outcome { events: output.events, blind: output.blind, account: account() }
+      },
+    )
+
+    early
+  }
+}
+
+test "a reader whose source has ended reports its blind spans while the others go on" {
+  sim.set_max_delay(0ms)
+  all = [hit(0, 1), hit(0, 2), hit(0, 3)]
+  early = simulate(only: [], () => replay_and_linger(small_setup(1), all, 5, 1))
+  expect early.blind == [BlindSpan { sensor: 0, span: Span { first: 2, last: 3 }, lost: 2 }]
+}
+
 // Its sources never end. Reader 0 has a bright hit on `sensor` in every batch.
 fn run_forever<E: Copy>(setup: Setup, sensor: u32, on_event: concurrent fn(take Event) fails E)
     fails E | BadPosition | BadInput | tasks.CancelReason {
