@@ -382,6 +382,17 @@ test "a reader whose source has ended reports its blind spans while the others g
   expect early.blind == [BlindSpan { sensor: 0, span: Span { first: 2, last: 3 }, lost: 2 }]
 }
 
+test "no event or blind span waits for the end of a run, whichever sources end first" (
+  seed: Int,
+  sizes: [Few; 3],
+  max_lead_ns: Lead,
+) {
+  sim.set_max_delay(0ms)
+  setup = Setup { ..small_setup(sizes[0]), triggers: noise_rules, readers: 3, max_lead_ns }
+  all = noise(seed, 40, 4)
+  expect_rules(setup, all, replay_and_linger(setup, all, 4 * sizes[1], sizes[2] - 1))
+}
+
 // Its sources never end. Reader 0 has a bright hit on `sensor` in every batch.
 fn run_forever<E: Copy>(setup: Setup, sensor: u32, on_event: concurrent fn(take Event) fails E)
     fails E | BadPosition | BadInput | tasks.CancelReason {
