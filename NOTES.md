@@ -22,7 +22,7 @@
 - An event's hits are in order of time, and then of sensor. Two identical hits in the input are two hits.
 - A ring is freed from its oldest end, so background that came after a pinned window stays until that window has been gathered.
 - Triggers and builders each leave work waiting for up to about half a millisecond, to do more at once. So an event can be delivered a millisecond or two after its window has closed. It never waits for another batch.
-- A reader frees hits, and reports the blind spans among them, as it stores a later batch. It always frees all that it may before a batch that could overflow a ring.
+- A reader frees hits, and reports the blind spans among them, as it stores a later batch, or once its source has ended, as the others move on. It always frees all that it may before a batch that could overflow a ring.
 - None of a bad batch is stored or counted.
 - A sensor's blind time runs from the first to the last hit of each unbroken run of losses, so a single lost hit counts as 1 ns. A run is broken by a stored hit, or by an event that's built between two of its losses.
 - A source that has ended is taken to have no more hits, so a window that runs past its end is still complete.

@@ -301,9 +301,13 @@ fn run_reader<E>(
     report_blind(stored.ended, on_blind)
   }
 
-  // The last blind spans can be reported once the last event has been gathered.
-  horizon = wait_for_clearance(wakers, share.reader, end_of_time, edit loans).horizon
-  report_blind(Banks.store(share.reader, horizon, [], until, until).ended, on_blind)
+  // Other sources may go on for much longer, so this reader keeps following the horizon.
+  var slowest = 0
+  while slowest < end_of_time {
+    cleared = wait_for_clearance(wakers, share.reader, slowest + 1, edit loans)
+    report_blind(Banks.store(share.reader, cleared.horizon, [], until, until).ended, on_blind)
+    slowest = cleared.slowest
+  }
 }
 
 // Reports every span, even after a cancel or a failure, since there's no other record of it.
