@@ -483,3 +483,30 @@ test "a position that isn't finite is refused" {
   setup.sensors[2].y = 0.0 / 0.0
   expect replay(setup, [], 5) fails BadPosition { sensor: 2 }
 }
+
+// Starts threads for the current run, whose sources have one bright hit between them.
+fn start_threads(count: Int) {
+  cores.each(
+    count,
+    _ => work(
+      share => Replay { share },
+      (edit source, edit batch) => source.read([hit(0, 10, 9)], 5, edit batch),
+      _ => {},
+      _ => {},
+    ),
+  )
+}
+
+test "a thread too many is refused, and doesn't become another builder" {
+  setup = Setup { ..small_setup(4), builders: 1 }
+  with Running = Readout(setup) { expect start_threads(setup.thread_count() + 1) fails _ }
+}
+
+test "a second run on one readout is refused, and doesn't pass for a quiet one" {
+  setup = small_setup(4)
+  with Running = Readout(setup) {
+    start_threads(setup.thread_count())
+    expect start_threads(setup.thread_count()) fails _
+    expect account().stored() == 1
+  }
+}
