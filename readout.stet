@@ -139,6 +139,8 @@ pub fn account() -> Account uses Plans, Banks {
 
 // Gives each thread its number, and what it needs to start.
 type Plan { setup: Setup, wakers: Wakers, joined: Int = 0 }
+  // No more threads take part than the setup has roles for.
+  claim @joined <= @setup.thread_count()
 
 fn Plan.join(edit self) -> Int {
   @joined += 1
