@@ -39,7 +39,7 @@ fn main() {
 }
 ```
 
-Your program starts the threads, and has to start all `setup.thread_count()` of them, or the run can't end. `cores.each` starts at most 256. Each takes one role. The four functions run on those threads, so keep what they share behind a `locked port`, as bench/main.stet does.
+Your program starts the threads, and has to start all `setup.thread_count()` of them, or the run can't end. `cores.each` starts at most 256. Each takes one role, and any more fail with `TooManyThreads`, so a second run or a retry needs a new `Readout`. The four functions run on those threads, so keep what they share behind a `locked port`, as bench/main.stet does.
 
 | `work`'s argument | What it does |
 |-|-|

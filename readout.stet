@@ -49,6 +49,15 @@ pub BadPosition is Shown {
   fn text(self) -> Text { "the position of sensor {@sensor} isn't finite" }
 }
 
+// `work` was called after every role had been taken. A readout serves just one run.
+pub data TooManyThreads {}
+
+pub TooManyThreads is Shown {
+  fn text(self) -> Text {
+    "a readout takes just `thread_count()` threads, for just one run"
+  }
+}
+
 // What became of every hit in a run.
 pub data Account { sensors: List<Tally> }
 
@@ -105,16 +114,16 @@ pub Readout is Running {
 // Builders call `on_event`, and readers call `on_blind`, so several calls can run at once. With one
 // builder, events come in order.
 //
-// This fails if any of the four functions does, or if it's canceled. The other threads can't finish
-// without this one, so let the failure reach `cores.each`, which cancels them. A reader that's
-// stopped still reports all of its blind spans first.
+// This fails if every role has been taken, if any of the four functions fails, or if it's canceled.
+// The other threads can't finish without this one, so let the failure reach `cores.each`, which
+// cancels them. A reader that's stopped still reports all of its blind spans first.
 pub fn work<Source: Owned, E>(
   open: fn(Share) -> Source fails E,
   read: fn(edit Source, edit List<Hit>) -> Time? fails E,
   on_event: fn(take Event) fails E,
   on_blind: fn(BlindSpan) fails E,
-) fails E | BadInput | tasks.CancelReason uses tasks, Plans, Meeting, Banks {
-  thread = Plans.join()
+) fails E | BadInput | TooManyThreads | tasks.CancelReason uses tasks, Plans, Meeting, Banks {
+  thread = Plans.join() else fail TooManyThreads {}
   (setup, wakers) = (Plans.setup(), Plans.wakers())
   if thread < setup.readers {
     share = share_of(setup, thread)
@@ -142,7 +151,16 @@ type Plan { setup: Setup, wakers: Wakers, joined: Int = 0 }
   // No more threads take part than the setup has roles for.
   claim @joined <= @setup.thread_count()
 
-fn Plan.join(edit self) -> Int {
+// Returns none if every role has been taken.
+fn Plan.join(edit self) -> Int? {
+  // Each number is given out once, and none is left out.
+  claim if old @joined < @setup.thread_count() {
+    result == old @joined and @joined == old @joined + 1
+  } else {
+    result is none
+  }
+
+  if @joined == @setup.thread_count() { return none }
   @joined += 1
   @joined - 1
 }

@@ -395,7 +395,7 @@ test "no event or blind span waits for the end of a run, whichever sources end f
 
 // Its sources never end. Reader 0 has a bright hit on `sensor` in every batch.
 fn run_forever<E: Copy>(setup: Setup, sensor: u32, on_event: concurrent fn(take Event) fails E)
-    fails E | BadPosition | BadInput | tasks.CancelReason {
+    fails E | BadPosition | BadInput | TooManyThreads | tasks.CancelReason {
   with Running = Readout(setup) {
     cores.each(
       setup.thread_count(),
@@ -499,14 +499,28 @@ fn start_threads(count: Int) {
 
 test "a thread too many is refused, and doesn't become another builder" {
   setup = Setup { ..small_setup(4), builders: 1 }
-  with Running = Readout(setup) { expect start_threads(setup.thread_count() + 1) fails _ }
+  with Running = Readout(setup) {
+    expect start_threads(setup.thread_count() + 1) fails TooManyThreads {}
+  }
 }
 
 test "a second run on one readout is refused, and doesn't pass for a quiet one" {
   setup = small_setup(4)
   with Running = Readout(setup) {
     start_threads(setup.thread_count())
-    expect start_threads(setup.thread_count()) fails _
+    expect start_threads(setup.thread_count()) fails TooManyThreads {}
     expect account().stored() == 1
+  }
+}
+
+test "a retry of a failed run is refused, and doesn't hang" {
+  setup = Setup { ..small_setup(4), readers: 1 }
+  with Running = Readout(setup) {
+    expect cores.each(
+      setup.thread_count(),
+      _ => work(share => Replay { share }, (edit _, edit _) => fail DiskFull {}, _ => {}, _ => {}),
+    ) fails DiskFull {}
+
+    expect start_threads(setup.thread_count()) fails TooManyThreads {}
   }
 }
