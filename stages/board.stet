@@ -71,6 +71,9 @@ pub fn Board.report(edit self, trigger: Int, spans: [Span], searched: Int) {
       and state.searched == if index == trigger { searched } else { before.searched }
   }
 
+  // The board keeps up with its slowest trigger.
+  claim any state in @progress { @passed >= state.searched - state.lookback }
+
   // All that has been pinned stays pinned.
   claim every span in spans { @holds(span) }
   claim every span: Span {
@@ -98,10 +101,10 @@ fn add_pins(edit pins: Heap<Pin>, trigger: Int, spans: [Span], from: Int) {
 
 fn passed_by_all(progress: [Progress]) -> Int {
   claim every trigger in progress { result <= trigger.searched - trigger.lookback }
+  claim progress.is_empty()
+    or any trigger in progress { result >= trigger.searched - trigger.lookback }
 
-  var passed = Int.max_value()
-  for trigger in progress { passed = min(passed, trigger.searched - trigger.lookback) }
-  passed
+  progress.map(trigger => trigger.searched - trigger.lookback).min() else Int.max_value()
 }
 
 // Merges the pins that begin in `from..until`, in order. The first `closed` windows ended before
@@ -152,6 +155,10 @@ fn merge(edit windows: Deque<Entry>, pin: Pin) {
 
 // Whether the next window has closed, so that nothing can merge with it any more.
 pub fn Board.has_work(self) -> Bool {
+  // No window that every trigger has passed is overlooked.
+  claim result
+    or every index, entry in @windows.items() { index < @assigned or entry.span.last >= @passed }
+
   @windows.get(@assigned) is some(next) and next.span.last < @passed
 }
 
@@ -249,6 +256,8 @@ pub fn Board.slowest(self) -> Int {
 
 // Whether a builder could still be given a window, now or later.
 pub fn Board.expects_work(self) -> Bool {
+  claim result == not @has_given_all()
+
   @assigned < @windows.size or @progress.any(trigger => trigger.searched < Int.max_value())
 }
 
@@ -264,6 +273,12 @@ pub spec fn Board.holds(self, span: Span) -> Bool {
 }
 
 pub spec fn Board.searched_by(self, trigger: Int) -> Int? { @progress.get(trigger)?.searched }
+
+// Whether every trigger has searched all of time, and every merged window has been handed out.
+pub spec fn Board.has_given_all(self) -> Bool {
+  @given.size == @retired + @windows.size
+    and every trigger in @progress { trigger.searched == Int.max_value() }
+}
 
 // Whether a window that was handed out has yet to be gathered.
 pub spec fn Board.is_pinned(self, number: Int) -> Bool {

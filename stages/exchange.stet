@@ -278,6 +278,9 @@ pub fn Exchange.assign(edit self) -> Assignment {
     @built == old @built and @built == @board.given
   }
 
+  // A builder is sent away only when no window is left, or can still come.
+  claim if result is :all_done { @board.has_given_all() }
+
   if @jobs.is_empty() {
     return if @board.expects_work() { :sleep } else { :all_done }
   }
