@@ -3,6 +3,10 @@
 ## Open questions
 - **Should a burst that outlasts the rings be split?** SPEC.md says that overlapping windows become one event, so it isn't. The rings fill, and the one event is marked incomplete.
 - **Which events are "affected" by a loss?** A full ring has no room for the time of each hit that it loses, so it keeps only the first and last of each unbroken run of losses. An event is marked if its window touches such a span. That never misses a loss, but can mark an event whose window fell between two lost hits. If the event is built before the second of those is lost, it isn't marked, and that loss begins a new span. So an event always names just the sensors whose reported spans touch it.
+- **Should blind time be all the time that a ring was full?** It's only the time from the first to the last hit of each run of losses, so it's a lower bound, and a single lost hit counts as 1 ns. A live time that's worked out from it is too high. The alternative is to count until the ring has room again.
+- **Is an event complete if one of the sources had already ended?** It is, since an ended source is taken to have no more hits. So if a source ends early by mistake, as at a file that was cut short, later events lack its sensors and nothing says so. The alternative is to mark those sensors blind.
+- **Should a failed or canceled run deliver the windows that had closed?** It drops them, and the account doesn't say how many. The alternative is to deliver them before stopping, which a slow builder would hold up.
+- **Should `radius` allow for rounding?** It doesn't. Of 59 pairs of neighbors that are 17.02 m apart on a string, only 43 are within a radius of 17.02. So a rule needs a little margin in its radius.
 
 ## Rules that must always hold
 1. No stored hit is thrown away until every trigger has passed its time and no window needs it.

@@ -50,7 +50,7 @@ Your program starts the threads, and has to start all `setup.thread_count()` of 
 
 `readout.account()` has each sensor's stored and lost hits, its blind time and its ring's peak. You can call it during a run too. A batch that breaks the rules above fails the run with a `BadInput`.
 
-**Sizing the rings.** A reader never waits for room. It only waits while it's more than `max_lead_ns` (10 ms by default) ahead of the slowest trigger or builder. So nothing is lost if a ring can hold its sensor's hits for that lead, plus one batch, plus a rule's `within_ns` and `before_ns`, plus the longest event. With a longer lead than the rings can hold, a slow builder costs hits instead of holding up the source. The triggers and builders work in strides, so such rings need room for a couple of batches and a few milliseconds even if nothing is slow.
+**Sizing the rings.** A reader never waits for room. It only waits while it's more than `max_lead_ns` (10 ms by default) ahead of the slowest trigger or builder. So nothing is lost if a ring can hold its sensor's hits for that lead, plus one batch, plus a rule's `within_ns` and `before_ns`, plus the longest event. With a longer lead than the rings can hold, a slow builder costs hits instead of holding up the source. The triggers and builders work in strides, so such rings need room for a couple of batches and a few milliseconds even if nothing is slow. Bright hits wait for the triggers outside the rings, and only the lead limits how many, so a slow trigger with a very long lead can fill the memory.
 
 The demo reads out one sea with roomy rings and then with tight ones:
 
@@ -75,6 +75,8 @@ Any valid input gives the right events, but the readout is fastest, by a factor 
 
 A lead of several batches lets the threads work at the same time.
 
+Those figures are for rules whose `min_charge` leaves out most of the background. Its default, 0, leaves out none. Each bright hit can cost as many distances as `min_sensors` times the sensors that fired in the last `within_ns`. On those 900 sensors, a rule for 100 within 100 m and 10 µs takes 2 ms over 5 ms of hits with a `min_charge` of 2, and 8 s with 0.
+
 ## What's proved
 Each stage is proved on its own, for any order of calls to it. No proof follows a value from one thread to another, so the rules in NOTES.md aren't proved of a whole run. The next two sections say what covers that.
 
@@ -94,7 +96,8 @@ Each stage is proved on its own, for any order of calls to it. No proof follows 
 **The board of windows and the exchange** (stages/board.stet and exchange.stet):
 - The time before which a reader may let hits go is never later than what any trigger has reported as passed, or than the start of any pinned window that hasn't been gathered.
 - A pinned window stays pinned, whole, until a builder says that it has gathered the merged window that contains it.
-- Each merged window begins after the one before it ended, and contains every pinned window that overlaps it. They're numbered in order, and each that has closed is either waiting in a job or has gone to just one builder.
+- Each merged window begins after the one before it ended, and contains every pinned window that overlaps it. They're numbered in order.
+- Once every trigger has passed a merged window's end, it's either waiting in a job or has gone to just one builder. No builder is sent away while a merged window is left, or a trigger has more to search.
 - A reader is asked for its job's own windows, and its fragment is kept in that job and no other.
 - Each summary that has hits goes to every trigger once. A trigger is never told to search time that any reader hasn't posted, as long as no reader's summaries overlap.
 
@@ -113,6 +116,6 @@ So are the indexes and sums that aren't proved safe.
 ## What's only tested
 - The threads' loops in readout.stet, which carry batches, summaries, horizons, fragments and blind spans between the proved stages, and add up the account. Whole runs are compared with a slow, plain readout, on generated input and in simulated orders of the threads. test/full_size.stet checks 27 million hits on real threads, with both orders of batch and both sizes of hit.
 - That every blind span reaches `on_blind`, even after a failure or a cancel, and that an event names no sensor whose spans don't touch it.
-- That a run ends, that background is released in time, that a slow source doesn't hold back a finished event, and that a failure or a cancel stops every thread.
+- That a run ends, that hits are released and blind spans reported in time, that a slow source doesn't hold back a finished event, and that a failure or a cancel stops every thread.
 - Distances between sensors, that the board's merged window is no longer than its parts, which triggers it lists, and that an event's hits with the same time are in their sensors' order.
 - Which `BadInput` a bad batch gets, where each blind span begins and ends, its own count, the totals of blind time, the rings' peaks, and the simulator.

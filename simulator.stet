@@ -72,7 +72,7 @@ pub fn Source.new(sea: Sea, sensors: [Position], share: Share) -> Source {
   Source { sea, sensors: copy sensors, share, gaps, backgrounds, bursts: Bursts(sea) }
 }
 
-// Adds the next batch. Pass this to `readout.run` as its `read`.
+// Adds the next batch. Pass this to `readout.work` as its `read`.
 pub fn Source.read(edit self, edit batch: List<Hit>) -> Time? {
   until = min(@until + @sea.batch_ns, @sea.duration_ns)
   while @bursts.next_before(until, @sensors) is some(burst) { @spread(burst) }
