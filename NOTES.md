@@ -1,12 +1,7 @@
 # Notes
 
 ## Open questions
-- **Should a burst that outlasts the rings be split?** SPEC.md says that overlapping windows become one event, so it isn't. The rings fill, and the one event is marked incomplete.
-- **Which events are "affected" by a loss?** A full ring has no room for the time of each hit that it loses, so it keeps only the first and last of each unbroken run of losses. An event is marked if its window touches such a span. That never misses a loss, but can mark an event whose window fell between two lost hits. If the event is built before the second of those is lost, it isn't marked, and that loss begins a new span. So an event always names just the sensors whose reported spans touch it.
-- **Should blind time be all the time that a ring was full?** It's only the time from the first to the last hit of each run of losses, so it's a lower bound, and a single lost hit counts as 1 ns. A live time that's worked out from it is too high. The alternative is to count until the ring has room again.
-- **Is an event complete if one of the sources had already ended?** It is, since an ended source is taken to have no more hits. So if a source ends early by mistake, as at a file that was cut short, later events lack its sensors and nothing says so. The alternative is to mark those sensors blind.
-- **Should a failed or canceled run deliver the windows that had closed?** It drops them, and the account doesn't say how many. The alternative is to deliver them before stopping, which a slow builder would hold up.
-- **Should `radius` allow for rounding?** It doesn't. Of 59 pairs of neighbors that are 17.02 m apart on a string, only 43 are within a radius of 17.02. So a rule needs a little margin in its radius.
+- **Is a veto reported if a run stops just as it would begin?** If the limit is reached in the last nanosecond that was read before a failure or a cancel, the veto has no time yet, and so no first and last nanosecond to give. It isn't reported, and adds nothing to the account. The alternative is to report 1 ns that was never read.
 
 ## Rules that must always hold
 1. No stored hit is thrown away until every trigger has passed its time and no window needs it.
@@ -14,11 +9,15 @@
 3. An event has every stored hit in its window, and no others.
 4. Every hit that's lost to a full ring is counted, and is in a reported span of blind time.
 5. An event that's missing a hit is marked incomplete.
-6. Which windows are collected depends only on the hits, and never on the threads' timing or on how full the rings were.
+6. Which windows are collected depends only on the hits and the setup's rules and veto, and never on the threads' timing or on how full the rings were.
 7. A run doesn't hang, and hits that nothing needs don't stay in the rings.
+8. Which hits are vetoed depends only on the veto's setting and that sensor's own hit times, and never on batches, threads or rings.
+9. Every hit is exactly one of stored, lost and vetoed. Each vetoed hit is in a reported veto, and any event whose window has its time lists its sensor.
 
 ## Other rules
 - A full ring loses the new hit, and never an old one.
+- A burst that outlasts the rings isn't split. The rings fill, and the one event is marked incomplete.
+- An event names just the sensors whose reported blind spans touch its window, even if the window fell between two lost hits.
 - A bright hit counts toward a trigger even if its ring had no room for it, so a burst in blind time becomes an incomplete event.
 - A trigger fires at a hit when enough different sensors, including that one, have had a bright hit in the last `within_ns`, and all lie within `radius` of one of them. Its window runs from `within_ns + before_ns` before that hit to `after_ns` after it.
 - Times are whole nanoseconds from 0 to below 2^62. A window includes both of its ends, and doesn't begin before 0.
@@ -26,8 +25,21 @@
 - An event's hits are in order of time, and then of sensor. Two identical hits in the input are two hits.
 - A ring is freed from its oldest end, so background that came after a pinned window stays until that window has been gathered.
 - Triggers and builders each leave work waiting for up to about half a millisecond, to do more at once. So an event can be delivered a millisecond or two after its window has closed. It never waits for another batch.
-- A reader frees hits, and reports the blind spans among them, as it stores a later batch, or once its source has ended, as the others move on. It always frees all that it may before a batch that could overflow a ring.
-- None of a bad batch is stored or counted.
-- A sensor's blind time runs from the first to the last hit of each unbroken run of losses, so a single lost hit counts as 1 ns. A run is broken by a stored hit, or by an event that's built between two of its losses.
+- A reader frees hits, and reports the blind spans and vetoes among them, as it stores a later batch, or once its source has ended, as the others move on. It always frees all that it may before a batch that could overflow a ring.
+- None of a bad batch is stored or counted, even toward a veto.
+- A sensor's blind time runs from the first to the last hit of each unbroken run of losses, so a single lost hit counts as 1 ns. A run is broken by a stored hit, by a veto, or by an event that's built between two of its losses.
 - A source that has ended is taken to have no more hits, so a window that runs past its end is still complete.
-- After a failure or a cancel, windows that hadn't been delivered are dropped. The account can still be read, and each blind span still goes to `on_blind` once, even if that has failed on another. Its waits keep working for 5 s after a cancel.
+- After a failure or a cancel, windows that hadn't been delivered are dropped. The account can still be read, and each blind span and veto still goes to `on_blind` once, even if that has failed on another. Its waits keep working for 5 s after a cancel.
+
+### The veto
+- A setup may have one veto for all its sensors. Its slice is at least 1 ns, and like every length of time at most 2^60 ns. Its limit is at least 1 hit, and its quiet count is from 0 to below the limit. A `Veto` with other values can't be made.
+- Time is cut into slices from 0. Each sensor's hits are counted in each slice, whatever their charge, and whether they're stored, lost or vetoed.
+- When the count reaches the limit on a sensor that isn't vetoed, its veto begins at the next nanosecond. It ends with the last nanosecond of the first later slice whose whole count is at most the quiet count. An empty slice is quiet, as are those after a source has ended.
+- A hit whose time is in its sensor's veto isn't stored, isn't counted as lost, and counts toward no trigger. It still has to obey the rules for batches.
+- An event lists, in rising order, just the sensors whose vetoes touch its window, even if no hit was vetoed there. It's then incomplete. It never waits for a veto to end.
+- Each veto is reported once, as promptly as a blind span, even if it has no hits. Each sensor's blind spans and vetoes are reported in time order, and none of its time is in both.
+- An unfinished veto counts as far as its source has been read, both in the account and in its report after a failure or a cancel.
+
+### The simulator
+- A glow gives one sensor extra background hits, during a span that includes both of its ends. Glows may overlap, and they change none of the sea's other hits.
+- A glow on a sensor that the telescope doesn't have gives no hits.
