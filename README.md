@@ -50,6 +50,11 @@ Your program starts the threads, and has to start all `setup.thread_count()` of 
 
 `readout.account()` has each sensor's stored and lost hits, its blind time and its ring's peak. You can call it during a run too. A batch that breaks the rules above fails the run with a `BadInput`.
 
+**Three things to allow for:**
+- Blind time is a lower bound. It runs only from the first to the last hit of each run of losses, so a live time that's worked out from it is too high.
+- A source that's cut short must fail, rather than end. One that has ended is taken to have no more hits, so later events would lack its sensors and still be called complete.
+- A rule's `radius` needs a little margin, since it has no allowance for rounding. Of 59 pairs of neighbors 17.02 m apart on a string, only 43 are within a radius of 17.02.
+
 **Sizing the rings.** A reader never waits for room. It only waits while it's more than `max_lead_ns` (10 ms by default) ahead of the slowest trigger or builder. So nothing is lost if a ring can hold its sensor's hits for that lead, plus one batch, plus a rule's `within_ns` and `before_ns`, plus the longest event. With a longer lead than the rings can hold, a slow builder costs hits instead of holding up the source. The triggers and builders work in strides, so such rings need room for a couple of batches and a few milliseconds even if nothing is slow. Bright hits wait for the triggers outside the rings, and only the lead limits how many, so a slow trigger with a very long lead can fill the memory.
 
 The demo reads out one sea with roomy rings and then with tight ones:
