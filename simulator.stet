@@ -1,12 +1,13 @@
-// Simulated hits for a readout: steady background on every sensor, and rare bursts of light.
+// Simulated hits for a readout: steady background on every sensor, rare bursts of light, and any
+// glows that are asked for.
 //
-// The hits depend only on the Sea's seed, rates and duration, and not on how the sensors are shared
-// among readers or how long a batch is.
+// The hits depend only on the Sea's seed, rates, glows and duration, and not on how the sensors are
+// shared among readers or how long a batch is.
 
 pub module
 
 import random { Rng }
-import ./readout { Hit, Nanoseconds, Position, Share, Time }
+import ./readout { Hit, Nanoseconds, Position, SensorId, Share, Span, Time }
 
 // All of a burst's hits are at least this bright, and so is one background hit in 4,096.
 pub const burst_charge: u32 = 3
@@ -17,6 +18,9 @@ pub const burst_reach = 70.0
 const light_meters_per_ns = 0.22  // Light is slower in water.
 const gap_bits = 10
 
+// The bursts draw from the seed's stream 0, and then come the sensors, and then the glows.
+const first_glow_stream = 1 + (1 << 32)
+
 // Times a second. Times are whole nanoseconds, so nothing can happen more often than this.
 pub type Rate = Int where 0 <= it <= 1_000_000_000
 
@@ -26,7 +30,11 @@ pub data Sea {
   background_hz: Rate = 60_000,  // This is for each sensor.
   burst_hz: Rate = 100,          // This is for the whole telescope.
   batch_ns: Nanoseconds where it >= 1 = 1_000_000,
+  glows: List<Glow> = [],
 }
+
+// Sea life that gives one sensor extra background hits for a while.
+pub data Glow { sensor: SensorId, extra_hz: Rate, span: Span }
 
 // A flash of light at one sensor's position, which spreads to the others.
 pub data Burst { time: Time, origin: Position }
@@ -56,6 +64,7 @@ pub type Source {
   gaps: Gaps,
   backgrounds: List<Background>,
   bursts: Bursts,
+  glows: List<Glowing>,
   // Burst light that reaches its sensor in a later batch.
   in_flight: List<Hit> = [],
   until: Int = 0,
@@ -69,15 +78,25 @@ pub fn Source.new(sea: Sea, sensors: [Position], share: Share) -> Source {
     Background { rng, next_time }
   })
 
-  Source { sea, sensors: copy sensors, share, gaps, backgrounds, bursts: Bursts(sea) }
+  var glows = List<Glowing>()
+  for index, glow in sea.glows {
+    has_hits = glow.extra_hz > 0 and glow.span.first < sea.duration_ns
+    if has_hits and share.first <= glow.sensor < share.end {
+      glows.push(Glowing(glow, random.stream(sea.seed, first_glow_stream + index)))
+    }
+  }
+
+  Source { sea, sensors: copy sensors, share, gaps, backgrounds, bursts: Bursts(sea), glows }
 }
 
 // Adds the next batch. Pass this to `readout.work` as its `read`.
 pub fn Source.read(edit self, edit batch: List<Hit>) -> Time? {
   until = min(@until + @sea.batch_ns, @sea.duration_ns)
   while @bursts.next_before(until, @sensors) is some(burst) { @spread(burst) }
-  arriving = @in_flight.filter(hit => hit.time < until).sorted_by(hit => (hit.sensor, hit.time))
+  var arriving = @in_flight.filter(hit => hit.time < until)
   @in_flight.retain(hit => hit.time >= until)
+  for edit glowing in @glows { glowing.emit(until, edit arriving) }
+  arriving.sort_by(hit => (hit.sensor, hit.time))
 
   var next = 0
   for index, edit background in @backgrounds {
@@ -144,6 +163,19 @@ fn Background.emit(edit self, sensor: u32, until: Int, gaps: Gaps, edit batch: L
   }
 
   (@rng, @next_time) = (rng, time)
+}
+
+// A glow is a second background, which begins and ends.
+type Glowing { glow: Glow, gaps: Gaps, light: Background }
+
+fn Glowing.new(glow: Glow, take rng: Rng) -> Glowing {
+  gaps = Gaps(glow.extra_hz)
+  next_time = glow.span.first + gaps.pick(rng.next())
+  Glowing { glow, gaps, light: Background { rng, next_time } }
+}
+
+fn Glowing.emit(edit self, until: Int, edit hits: List<Hit>) {
+  @light.emit(@glow.sensor, min(until - 1, @glow.span.last) + 1, @gaps, edit hits)
 }
 
 // Every reader has its own copy of this, and so sees the same bursts.

@@ -53,3 +53,49 @@ test "a burst's light spreads from its origin, as far as it reaches" {
 test "a telescope with no sensors has no bursts" {
   expect strings(0, 5).is_empty() and strings(5, 0).is_empty() and sea.bursts([]).is_empty()
 }
+
+fn glow(sensor: u32, extra_hz: Rate, first: Int, last: Int) -> Glow {
+  Glow { sensor, extra_hz, span: Span { first, last } }
+}
+
+test "a sea without glows gives the hits that it did before there were any" {
+  hits = hits_of(sea, strings(2, 4), [0, 8])
+  expect (hits.size, hits.sum(hit => hit.time * (hit.sensor + 1) * hit.charge))
+    == (1171, 7_846_309_711)
+}
+
+test "a glow adds background to one sensor, at its rate and in its span, and changes no other hit" {
+  sensors = strings(2, 4)
+  glowing = Sea { ..sea, glows: [glow(5, 10_000_000, 500_000, 1_499_999)] }
+  extra = hits_of(Sea { ..glowing, background_hz: 0, burst_hz: 0 }, sensors, [0, 8])
+  expect extra.all(hit => hit.sensor == 5 and 500_000 <= hit.time < 1_500_000)
+  expect 9700 < extra.size < 10_300 and 110 < extra.count(hit => hit.charge >= 2) < 200
+
+  expect hits_of(glowing, sensors, [0, 8]).sorted_by(hit => (hit.sensor, hit.time, hit.charge))
+    == (hits_of(sea, sensors, [0, 8]) + extra).sorted_by(hit => (hit.sensor, hit.time, hit.charge))
+}
+
+test "glows that overlap don't depend on the readers or the batches, even where their hits tie" {
+  glows: List<Glow> = [
+    glow(3, 1_000_000_000, 69_000, 71_000),
+    glow(2, 1_000_000, 0, Int.max_value()),
+    glow(3, 1_000_000_000, 69_000, 71_000),
+  ]
+
+  (sensors, glowing) = (strings(2, 4), Sea { ..sea, glows })
+  whole_sea = hits_of(glowing, sensors, [0, 8])
+  expect whole_sea == hits_of(Sea { ..glowing, batch_ns: each(250, 70_001) }, sensors, [0, 3, 3, 8])
+  expect whole_sea.map(hit => (hit.sensor, hit.time)).is_sorted()
+
+  // Two glows that are alike have hits of their own.
+  times = whole_sea.filter(hit => hit.sensor == 3).map(hit => hit.time)
+  expect times.count(time => 69_000 <= time <= 71_000) > 3800
+  expect times.chunks_by(time => time).filter(tie => tie.size == 1).size > 300
+}
+
+test "a glow gives nothing at a rate of 0, after the sea's end, or on a sensor that isn't there" {
+  latest = Int.max_value()
+  idle = each(glow(1, 0, 5, latest), glow(1, 1000, latest, latest), glow(8, 1_000_000, 0, latest))
+  sensors = strings(2, 4)
+  expect hits_of(Sea { ..sea, glows: [idle] }, sensors, [0, 8]) == hits_of(sea, sensors, [0, 8])
+}
