@@ -29,7 +29,16 @@ pub fn span_around(spans: [Span]) -> Span {
 
 // An unbroken run of hits that one sensor lost, from the first to the last. Its ring was full for
 // all of that time.
-pub data BlindSpan { sensor: SensorId, span: Span, lost: Int }
+//
+// If `is_veto` is set, it's one of the sensor's vetoes instead. That has no lost hits, and any
+// number of vetoed ones.
+pub data BlindSpan {
+  sensor: SensorId,
+  span: Span,
+  lost: Int,
+  is_veto: Bool = false,
+  vetoed: Int = 0,
+}
 
 // Claims are written in these terms.
 

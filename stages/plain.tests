@@ -1,6 +1,7 @@
 // A slow and obvious readout for the tests to compare with. It calls none of the real one's code.
 
-import ./hits { Hit, Span }
+import ./hits { BlindSpan, Hit, Span }
+import ./meter { Veto }
 import ./trigger { Position, Rule }
 
 // Sensors on one vertical line, 10 m apart.
@@ -46,4 +47,34 @@ pub fn merged(windows: [Span]) -> List<Span> {
   }
 
   done.sorted_by(window => window.first)
+}
+
+// Returns one sensor's vetoes, as far as they go before `until`.
+pub fn vetoes(
+  veto: Veto,
+  sensor: u32,
+  hits: [Hit],
+  until: Int = Int.max_value(),
+) -> List<BlindSpan> {
+  times = hits.filter(hit => hit.sensor == sensor).map(hit => hit.time)
+  var found = List<BlindSpan>(), free_from = 0
+  for time in times {
+    var slice = time / veto.slice_ns
+    count = times.count(other => other / veto.slice_ns == slice and other <= time)
+    if time < free_from or count < veto.limit { continue }
+
+    slice += 1
+    while times.count(other => other / veto.slice_ns == slice) > veto.quiet { slice += 1 }
+    free_from = (slice + 1) * veto.slice_ns
+    if time + 1 >= until { continue }
+    span = Span { first: time + 1, last: min(free_from, until) - 1 }
+    vetoed = times.count(other => span.first <= other <= span.last)
+    found.push(BlindSpan { sensor, span, lost: 0, is_veto: true, vetoed })
+  }
+
+  found
+}
+
+pub fn is_vetoed(hit: Hit, all: [BlindSpan]) -> Bool {
+  all.any(run => run.sensor == hit.sensor and run.span.first <= hit.time <= run.span.last)
 }
