@@ -6,10 +6,12 @@ import ./hits {
   is_in_windows, on_sensor, spans_of,
 }
 import ./loans
+import ./meter { Veto }
 import ./order { Sorter }
 import ./reader { BadInput, Share, are_valid }
 import ./rings { Rings, Tally }
 import ./trigger { Summary }
+import ./vetoes { Vetoes }
 
 // What one reader's rings hold of some windows.
 pub data Fragment {
@@ -35,14 +37,18 @@ pub fn Event.is_complete(self) -> Bool {
 
 // What came of storing a batch.
 pub data Stored {
-  summary: Summary?,       // This covers every batch since the last one.
+  summary: Summary?,  // This covers every batch since the last one.
   ended: List<BlindSpan>,  // The blind spans that ended before the horizon.
-  is_filling: Bool,        // The rings need a release sooner than the lead alone would bring one.
-  room: Int,               // How many more hits the fullest ring can take.
+  ended_vetoes: List<BlindSpan>,  // The vetoes that did.
+  is_filling: Bool,  // The rings need a release sooner than the lead alone would bring one.
+  room: Int,  // How many more hits the fullest ring can take.
 }
 
 pub type Bank {
   rings: Rings,
+  vetoes: Vetoes?,
+  // What the vetoes left of the last batch. It's kept only so that its memory is used again.
+  sifted: List<Hit> = [],
   // The least charge that any trigger looks at.
   min_charge: u32,
   // Every hit from before this time has been read.
@@ -80,12 +86,13 @@ pub type Bank {
   claim @summed + @bright == at_least(@accepted, @min_charge) and @summed_until <= @until
   claim every hit in @bright { @summed_until <= hit.time < @until }
 
-pub fn Bank.new(share: Share, ring_size: Size, min_charge: u32) -> Bank {
+pub fn Bank.new(share: Share, ring_size: Size, min_charge: u32, veto: Veto? = none) -> Bank {
   claim result.accepted.is_empty() and result.reported.is_empty() and result.summed_until == 0
   claim result.rings.share == share and result.rings.capacity == ring_size
   claim result.min_charge == min_charge
 
-  Bank { rings: Rings(share, ring_size), min_charge, earlier_room: ring_size }
+  vetoes = veto.map(setting => Vetoes(setting, share))
+  Bank { rings: Rings(share, ring_size), vetoes, min_charge, earlier_room: ring_size }
 }
 
 // Frees what's before `horizon` in every ring, and stores a batch that ends at `until`. None of a
@@ -113,7 +120,12 @@ pub fn Bank.store(edit self, horizon: Int, hits: [Hit], until: Int, summary_due:
   summary = if until >= summary_due or @has_filled or @is_watched { @sum_up() } else { none }
   if summary is not none { @is_watched = false }
   @reported = proof_only(@reported + @ended)
-  Stored { summary, ended: @ended.take(), is_filling, room }
+  Stored { summary, ended: @ended.take(), ended_vetoes: @release_vetoes(), is_filling, room }
+}
+
+// Vetoes take no room in the rings, so they can wait until a batch has been accepted.
+fn Bank.release_vetoes(edit self) -> List<BlindSpan> {
+  if edit @vetoes is some(vetoes) { vetoes.release(@horizon) } else { [] }
 }
 
 fn Bank.release(edit self, horizon: Int) {
@@ -138,8 +150,15 @@ inline fn Bank.accept(edit self, hits: [Hit], until: Int) fails BadInput {
     @accepted == old @accepted
   }
 
-  @rings.store(hits, @until, until, @min_charge, edit @bright)
-  proof rings.takes_each_hit(@rings, old @rings, hits, @until)
+  if edit @vetoes is some(vetoes) {
+    vetoes.sift(hits, until, edit @sifted)
+    @rings.store(@sifted, @until, until, @min_charge, edit @bright)
+    proof rings.takes_each_hit(@rings, old @rings, @sifted, @until)
+  } else {
+    @rings.store(hits, @until, until, @min_charge, edit @bright)
+    proof rings.takes_each_hit(@rings, old @rings, hits, @until)
+  }
+
   @until = until
   @accepted = proof_only(@accepted + hits)
 }
@@ -237,14 +256,27 @@ pub fn Bank.unreported(self) -> List<BlindSpan> {
   unreported
 }
 
+// Returns the vetoes that `store` hasn't, as far as they've been read.
+pub fn Bank.unreported_vetoes(self) -> List<BlindSpan> {
+  if @vetoes is some(vetoes) { vetoes.unreported() } else { [] }
+}
+
 pub fn Bank.tallies(self) -> List<Tally> {
-  // Every accepted hit is counted as stored or as lost.
+  // Every accepted hit is counted as stored, lost or vetoed.
   claim result.size == @rings.share.end - @rings.share.first and every ring, tally in result {
     tally.lost == @rings.losses[ring].missed.size
-      and tally.stored + tally.lost == on_sensor(@accepted, @rings.share.first + ring).size
+      and tally.stored + tally.lost + tally.vetoed
+        == on_sensor(@accepted, @rings.share.first + ring).size
   }
 
-  @rings.tallies()
+  var tallies = @rings.tallies()
+  if @vetoes is some(vetoes) {
+    for ring, meter in vetoes.meters {
+      (tallies[ring].vetoed, tallies[ring].vetoed_ns) = (meter.vetoed, meter.vetoed_ns(@until))
+    }
+  }
+
+  tallies
 }
 
 // The claims above are written in these terms.

@@ -167,3 +167,45 @@ test "a bank stores and refuses just what a check and a push of each hit would" 
       and bank.tallies() == plain.tallies()
   }
 }
+
+const usual_veto = Veto { slice_ns: 100, limit: 4, quiet: 1 }
+
+// Sensor 4 is vetoed from 41 on, and the time before 70 has been read.
+fn vetoing_bank() -> Bank {
+  var bank = Bank(Share { reader: 1, first: 4, end: 6 }, 8, 3, usual_veto)
+  _ = bank.store(0, [10, 20, 30, 40, 50].map(time => hit(4, time)).list(), 70, 0)
+  bank
+}
+
+fn veto_until(last: Int, vetoed: Int) -> BlindSpan {
+  BlindSpan { sensor: 4, span: Span { first: 41, last }, lost: 0, is_veto: true, vetoed }
+}
+
+test "a vetoed hit is counted, and is neither stored nor sent to the triggers" {
+  var bank = vetoing_bank()
+  expect bank.store(0, [hit(4, 80, 9), hit(5, 80, 9)], 90, 0).bright() == [hit(5, 80, 9)]
+  expect bank.gather([Span { first: 40, last: 89 }]).hits.value.filter(one => one.time >= 40)
+    == [hit(4, 40), hit(5, 80, 9)]
+  expect bank.tallies()
+    == [Tally { stored: 4, peak: 4, vetoed: 2, vetoed_ns: 49 }, Tally { stored: 1, peak: 1 }]
+}
+
+test "a veto is handed over once, when the horizon has passed its end" {
+  var bank = vetoing_bank()
+  expect bank.store(199, [], 300, 0).ended_vetoes.is_empty()
+  expect bank.unreported_vetoes() == [veto_until(199, 1)]
+  expect bank.store(200, [], 300, 0).ended_vetoes == [veto_until(199, 1)]
+  expect bank.store(300, [], 300, 0).ended_vetoes.is_empty() and bank.unreported_vetoes().is_empty()
+  expect bank.tallies()[0].vetoed_ns == 159
+}
+
+test "vetoed hits have to obey the rules for batches, and none of a bad batch is counted" {
+  var bank = vetoing_bank()
+  before = bank.tallies()
+  expect bank.store(0, [hit(4, 90), hit(4, 80)], 100, 0) fails :out_of_order(_)
+  expect bank.store(0, [hit(4, 90), hit(4, each(69, 100))], 100, 0) fails :outside_batch(_)
+  expect bank.store(0, [hit(4, 110), hit(4, 120), hit(6, 130)], 200, 0) fails :wrong_sensor(_)
+  expect bank.store(0, [], 69, 0) fails :time_went_back(69)
+  expect bank.tallies() == before and bank.unreported_vetoes() == [veto_until(69, 1)]
+  expect bank.store(300, [], 300, 0).ended_vetoes == [veto_until(199, 1)]
+}

@@ -28,12 +28,14 @@ const guess_margin = 28
 // How many slots there are in a cache line.
 const line_size = 16
 
-// What became of one sensor's hits. Each was either stored or lost.
+// What became of one sensor's hits. Each was either stored, lost or vetoed.
 pub data Tally {
   stored: Int = 0,
   lost: Int = 0,
   blind_ns: Int = 0,  // The time that its blind spans cover.
   peak: Int = 0,      // The most hits that its ring ever held.
+  vetoed: Int = 0,
+  vetoed_ns: Int = 0,  // The time that its vetoes cover, as far as its source has been read.
 }
 
 pub type Rings {
