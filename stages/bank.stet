@@ -152,7 +152,7 @@ inline fn Bank.accept(edit self, hits: [Hit], until: Int) fails BadInput {
 
   if edit @vetoes is some(vetoes) {
     vetoes.sift(hits, until, edit @sifted)
-    @rings.store(@sifted, @until, until, @min_charge, edit @bright)
+    @rings.store(@sifted, @until, until, @min_charge, edit @bright, vetoes.meters)
     proof rings.takes_each_hit(@rings, old @rings, @sifted, @until)
   } else {
     @rings.store(hits, @until, until, @min_charge, edit @bright)

@@ -209,3 +209,14 @@ test "vetoed hits have to obey the rules for batches, and none of a bad batch is
   expect bank.tallies() == before and bank.unreported_vetoes() == [veto_until(69, 1)]
   expect bank.store(300, [], 300, 0).ended_vetoes == [veto_until(199, 1)]
 }
+
+test "a veto breaks a run of losses, in a batch or between two, even if it has no hits" {
+  var bank = Bank(Share { reader: 1, first: 4, end: 6 }, 2, 3, usual_veto)
+  hits = [10, 20, 30, 40, 40, 200, 220].map(time => hit(4, time))
+  cut = each(0, 35, 41, 100, 200, 201)
+  _ = bank.store(0, hits.filter(one => one.time < cut), cut, 0)
+  _ = bank.store(0, hits.filter(one => one.time >= cut), 300, 0)
+  expect bank.unreported().map(run => (run.span.first, run.span.last, run.lost))
+    == [(30, 40, 3), (200, 220, 2)]
+  expect bank.tallies()[0] == Tally { stored: 2, lost: 5, blind_ns: 32, peak: 2, vetoed_ns: 159 }
+}

@@ -15,7 +15,7 @@ const patience = 32
 data Bounds { since: Int, until: Int, dim_limit: u32 }
 
 // Stores a batch that covers the time `since..until`, and adds its hits with at least `min_charge`
-// to `bright`. A bad batch changes nothing.
+// to `bright`. A bad batch changes nothing. `meters` is as for `push`.
 pub fn Rings.store(
   edit self,
   hits: [Hit],
@@ -23,6 +23,7 @@ pub fn Rings.store(
   until: Int,
   min_charge: u32,
   edit bright: List<Hit>,
+  meters: [Meter] = [],
 ) fails BadInput {
   proved require @is_sound() and @is_in_order(since)
   claim succeeds == (since <= until and are_valid(@share, hits, since, until))
@@ -63,7 +64,7 @@ pub fn Rings.store(
       spec unpushed = self
       proof is_ready_for_next(self, old self, hits, index, since, until)
       hit = hits[index]
-      @push(hit)
+      @push(hit, meters)
       if hit.charge >= min_charge { bright.push(hit) }
       proof pushed_is_taken(self, unpushed, hit, since)
       proof takes_twice(self, unpushed, old self, hits[..index], [hit], hits[..index + 1], since)

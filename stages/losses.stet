@@ -1,6 +1,7 @@
 // The record of the hits that didn't fit in one sensor's ring.
 
 import ./hits { BlindSpan, Hit, SensorId, Span }
+import ./meter { Meter }
 
 pub type Losses {
   // The blind spans that a window may still touch, oldest first.
@@ -28,8 +29,9 @@ pub fn Losses.new() -> Losses {
   Losses {}
 }
 
-// Counts a hit that met a full ring, which has stored `stored` in all.
-pub fn Losses.add(edit self, hit: Hit, stored: Int) {
+// Counts a hit that met a full ring, which has stored `stored` in all. If the sensor has a
+// meter, a run of losses doesn't grow across any of its vetoes.
+pub fn Losses.add(edit self, hit: Hit, stored: Int, meter: read Meter?) {
   proved require hit.time >= @latest_loss
   claim @missed == old @missed + [hit] and @latest_loss == hit.time and @is_blind_at(hit.time)
   claim if (old self).is_about(hit.sensor) { @is_about(hit.sensor) }
@@ -41,7 +43,11 @@ pub fn Losses.add(edit self, hit: Hit, stored: Int) {
 
   @missed = proof_only(@missed + [hit])
   @lost += 1
-  if stored == @stored and edit @blind.last() is some(run) and run.span.last >= @sealed_until {
+  if stored == @stored
+      and edit @blind.last() is some(run)
+      and run.span.last >= @sealed_until
+      and not (meter is some(own)
+        and own.is_vetoed_in(Span { first: run.span.last, last: hit.time })) {
     @blind_ns += hit.time - @latest_loss
     run.span = Span { first: run.span.first, last: hit.time }
     run.lost += 1

@@ -59,6 +59,13 @@ pub fn Meter.release(edit self, horizon: Int, edit ended: List<BlindSpan>) {
   @vetoes.remove_range(0, ended_count)
 }
 
+// Whether a veto that hasn't been handed over has any of a span's time. The answer can't change
+// once all the hits from before the span's end have been counted.
+pub fn Meter.is_vetoed_in(self, span: Span) -> Bool {
+  index = @vetoes.partition_point(run => run.span.last < span.first)
+  index < @vetoes.size and @vetoes[index].span.first <= span.last
+}
+
 // Returns the vetoes that no release has handed over, as far as they go before `until`. All the
 // hits so far have to be from before it.
 pub fn Meter.unreported(self, until: Int) -> List<BlindSpan> {

@@ -14,6 +14,7 @@ import ./hits {
 }
 import ./loans
 import ./losses { Losses }
+import ./meter { Meter }
 import ./reader { BadInput, Share, are_valid }
 import ./slots {
   Sieve, block_size, charge_limit, charge_of, fits, gets_through, is_within, lower_bits_of,
@@ -100,14 +101,15 @@ fn Rings.ring_of(self, hit: Hit) -> Int { Int(hit.sensor) - Int(@share.first) }
 fn Rings.count(self) -> Size { @tails.size }
 
 // Stores a hit, or counts it as lost if its ring is full. Each sensor's have to come in time order.
-pub inline fn Rings.push(edit self, hit: Hit) {
+// `meters` has one for each ring, or none if there's no veto.
+pub inline fn Rings.push(edit self, hit: Hit, meters: [Meter] = []) {
   spec own = hit.sensor - old @share.first
 
   proved require @is_sound() and 0 <= own < @held.size and @losses[own].latest_loss <= hit.time
   claim @is_sound() and @has_same_past(old self) and @has_pushed(old self, hit)
 
   ring = @ring_of(hit)
-  if not @make_room(ring) { return @lose(ring, hit) }
+  if not @make_room(ring) { return @lose(ring, hit, meters) }
   if hit.charge >= charge_limit or not (0 <= hit.time - @horizon < time_limit) {
     if not @is_wide { @widen() }
     @latest_wide = max(@latest_wide, hit.time)
@@ -154,12 +156,12 @@ inline fn Rings.turn(edit self, ring: Int, slots: Int) {
 
 inline fn Rings.stop_of(self, ring: Int) -> Int { min(@heads[ring], ring * @capacity) + @capacity }
 
-fn Rings.lose(edit self, ring: Int, hit: Hit) {
+fn Rings.lose(edit self, ring: Int, hit: Hit, meters: [Meter]) {
   proved require @knows_its_losses() and 0 <= ring < @losses.size
   proved require hit.sensor == @share.first + ring and @losses[ring].latest_loss <= hit.time
   claim @knows_its_losses() and has_lost(@losses, old @losses, ring, hit)
 
-  @losses[ring].add(hit, @released[ring] + @capacity)
+  @losses[ring].add(hit, @released[ring] + @capacity, meters.get(ring))
   @has_blind_spans = true
 }
 
