@@ -431,7 +431,7 @@ fn gather(job: Job) -> Gathered {
       []
     }
 
-    gathered.add(fragment.hits, blind_sensors)
+    gathered.add(fragment, blind_sensors)
   }
 
   gathered

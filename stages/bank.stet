@@ -17,22 +17,26 @@ import ./vetoes { Vetoes }
 pub data Fragment {
   hits: Frozen<List<Hit>>,  // These go sensor by sensor, and a few are outside the windows.
   has_blind_spans: Bool,
+  // The sensors that are vetoed in each window, if the setup has a veto. Unlike the blind ones,
+  // they can't change once a window's time has been read.
+  vetoed_sensors: List<List<SensorId>> = [],
 }
 
 // All that was stored in one merged window.
 pub data Event {
   number: Int,  // Events are numbered from 0, in time order.
   window: Span,
-  triggers: List<Int>,            // The positions of the rules that fired, in rising order.
-  hits: List<Hit>,                // These are in order of time, and then of sensor.
-  blind_sensors: List<SensorId>,  // The sensors that may have lost hits in the window.
+  triggers: List<Int>,                  // The positions of the rules that fired, in rising order.
+  hits: List<Hit>,                      // These are in order of time, and then of sensor.
+  blind_sensors: List<SensorId>,        // The sensors that may have lost hits in the window.
+  vetoed_sensors: List<SensorId> = [],  // The sensors whose vetoes touch it, in rising order.
 }
 
 // Whether the event is sure to have every hit that the sensors had in its window.
 pub fn Event.is_complete(self) -> Bool {
-  claim result == (@blind_sensors.size == 0)
+  claim result == (@blind_sensors.size == 0 and @vetoed_sensors.size == 0)
 
-  @blind_sensors.is_empty()
+  @blind_sensors.is_empty() and @vetoed_sensors.is_empty()
 }
 
 // What came of storing a batch.
@@ -205,7 +209,15 @@ pub fn Bank.gather(self, windows: [Span]) -> Fragment {
   proof rings.loses_only_when_blind(@rings)
   hits = @rings.gather(windows, @until)
   proof counts_in_windows(hits, windows)
-  Fragment { hits: Frozen.of(hits), has_blind_spans: @rings.has_blind_spans }
+  Fragment {
+    hits: Frozen.of(hits),
+    has_blind_spans: @rings.has_blind_spans,
+    vetoed_sensors: if @vetoes is some(vetoes) {
+      windows.map(window => vetoes.sensors_in(window))
+    } else {
+      []
+    },
+  }
 }
 
 // Returns the sensors that may have lost hits in each window.
@@ -326,7 +338,9 @@ pub type Gathered {
 
 pub fn Gathered.new(windows: [Window]) -> Gathered {
   claim result.is_for(windows) and result.parts.is_empty()
-  claim every event in result.events { event.blind_sensors.is_empty() }
+  claim every event in result.events {
+    event.blind_sensors.is_empty() and event.vetoed_sensors.is_empty()
+  }
 
   Gathered {
     events: windows.map(window => Event {
@@ -339,13 +353,15 @@ pub fn Gathered.new(windows: [Window]) -> Gathered {
   }
 }
 
-// Adds one reader's hits, and its blind sensors for each window if it has any. The readers have to
-// come in order.
-pub fn Gathered.add(edit self, take hits: Frozen<List<Hit>>, blind_sensors: [List<SensorId>]) {
-  claim @parts == old @parts + [hits] and @has_marked(old self, blind_sensors)
+// Adds one reader's fragment, and its blind sensors for each window if it has any. The readers have
+// to come in order.
+pub fn Gathered.add(edit self, fragment: Fragment, blind_sensors: [List<SensorId>]) {
+  claim @parts == old @parts + [fragment.hits]
+  claim @has_marked(old self, blind_sensors, fragment.vetoed_sensors)
 
-  @parts.push(hits)
+  @parts.push(fragment.hits)
   for index, sensors in blind_sensors { @events[index].blind_sensors.extend(sensors) }
+  for index, sensors in fragment.vetoed_sensors { @events[index].vetoed_sensors.extend(sensors) }
 }
 
 // A builder keeps one of these, to use its memory again.
@@ -400,6 +416,7 @@ fn Assembler.fill(self, take draft: Event) -> Event {
 pub spec fn Event.is_made_from(self, draft: Event, hits: [Hit]) -> Bool {
   @has_heading_of(draft)
     and @blind_sensors == draft.blind_sensors
+    and @vetoed_sensors == draft.vetoed_sensors
     and are_in_time_order(@hits)
     and every hit: Hit {
       @hits.count_of(hit) == if @window.has(hit.time) { hits.count_of(hit) } else { 0 }
@@ -428,13 +445,22 @@ pub spec fn Gathered.names(self, sensors: [List<SensorId>]) -> Bool {
   }
 }
 
-spec fn Gathered.has_marked(self, before: Gathered, sensors: [List<SensorId>]) -> Bool {
-  sensors.size <= @events.size
+spec fn Gathered.has_marked(
+  self,
+  before: Gathered,
+  blind: [List<SensorId>],
+  vetoed: [List<SensorId>],
+) -> Bool {
+  max(blind.size, vetoed.size) <= @events.size
     and @events.size == before.events.size
     and every index, event in @events {
-      event.has_heading_of(before.events[index])
-        and event.blind_sensors
-          == before.events[index].blind_sensors
-            + if index < sensors.size { sensors[index] } else { [] }
+      earlier = before.events[index]
+      event.has_heading_of(earlier)
+        and event.blind_sensors == earlier.blind_sensors + listed_at(blind, index)
+        and event.vetoed_sensors == earlier.vetoed_sensors + listed_at(vetoed, index)
     }
+}
+
+pub spec fn listed_at(sensors: [List<SensorId>], index: Int) -> List<SensorId> {
+  if 0 <= index < sensors.size { sensors[index] } else { [] }
 }

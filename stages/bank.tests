@@ -14,7 +14,7 @@ fn filled_banks() -> List<Bank> {
 fn events_of(take banks: List<Bank>, bounds: [(Int, Int)]) -> List<Event> {
   spans = bounds.map(((first, last)) => Span { first, last })
   var gathered = Gathered(spans.map(span => Window { number: 5, span, triggers: [1] }))
-  for edit bank in banks { gathered.add(bank.gather(spans).hits, bank.blind_in(spans)) }
+  for edit bank in banks { gathered.add(bank.gather(spans), bank.blind_in(spans)) }
   var assembler = Assembler(), events = List<Event>()
   assembler.deliver(gathered, event => events.push(event))
   events
@@ -219,4 +219,14 @@ test "a veto breaks a run of losses, in a batch or between two, even if it has n
   expect bank.unreported().map(run => (run.span.first, run.span.last, run.lost))
     == [(30, 40, 3), (200, 220, 2)]
   expect bank.tallies()[0] == Tally { stored: 2, lost: 5, blind_ns: 32, peak: 2, vetoed_ns: 159 }
+}
+
+test "an event lists the sensors whose vetoes touch its window, and is then incomplete" {
+  var low = Bank(Share { reader: 0, first: 0, end: 4 }, 8, 3, usual_veto), high = vetoing_bank()
+  _ = low.store(0, List.filled(4, hit(3, 45)) + List.filled(4, hit(1, 199)), 201, 0)
+  _ = high.store(0, [], 201, 0)
+  events = events_of([low, high], [(0, 40), (41, 41), (42, 46), (199, 199), (200, 200)])
+  expect events.map(event => event.vetoed_sensors) == [[], [4], [3, 4], [3, 4], [1]]
+  expect events.map(event => event.is_complete()) == [true, false, false, false, false]
+  expect events.all(event => event.blind_sensors.is_empty())
 }

@@ -1,7 +1,7 @@
 // The vetoes of one reader's sensors. They take the vetoed hits out of each batch before the rings
 // see it, so nothing that the rings do can affect them.
 
-import ./hits { BlindSpan, Hit }
+import ./hits { BlindSpan, Hit, SensorId, Span }
 import ./meter { Meter, Veto }
 import ./reader { BadInput, Share }
 
@@ -38,6 +38,16 @@ pub fn Vetoes.release(edit self, horizon: Int) -> List<BlindSpan> {
   @horizon = min(horizon, @until)
   for edit meter in @meters { meter.release(@horizon, edit ended) }
   ended
+}
+
+// Returns the sensors whose vetoes touch a window, in rising order.
+pub fn Vetoes.sensors_in(self, window: Span) -> List<SensorId> {
+  var sensors = List<SensorId>()
+  for ring, meter in @meters {
+    if meter.is_vetoed_in(window) { sensors.push(@share.first + u32(ring)) }
+  }
+
+  sensors
 }
 
 // Returns the vetoes that `release` hasn't, as far as they've been read.
