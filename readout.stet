@@ -11,6 +11,7 @@ import ./stages/bank { Assembler, Bank, Fragment, Gathered, Stored }
 import ./stages/exchange { Clearance, Exchange, Job, Wakers, end_of_time }
 import ./stages/hits
 import ./stages/loans { Loans }
+import ./stages/meter
 import ./stages/reader
 import ./stages/rings
 import ./stages/trigger { Summary, Trigger }
@@ -23,6 +24,7 @@ pub type BlindSpan = hits.BlindSpan
 pub type Position = trigger.Position
 pub type Nanoseconds = trigger.Nanoseconds
 pub type Rule = trigger.Rule
+pub type Veto = meter.Veto
 pub type Share = reader.Share
 pub type BadInput = reader.BadInput
 pub type Event = bank.Event
@@ -40,6 +42,8 @@ pub data Setup {
   // A reader waits while it's more than this far ahead of the slowest trigger or builder, in the
   // hits' own time. It never waits for room in a ring.
   max_lead_ns: Nanoseconds = 10_000_000,
+  // When to set aside a sensor that has far too many hits. With none, no sensor ever is.
+  veto: Veto? = none,
 }
 
 // A sensor's position isn't finite, so it could never be near another.
@@ -64,6 +68,8 @@ pub data Account { sensors: List<Tally> }
 pub fn Account.stored(self) -> Int { @sensors.sum(tally => tally.stored) }
 
 pub fn Account.lost(self) -> Int { @sensors.sum(tally => tally.lost) }
+
+pub fn Account.vetoed(self) -> Int { @sensors.sum(tally => tally.vetoed) }
 
 // How many threads have to call `work`.
 pub fn Setup.thread_count(self) -> Int { @readers + @triggers.size + @builders }
@@ -99,7 +105,7 @@ pub Readout is Running {
   )
 
   with Banks = List.filled_by(@setup.readers, index => LockedBank {
-    bank: Bank(share_of(@setup, index), @setup.ring_size, min_charge_of(@setup)),
+    bank: Bank(share_of(@setup, index), @setup.ring_size, min_charge_of(@setup), @setup.veto),
   })
 }
 
@@ -111,12 +117,12 @@ pub Readout is Running {
 // if it's the last. A batch has all their hits since the one before, with each sensor's in time
 // order.
 //
-// Builders call `on_event`, and readers call `on_blind`, so several calls can run at once. With one
-// builder, events come in order.
+// Builders call `on_event`, and readers call `on_blind` for each blind span and veto, so several
+// calls can run at once. With one builder, events come in order.
 //
 // This fails if every role has been taken, if any of the four functions fails, or if it's canceled.
 // The other threads can't finish without this one, so let the failure reach `cores.each`, which
-// cancels them. A reader that's stopped still reports all of its blind spans first.
+// cancels them. A reader that's stopped still reports all of its blind spans and vetoes first.
 pub fn work<Source: Owned, E>(
   open: fn(Share) -> Source fails E,
   read: fn(edit Source, edit List<Hit>) -> Time? fails E,
@@ -270,7 +276,9 @@ LockedBank is Banks {
     @bank.blind_in(windows)
   }
 
-  fn unreported(self, _index: Int) -> List<BlindSpan> { @bank.unreported() }
+  fn unreported(self, _index: Int) -> List<BlindSpan> {
+    reports_of(@bank.unreported(), @bank.unreported_vetoes())
+  }
 
   fn tallies(self, _index: Int) -> List<Tally> { @bank.tallies() }
 }
@@ -318,16 +326,25 @@ fn run_reader<E>(
     }
 
     if stored.summary is not none or until >= summary_due { clearance = none }
-    report_blind(stored.ended, on_blind)
+    report_blind(reports_of(stored.ended, stored.ended_vetoes), on_blind)
   }
 
   // Other sources may go on for much longer, so this reader keeps following the horizon.
   var slowest = 0
   while slowest < end_of_time {
     cleared = wait_for_clearance(wakers, share.reader, slowest + 1, edit loans)
-    report_blind(Banks.store(share.reader, cleared.horizon, [], until, until).ended, on_blind)
+    stored = Banks.store(share.reader, cleared.horizon, [], until, until)
+    report_blind(reports_of(stored.ended, stored.ended_vetoes), on_blind)
     slowest = cleared.slowest
   }
+}
+
+// Puts each sensor's vetoes among its blind spans, in time order.
+fn reports_of(take blind: List<BlindSpan>, vetoes: [BlindSpan]) -> List<BlindSpan> {
+  claim is_permutation(result, blind + vetoes)
+
+  if vetoes.is_empty() { return blind }
+  (blind + vetoes).sorted_by(run => run.span.first)
 }
 
 // Reports every span, even after a cancel or a failure, since there's no other record of it.
