@@ -107,10 +107,28 @@ const noise_rules: List<Rule> = [
   Rule { ..flash, min_charge: 9000 },
 ]
 
+fn plain_vetoes(setup: Setup, all: [Hit], until: Int = end_of_time) -> List<BlindSpan> {
+  veto = setup.veto else return []
+  List
+    .filled_by(setup.sensors.size, sensor => plain.vetoes(veto, u32(sensor), all, until))
+    .flatten()
+}
+
+// Returns the sensors of the spans that touch a window, in rising order.
+fn sensors_touching(window: Span, runs: [BlindSpan]) -> List<SensorId> {
+  touching = runs.filter(run => run.span.first <= window.last and window.first <= run.span.last)
+  Set.of(touching.map(run => run.sensor)).keys().sorted()
+}
+
 // Checks the rules in NOTES.md, whatever the threads' timing caused to be lost.
 fn expect_rules(setup: Setup, all: [Hit], outcome: Outcome) {
   events = outcome.events.sorted_by(event => event.number)
-  pins = setup.triggers.map(rule => plain.pins(rule, setup.sensors, all))
+  vetoes = plain_vetoes(setup, all)
+  admitted = all.filter(one => not plain.is_vetoed(one, vetoes))
+  blind = outcome.blind.filter(run => not run.is_veto)
+  expect outcome.blind.filter(run => run.is_veto).sorted_by(run => run.sensor) == vetoes
+
+  pins = setup.triggers.map(rule => plain.pins(rule, setup.sensors, admitted))
   expect events.map(event => event.window) == plain.merged(pins.flatten())
 
   for number, event in events {
@@ -119,23 +137,36 @@ fn expect_rules(setup: Setup, all: [Hit], outcome: Outcome) {
       List.filled_by(pins.size, k => k).filter(k => pins[k].any(p => first <= p.first <= last))
     expect event.number == number and event.triggers == fired
 
-    wanted = all.filter(one => first <= one.time <= last).sorted_by(one => (one.time, one.sensor))
+    wanted =
+      admitted.filter(one => first <= one.time <= last).sorted_by(one => (one.time, one.sensor))
     expect event.hits == wanted.filter(one => event.hits.has(one))
 
     // A hit can be missing only if its sensor was blind at that time, and the event says so.
-    touching = outcome.blind.filter(run => run.span.first <= last and first <= run.span.last)
-    expect event.blind_sensors == Set.of(touching.map(run => run.sensor)).keys().sorted()
+    expect event.blind_sensors == sensors_touching(event.window, blind)
     for missing in wanted.filter(one => not event.hits.has(one)) {
       expect not event.is_complete()
-      expect touching.any(run => run.sensor == missing.sensor and run.span.has(missing.time))
+      expect blind.any(run => run.sensor == missing.sensor and run.span.has(missing.time))
     }
+
+    expect event.vetoed_sensors == sensors_touching(event.window, vetoes)
+    expect event.is_complete() == sensors_touching(event.window, outcome.blind).is_empty()
   }
 
   for sensor, tally in outcome.account.sensors {
-    own = all.filter(one => one.sensor == sensor)
+    own = admitted.filter(one => one.sensor == sensor)
     runs = outcome.blind.filter(run => run.sensor == sensor)
     expect tally.stored + tally.lost == own.size and tally.lost == runs.sum(run => run.lost)
     expect tally.peak <= setup.ring_size and (tally.lost == 0 or tally.peak == setup.ring_size)
+
+    own_vetoes = vetoes.filter(run => run.sensor == sensor)
+    expect tally.vetoed == all.count(one => one.sensor == sensor) - own.size
+    expect tally.vetoed_ns == own_vetoes.sum(run => run.span.last + 1 - run.span.first)
+
+    // The reports come in time order, and a veto shares no time with another or with a blind span.
+    for later in 1..runs.size {
+      gap = Int(runs[later - 1].is_veto or runs[later].is_veto)
+      expect runs[later - 1].span.last + gap <= runs[later].span.first
+    }
 
     // A hit that's in a window was either delivered or counted as lost.
     delivered = events.sum(event => event.hits.count(one => one.sensor == sensor))
@@ -436,8 +467,12 @@ type Mishap = bad_batch | source_fails | on_event_fails | on_blind_fails | cance
 
 // Each sensor has nine hits for its ring of four, and then the run is stopped. Returns the blind
 // spans that were reported, and the account.
-fn lose_and_stop(mishap: Mishap, max_lead_ns: Nanoseconds) -> (List<BlindSpan>, Account) {
-  setup = Setup { ..small_setup(4), builders: 1, max_lead_ns }
+fn lose_and_stop(
+  mishap: Mishap,
+  max_lead_ns: Nanoseconds,
+  veto: Veto? = none,
+) -> (List<BlindSpan>, Account) {
+  setup = Setup { ..small_setup(4), builders: 1, max_lead_ns, veto }
   all = List.filled_by(36, k => hit(u32(k % 4), 10 + k / 4, if k == 0 { 9 } else { 1 }))
   with Delivered = Output {}, Running = Readout(setup) {
     _ = tasks.within(20ms, () => {
@@ -476,6 +511,27 @@ test "every lost hit is in a reported span, however a run is stopped" {
   span = Span { first: 14, last: 18 }
   expect totals.lost() == 20
   expect blind == List.filled_by(4, sensor => BlindSpan { sensor: u32(sensor), span, lost: 5 })
+}
+
+test "every vetoed hit is in a reported veto, however a run is stopped" {
+  sim.set_max_delay(0ms)
+  (mishap, max_lead_ns, slice_ns) = (each(Mishap.all), each(0, 1000), each(20, 10_000))
+  veto = Veto { slice_ns, limit: 6, quiet: 0 }
+  (reports, totals) = simulate(only: [], () => lose_and_stop(mishap, max_lead_ns, veto))
+  expect reports.size == 8 and totals.lost() == 8 and totals.vetoed() == 12
+  for sensor, tally in totals.sensors {
+    blind = BlindSpan { sensor: u32(sensor), span: Span { first: 14, last: 15 }, lost: 2 }
+    last = 15 + tally.vetoed_ns
+    expect reports[2 * sensor..2 * sensor + 2]
+      == [blind, BlindSpan { ..veto_of(16, last, 3), sensor: u32(sensor) }]
+
+    // A long veto is cut short at the end of a batch.
+    expect if slice_ns == 20 {
+      last == 39
+    } else {
+      last < 1000 and (last + 1) % (100 + sensor / 2) == 0
+    }
+  }
 }
 
 test "a position that isn't finite is refused" {
@@ -525,8 +581,7 @@ test "a retry of a failed run is refused, and doesn't hang" {
   }
 }
 
-// The ticket's cases for the veto.
-
+// The veto's tests have three sensors, and a rule for two that are next to each other.
 fn glow_setup(readers: Size = 1) -> Setup {
   rule = Rule {
     min_sensors: 2,
@@ -663,4 +718,72 @@ test "an event doesn't wait for a veto to end" {
     expect output.blind.map(run => (run.sensor, run.is_veto, run.span.first)) == [(0, true, 31)]
     expect account().sensors[0].stored == 4
   }
+}
+
+fn veto_from(sizes: [Few; 3]) -> Veto {
+  Veto { slice_ns: sizes[0].pow(3), limit: sizes[1] + sizes[2] - 1, quiet: sizes[1] - 1 }
+}
+
+test "the rules hold with a veto, for any number of threads and any size of ring" (
+  seed: Int,
+  sizes: [Few; 4],
+  veto_sizes: [Few; 3],
+  max_lead_ns: Lead,
+) {
+  setup = Setup {
+    sensors: plain.line_of(4),
+    triggers: noise_rules,
+    ring_size: sizes[0] * sizes[0],
+    readers: 2 * sizes[1] - 1,
+    builders: sizes[2],
+    max_lead_ns,
+    veto: veto_from(veto_sizes),
+  }
+
+  all = noise(seed, 60, 4)
+  expect_rules(setup, all, replay(setup, all, sizes[3].pow(4)))
+}
+
+test "the rules hold with a veto in whatever order the threads run, and whoever copies the hits" {
+  veto = Veto { slice_ns: 8, limit: 2, quiet: 1 }
+  setup = Setup { ..small_setup(2), triggers: noise_rules, max_lead_ns: each(0, 1000), veto }
+  all = noise(3, 30, 4)
+  pause = each(0us, 3 * nap)
+  outcome = simulate(only: [], () => replay(setup, all, 15, pause))
+  expect outcome.events.any(event => not event.vetoed_sensors.is_empty())
+  expect outcome.account.vetoed() > 0 and outcome.account.lost() > 0
+  expect_rules(setup, all, outcome)
+}
+
+test "no veto waits for the end of a run, whichever sources end first" (
+  seed: Int,
+  sizes: [Few; 3],
+  veto_sizes: [Few; 3],
+  max_lead_ns: Lead,
+) {
+  sim.set_max_delay(0ms)
+  veto = veto_from(veto_sizes)
+  setup = Setup { ..small_setup(sizes[0]), triggers: noise_rules, readers: 3, max_lead_ns, veto }
+  all = noise(seed, 40, 4)
+  expect_rules(setup, all, replay_and_linger(setup, all, 4 * sizes[1], sizes[2] - 1))
+}
+
+test "a veto at the latest time, with the longest slices and windows, doesn't overflow" {
+  (latest, longest) = ((1 << 62) - 1, 1 << 60)
+  rule = Rule { ..flash, within_ns: longest, before_ns: longest, after_ns: longest }
+
+  // With the last of these, a slice begins at the latest time.
+  veto = Veto { slice_ns: each(1, longest, longest - 1, latest / 715_827_883), limit: 1, quiet: 0 }
+  setup = Setup { ..small_setup(1), triggers: [rule], max_lead_ns: longest, veto }
+  all = [hit(0, latest, 9)]
+  outcome = replay(setup, all, 1 << 62)
+  expect outcome.blind.size == 1 and outcome.events.size == 1
+  expect_rules(setup, all, outcome)
+}
+
+test "a veto with a bad setting is refused" {
+  sim.allow_panics(1)
+  (slice_ns, limit, quiet) =
+    each((0, 4, 1), (-1, 4, 1), (9, 0, 0), (9, 0, -1), (9, 4, -1), (9, 4, 4), (9, 4, 5))
+  expect tasks.isolated(() => Veto { slice_ns, limit, quiet }) fails tasks.StopReport(_)
 }
