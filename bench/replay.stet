@@ -3,11 +3,10 @@
 //
 // The digest that it prints sums up every event, so that two builds can be compared.
 import cores
-import readout { Event, Hit, Position, Readout, Rule, Setup, Share, Time }
-import readout/simulator { Sea, Source }
+import readout { Event, Hit, Position, Readout, Rule, Setup, Share, Span, Time, Veto }
+import readout/simulator { Glow, Sea, Source }
 
-const usage =
-  "usage: replay mixed|by_sensor BATCH_MICROSECONDS MILLISECONDS BURST_HZ (a batch divides 50 ms)"
+const usage = "usage: replay mixed|by_sensor BATCH_MICROSECONDS MILLISECONDS BURST_HZ [veto|glow] (a batch divides 50 ms)"
 
 const stretch_ns = 50_000_000
 const readers = 3
@@ -22,6 +21,9 @@ const cluster = Rule {
 }
 
 const bright_pair = Rule { ..cluster, min_sensors: 2, radius: 20.0, min_charge: 6 }
+
+// Whether the setup has a veto, and whether six sensors also glow at 10 MHz all the time.
+type Extra = plain | veto | glow
 
 // How a batch's hits are arranged: in time order, as they come off a cable, or sensor by sensor.
 type Order = mixed | by_sensor
@@ -80,7 +82,7 @@ locked port Built = Counts { add, summary }
 fn main() -> u8 {
   args = Env.args()
   numbers = args.filter_map(arg => arg.to_int()).filter(n => 0 <= n <= 1_000_000)
-  if args.size != 4
+  if not (4 <= args.size <= 5)
       or numbers.size != 3
       or numbers[0] == 0
       or stretch_ns % (numbers[0] * 1000) != 0 {
@@ -93,12 +95,24 @@ fn main() -> u8 {
     return 2
   }
 
+  extra = Extra.from_name(if args.size == 5 { args[4].utf8_lossy() } else { "plain" }) else {
+    Log.line(usage)
+    return 2
+  }
+
   (batch_ns, duration_ns) = (numbers[0] * 1000, numbers[1] * 1_000_000)
-  sea = Sea { duration_ns: stretch_ns, burst_hz: numbers[2], batch_ns }
+  glows = List.filled_by(if extra is :glow { 6 } else { 0 }, index => Glow {
+    sensor: u32(10 + index),
+    extra_hz: 10_000_000,
+    span: Span { first: 0, last: stretch_ns },
+  })
+
+  sea = Sea { duration_ns: stretch_ns, burst_hz: numbers[2], batch_ns, glows }
   sensors = simulator.strings(36, 25)
   tapes = List.filled_by(readers, reader => record(sea, sensors, reader, order))
 
-  setup = Setup { sensors, triggers: [cluster, bright_pair], ring_size: 1024, readers }
+  veto = if extra is :plain { none } else { Veto { slice_ns: 1_000_000, limit: 250, quiet: 125 } }
+  setup = Setup { sensors, triggers: [cluster, bright_pair], ring_size: 1024, readers, veto }
   start = Clock.monotonic()
   with Built = Counts {}, readout.Running = Readout(setup) {
     cores.each(
@@ -115,8 +129,10 @@ fn main() -> u8 {
 
     seconds = (Clock.monotonic() - start).float_seconds()
     account = readout.account()
-    hits = account.stored() + account.lost()
-    Console.print("{hits.with_commas()} hits ({account.lost()} lost), {Built.summary()}")
+    hits = account.stored() + account.lost() + account.vetoed()
+    Console.print(
+      "{hits.with_commas()} hits ({account.lost()} lost, {account.vetoed()} vetoed), {Built.summary()}"
+    )
     Console.print(
       "{seconds.to_fixed(3)} s, {(F64(hits) / seconds / 1e6).to_fixed(0)} million hits/s"
     )
