@@ -7,7 +7,7 @@
 pub module
 
 import tasks
-import ./stages/bank { Assembler, Bank, Fragment, Gathered, Stored }
+import ./stages/bank { Assembler, Bank, Fragment, Gathered, Stored, listed_at }
 import ./stages/exchange { Clearance, Exchange, Job, Wakers, end_of_time }
 import ./stages/hits
 import ./stages/loans { Loans }
@@ -250,11 +250,27 @@ LockedBank is Banks {
   fn fetch_summary(edit self, _index: Int) -> Summary? { @bank.fetch_summary() }
 
   fn gather(self, _index: Int, windows: [Span]) -> Fragment {
-    // No hit in the windows is missing or repeated, unless it was lost and the fragment says so.
+    // No hit in the windows is missing or repeated, unless it was vetoed, or was lost and the
+    // fragment says so.
     claim every hit: Hit {
       if hits.is_in_windows(hit.time, windows) {
-        result.hits.value.count_of(hit) == @bank.accepted.count_of(hit) - @bank.lost_count(hit)
+        result.hits.value.count_of(hit) == @bank.stored_count(hit)
           and (@bank.lost_count(hit) == 0 or result.has_blind_spans)
+      }
+    }
+
+    // Each window lists just the sensors whose vetoes touch it.
+    claim every index, window in windows {
+      @bank.are_vetoed_in(listed_at(result.vetoed_sensors, index), window)
+    }
+
+    // No hit is missing from a window without a mark, whatever the reason.
+    claim every index, window in windows {
+      every hit: Hit {
+        if window.has(hit.time)
+            and result.hits.value.count_of(hit) != @bank.accepted.count_of(hit) {
+          result.has_blind_spans or listed_at(result.vetoed_sensors, index).has(hit.sensor)
+        }
       }
     }
 
@@ -427,9 +443,10 @@ fn build<E>(take jobs: List<Job>, edit assembler: Assembler, on_event: fn(take E
 fn gather(job: Job) -> Gathered {
   spec all_spans = job.windows.map(window => window.span)
 
-  // Each reader's hits are added once, and each event names every blind sensor that a reader gave.
+  // Each reader's hits are added once, and each event names every blind or vetoed sensor that a
+  // reader gave.
   claim result.is_for(job.windows) and result.parts.size == job.fragments.size
-  claim every reader, part in result.parts { is_part_from(reader, part, job) }
+  claim every reader, part in result.parts { is_part_from(reader, part, job, result) }
   claim before Banks.gather(_, windows) { windows == all_spans }
   claim before Banks.blind_in(_, windows) { windows == all_spans }
   claim every Banks.blind_in(_, _) returned sensors { result.names(sensors) }
@@ -455,19 +472,26 @@ fn gather(job: Job) -> Gathered {
 }
 
 // The hits are those that a reader handed in, or else were copied from its rings.
-spec fn is_part_from(reader: Int, part: Frozen<List<Hit>>, job: Job) -> Bool {
+spec fn is_part_from(reader: Int, part: Frozen<List<Hit>>, job: Job, gathered: Gathered) -> Bool {
   if job.fragments[reader] is some(handed_in) {
-    is_part_of(reader, part, handed_in)
+    is_part_of(reader, part, handed_in, gathered)
   } else {
     any Banks.gather(asked, _) returned copied {
-      asked == reader and is_part_of(reader, part, copied)
+      asked == reader and is_part_of(reader, part, copied, gathered)
     }
   }
 }
 
-// They are a fragment's hits, and if its reader had blind spans, it was asked about them.
-spec fn is_part_of(reader: Int, part: Frozen<List<Hit>>, fragment: Fragment) -> Bool {
+// They are a fragment's hits, its vetoed sensors are listed, and if its reader had blind spans, it
+// was asked about them.
+spec fn is_part_of(
+  reader: Int,
+  part: Frozen<List<Hit>>,
+  fragment: Fragment,
+  gathered: Gathered,
+) -> Bool {
   part == fragment.hits
+    and gathered.lists_vetoed(fragment.vetoed_sensors)
     and (not fragment.has_blind_spans or Banks.blind_in(index: reader) returned _)
 }
 

@@ -6,12 +6,12 @@ import ./hits {
   is_in_windows, on_sensor, spans_of,
 }
 import ./loans
-import ./meter { Veto }
+import ./meter { Veto, reports_all, total_length }
 import ./order { Sorter }
 import ./reader { BadInput, Share, are_valid }
 import ./rings { Rings, Tally }
 import ./trigger { Summary }
-import ./vetoes { Vetoes }
+import ./vetoes { Vetoes, admits_unvetoed }
 
 // What one reader's rings hold of some windows.
 pub data Fragment {
@@ -69,31 +69,42 @@ pub type Bank {
   // The fullest ring's room at the last release, or when the bank last said that it was filling.
   earlier_room: Int,
   has_filled: Bool = false,  // Whether it has said so since the last release.
-  // Every hit of every good batch, and all that has been returned of the bright hits and the spans.
+  // Every hit of every good batch, those that weren't vetoed, and all that has been returned of the
+  // bright hits, the blind spans and the vetoes.
   pub readonly accepted: ProofOnly<List<Hit>> = proof_only([]),
+  admitted: ProofOnly<List<Hit>> = proof_only([]),
   summed: ProofOnly<List<Hit>> = proof_only([]),
   reported: ProofOnly<List<BlindSpan>> = proof_only([]),
+  reported_vetoes: ProofOnly<List<BlindSpan>> = proof_only([]),
 }
   claim @rings.is_sound() and @rings.is_in_order(@until) and @rings.horizon == @horizon
-  // From the horizon on, each hit that was accepted is either held or lost, and no other is held.
+  // Just the hits whose times are vetoed are kept from the rings and the triggers.
+  claim every hit: Hit {
+    @admitted.count_of(hit) == if @is_vetoed(hit) { 0 } else { @accepted.count_of(hit) }
+  }
+  claim @has_true_meters()
+  claim every pub method { @veto() == (old self).veto() }
+  // From the horizon on, each hit that was admitted is either held or lost, and no other is held.
   claim every hit: Hit {
     if hit.time >= @horizon {
-      @accepted.count_of(hit) == @rings.held_count(hit) + @rings.lost_count(hit)
+      @admitted.count_of(hit) == @rings.held_count(hit) + @rings.lost_count(hit)
     }
   }
   claim every ring, losses in @rings.losses {
     sensor = @rings.share.first + ring
-    on_sensor(@accepted, sensor).size == @rings.stored_count(ring) + losses.lost
+    on_sensor(@admitted, sensor).size == @rings.stored_count(ring) + losses.lost
       and spans_of(@reported + @ended, sensor) == losses.ended
   }
   // The triggers get each bright hit once, whether it was stored or lost.
-  claim @summed + @bright == at_least(@accepted, @min_charge) and @summed_until <= @until
+  claim @summed + @bright == at_least(@admitted, @min_charge) and @summed_until <= @until
   claim every hit in @bright { @summed_until <= hit.time < @until }
 
 pub fn Bank.new(share: Share, ring_size: Size, min_charge: u32, veto: Veto? = none) -> Bank {
   claim result.accepted.is_empty() and result.reported.is_empty() and result.summed_until == 0
   claim result.rings.share == share and result.rings.capacity == ring_size
   claim result.min_charge == min_charge
+    and result.veto() == veto
+    and result.reported_vetoes.is_empty()
 
   vetoes = veto.map(setting => Vetoes(setting, share))
   Bank { rings: Rings(share, ring_size), vetoes, min_charge, earlier_room: ring_size }
@@ -109,9 +120,13 @@ pub fn Bank.store(edit self, horizon: Int, hits: [Hit], until: Int, summary_due:
     @accepted == old @accepted + hits
       and @until == until
       and @reported == old @reported + result.ended
+      and @reported_vetoes == old @reported_vetoes + result.ended_vetoes
       and @has_summed(old self, result.summary)
   } else {
-    @accepted == old @accepted and @reported == old @reported and @has_summed(old self, none)
+    @accepted == old @accepted
+      and @reported == old @reported
+      and @reported_vetoes == old @reported_vetoes
+      and @has_summed(old self, none)
   }
 
   if horizon > @horizon { @release(horizon) }
@@ -129,7 +144,11 @@ pub fn Bank.store(edit self, horizon: Int, hits: [Hit], until: Int, summary_due:
 
 // Vetoes take no room in the rings, so they can wait until a batch has been accepted.
 fn Bank.release_vetoes(edit self) -> List<BlindSpan> {
-  if edit @vetoes is some(vetoes) { vetoes.release(@horizon) } else { [] }
+  claim @reported_vetoes == old @reported_vetoes + result and @veto() == (old self).veto()
+
+  ended: List<BlindSpan> = if edit @vetoes is some(vetoes) { vetoes.release(@horizon) } else { [] }
+  @reported_vetoes = proof_only(@reported_vetoes + ended)
+  ended
 }
 
 fn Bank.release(edit self, horizon: Int) {
@@ -154,13 +173,28 @@ inline fn Bank.accept(edit self, hits: [Hit], until: Int) fails BadInput {
     @accepted == old @accepted
   }
 
+  claim @veto() == (old self).veto()
+
   if edit @vetoes is some(vetoes) {
     vetoes.sift(hits, until, edit @sifted)
     @rings.store(@sifted, @until, until, @min_charge, edit @bright, vetoes.meters)
     proof rings.takes_each_hit(@rings, old @rings, @sifted, @until)
+    @admitted = proof_only(@admitted + @sifted)
+    spec all = @accepted + hits
+    prove every hit: Hit {
+      @admitted.count_of(hit)
+        == if vetoes.veto.covers(on_sensor(all, hit.sensor), hit.time) {
+          0
+        } else {
+          all.count_of(hit)
+        }
+    } by {
+      admits_unvetoed(vetoes, all, @admitted, hit)
+    }
   } else {
     @rings.store(hits, @until, until, @min_charge, edit @bright)
     proof rings.takes_each_hit(@rings, old @rings, hits, @until)
+    @admitted = proof_only(@admitted + hits)
   }
 
   @until = until
@@ -197,11 +231,18 @@ pub fn Bank.covers(self, windows: [Span]) -> Bool {
 pub fn Bank.gather(self, windows: [Span]) -> Fragment {
   claim in_windows(result.hits.value, windows) == in_windows(@rings.all_held(), windows)
 
-  // It has each accepted hit in the windows that wasn't lost, once, and it says so if any was.
+  // It has each accepted hit in the windows that wasn't vetoed or lost, once, and it says so if any
+  // was lost.
   claim every hit: Hit {
     if is_in_windows(hit.time, windows) and hit.time >= @horizon {
-      result.hits.value.count_of(hit) == @accepted.count_of(hit) - @lost_count(hit)
+      result.hits.value.count_of(hit) == @stored_count(hit)
         and (@lost_count(hit) == 0 or result.has_blind_spans)
+    }
+  }
+
+  claim every index, window in windows {
+    if window.first >= @horizon {
+      @are_vetoed_in(listed_at(result.vetoed_sensors, index), window)
     }
   }
 
@@ -270,15 +311,47 @@ pub fn Bank.unreported(self) -> List<BlindSpan> {
 
 // Returns the vetoes that `store` hasn't, as far as they've been read.
 pub fn Bank.unreported_vetoes(self) -> List<BlindSpan> {
-  if @vetoes is some(vetoes) { vetoes.unreported() } else { [] }
+  // With those that were returned before, they give each veto once, with its time and its hits.
+  claim if @vetoes is some(vetoes) {
+    every ring, meter in vetoes.meters {
+      sensor = @rings.share.first + ring
+      runs = spans_of(@reported_vetoes + result, sensor)
+      vetoes.veto.is_reported(runs, sensor, on_sensor(@accepted, sensor), @until)
+        and runs.sum(run => run.vetoed) == meter.vetoed
+    }
+  } else {
+    result.is_empty()
+  }
+
+  vetoes = @vetoes else return []
+  unreported = vetoes.unreported()
+  prove every ring, meter in vetoes.meters {
+    runs = meter.ended + meter.cut_at(@until)
+    spans_of(@reported_vetoes + unreported, vetoes.share.first + ring) == runs
+      and vetoes.veto.is_reported(runs, vetoes.share.first + ring, meter.hits, @until)
+      and runs.sum(run => run.vetoed) == meter.vetoed
+  } by {
+    reports_all(meter, vetoes.veto, vetoes.share.first + ring, @until)
+  }
+
+  unreported
 }
 
 pub fn Bank.tallies(self) -> List<Tally> {
   // Every accepted hit is counted as stored, lost or vetoed.
   claim result.size == @rings.share.end - @rings.share.first and every ring, tally in result {
     tally.lost == @rings.losses[ring].missed.size
+      and tally.stored + tally.lost == on_sensor(@admitted, @rings.share.first + ring).size
       and tally.stored + tally.lost + tally.vetoed
         == on_sensor(@accepted, @rings.share.first + ring).size
+  }
+
+  // The vetoed hits and time are those of the vetoes that have been reported, or would be now.
+  claim if @vetoes is some(vetoes) {
+    every ring, meter in vetoes.meters {
+      result[ring].vetoed == meter.vetoed
+        and result[ring].vetoed_ns == total_length(meter.ended + meter.cut_at(@until))
+    }
   }
 
   var tallies = @rings.tallies()
@@ -294,6 +367,45 @@ pub fn Bank.tallies(self) -> List<Tally> {
 // The claims above are written in these terms.
 
 pub spec fn Bank.lost_count(self, hit: Hit) -> Int { @rings.lost_count(hit) }
+
+pub spec fn Bank.veto(self) -> Veto? { @vetoes?.veto }
+
+// This depends only on the setting and on the hits of the same sensor.
+pub spec fn Bank.is_vetoed(self, hit: Hit) -> Bool {
+  @veto() is some(veto) and veto.covers(on_sensor(@accepted, hit.sensor), hit.time)
+}
+
+// How many hits just like this one were neither vetoed nor lost.
+pub spec fn Bank.stored_count(self, hit: Hit) -> Int {
+  if @is_vetoed(hit) { 0 } else { @accepted.count_of(hit) - @lost_count(hit) }
+}
+
+// These are just the sensors whose vetoes touch a window, in rising order.
+pub spec fn Bank.are_vetoed_in(self, sensors: [SensorId], window: Span) -> Bool {
+  (every index in 1..sensors.size { sensors[index - 1] < sensors[index] })
+    and every sensor: SensorId {
+      sensors.has(sensor)
+        == (@rings.share.first <= sensor < @rings.share.end
+          and @veto() is some(veto)
+          and veto.touches(on_sensor(@accepted, sensor), window))
+    }
+}
+
+// Each meter has had just its own sensor's hits, and all that it has handed over was returned.
+spec fn Bank.has_true_meters(self) -> Bool {
+  vetoes = @vetoes else return @admitted == @accepted and @reported_vetoes.is_empty()
+  vetoes.share == @rings.share
+    and vetoes.until == @until
+    and vetoes.horizon <= @horizon
+    and (every hit in @accepted { vetoes.share.first <= hit.sensor < vetoes.share.end })
+    and (every hit in @admitted { vetoes.share.first <= hit.sensor < vetoes.share.end })
+    and every ring, meter in vetoes.meters {
+      sensor = vetoes.share.first + ring
+      meter.hits == on_sensor(@accepted, sensor)
+        and meter.admitted == on_sensor(@admitted, sensor)
+        and meter.ended == spans_of(@reported_vetoes, sensor)
+    }
+}
 
 // A summary has the bright hits since the last one, and begins where that ended.
 spec fn Bank.has_summed(self, before: Bank, summary: Summary?) -> Bool {
@@ -442,6 +554,13 @@ pub spec fn Gathered.is_for(self, windows: [Window]) -> Bool {
 pub spec fn Gathered.names(self, sensors: [List<SensorId>]) -> Bool {
   sensors.size <= @events.size and every index, listed in sensors {
     every sensor in listed { @events[index].blind_sensors.has(sensor) }
+  }
+}
+
+// Each event lists all of the sensors that are vetoed in its window.
+pub spec fn Gathered.lists_vetoed(self, sensors: [List<SensorId>]) -> Bool {
+  sensors.size <= @events.size and every index, listed in sensors {
+    every sensor in listed { @events[index].vetoed_sensors.has(sensor) }
   }
 }
 

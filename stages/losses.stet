@@ -1,7 +1,7 @@
 // The record of the hits that didn't fit in one sensor's ring.
 
 import ./hits { BlindSpan, Hit, SensorId, Span }
-import ./meter { Meter }
+import ./meter { Meter, is_in_runs }
 
 pub type Losses {
   // The blind spans that a window may still touch, oldest first.
@@ -40,6 +40,15 @@ pub fn Losses.add(edit self, hit: Hit, stored: Int, meter: read Meter?) {
   }
 
   claim @keeps_marks(old self, hit.time)
+
+  // No vetoed time becomes blind, as long as this hit's own time isn't vetoed.
+  claim if meter is some(own) {
+    every time: Int {
+      if time != hit.time and is_in_runs(time, own.vetoes) {
+        @is_blind_at(time) == (old self).is_blind_at(time)
+      }
+    }
+  }
 
   @missed = proof_only(@missed + [hit])
   @lost += 1

@@ -1,5 +1,7 @@
 // Counts one sensor's hits in each slice of time, and keeps the record of its vetoes.
 
+part meter_terms, proofs/slicing
+
 import ./hits { BlindSpan, Hit, Span }
 import ./trigger { Nanoseconds }
 
@@ -15,21 +17,71 @@ pub type Meter {
   count: Int = 0,
   // The vetoes that a window may still touch, oldest first. The last runs to where it would end if
   // no more hits came, so time can pass with nothing to do.
-  vetoes: List<BlindSpan> = [],
+  pub readonly vetoes: List<BlindSpan> = [],
   pub readonly vetoed: Int = 0,
   // The length of the vetoes that releases have handed over.
   ended_ns: Int = 0,
+  // Every hit that was counted, those that weren't vetoed, and the vetoes that were handed over.
+  pub readonly hits: ProofOnly<List<Hit>> = proof_only([]),
+  pub readonly admitted: ProofOnly<List<Hit>> = proof_only([]),
+  pub readonly ended: ProofOnly<List<BlindSpan>> = proof_only([]),
 }
+  claim are_apart(@vetoes)
 
-pub fn Meter.new() -> Meter { Meter {} }
+pub fn Meter.new() -> Meter {
+  claim result.hits.is_empty() and result.admitted.is_empty() and result.ended.is_empty()
+  claim every veto: Veto {
+    every sensor: Int { result.is_sound(veto, sensor) }
+  }
+
+  Meter {}
+}
 
 // Counts the sensor's next hit, and returns whether it's vetoed.
 pub inline fn Meter.add(edit self, veto: Veto, hit: Hit) -> Bool {
+  proved require @is_sound(veto, hit.sensor) and @is_ready_at(hit.time)
+  claim @is_sound(veto, hit.sensor) and @hits == old @hits + [hit] and @ended == old @ended
+  claim result == veto.covers(old @hits, hit.time)
+  claim @admitted == old @admitted + if result { [] } else { [hit] }
+
+  // No hit changes whether its own time, or any earlier, was vetoed.
+  claim every time: Int {
+    if time <= hit.time { veto.covers(@hits, time) == veto.covers(old @hits, time) }
+  } by {
+    covers_after(veto, old @hits, hit, time)
+  }
+
+  @tick(veto, hit)
+  is_vetoed = @follow(veto, hit)
+  @hits = proof_only(@hits + [hit])
+  @admitted = proof_only(@admitted + if is_vetoed { [] } else { [hit] })
+  proof stays_sound(self, old self, veto, hit, is_vetoed)
+  is_vetoed
+}
+
+inline fn Meter.tick(edit self, veto: Veto, hit: Hit) {
+  proved require @is_counting(veto) and every earlier in @hits { earlier.time <= hit.time }
+  claim @has_ticked(old self, veto, hit)
+
+  proof slices_are_apart(veto, hit.time, @latest())
   if hit.time >= @slice_end {
     (@slice_end, @count) = ((hit.time / veto.slice_ns + 1) * veto.slice_ns, 0)
   }
 
   @count += 1
+}
+
+// Begins or lengthens a veto if the count calls for it, and returns whether the hit is in one.
+inline fn Meter.follow(edit self, veto: Veto, hit: Hit) -> Bool {
+  proved require hit.time < @slice_end and every earlier in @hits { earlier.time <= hit.time }
+  proved require every run in @vetoes {
+    is_veto_of(run, hit.sensor, @hits)
+      and run.span.first <= hit.time + 1
+      and run.span.last < @slice_end + veto.slice_ns
+  }
+
+  claim result == is_in_runs(hit.time, old @vetoes) and @has_followed(old self, veto, hit)
+
   if edit @vetoes.last() is some(latest) and hit.time <= latest.span.last {
     if @count > veto.quiet {
       latest.span = Span { first: latest.span.first, last: @slice_end + veto.slice_ns - 1 }
@@ -52,9 +104,12 @@ pub inline fn Meter.add(edit self, veto: Veto, hit: Hit) -> Bool {
 // Moves the vetoes that ended before `horizon` to `ended`. All the hits before it have to have been
 // counted.
 pub fn Meter.release(edit self, horizon: Int, edit ended: List<BlindSpan>) {
+  claim ended == old ended + (old self).ended_before(horizon) and @is_released(old self, horizon)
+
   if @vetoes.is_empty() { return }
-  ended_count = @vetoes.partition_point(run => run.span.last < horizon)
+  ended_count = @vetoes.find_where(run => run.span.last >= horizon) else @vetoes.size
   @ended_ns += length_of(@vetoes[..ended_count])
+  @ended = proof_only(@ended + @vetoes[..ended_count])
   ended.extend(@vetoes[..ended_count])
   @vetoes.remove_range(0, ended_count)
 }
@@ -62,6 +117,8 @@ pub fn Meter.release(edit self, horizon: Int, edit ended: List<BlindSpan>) {
 // Whether a veto that hasn't been handed over has any of a span's time. The answer can't change
 // once all the hits from before the span's end have been counted.
 pub fn Meter.is_vetoed_in(self, span: Span) -> Bool {
+  claim result == @touches(span)
+
   index = @vetoes.partition_point(run => run.span.last < span.first)
   index < @vetoes.size and @vetoes[index].span.first <= span.last
 }
@@ -69,6 +126,8 @@ pub fn Meter.is_vetoed_in(self, span: Span) -> Bool {
 // Returns the vetoes that no release has handed over, as far as they go before `until`. All the
 // hits so far have to be from before it.
 pub fn Meter.unreported(self, until: Int) -> List<BlindSpan> {
+  claim result == @cut_at(until)
+
   var vetoes = copy @vetoes
   if vetoes.last() is some(latest) and latest.span.last >= until {
     _ = vetoes.pop()
@@ -80,6 +139,14 @@ pub fn Meter.unreported(self, until: Int) -> List<BlindSpan> {
   vetoes
 }
 
-pub fn Meter.vetoed_ns(self, until: Int) -> Int { @ended_ns + length_of(@unreported(until)) }
+pub fn Meter.vetoed_ns(self, until: Int) -> Int {
+  claim result == @ended_ns + total_length(@cut_at(until))
 
-fn length_of(vetoes: [BlindSpan]) -> Int { vetoes.sum(run => run.span.last - run.span.first + 1) }
+  @ended_ns + length_of(@unreported(until))
+}
+
+fn length_of(vetoes: [BlindSpan]) -> Int {
+  claim result == total_length(vetoes)
+
+  vetoes.sum(run => run.span.last - run.span.first + 1)
+}
