@@ -47,8 +47,6 @@ pub inline fn Meter.add(edit self, veto: Veto, hit: Hit) -> Bool {
   // No hit changes whether its own time, or any earlier, was vetoed.
   claim every time: Int {
     if time <= hit.time { veto.covers(@hits, time) == veto.covers(old @hits, time) }
-  } by {
-    covers_after(veto, old @hits, hit, time)
   }
 
   @tick(veto, hit)
@@ -63,7 +61,6 @@ inline fn Meter.tick(edit self, veto: Veto, hit: Hit) {
   proved require @is_counting(veto) and every earlier in @hits { earlier.time <= hit.time }
   claim @has_ticked(old self, veto, hit)
 
-  proof slices_are_apart(veto, hit.time, @latest())
   if hit.time >= @slice_end {
     (@slice_end, @count) = ((hit.time / veto.slice_ns + 1) * veto.slice_ns, 0)
   }

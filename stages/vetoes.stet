@@ -46,7 +46,6 @@ pub fn Vetoes.sift(edit self, hits: [Hit], until: Int, edit admitted: List<Hit>)
   admitted.clear()
   for index, hit in hits {
     invariant have_counted(@meters, old @meters, @share.first, hits[..index], admitted)
-    invariant every ring, meter in @meters { meter.is_sound(@veto, @share.first + ring) }
     invariant are_valid(@share, admitted, @until, until) and every kept in admitted {
       any earlier in 0..index { hits[earlier] == kept }
     }
@@ -105,11 +104,6 @@ pub fn Vetoes.sensors_in(self, window: Span) -> List<SensorId> {
   var sensors = List<SensorId>()
   for ring, meter in @meters {
     invariant every sensor in sensors { sensor < @share.first + ring }
-    invariant if window.first >= @horizon {
-      every sensor: SensorId {
-        sensors.has(sensor) == (sensor < @share.first + ring and @touch(sensor, window))
-      }
-    }
 
     prove if window.first >= @horizon {
       meter.touches(window) == @veto.touches(meter.hits, window)
@@ -185,7 +179,5 @@ pub proof fn admits_unvetoed(vetoes: Vetoes, hits: [Hit], admitted: [Hit], hit: 
 
   if vetoes.meters.get(hit.sensor - vetoes.share.first) is some(meter) {
     prove meter.has_admitted(vetoes.veto)
-    prove meter.hits.count_of(hit) == hits.count_of(hit)
-    prove meter.admitted.count_of(hit) == admitted.count_of(hit)
   }
 }

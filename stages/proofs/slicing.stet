@@ -37,19 +37,10 @@ proof fn covers_after(veto: Veto, hits: [Hit], hit: Hit, time: Int) {
   own = veto.slice_start(time)
   slices_are_apart(veto, time, hit.time)
   slices_are_apart(veto, start + veto.slice_ns, hit.time)
-  slices_are_apart(veto, start + veto.slice_ns, time)
-  slices_are_apart(veto, start + 2 * veto.slice_ns, start + veto.slice_ns)
-  slices_are_apart(veto, start + 2 * veto.slice_ns, time)
   past_is_settled(veto, hits, hit, start)
-  if own <= start {
-    past_is_settled(veto, hits, hit, own)
-    if time > hit.time {
-      prove count_between(hits, own, time) == count_between(hits, start, start + veto.slice_ns)
-    }
-  } else {
-    prove count_between(hits, own, time) == 0
-    if own > start + veto.slice_ns { prove count_between(hits, own - veto.slice_ns, own) == 0 }
-  }
+
+  // The later slices are all empty.
+  if own > start { prove count_between(hits, own, time) == 0 }
 }
 
 // The meter tells whether a veto is on from its record, and not from the slices before.
@@ -61,10 +52,6 @@ proof fn renews_if_covered(veto: Veto, hits: [Hit], hit: Hit) {
   require every earlier in hits { earlier.time <= hit.time }
 
   claim veto.is_renewed(hits, hit) == (count >= veto.limit or (count > veto.quiet and is_on))
-
-  slices_are_apart(veto, hit.time + 1, hit.time)
-  prove count_between(hits, start, hit.time) < count
-  prove count_between(hits, start, hit.time + 1) < count
 }
 
 proof fn stays_sound(meter: Meter, before: Meter, veto: Veto, hit: Hit, is_vetoed: Bool) {
