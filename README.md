@@ -5,7 +5,7 @@ An event builder for a deep-sea telescope, as a Stet package. Its sensors mostly
 - **Triggers** look for nearby sensors that fire together, and pin a window of time around them. Windows that overlap merge.
 - **Builders** gather each merged window's fragments from all the rings into one event. A reader copies its own fragment for them, unless its source is holding it up.
 
-A hit is released once every trigger has passed it and no window needs it. A hit that meets a full ring is lost: it's counted, it's reported in a span of blind time, and any event that it belonged to is marked incomplete.
+A hit is released once every trigger has passed it and no window needs it. A hit that meets a full ring is lost: it's counted, it's reported in a span of blind time, and any event that it belonged to is marked incomplete. A setup can also have a veto, which sets a sensor aside while it glows.
 
 ## Using it
 Add the package with `stet add DIR deep/readout`, and put `may use tasks` under its entry in package.stet.
@@ -45,10 +45,10 @@ Your program starts the threads, and has to start all `setup.thread_count()` of 
 |-|-|
 | `open(share)` | Returns one reader's source, of any type, for the sensors `share.first..share.end`. |
 | `read(edit source, edit batch)` | Pushes the next hits, with each sensor's in time order. It returns the time that the batch ends just before, or none after the last. A quiet source still has to return empty batches, so that time moves on. |
-| `on_event(event)` | Gets each event: its number, window, triggers, hits and blind sensors. With one builder they come in order. |
-| `on_blind(span)` | Gets each unbroken run of hits that a sensor lost, even if the run fails or is canceled. |
+| `on_event(event)` | Gets each event: its number, window, triggers, hits, blind sensors and vetoed sensors. With one builder they come in order. |
+| `on_blind(span)` | Gets each unbroken run of hits that a sensor lost, and each veto, even if the run fails or is canceled. |
 
-`readout.account()` has each sensor's stored and lost hits, its blind time and its ring's peak. You can call it during a run too. A batch that breaks the rules above fails the run with a `BadInput`.
+`readout.account()` has each sensor's stored, lost and vetoed hits, its blind and vetoed time, and its ring's peak. You can call it during a run too. A batch that breaks the rules above fails the run with a `BadInput`.
 
 **Three things to allow for:**
 - Blind time is a lower bound. It runs only from the first to the last hit of each run of losses, so a live time that's worked out from it is too high.
@@ -57,10 +57,27 @@ Your program starts the threads, and has to start all `setup.thread_count()` of 
 
 **Sizing the rings.** A reader never waits for room. It only waits while it's more than `max_lead_ns` (10 ms by default) ahead of the slowest trigger or builder. So nothing is lost if a ring can hold its sensor's hits for that lead, plus one batch, plus a rule's `within_ns` and `before_ns`, plus the longest event. With a longer lead than the rings can hold, a slow builder costs hits instead of holding up the source. The triggers and builders work in strides, so such rings need room for a couple of batches and a few milliseconds even if nothing is slow. Bright hits wait for the triggers outside the rings, and only the lead limits how many, so a slow trigger with a very long lead can fill the memory.
 
-The demo reads out one sea with roomy rings and then with tight ones:
+The demo reads out one sea with roomy rings and then with tight ones. Then it adds a glow, without the veto and with it:
 
     stet build demo/main.stet -o tmp/demo
     tmp/demo
+
+## Vetoing a sensor that glows
+Sea life can raise a sensor's rate a hundredfold, which fills its ring and sets off the triggers. To set such a sensor aside until it calms down, give the setup a veto:
+
+```stet
+veto: readout.Veto { slice_ns: 1_000_000, limit: 250, quiet: 125 },
+```
+
+Time is cut into slices from 0, and all of a sensor's hits are counted in each. Its veto begins 1 ns after the count reaches `limit`, and ends with the first later slice that has at most `quiet` hits. `slice_ns` has to be from 1 to 2^60, and `0 <= quiet < limit`. As with the setup's other ranges, making one with other values panics, so test values that come from outside first.
+
+- **A vetoed hit** isn't stored or lost, and counts toward no trigger. It still has to obey the rules for batches. `account.vetoed()` is the total.
+- **An event** lists in `vetoed_sensors` those whose vetoes touch its window, and is then incomplete. `blind_sensors` is still just for full rings.
+- **Each veto** goes to `on_blind` once it's over, with `is_veto` set, its hits in `vetoed`, and a `lost` of 0. After a failure or a cancel, an unfinished one is reported as far as its source was read.
+
+A ring needs room for `limit` more hits than usual, since those come before the veto. A sensor whose rate stays just under the limit isn't vetoed at all.
+
+To simulate a glow, give a `Sea` some `glows`, each a `Glow { sensor, extra_hz, span }`.
 
 ## Speed
     stet build bench/replay.stet -o tmp/replay
@@ -68,6 +85,8 @@ The demo reads out one sea with roomy rings and then with tight ones:
     tmp/replay by_sensor 1000 10000 10000
 
 Those replay 10 s of 900 sensors at 60 kHz with 10,000 bursts a second, which is 545 million hits and 94,800 events. The first has batches of 100 µs in time order, and the second has batches of 1 ms that go sensor by sensor. On four shared cores they take 1.1 to 1.8 s and 0.8 to 1.6 s, as the machine's load varies, and about half of a reader's time goes on the replay itself. They need 11 to 15 MB besides the recording, of which the rings are 3.7 MB.
+
+A last argument of `veto` sets the veto above, and they then take 1.5 to 1.8 times as long. `glow` also makes six sensors glow at 10 MHz throughout, so that one reader has 780 million hits, and they take about 7 s and 4 s. A limit so low that the usual background reaches it is slow too: vetoing after every hit takes about 2 s for each second. Vetoes wait for the horizon outside the rings, at 48 bytes each.
 
     stet build bench/main.stet -o tmp/bench
     tmp/bench 5000 3 100
@@ -87,12 +106,17 @@ Each stage is proved on its own, for any order of calls to it. No proof follows 
 
 **A reader's rings** (stages/rings.stet, batches.stet, losses.stet and bank.stet), including the quick loops and the vector code:
 - A batch is refused exactly when it breaks the rules above. None of a refused batch is stored, counted or sent to the triggers.
-- Each hit of a good batch is stored whole if its ring has room, and is lost if not. A sensor's counts of stored and lost hits add up to those that it had.
+- Each hit of a good batch that isn't vetoed is stored whole if its ring has room, and is lost if not. A sensor's counts of stored, lost and vetoed hits add up to those that it had.
 - A release frees exactly the hits from before its time. It keeps all the blind time from then on, and hands over each blind span that it doesn't keep.
 - Each lost hit's time is in one of its sensor's blind spans, which has either been returned or is listed as unreported. Their counts add up to the sensor's losses.
 - A fragment has each stored hit in its windows once, and no other hit in them. If a hit in them was lost, it says that there are blind spans.
 - The sensors that are named for a window are just those whose blind spans touch it, which include all that lost a hit in it. Hits that are lost after its end don't make a span grow across it.
-- Each summary begins where the last one ended, and has each bright hit since then once, whether it was stored or lost.
+- Each summary begins where the last one ended, and has each bright hit since then once, whether it was stored or lost, and none that was vetoed.
+
+**A reader's vetoes** (stages/meter.stet, vetoes.stet and bank.stet):
+- Just the hits whose times are in a veto are kept from the rings and the triggers. Which time that is follows from the rule above, given only the setting and that sensor's own hit times. With no veto set, there is none.
+- A sensor's vetoes that have been returned, with those that are listed as unreported, cover just its vetoed time, as far as it has been read. Each is there once and whole, is marked as a veto, and has the count of the hits in it. The sensor's vetoed hits and time are their sums.
+- A fragment lists for each window just the sensors whose vetoes touch it, in rising order.
 
 **A trigger** (stages/trigger.stet), including its shortcuts:
 - A search takes just the bright hits that are waiting from before its time, once each, as long as each summary's hits are in the time that it covers.
@@ -107,7 +131,7 @@ Each stage is proved on its own, for any order of calls to it. No proof follows 
 - Each summary that has hits goes to every trigger once. A trigger is never told to search time that any reader hasn't posted, as long as no reader's summaries overlap.
 
 **A builder** (`gather` in readout.stet, and stages/bank.stet and order.stet):
-- It uses one fragment from each reader. It asks each whose fragment has blind spans for its blind sensors, and each event names all that it's given. An event is complete exactly when it names none.
+- It uses one fragment from each reader. It asks each whose fragment has blind spans for its blind sensors, and each event names all that it's given, and all the vetoed sensors that the fragments list for it. An event is complete exactly when it names none of either.
 - Unless `on_event` fails, it delivers one event for each window that it has gathered, in order. That has the window's number and triggers, and has each of the fragments' hits in the window once, in time order, and no others.
 
 ## What's checked as it runs
@@ -119,8 +143,9 @@ These hold between the threads. Each is checked on every call, and a failure is 
 So are the indexes and sums that aren't proved safe.
 
 ## What's only tested
-- The threads' loops in readout.stet, which carry batches, summaries, horizons, fragments and blind spans between the proved stages, and add up the account. Whole runs are compared with a slow, plain readout, on generated input and in simulated orders of the threads. test/full_size.stet checks 27 million hits on real threads, with both orders of batch and both sizes of hit.
-- That every blind span reaches `on_blind`, even after a failure or a cancel, and that an event names no sensor whose spans don't touch it.
-- That a run ends, that hits are released and blind spans reported in time, that a slow source doesn't hold back a finished event, and that a failure or a cancel stops every thread.
+- The threads' loops in readout.stet, which carry batches, summaries, horizons, fragments, blind spans and vetoes between the proved stages, and add up the account. Whole runs are compared with a slow, plain readout, on generated input and in simulated orders of the threads. test/full_size.stet checks 27 million hits on real threads, with both orders of batch and both sizes of hit, and test/glow.stet checks 114 million with a glow.
+- That every blind span and veto reaches `on_blind`, even after a failure or a cancel, and that an event names no sensor whose spans or vetoes don't touch it.
+- That none of a sensor's time is both blind and vetoed, that its reports come in time order, and that an event's vetoed sensors are in rising order across the readers.
+- That a run ends, that hits are released and blind spans and vetoes reported in time, that neither a slow source nor a veto can hold back a finished event, and that a failure or a cancel stops every thread.
 - Distances between sensors, that the board's merged window is no longer than its parts, which triggers it lists, and that an event's hits with the same time are in their sensors' order.
 - Which `BadInput` a bad batch gets, where each blind span begins and ends, its own count, the totals of blind time, the rings' peaks, and the simulator.
