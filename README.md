@@ -86,7 +86,7 @@ To simulate a glow, give a `Sea` some `glows`, each a `Glow { sensor, extra_hz, 
 
 Those replay 10 s of 900 sensors at 60 kHz with 10,000 bursts a second, which is 545 million hits and 94,800 events. The first has batches of 100 µs in time order, and the second has batches of 1 ms that go sensor by sensor. On four shared cores they take 1.1 to 1.8 s and 0.8 to 1.6 s, as the machine's load varies, and about half of a reader's time goes on the replay itself. They need 11 to 15 MB besides the recording, of which the rings are 3.7 MB.
 
-A last argument of `veto` sets the veto above, and they then take 1.5 to 1.8 times as long. `glow` also makes six sensors glow at 10 MHz throughout, so that one reader has 780 million hits, and they take about 7 s and 4 s. A limit so low that the usual background reaches it is slow too: vetoing after every hit takes about 2 s for each second. Vetoes wait for the horizon outside the rings, at 48 bytes each.
+A last argument of `veto` sets the veto above, and they then take 1.5 to 1.8 times as long. `glow` also makes six sensors glow at 10 MHz throughout, so that one reader has 780 million hits, and they take about 7 s and 4 s. A limit so low that the usual background reaches it is slow too: vetoing after every hit takes about 2 s for each second. Vetoes wait for the horizon outside the rings, at 40 bytes each.
 
     stet build bench/main.stet -o tmp/bench
     tmp/bench 5000 3 100
