@@ -1,7 +1,7 @@
 # Notes
 
 ## Open questions
-- **Is a veto reported if a run stops just as it would begin?** If the limit is reached in the last nanosecond that was read before a failure or a cancel, the veto has no time yet, and so no first and last nanosecond to give. It isn't reported, and adds nothing to the account. The alternative is to report 1 ns that was never read.
+None.
 
 ## Rules that must always hold
 1. No stored hit is thrown away until every trigger has passed its time and no window needs it.
@@ -13,12 +13,14 @@
 7. A run doesn't hang, and hits that nothing needs don't stay in the rings.
 8. Which hits are vetoed depends only on the veto's setting and that sensor's own hit times, and never on batches, threads or rings.
 9. Every hit is exactly one of stored, lost and vetoed. Each vetoed hit is in a reported veto, and any event whose window has its time lists its sensor.
+10. A rule keeps its first candidate and every Nth after it, each whole, and no others. N is its prescale.
+11. One rule's prescale never changes which candidates another rule finds or keeps.
 
 ## Other rules
 - A full ring loses the new hit, and never an old one.
-- A burst that outlasts the rings isn't split. The rings fill, and the one event is marked incomplete.
+- A kept burst that outlasts the rings isn't split. The rings fill, and the one event is marked incomplete.
 - An event names just the sensors whose reported blind spans touch its window, even if the window fell between two lost hits.
-- A bright hit counts toward a trigger even if its ring had no room for it, so a burst in blind time becomes an incomplete event.
+- A bright hit counts toward a trigger even if its ring had no room for it, so a burst in blind time is still a candidate, and becomes an incomplete event if it's kept.
 - A trigger fires at a hit when enough different sensors, including that one, have had a bright hit in the last `within_ns`, and all lie within `radius` of one of them. Its window runs from `within_ns + before_ns` before that hit to `after_ns` after it.
 - Times are whole nanoseconds from 0 to below 2^62. A window includes both of its ends, and doesn't begin before 0.
 - Windows merge if they share a nanosecond. Two that only sit side by side stay apart.
@@ -38,7 +40,14 @@
 - A hit whose time is in its sensor's veto isn't stored, isn't counted as lost, and counts toward no trigger. It still has to obey the rules for batches.
 - An event lists, in rising order, just the sensors whose vetoes touch its window, even if no hit was vetoed there. It's then incomplete. It never waits for a veto to end.
 - Each veto is reported once, as promptly as a blind span, even if it has no hits. Each sensor's blind spans and vetoes are reported in time order, and none of its time is in both.
-- An unfinished veto counts as far as its source has been read, both in the account and in its report after a failure or a cancel.
+- An unfinished veto counts as far as its source has been read, both in the account and in its report after a failure or a cancel. One that has no time yet when a run stops isn't reported, and adds nothing to the account.
+
+### The prescale
+- A rule's prescale is at least 1, and is 1 by default. A `Rule` with another value can't be made.
+- A candidate is what would be one event if its rule were the only one and had no prescale. Each rule numbers its own from 0, in time order, and keeps those whose number is a multiple of its prescale.
+- Only kept candidates are pinned and merged. A skipped one starts no event, lengthens none, puts its rule in no event's list, and holds no hit in a ring. Its hits still count toward every rule, and are in any event whose window has their time.
+- The account has each rule's counts of candidates found and kept. A candidate is counted as soon as its trigger finds its first window, and before any event has it.
+- After a failure or a cancel, the counts go as far as each trigger had searched, which may be short of what was read. A kept candidate stays counted even if its event was dropped.
 
 ### The simulator
 - A glow gives one sensor extra background hits, during a span that includes both of its ends. Glows may overlap, and they change none of the sea's other hits.
