@@ -49,6 +49,11 @@ pub fn merged(windows: [Span]) -> List<Span> {
   done.sorted_by(window => window.first)
 }
 
+// Returns the first of a rule's candidates, and every `prescale`th after it.
+pub fn one_in(prescale: Int, candidates: [Span]) -> List<Span> {
+  candidates.chunks(prescale).map(group => group[0])
+}
+
 // Returns one sensor's vetoes, as far as they go before `until`.
 pub fn vetoes(
   veto: Veto,
