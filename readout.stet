@@ -12,6 +12,7 @@ import ./stages/exchange { Clearance, Exchange, Job, Wakers, end_of_time }
 import ./stages/hits
 import ./stages/loans { Loans }
 import ./stages/meter
+import ./stages/prescaler { Prescaler }
 import ./stages/reader
 import ./stages/rings
 import ./stages/trigger { Summary, Trigger }
@@ -24,6 +25,7 @@ pub type BlindSpan = hits.BlindSpan
 pub type Position = trigger.Position
 pub type Nanoseconds = trigger.Nanoseconds
 pub type Rule = trigger.Rule
+pub type Prescale = prescaler.Prescale
 pub type Veto = meter.Veto
 pub type Share = reader.Share
 pub type BadInput = reader.BadInput
@@ -397,7 +399,8 @@ fn wait_for_clearance(wakers: Wakers, reader: Int, time: Int, edit loans: Loans)
 }
 
 fn run_trigger(setup: Setup, wakers: Wakers, index: Int) {
-  var finder = Trigger(setup.triggers[index], setup.sensors), searched = 0
+  rule = setup.triggers[index]
+  var finder = Trigger(rule, setup.sensors), selector = Prescaler(rule.prescale), searched = 0
   while searched < end_of_time {
     invariant finder.is_sound()
 
@@ -410,7 +413,8 @@ fn run_trigger(setup: Setup, wakers: Wakers, index: Int) {
     delivery = wait_for(wakers.triggers, () => Meeting.collect(index, searched))
     searched = delivery.until
     for summary in take delivery.summaries { finder.add(summary) }
-    Meeting.report(index, finder.search(searched), searched)
+    kept = selector.select(finder.search(searched))
+    Meeting.report(index, kept, searched)
   }
 }
 

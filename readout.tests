@@ -128,7 +128,9 @@ fn expect_rules(setup: Setup, all: [Hit], outcome: Outcome) {
   blind = outcome.blind.filter(run => not run.is_veto)
   expect outcome.blind.filter(run => run.is_veto).sorted_by(run => run.sensor) == vetoes
 
-  pins = setup.triggers.map(rule => plain.pins(rule, setup.sensors, admitted))
+  candidates = setup.triggers.map(rule => plain.merged(plain.pins(rule, setup.sensors, admitted)))
+  pins =
+    List.filled_by(candidates.size, k => plain.one_in(setup.triggers[k].prescale, candidates[k]))
   expect events.map(event => event.window) == plain.merged(pins.flatten())
 
   for number, event in events {
@@ -581,19 +583,19 @@ test "a retry of a failed run is refused, and doesn't hang" {
   }
 }
 
+const neighbors = Rule {
+  min_sensors: 2,
+  radius: 15.0,
+  within_ns: 10,
+  min_charge: 2,
+  before_ns: 5,
+  after_ns: 5,
+}
+
 // The veto's tests have three sensors, and a rule for two that are next to each other.
 fn glow_setup(readers: Size = 1) -> Setup {
-  rule = Rule {
-    min_sensors: 2,
-    radius: 15.0,
-    within_ns: 10,
-    min_charge: 2,
-    before_ns: 5,
-    after_ns: 5,
-  }
-
   veto = Veto { slice_ns: 100, limit: 4, quiet: 1 }
-  Setup { sensors: plain.line_of(3), triggers: [rule], ring_size: 100, readers, veto }
+  Setup { sensors: plain.line_of(3), triggers: [neighbors], ring_size: 100, readers, veto }
 }
 
 fn dim_at(times: [Int]) -> List<Hit> { times.map(time => hit(0, time)) }
@@ -786,4 +788,130 @@ test "a veto with a bad setting is refused" {
   (slice_ns, limit, quiet) =
     each((0, 4, 1), (-1, 4, 1), (9, 0, 0), (9, 0, -1), (9, 4, -1), (9, 4, 4), (9, 4, 5))
   expect tasks.isolated(() => Veto { slice_ns, limit, quiet }) fails tasks.StopReport(_)
+}
+
+// The prescale's tests have the same three sensors, and a second rule for one very bright hit.
+const lone = Rule { ..flash, min_charge: 5, before_ns: 2, after_ns: 20 }
+
+fn one_pair_in(prescale: Prescale) -> Rule { Rule { ..neighbors, prescale } }
+
+fn pairs_at(times: [Int]) -> List<Hit> {
+  times.flat_map(time => [hit(0, time, 2), hit(1, time, 2)])
+}
+
+fn flashes_at(times: [Int]) -> List<Hit> { times.map(time => hit(2, time, 5)) }
+
+const seven_pairs = pairs_at([100, 200, 300, 400, 500, 600, 700])
+
+fn prescale_setup(triggers: [Rule]) -> Setup {
+  Setup { sensors: plain.line_of(3), triggers, ring_size: 100 }
+}
+
+fn in_one_batch(triggers: [Rule], all: [Hit], veto: Veto? = none) -> Outcome {
+  replay(Setup { ..prescale_setup(triggers), veto }, all.sorted_by(one => one.time), 1000)
+}
+
+// Each event's window, and the rules that it lists.
+fn Outcome.listings(self) -> List<(Int, Int, List<Int>)> {
+  @events.map(event => (event.window.first, event.window.last, event.triggers))
+}
+
+test "a rule keeps its first candidate and every Nth after it" {
+  third = in_one_batch([one_pair_in(3)], seven_pairs)
+  expect third.listings() == [(85, 105, [0]), (385, 405, [0]), (685, 705, [0])]
+  expect third.events.map(event => (event.number, event.is_complete(), event.hits.size))
+    == [(0, true, 2), (1, true, 2), (2, true, 2)]
+  expect third.account.stored() == 14
+
+  rare = in_one_batch([one_pair_in(1000)], seven_pairs)
+  expect rare.events == third.events[..1]
+}
+
+test "a prescale of 1 keeps everything, and is the default" {
+  outcome = in_one_batch([each(one_pair_in(1), neighbors)], seven_pairs)
+  expect outcome.listings() == List.filled_by(7, k => (85 + 100 * k, 105 + 100 * k, [0].list()))
+}
+
+test "a rule's windows are one candidate only if they share a nanosecond" {
+  joined = in_one_batch([one_pair_in(2)], pairs_at([100, 120, 200, 300]))
+  expect joined.listings() == [(85, 125, [0]), (285, 305, [0])]
+  expect joined.events[0].hits == pairs_at([100, 120])
+
+  apart = in_one_batch([one_pair_in(2)], pairs_at([100, 121, 200, 300]))
+  expect apart.listings() == [(85, 105, [0]), (185, 205, [0])]
+}
+
+test "each rule numbers its own candidates" {
+  outcome = in_one_batch([one_pair_in(2), one_pair_in(3)], seven_pairs)
+  expect outcome.listings()
+    == [(85, 105, [0, 1]), (285, 305, [0]), (385, 405, [1]), (485, 505, [0]), (685, 705, [0, 1])]
+}
+
+test "a skipped candidate's hits are in another rule's event, which doesn't list its rule" {
+  outcome = in_one_batch([one_pair_in(2), lone], pairs_at([100, 200, 300]) + flashes_at([198, 303]))
+  expect outcome.listings() == [(85, 105, [0]), (196, 218, [1]), (285, 323, [0, 1])]
+  expect outcome.events[1].hits == flashes_at([198]) + pairs_at([200])
+}
+
+test "another rule's window doesn't join two candidates, and a skipped one lengthens no event" {
+  all = flashes_at([90]) + pairs_at([100, 125])
+  halved = in_one_batch([one_pair_in(2), lone], all)
+  expect halved.listings() == [(85, 110, [0, 1])] and halved.events[0].hits == all[..3]
+
+  whole = in_one_batch([neighbors, lone], all)
+  expect whole.listings() == [(85, 130, [0, 1])] and whole.events[0].hits == all
+}
+
+test "a pair with a vetoed hit is no candidate" {
+  all = dim_at([10, 20, 30, 40]) + pairs_at([150, 250, 350, 450])
+  outcome = in_one_batch([one_pair_in(2)], all, Veto { slice_ns: 100, limit: 4, quiet: 1 })
+  expect outcome.blind == [veto_of(41, 199, 1)]
+  expect outcome.listings() == [(235, 255, [0]), (435, 455, [0])]
+}
+
+test "a prescale below 1 is refused" {
+  sim.allow_panics(1)
+  prescale = each(0, -1)
+  expect tasks.isolated(() => Rule { ..neighbors, prescale }) fails tasks.StopReport(_)
+}
+
+test "a skipped burst that outlasts the rings doesn't fill them" {
+  setup = Setup { ..prescale_setup([Rule { ..lone, prescale: 2 }]), ring_size: 10, max_lead_ns: 0 }
+  all = flashes_at([10].list() + List.filled_by(100, k => 100 + k) + [300])
+  outcome = replay(setup, all, 5)
+  expect outcome.listings() == [(8, 30, [0]), (298, 320, [0])] and outcome.account.lost() == 0
+}
+
+fn prescaled_noise_rules(prescales: [Few; 2]) -> List<Rule> {
+  List.filled_by(2, k => Rule { ..noise_rules[k], prescale: prescales[k] })
+}
+
+test "the rules hold with prescales, for any threads, rings, batches and veto" (
+  seed: Int,
+  prescales: [Few; 2],
+  sizes: [Few; 4],
+  veto_sizes: [Few; 3]?,
+  max_lead_ns: Lead,
+) {
+  setup = Setup {
+    sensors: plain.line_of(4),
+    triggers: prescaled_noise_rules(prescales),
+    ring_size: sizes[0] * sizes[0],
+    readers: 2 * sizes[1] - 1,
+    builders: sizes[2],
+    max_lead_ns,
+    veto: veto_sizes.map(veto_from),
+  }
+
+  all = noise(seed, 90, 4)
+  expect_rules(setup, all, replay(setup, all, sizes[3].pow(4)))
+}
+
+test "the rules hold with prescales in whatever order the threads run" {
+  triggers = prescaled_noise_rules([2, 3])
+  setup = Setup { ..small_setup(2), triggers, max_lead_ns: each(0, 1000) }
+  all = noise(3, 50, 4)
+  pause = each(0us, 3 * nap)
+  outcome = simulate(only: [], () => replay(setup, all, 15, pause))
+  expect_rules(setup, all, outcome)
 }

@@ -26,7 +26,7 @@ pub data Fragment {
 pub data Event {
   number: Int,  // Events are numbered from 0, in time order.
   window: Span,
-  triggers: List<Int>,                  // The positions of the rules that fired, in rising order.
+  triggers: List<Int>,                  // The rules that kept part of it, by rising position.
   hits: List<Hit>,                      // These are in order of time, and then of sensor.
   blind_sensors: List<SensorId>,        // The sensors that may have lost hits in the window.
   vetoed_sensors: List<SensorId> = [],  // The sensors whose vetoes touch it, in rising order.

@@ -4,6 +4,7 @@ part trigger_terms, proofs/firing
 
 import ./hits { Hit, SensorId, Span, are_in_time_order, at_least }
 import ./order { Sorter }
+import ./prescaler { Prescale }
 
 // Where a sensor is, in meters.
 pub data Position { x: F64, y: F64, z: F64 }
@@ -16,6 +17,8 @@ pub type Nanoseconds = Int where 0 <= it <= 1 << 60
 // the last `within_ns`, and all lie within `radius` meters of one of them.
 //
 // It then keeps the time that it looked back over, with `before_ns` and `after_ns` on either side.
+// Such windows that overlap are one candidate, and with a `prescale` of N it keeps only its first
+// candidate and every Nth after it.
 pub data Rule {
   min_sensors: Int where it >= 1,
   radius: F64 where it >= 0.0,
@@ -23,6 +26,7 @@ pub data Rule {
   min_charge: u32 = 0,
   before_ns: Nanoseconds = 0,
   after_ns: Nanoseconds = 0,
+  prescale: Prescale = 1,
 }
 
 // How long before a hit the window that it causes begins.
