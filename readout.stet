@@ -31,6 +31,7 @@ pub type Share = reader.Share
 pub type BadInput = reader.BadInput
 pub type Event = bank.Event
 pub type Tally = rings.Tally
+pub type RuleTally = prescaler.RuleTally
 
 pub data Setup {
   sensors: List<Position>,
@@ -64,8 +65,8 @@ pub TooManyThreads is Shown {
   }
 }
 
-// What became of every hit in a run.
-pub data Account { sensors: List<Tally> }
+// What became of each sensor's hits and each rule's candidates, in the setup's order.
+pub data Account { sensors: List<Tally>, triggers: List<RuleTally> = [] }
 
 pub fn Account.stored(self) -> Int { @sensors.sum(tally => tally.stored) }
 
@@ -97,7 +98,11 @@ pub fn Readout.new(take setup: Setup) -> Readout fails BadPosition uses tasks {
 pub port Running {}
 
 pub Readout is Running {
-  with Plans = Plan { setup: @setup, wakers: @wakers }
+  with Plans = Plan {
+    setup: @setup,
+    wakers: @wakers,
+    tallies: @setup.triggers.map(_ => RuleTally {}),
+  }
 
   with Meeting = Exchange(
     @wakers,
@@ -151,11 +156,13 @@ pub fn work<Source: Owned, E>(
 pub fn account() -> Account uses Plans, Banks {
   Account {
     sensors: List.filled_by(Plans.setup().readers, index => Banks.tallies(index)).flatten(),
+    triggers: Plans.tallies(),
   }
 }
 
-// Gives each thread its number, and what it needs to start.
-type Plan { setup: Setup, wakers: Wakers, joined: Int = 0 }
+// Gives each thread its number, and what it needs to start. The rules' tallies are kept here too,
+// since another port in `account` would break the callers that list theirs.
+type Plan { setup: Setup, wakers: Wakers, tallies: List<RuleTally>, joined: Int = 0 }
   // No more threads take part than the setup has roles for.
   claim @joined <= @setup.thread_count()
 
@@ -177,7 +184,11 @@ fn Plan.setup(self) -> Setup { @setup }
 
 fn Plan.wakers(self) -> Wakers { @wakers }
 
-locked port Plans = Plan { join, setup, wakers }
+fn Plan.tallies(self) -> List<RuleTally> { @tallies }
+
+fn Plan.set_tally(edit self, trigger: Int, tally: RuleTally) { @tallies[trigger] = tally }
+
+locked port Plans = Plan { join, setup, wakers, tallies, set_tally }
 
 fn min_charge_of(setup: Setup) -> u32 {
   claim every rule in setup.triggers { result <= rule.min_charge }
@@ -414,6 +425,9 @@ fn run_trigger(setup: Setup, wakers: Wakers, index: Int) {
     searched = delivery.until
     for summary in take delivery.summaries { finder.add(summary) }
     kept = selector.select(finder.search(searched))
+
+    // This comes first, so that no event is delivered before its candidates are in the account.
+    Plans.set_tally(index, selector.tally)
     Meeting.report(index, kept, searched)
   }
 }

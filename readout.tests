@@ -120,6 +120,9 @@ fn sensors_touching(window: Span, runs: [BlindSpan]) -> List<SensorId> {
   Set.of(touching.map(run => run.sensor)).keys().sorted()
 }
 
+// How many candidates each rule found, and how many it kept.
+fn Account.counts(self) -> List<(Int, Int)> { @triggers.map(tally => (tally.found, tally.kept)) }
+
 // Checks the rules in NOTES.md, whatever the threads' timing caused to be lost.
 fn expect_rules(setup: Setup, all: [Hit], outcome: Outcome) {
   events = outcome.events.sorted_by(event => event.number)
@@ -132,6 +135,8 @@ fn expect_rules(setup: Setup, all: [Hit], outcome: Outcome) {
   pins =
     List.filled_by(candidates.size, k => plain.one_in(setup.triggers[k].prescale, candidates[k]))
   expect events.map(event => event.window) == plain.merged(pins.flatten())
+  expect outcome.account.counts()
+    == List.filled_by(pins.size, k => (candidates[k].size, pins[k].size))
 
   for number, event in events {
     (first, last) = (event.window.first, event.window.last)
@@ -821,45 +826,51 @@ test "a rule keeps its first candidate and every Nth after it" {
   expect third.listings() == [(85, 105, [0]), (385, 405, [0]), (685, 705, [0])]
   expect third.events.map(event => (event.number, event.is_complete(), event.hits.size))
     == [(0, true, 2), (1, true, 2), (2, true, 2)]
-  expect third.account.stored() == 14
+  expect third.account.counts() == [(7, 3)] and third.account.stored() == 14
 
   rare = in_one_batch([one_pair_in(1000)], seven_pairs)
-  expect rare.events == third.events[..1]
+  expect rare.events == third.events[..1] and rare.account.counts() == [(7, 1)]
 }
 
 test "a prescale of 1 keeps everything, and is the default" {
   outcome = in_one_batch([each(one_pair_in(1), neighbors)], seven_pairs)
   expect outcome.listings() == List.filled_by(7, k => (85 + 100 * k, 105 + 100 * k, [0].list()))
+  expect outcome.account.counts() == [(7, 7)]
 }
 
 test "a rule's windows are one candidate only if they share a nanosecond" {
   joined = in_one_batch([one_pair_in(2)], pairs_at([100, 120, 200, 300]))
   expect joined.listings() == [(85, 125, [0]), (285, 305, [0])]
-  expect joined.events[0].hits == pairs_at([100, 120])
+  expect joined.events[0].hits == pairs_at([100, 120]) and joined.account.counts() == [(3, 2)]
 
   apart = in_one_batch([one_pair_in(2)], pairs_at([100, 121, 200, 300]))
   expect apart.listings() == [(85, 105, [0]), (185, 205, [0])]
+  expect apart.account.counts() == [(4, 2)]
 }
 
 test "each rule numbers its own candidates" {
   outcome = in_one_batch([one_pair_in(2), one_pair_in(3)], seven_pairs)
   expect outcome.listings()
     == [(85, 105, [0, 1]), (285, 305, [0]), (385, 405, [1]), (485, 505, [0]), (685, 705, [0, 1])]
+  expect outcome.account.counts() == [(7, 4), (7, 3)]
 }
 
 test "a skipped candidate's hits are in another rule's event, which doesn't list its rule" {
   outcome = in_one_batch([one_pair_in(2), lone], pairs_at([100, 200, 300]) + flashes_at([198, 303]))
   expect outcome.listings() == [(85, 105, [0]), (196, 218, [1]), (285, 323, [0, 1])]
   expect outcome.events[1].hits == flashes_at([198]) + pairs_at([200])
+  expect outcome.account.counts() == [(3, 2), (2, 2)]
 }
 
 test "another rule's window doesn't join two candidates, and a skipped one lengthens no event" {
   all = flashes_at([90]) + pairs_at([100, 125])
   halved = in_one_batch([one_pair_in(2), lone], all)
   expect halved.listings() == [(85, 110, [0, 1])] and halved.events[0].hits == all[..3]
+  expect halved.account.counts() == [(2, 1), (1, 1)]
 
   whole = in_one_batch([neighbors, lone], all)
   expect whole.listings() == [(85, 130, [0, 1])] and whole.events[0].hits == all
+  expect whole.account.counts() == [(2, 2), (1, 1)]
 }
 
 test "a pair with a vetoed hit is no candidate" {
@@ -867,12 +878,70 @@ test "a pair with a vetoed hit is no candidate" {
   outcome = in_one_batch([one_pair_in(2)], all, Veto { slice_ns: 100, limit: 4, quiet: 1 })
   expect outcome.blind == [veto_of(41, 199, 1)]
   expect outcome.listings() == [(235, 255, [0]), (435, 455, [0])]
+  expect outcome.account.counts() == [(3, 2)]
 }
 
 test "a prescale below 1 is refused" {
   sim.allow_panics(1)
   prescale = each(0, -1)
   expect tasks.isolated(() => Rule { ..neighbors, prescale }) fails tasks.StopReport(_)
+}
+
+test "a rule with no hits has found and kept nothing" {
+  outcome = in_one_batch([one_pair_in(3)], [])
+  expect outcome.events.is_empty() and outcome.account.counts() == [(0, 0)]
+}
+
+test "during a run, the account has the candidates so far, including each event's own" {
+  sim.set_max_delay(0ms)
+  setup = prescale_setup([one_pair_in(3)])
+  simulate(only: [], () => with Running = Readout(setup) {
+    expect account().counts() == [(0, 0)]
+    cores.each(
+      setup.thread_count(),
+      _ => work(
+        share => Replay { share },
+        (edit source, edit batch) => {
+          _ = tasks.sleep(1s)
+          source.read(seven_pairs, if source.until == 0 { 150 } else { 100 }, edit batch)
+        },
+        event => {
+          expect account().counts() == [(3 * event.number + 1, event.number + 1)]
+        },
+        _ => {},
+      ),
+    )
+
+    expect account().counts() == [(7, 3)]
+  })
+}
+
+test "after a failure or a cancel, the account has the candidates so far, even an unfinished one" {
+  sim.set_max_delay(0ms)
+  mishap = each(Mishap.bad_batch, :source_fails, :on_event_fails, :cancel)
+  setup = prescale_setup([one_pair_in(3), lone])
+  simulate(only: [], () => with Running = Readout(setup) {
+    _ = tasks.within(20ms, () => {
+      expect cores.each(
+        setup.thread_count(),
+        _ => work(
+          share => Replay { share },
+          (edit source, edit batch) => {
+            if source.until == 0 { return source.read(seven_pairs, 401, edit batch) }
+            _ = tasks.sleep(5ms)
+            if mishap is :source_fails { fail DiskFull {} }
+            if mishap is not :bad_batch { return source.until }
+            batch.extend(pairs_at([600, 500]))
+            1000
+          },
+          _ => if mishap is :on_event_fails { fail DiskFull {} },
+          _ => {},
+        ),
+      ) fails _
+    })
+
+    expect account().counts() == [(4, 2), (0, 0)]
+  })
 }
 
 test "a skipped burst that outlasts the rings doesn't fill them" {
