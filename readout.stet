@@ -186,7 +186,12 @@ fn Plan.wakers(self) -> Wakers { @wakers }
 
 fn Plan.tallies(self) -> List<RuleTally> { @tallies }
 
-fn Plan.set_tally(edit self, trigger: Int, tally: RuleTally) { @tallies[trigger] = tally }
+fn Plan.set_tally(edit self, trigger: Int, tally: RuleTally) {
+  // No rule changes another's tally.
+  claim @tallies() == (old self).tallies().with_item_at(trigger, tally)
+
+  @tallies[trigger] = tally
+}
 
 locked port Plans = Plan { join, setup, wakers, tallies, set_tally }
 
@@ -410,6 +415,15 @@ fn wait_for_clearance(wakers: Wakers, reader: Int, time: Int, edit loans: Loans)
 }
 
 fn run_trigger(setup: Setup, wakers: Wakers, index: Int) {
+  // A rule's windows go through its own prescale, and it pins just what that selects.
+  claim before Prescaler.select(used, windows) {
+    used.prescale == setup.triggers[index].prescale and last Trigger.search returned windows
+  }
+
+  claim before Meeting.report(trigger, spans, _) {
+    trigger == index and last Prescaler.select returned spans
+  }
+
   rule = setup.triggers[index]
   var finder = Trigger(rule, setup.sensors), selector = Prescaler(rule.prescale), searched = 0
   while searched < end_of_time {
