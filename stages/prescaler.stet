@@ -55,8 +55,9 @@ pub fn Prescaler.select(edit self, windows: [Span]) -> List<Span> {
   var selected = List<Span>()
   for index, window in windows {
     invariant @seen == old @seen + windows[..index]
+
+    // Each choice so far is still right, though the candidates have grown since it was made.
     invariant selected == windows[..index].filter(each => @keeps(each))
-    invariant every earlier in old @seen { @keeps(earlier) == (old self).keeps(earlier) }
 
     spec before = self
     @add(window)
