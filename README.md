@@ -5,7 +5,7 @@ An event builder for a deep-sea telescope, as a Stet package. Its sensors mostly
 - **Triggers** look for nearby sensors that fire together, and pin a window of time around them. Windows that overlap merge.
 - **Builders** gather each merged window's fragments from all the rings into one event. A reader copies its own fragment for them, unless its source is holding it up.
 
-A hit is released once every trigger has passed it and no window needs it. A hit that meets a full ring is lost: it's counted, it's reported in a span of blind time, and any event that it belonged to is marked incomplete. A setup can also have a veto, which sets a sensor aside while it glows.
+A hit is released once every trigger has passed it and no window needs it. A hit that meets a full ring is lost: it's counted, it's reported in a span of blind time, and any event that it belonged to is marked incomplete. A setup can also have a veto, which sets a sensor aside while it glows, and a rule can have a prescale, which keeps one in N of what it finds.
 
 ## Using it
 Add the package with `stet add DIR deep/readout`, and put `may use tasks` under its entry in package.stet.
@@ -48,7 +48,7 @@ Your program starts the threads, and has to start all `setup.thread_count()` of 
 | `on_event(event)` | Gets each event: its number, window, triggers, hits, blind sensors and vetoed sensors. With one builder they come in order. |
 | `on_blind(span)` | Gets each unbroken run of hits that a sensor lost, and each veto, even if the run fails or is canceled. |
 
-`readout.account()` has each sensor's stored, lost and vetoed hits, its blind and vetoed time, and its ring's peak. You can call it during a run too. A batch that breaks the rules above fails the run with a `BadInput`.
+`readout.account()` has each sensor's stored, lost and vetoed hits, its blind and vetoed time, and its ring's peak. It also has how many candidates each rule found and kept. You can call it during a run too. A batch that breaks the rules above fails the run with a `BadInput`.
 
 **Three things to allow for:**
 - Blind time is a lower bound. It runs only from the first to the last hit of each run of losses, so a live time that's worked out from it is too high.
@@ -78,6 +78,34 @@ Time is cut into slices from 0, and all of a sensor's hits are counted in each. 
 A ring needs room for `limit` more hits than usual, since those come before the veto. A sensor whose rate stays just under the limit isn't vetoed at all.
 
 To simulate a glow, give a `Sea` some `glows`, each a `Glow { sensor, extra_hz, span }`.
+
+## Keeping one in N of what a rule finds
+A loose rule shows what a strict one misses, but gives far more events. To keep a known fraction of them, give it a `prescale`:
+
+```stet
+const strict = Rule { min_sensors: 4, radius: 50.0, within_ns: 300, min_charge: 2, before_ns: 1000, after_ns: 1000 }
+const loose = Rule { ..strict, min_sensors: 2, prescale: 10 }
+```
+
+With `triggers: [strict, loose]` in the setup, the account has their counts in the same order:
+
+```stet
+for rule, tally in readout.account().triggers {
+  Console.print("rule {rule} found {tally.found} and kept {tally.kept}")
+}
+```
+
+In one simulated second of 900 sensors (test/prescale.stet), the strict rule keeps all 101 that it finds, and the loose one keeps 139 of 1,389. Some overlap, so there are 228 events.
+
+A *candidate* is what would be one event if its rule were the only one and had no prescale. Each rule keeps its first candidate and every Nth after it, whatever the other rules do. The default is 1, which keeps everything. Making a rule with a prescale below 1 panics, so test a value that comes from outside first, as with `readout.Prescale.of(n)`.
+
+- **A kept candidate** is collected whole, and merges with the other rules' kept ones.
+- **A skipped candidate** starts no event and lengthens none. Its hits still count toward every rule, and are in any event whose window has their time.
+- **An event's `triggers`** are just the rules that kept a candidate in it. So a prescaled rule may have fired in an event that doesn't list it.
+- **A rule's true rate** comes from `found`. `kept` times N can be up to N - 1 too high, since the first is always kept.
+- **During a run, or after a failure or a cancel,** the counts go as far as each trigger has searched. So `kept` may include candidates whose events haven't been delivered.
+
+A prescale saves the work of building events, but not that of searching.
 
 ## Speed
     stet build bench/replay.stet -o tmp/replay
@@ -122,6 +150,12 @@ Each stage is proved on its own, for any order of calls to it. No proof follows 
 - A search takes just the bright hits that are waiting from before its time, once each, as long as each summary's hits are in the time that it covers.
 - It returns the windows of just the hits at which the rule fires, in order, with just those that overlap joined. The proof takes the test of whether two sensors are near as given, and judges each hit by those up to it in time order. That the order of ties doesn't matter is only tested.
 
+**A rule's prescale** (stages/prescaler.stet, and `run_trigger` in readout.stet):
+- A rule's candidates are its windows in time order, with just those that share a nanosecond joined, however they were split among searches.
+- It keeps just the windows of the candidates whose number is a multiple of its prescale. Of two windows that overlap it keeps both or neither, and with a prescale of 1 it keeps all.
+- Its count of those found is the number of candidates, and its count of those kept is that divided by the prescale, rounded up.
+- A trigger thread applies its own rule's prescale to what its latest search returned, and pins only what that kept.
+
 **The board of windows and the exchange** (stages/board.stet and exchange.stet):
 - The time before which a reader may let hits go is never later than what any trigger has reported as passed, or than the start of any pinned window that hasn't been gathered.
 - A pinned window stays pinned, whole, until a builder says that it has gathered the merged window that contains it.
@@ -139,11 +173,13 @@ These hold between the threads. Each is checked on every call, and a failure is 
 - A reader's rings have read all of a window's time, and released none of it, whenever its hits are copied or its blind sensors are named. The proofs about fragments and named sensors rely on this check.
 - No trigger pins time that has already been passed.
 - No search has a hit from before the last one of an earlier search.
+- None of a rule's windows begins before its latest candidate does. The proofs about the prescale rely on this check.
 
 So are the indexes and sums that aren't proved safe.
 
 ## What's only tested
 - The threads' loops in readout.stet, which carry batches, summaries, horizons, fragments, blind spans and vetoes between the proved stages, and add up the account. Whole runs are compared with a slow, plain readout, on generated input and in simulated orders of the threads. test/full_size.stet checks 27 million hits on real threads, with both orders of batch and both sizes of hit, and test/glow.stet checks 114 million with a glow.
+- That a whole run's events are made of just the kept candidates, that one rule's prescale changes nothing that another finds or keeps, and that each rule's counts reach the account, even during a run or after a failure or a cancel. test/prescale.stet checks a whole run of 54 million hits on real threads.
 - That every blind span and veto reaches `on_blind`, even after a failure or a cancel, and that an event names no sensor whose spans or vetoes don't touch it.
 - That none of a sensor's time is both blind and vetoed, that its reports come in time order, and that an event's vetoed sensors are in rising order across the readers.
 - That a run ends, that hits are released and blind spans and vetoes reported in time, that neither a slow source nor a veto can hold back a finished event, and that a failure or a cancel stops every thread.
