@@ -130,34 +130,36 @@ A lead of several batches lets the threads work at the same time.
 Those figures are for rules whose `min_charge` leaves out most of the background. Its default, 0, leaves out none. Each bright hit can cost as many distances as `min_sensors` times the sensors that fired in the last `within_ns`. On those 900 sensors, a rule for 100 within 100 m and 10 µs takes 2 ms over 5 ms of hits with a `min_charge` of 2, and 8 s with 0.
 
 ## What's proved
-Each stage is proved on its own, for any order of calls to it. No proof follows a value from one thread to another, so the rules in NOTES.md aren't proved of a whole run. The next two sections say what covers that.
+Each stage is proved on its own, for any order of calls to it. The code that joins the stages is mostly just tested: that each gets the setup's own settings, and that all it returns is passed on. So the rules in NOTES.md aren't proved of a whole run. The next two sections say what covers that.
+
+A reader sends its bright hits to the triggers in *summaries*. A trigger looks through the next stretch of time in each *search*, and *pins* the windows that it keeps, so that their hits stay in the rings. Merged windows wait for a builder in groups called *jobs*, and a *fragment* is one reader's hits for a job.
 
 **A reader's rings** (stages/rings.stet, batches.stet, losses.stet and bank.stet), including the quick loops and the vector code:
-- A batch is refused exactly when it breaks the rules above. None of a refused batch is stored, counted or sent to the triggers.
+- A batch is refused exactly when it ends before the last one did, or has a hit that's on another reader's sensor, outside the batch's time, or out of order for its sensor. None of a refused batch is stored, counted or sent to the triggers.
 - Each hit of a good batch that isn't vetoed is stored whole if its ring has room, and is lost if not. A sensor's counts of stored, lost and vetoed hits add up to those that it had.
-- A release frees exactly the hits from before its time. It keeps all the blind time from then on, and hands over each blind span that it doesn't keep.
-- Each lost hit's time is in one of its sensor's blind spans, which has either been returned or is listed as unreported. Their counts add up to the sensor's losses.
+- Releasing up to a time frees exactly the hits from before it. The blind spans that ended before it are handed over to be reported, and the rest are kept.
+- Each lost hit's time is in one of its sensor's blind spans, either handed over or still waiting. Their counts add up to the sensor's losses.
 - A fragment has each stored hit in its windows once, and no other hit in them. If a hit in them was lost, it says that there are blind spans.
 - The sensors that are named for a window are just those whose blind spans touch it, which include all that lost a hit in it. Hits that are lost after its end don't make a span grow across it.
 - Each summary begins where the last one ended, and has each bright hit since then once, whether it was stored or lost, and none that was vetoed.
 
 **A reader's vetoes** (stages/meter.stet, vetoes.stet and bank.stet):
-- Just the hits whose times are in a veto are kept from the rings and the triggers. Which time that is follows from the rule above, given only the setting and that sensor's own hit times. With no veto set, there is none.
-- A sensor's vetoes that have been returned, with those that are listed as unreported, cover just its vetoed time, as far as it has been read. Each is there once and whole, is marked as a veto, and has the count of the hits in it. The sensor's vetoed hits and time are their sums.
+- A hit is withheld from the rings and the triggers exactly when its time is in its sensor's veto. Each veto begins and ends as "Vetoing a sensor that glows" says, and depends only on the setting and that sensor's own hit times. With no veto set, no hit is withheld.
+- Each veto is either handed over once or still waiting. It's marked as a veto, and has its whole time and the count of its hits, up to the end of the last batch that was stored. A sensor's vetoed hits and time are the sums of those.
 - A fragment lists for each window just the sensors whose vetoes touch it, in rising order.
 
 **A trigger** (stages/trigger.stet), including its shortcuts:
 - A search takes just the bright hits that are waiting from before its time, once each, as long as each summary's hits are in the time that it covers.
-- It returns the windows of just the hits at which the rule fires, in order, with just those that overlap joined. The proof takes the test of whether two sensors are near as given, and judges each hit by those up to it in time order. That the order of ties doesn't matter is only tested.
+- It returns a window for each hit at which the rule fires, and no others. They're in order, and are joined exactly when they overlap. Whether two sensors are near is only tested, and so is that the order of hits with the same time doesn't matter.
 
 **A rule's prescale** (stages/prescaler.stet, and `run_trigger` in readout.stet):
-- A rule's candidates are its windows in time order, with just those that share a nanosecond joined, however they were split among searches.
-- It keeps just the windows of the candidates whose number is a multiple of its prescale. Of two windows that overlap it keeps both or neither, and with a prescale of 1 it keeps all.
+- A rule's windows are grouped into candidates, in time order. They're joined exactly when they share a nanosecond, however they were split among searches.
+- The rule keeps its first candidate and every Nth after it, each whole, and no others. With a prescale of 1 it keeps all.
 - Its count of those found is the number of candidates, and its count of those kept is that divided by the prescale, rounded up.
-- A trigger thread applies its own rule's prescale to what its latest search returned, and pins only what that kept.
+- A trigger thread uses its own rule's prescale, and pins only windows that it kept. That the thread pins all of those, and numbers its candidates straight through the run, is only tested.
 
 **The board of windows and the exchange** (stages/board.stet and exchange.stet):
-- The time before which a reader may let hits go is never later than what any trigger has reported as passed, or than the start of any pinned window that hasn't been gathered.
+- A reader is never told to release a hit until every trigger has passed its time, and every pinned window that has its time has been gathered.
 - A pinned window stays pinned, whole, until a builder says that it has gathered the merged window that contains it.
 - Each merged window begins after the one before it ended, and contains every pinned window that overlaps it. They're numbered in order.
 - Once every trigger has passed a merged window's end, it's either waiting in a job or has gone to just one builder. No builder is sent away while a merged window is left, or a trigger has more to search.
@@ -165,8 +167,10 @@ Each stage is proved on its own, for any order of calls to it. No proof follows 
 - Each summary that has hits goes to every trigger once. A trigger is never told to search time that any reader hasn't posted, as long as no reader's summaries overlap.
 
 **A builder** (`gather` in readout.stet, and stages/bank.stet and order.stet):
-- It uses one fragment from each reader. It asks each whose fragment has blind spans for its blind sensors, and each event names all that it's given, and all the vetoed sensors that the fragments list for it. An event is complete exactly when it names none of either.
-- Unless `on_event` fails, it delivers one event for each window that it has gathered, in order. That has the window's number and triggers, and has each of the fragments' hits in the window once, in time order, and no others.
+- It uses one fragment from each reader in a job, and asks those that have blind spans which sensors were blind. That a job includes every reader is only tested.
+- An event names every blind or vetoed sensor that those readers gave for its window. It's complete exactly when it names none.
+- Delivering a job gives one event for each of its windows, in order, unless `on_event` fails. That the builder delivers every job that it takes is only tested.
+- An event has its window's number and triggers. It has each of the fragments' hits in that window once, in time order, and no others.
 
 ## What's checked as it runs
 These hold between the threads. Each is checked on every call, and a failure is a panic:
@@ -178,7 +182,7 @@ These hold between the threads. Each is checked on every call, and a failure is 
 So are the indexes and sums that aren't proved safe.
 
 ## What's only tested
-- The threads' loops in readout.stet, which carry batches, summaries, horizons, fragments, blind spans and vetoes between the proved stages, and add up the account. Whole runs are compared with a slow, plain readout, on generated input and in simulated orders of the threads. test/full_size.stet checks 27 million hits on real threads, with both orders of batch and both sizes of hit, and test/glow.stet checks 114 million with a glow.
+- The code in readout.stet that sets up the proved stages, carries everything between them and on to your functions, and adds up the account. Whole runs are compared with a slow, plain readout, on generated input and in simulated orders of the threads. test/full_size.stet checks 27 million hits on real threads, with both orders of batch and both sizes of hit, and test/glow.stet checks 114 million with a glow.
 - That a whole run's events are made of just the kept candidates, that one rule's prescale changes nothing that another finds or keeps, and that each rule's counts reach the account, even during a run or after a failure or a cancel. test/prescale.stet checks a whole run of 54 million hits on real threads.
 - That every blind span and veto reaches `on_blind`, even after a failure or a cancel, and that an event names no sensor whose spans or vetoes don't touch it.
 - That none of a sensor's time is both blind and vetoed, that its reports come in time order, and that an event's vetoed sensors are in rising order across the readers.
