@@ -984,3 +984,58 @@ test "the rules hold with prescales in whatever order the threads run" {
   outcome = simulate(only: [], () => replay(setup, all, 15, pause))
   expect_rules(setup, all, outcome)
 }
+
+// The tests of stopping have one sensor, whose every hit is an event.
+fn lone_sensor(builders: Size, max_lead_ns: Nanoseconds = 10_000_000) -> Setup {
+  rule = Rule { min_sensors: 1, radius: 0.0, within_ns: 0 }
+  Setup { sensors: plain.line_of(1), triggers: [rule], ring_size: 4096, builders, max_lead_ns }
+}
+
+// A call that computes keeps its thread, and so isn't told of a cancel as one that waits is.
+type Effort = computes | waits
+
+fn Effort.spend(self, time: Duration) {
+  if self is :waits { _ = tasks.sleep(time) } else { sim.block_core(time) }
+}
+
+// The hits come in one batch. Each event takes `time` to deliver, and event `bad` then fails.
+fn deliver_slowly(setup: Setup, count: Int, effort: Effort, time: Duration, bad: Int? = none) {
+  all = List.filled_by(count, k => hit(0, 100 * k))
+  cores.each(
+    setup.thread_count(),
+    _ => work(
+      share => Replay { share },
+      (edit source, edit batch) => source.read(all, 100 * count, edit batch),
+      event => {
+        Delivered.add_event(event)
+        effort.spend(time)
+        if event.number == bad { fail DiskFull {} }
+      },
+      _ => {},
+    ),
+  )
+}
+
+test "the events that are waiting when one fails aren't delivered" {
+  sim.set_max_delay(0ms)
+  (setup, start) = (lone_sensor(2), Clock.monotonic())
+  with Delivered = Output {}, Running = Readout(setup) {
+    expect deliver_slowly(setup, 3000, each(Effort.all), 10ms, 0) fails DiskFull {}
+    expect Delivered.all().events.size <= 6 and Clock.monotonic() - start <= 500ms
+  }
+}
+
+test "the events that are waiting at a deadline aren't delivered" {
+  sim.set_max_delay(0ms)
+  (setup, start) = (lone_sensor(1), Clock.monotonic())
+  with Delivered = Output {}, Running = Readout(setup) {
+    expect tasks.within(
+      200ms,
+      () => deliver_slowly(setup, 120, each(Effort.all), 50ms),
+    ) fails :timed_out
+
+    numbers = Delivered.all().events.map(event => event.number)
+    expect 1 <= numbers.size <= 6 and numbers == List.filled_by(numbers.size, k => k)
+    expect account().stored() == 120 and Clock.monotonic() - start <= 500ms
+  }
+}

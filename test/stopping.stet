@@ -1,0 +1,152 @@
+// Stops runs on real threads, where code that only computes isn't told of a failure or a deadline.
+//
+// Other scripts run beside this one, so it measures from the moment that a run is stopped. On an
+// idle machine, give it the argument `idle` to check each run's whole time and count of calls too.
+import cores
+import readout { Event, Hit, Readout, Rule, Setup, Share, Time }
+import tasks
+import readout/simulator { Sea, Source }
+
+const strict = Rule {
+  min_sensors: 4,
+  radius: 50.0,
+  within_ns: 300,
+  min_charge: 2,
+  before_ns: 1000,
+  after_ns: 1000,
+}
+
+// When each of the slow calls began, and when one failed.
+type Diary { starts: List<MonotonicTime> = [], failed_at: MonotonicTime? = none }
+
+fn Diary.begin(edit self, now: MonotonicTime) { @starts.push(now) }
+
+fn Diary.note_failure(edit self, now: MonotonicTime) { @failed_at = now }
+
+fn Diary.all(self) -> Diary { self }
+
+locked port Calls = Diary { begin, note_failure, all }
+
+data DiskFull {}
+data Broken { rule: Text }
+
+fn check(holds: Bool, rule: Str) {
+  if not holds { fail Broken { rule } }
+}
+
+fn compute_for(time: Duration) {
+  start = Clock.monotonic()
+  Calls.begin(start)
+  while Clock.monotonic() - start < time {}
+}
+
+fn sleep_for(time: Duration) {
+  Calls.begin(Clock.monotonic())
+  _ = tasks.sleep(time)
+}
+
+fn fail_on(number: Int, event: Event) {
+  if event.number != number { return }
+  Calls.note_failure(Clock.monotonic())
+  fail DiskFull {}
+}
+
+// A run with a deadline has to time out, and any other has to fail with `DiskFull`. The limits are
+// for an idle machine.
+data Case {
+  name: Text,
+  setup: Setup,
+  deadline: Duration? = none,
+  most_calls: Int,
+  longest: Duration,
+}
+
+fn stop<S: Owned>(
+  case: Case,
+  open: concurrent fn(Share) -> S,
+  read: concurrent fn(edit S, edit List<Hit>) -> Time?,
+  on_event: concurrent fn(take Event) fails DiskFull,
+) {
+  start = Clock.monotonic()
+  var ending = "success"
+  with readout.Running = Readout(case.setup) {
+    tasks.limit_waits(case.deadline else forever, () => {
+      cores.each(case.setup.thread_count(), _ => readout.work(open, read, on_event, _ => {}))
+    }) catch cause {
+      ending = "{cause}"
+    }
+  }
+
+  (end, diary) = (Clock.monotonic(), Calls.all())
+  Console.print("{case.name}: {ending} after {end - start} and {diary.starts.size} calls")
+  (cause, stopped_at) = if case.deadline is some(deadline) {
+    ("{tasks.CancelReason.timed_out}", start + deadline)
+  } else {
+    ("{DiskFull {}}", diary.failed_at else end)
+  }
+
+  check(ending == cause, "a run fails with the cause that stopped it")
+  check(end - stopped_at <= 1s, "a run fails within a second of being stopped")
+  check(
+    diary.starts.count(at => at > stopped_at) <= case.setup.thread_count(),
+    "only a call that was about to begin does so after a run has stopped",
+  )
+
+  if Env.args().any(arg => arg.utf8_lossy() == "idle") {
+    check(diary.starts.size <= case.most_calls and end - start <= case.longest, "it stops soon")
+  }
+}
+
+// Each hit is an event.
+fn lone_sensor(builders: Size) -> Setup {
+  rule = Rule { min_sensors: 1, radius: 0.0, within_ns: 0 }
+  Setup { sensors: simulator.strings(1, 1), triggers: [rule], ring_size: 4096, builders }
+}
+
+fn stop_one_batch(case: Case, count: Int, on_event: concurrent fn(take Event) fails DiskFull) {
+  stop(
+    case,
+    _ => count,
+    (edit size, edit batch) => {
+      for k in 0..size { batch.push(Hit { time: 100 * k, sensor: 0, charge: 1 }) }
+      none
+    },
+    on_event,
+  )
+}
+
+fn stop_sea(case: Case, sea: Sea, on_event: concurrent fn(take Event) fails DiskFull) {
+  stop(case, share => Source(sea, case.setup.sensors, share), Source.read, on_event)
+}
+
+fn stop_builders() {
+  failing = Case { name: "a failure", setup: lone_sensor(2), most_calls: 6, longest: 500ms }
+  for sleeps in [false, true] {
+    with Calls = Diary {} {
+      stop_one_batch(failing, 3000, event => {
+        if sleeps { sleep_for(10ms) } else { compute_for(10ms) }
+        fail_on(0, event)
+      })
+    }
+  }
+
+  late = Case { ..failing, name: "a deadline", setup: lone_sensor(1), deadline: 200ms }
+  with Calls = Diary {} { stop_one_batch(late, 120, _ => compute_for(50ms)) }
+
+  setup = Setup {
+    sensors: simulator.strings(36, 25),
+    triggers: [strict],
+    ring_size: 1024,
+    builders: 2,
+  }
+
+  bursts = Case { name: "a failure among many bursts", setup, most_calls: 20, longest: 500ms }
+  with Calls = Diary {} {
+    stop_sea(bursts, Sea { duration_ns: 1_000_000_000, burst_hz: 100_000 }, event => {
+      compute_for(if event.number == 5 { 0ms } else { 10ms })
+      fail_on(5, event)
+    })
+  }
+}
+
+fn main() { stop_builders() }
