@@ -1039,3 +1039,139 @@ test "the events that are waiting at a deadline aren't delivered" {
     expect account().stored() == 120 and Clock.monotonic() - start <= 500ms
   }
 }
+
+// When each call of the caller's functions began, and when one of them went wrong.
+type Diary { calls: List<(Callback, MonotonicTime)> = [], mishap_at: MonotonicTime? = none }
+type Callback = reads | delivers | reports
+
+// Returns how many such calls came before this one.
+fn Diary.begin(edit self, callback: Callback, now: MonotonicTime) -> Int {
+  @calls.push((callback, now))
+  @calls.count(call => call.0 == callback) - 1
+}
+
+fn Diary.note_mishap(edit self, now: MonotonicTime) { @mishap_at = now }
+
+fn Diary.all(self) -> Diary { self }
+
+locked port Calls = Diary { begin, note_mishap, all }
+
+table Mishap.callback(self) -> Callback? {
+  :bad_batch or :source_fails => :reads
+  :on_event_fails             => :delivers
+  :on_blind_fails             => :reports
+  :cancel                     => none
+}
+
+// The mishap comes in the call that has `good_calls` of its kind before it, unless the deadline has
+// passed by then. Each kind of call has its own effort.
+data Story {
+  mishap: Mishap,
+  good_calls: Int where 0 <= it <= 5,
+  deadline_ms: Int where 0 <= it <= 200,
+  efforts: [Effort; 3],
+}
+
+// No call ends just at the deadline.
+fn Story.deadline(self) -> Duration { 1ms * @deadline_ms + 250us }
+
+// Spends 10 ms on a call, and returns whether it goes wrong.
+fn Story.spoils(self, callback: Callback, start: MonotonicTime) -> Bool {
+  earlier = Calls.begin(callback, Clock.monotonic())
+  @efforts[Int(callback)].spend(10ms)
+  now = Clock.monotonic()
+  is_due = @mishap.callback() == callback and earlier == @good_calls and now < start + @deadline()
+  if is_due { Calls.note_mishap(now) }
+  is_due
+}
+
+fn Story.play(self, setup: Setup, all: [Hit], start: MonotonicTime) {
+  cores.each(
+    setup.thread_count(),
+    _ => work(
+      share => Replay { share },
+      (edit source, edit batch) => {
+        if @spoils(:reads, start) {
+          if @mishap is :source_fails { fail DiskFull {} }
+          batch.push(hit(99, 0))
+        }
+
+        source.read(all, 40, edit batch)
+      },
+      event => {
+        Delivered.add_event(event)
+        if @spoils(:delivers, start) { fail DiskFull {} }
+      },
+      span => {
+        Delivered.add_blind(span)
+        if @spoils(:reports, start) { fail DiskFull {} }
+      },
+    ),
+  )
+}
+
+// Checks what NOTES.md says of a run that's stopped.
+fn expect_prompt_stop(setup: Setup, all: [Hit], story: Story) {
+  with Delivered = Output {}, Calls = Diary {}, Running = Readout(setup) {
+    start = Clock.monotonic()
+    var cause: Text? = none
+    tasks.limit_waits(story.deadline(), () => story.play(setup, all, start)) catch failure {
+      cause = match failure {
+        BadInput(_) => "bad input"
+        else => "{failure}"
+      }
+    }
+
+    (diary, output, totals) = (Calls.all(), Delivered.all(), account())
+    if diary.mishap_at is not none {
+      expect cause == if story.mishap is :bad_batch { "bad input" } else { "DiskFull" }
+    } else if cause is none {
+      expect_rules(setup, all, Outcome {
+        events: output.events,
+        blind: output.blind,
+        account: totals,
+      })
+    } else {
+      expect cause == "timed_out"
+    }
+
+    stopped_at = diary.mishap_at else (start + story.deadline())
+    expect diary.calls.all(((callback, at)) => callback is not :delivers or at <= stopped_at + 2ms)
+
+    expect Set.of(output.blind).size == output.blind.size
+    for sensor, tally in totals.sensors {
+      runs = output.blind.filter(run => run.sensor == sensor)
+      expect runs.sum(run => run.lost) == tally.lost and runs.sum(run => run.vetoed) == tally.vetoed
+      expect runs.sum(run => run.span.last + 1 - run.span.first) == tally.blind_ns + tally.vetoed_ns
+    }
+  }
+}
+
+// Its rings lose hits and its sensors are vetoed, so a reader that's stopped has much to report.
+fn stormy_setup(readers: Size, builders: Size, max_lead_ns: Nanoseconds) -> Setup {
+  veto = Veto { slice_ns: 8, limit: 2, quiet: 1 }
+  Setup { ..small_setup(2), triggers: noise_rules, readers, builders, max_lead_ns, veto }
+}
+
+test "whatever stops a run, and whenever, it stops at once and fails with that cause" (
+  seed: Int,
+  story: Story,
+  threads: [Few; 2],
+  is_in_step: Bool,
+) {
+  sim.set_max_delay(0ms)
+
+  // A bad batch goes unseen while its reader waits for the others, which would blur the time.
+  max_lead_ns = if is_in_step and story.mishap is not :bad_batch { 0 } else { 1_000_000 }
+  expect_prompt_stop(stormy_setup(threads[0], threads[1], max_lead_ns), noise(seed, 90, 4), story)
+}
+
+test "a run stops at once while a reader reports, and a later deadline doesn't hide the cause" {
+  sim.set_max_delay(0ms)
+  mishap = each(Mishap.bad_batch, :source_fails, :on_blind_fails)
+  story = Story { mishap, good_calls: 2, deadline_ms: each(45, 200), efforts: [:waits; 3] }
+  simulate(
+    only: [],
+    () => expect_prompt_stop(stormy_setup(2, 1, 1_000_000), noise(3, 90, 4), story),
+  )
+}
