@@ -15,6 +15,8 @@ None.
 9. Every hit is exactly one of stored, lost and vetoed. Each vetoed hit is in a reported veto, and any event whose window has its time lists its sensor.
 10. A rule keeps its first candidate and every Nth after it, each whole, and no others. N is its prescale.
 11. One rule's prescale never changes which candidates another rule finds or keeps.
+12. A run that drops an event fails, and with the cause that stopped it.
+13. However a run stops, each blind span and veto is reported once, and they add up to the account.
 
 ## Other rules
 - A full ring loses the new hit, and never an old one.
@@ -31,7 +33,11 @@ None.
 - None of a bad batch is stored or counted, even toward a veto.
 - A sensor's blind time runs from the first to the last hit of each unbroken run of losses, so a single lost hit counts as 1 ns. A run is broken by a stored hit, by a veto, or by an event that's built between two of its losses.
 - A source that has ended is taken to have no more hits, so a window that runs past its end is still complete.
-- After a failure or a cancel, windows that hadn't been delivered are dropped. The account can still be read, and each blind span and veto still goes to `on_blind` once, even if that has failed on another. Its waits keep working for 5 s after a cancel.
+
+### Stopping
+- A run is stopped by the first failure, cancel or deadline that one of its threads meets. That thread's `work` fails with it. The others return without failing, even if a call of theirs fails later.
+- The calls in progress finish. Give or take a few milliseconds, no new delivery begins, whether the caller's functions compute or wait. Events that hadn't been delivered are dropped.
+- The account can still be read, and each blind span and veto still goes to `on_blind` once, even if that has failed on another. Its waits keep working for 5 s after a cancel.
 
 ### The veto
 - A setup may have one veto for all its sensors. Its slice is at least 1 ns, and like every length of time at most 2^60 ns. Its limit is at least 1 hit, and its quiet count is from 0 to below the limit. A `Veto` with other values can't be made.

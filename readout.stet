@@ -15,6 +15,7 @@ import ./stages/meter
 import ./stages/prescaler { Prescaler }
 import ./stages/reader
 import ./stages/rings
+import ./stages/stopping
 import ./stages/trigger { Summary, Trigger }
 
 pub type Time = hits.Time
@@ -127,9 +128,10 @@ pub Readout is Running {
 // Builders call `on_event`, and readers call `on_blind` for each blind span and veto, so several
 // calls can run at once. With one builder, events come in order.
 //
-// This fails if every role has been taken, if any of the four functions fails, or if it's canceled.
-// The other threads can't finish without this one, so let the failure reach `cores.each`, which
-// cancels them. A reader that's stopped still reports all of its blind spans and vetoes first.
+// This fails if every role has been taken. A run stops if any of the four functions fails, if a
+// batch is bad, or if a thread is canceled. The thread that stopped it then fails with that cause,
+// and the others just return, so let the failure reach `cores.each`. A reader that's stopped still
+// reports all of its blind spans and vetoes first.
 pub fn work<Source: Owned, E>(
   open: fn(Share) -> Source fails E,
   read: fn(edit Source, edit List<Hit>) -> Time? fails E,
@@ -137,14 +139,31 @@ pub fn work<Source: Owned, E>(
   on_blind: fn(BlindSpan) fails E,
 ) fails E | BadInput | TooManyThreads | tasks.CancelReason uses tasks, Plans, Meeting, Banks {
   thread = Plans.join() else fail TooManyThreads {}
+  run_role(thread, open, read, on_event, on_blind) catch cause {
+    // The reports can take long, and `cores.each` cancels no other thread until they're over.
+    Plans.stop(thread)
+    if thread < Plans.setup().readers {
+      // The cause matters more.
+      report_blind(thread, Banks.unreported(thread), on_blind) catch _ {}
+    }
+
+    // Another thread's failure could reach the caller first, and hide the cause.
+    if Plans.stopper() == thread { fail cause }
+  }
+}
+
+fn run_role<Source: Owned, E>(
+  thread: Int,
+  open: fn(Share) -> Source fails E,
+  read: fn(edit Source, edit List<Hit>) -> Time? fails E,
+  on_event: fn(take Event) fails E,
+  on_blind: fn(BlindSpan) fails E,
+) fails E | BadInput | tasks.CancelReason {
   (setup, wakers) = (Plans.setup(), Plans.wakers())
   if thread < setup.readers {
     share = share_of(setup, thread)
     var source = open(share)
-    run_reader(setup, wakers, share, batch => read(edit source, edit batch), on_blind) catch cause {
-      report_blind(Banks.unreported(thread), on_blind) catch _ {}  // The cause matters more.
-      fail cause
-    }
+    run_reader(setup, wakers, share, batch => read(edit source, edit batch), on_blind)
   } else if thread < setup.readers + setup.triggers.size {
     run_trigger(setup, wakers, thread - setup.readers)
   } else {
@@ -162,7 +181,13 @@ pub fn account() -> Account uses Plans, Banks {
 
 // Gives each thread its number, and what it needs to start. The rules' tallies are kept here too,
 // since another port in `account` would break the callers that list theirs.
-type Plan { setup: Setup, wakers: Wakers, tallies: List<RuleTally>, joined: Int = 0 }
+type Plan {
+  setup: Setup,
+  wakers: Wakers,
+  tallies: List<RuleTally>,
+  joined: Int = 0,
+  stopper: Int? = none,  // The first thread that failed or was canceled.
+}
   // No more threads take part than the setup has roles for.
   claim @joined <= @setup.thread_count()
 
@@ -193,7 +218,18 @@ fn Plan.set_tally(edit self, trigger: Int, tally: RuleTally) {
   @tallies[trigger] = tally
 }
 
-locked port Plans = Plan { join, setup, wakers, tallies, set_tally }
+fn Plan.stopper(self) -> Int? { @stopper }
+
+// Tells the other threads to stop, unless they've already been told.
+fn Plan.stop(edit self, thread: Int) {
+  claim @stopper == (old @stopper else thread)
+
+  if @stopper is not none { return }
+  @stopper = thread
+  for waker in [@wakers.readers, @wakers.triggers, @wakers.builders] { waker.wake_all() }
+}
+
+locked port Plans = Plan { join, setup, wakers, tallies, set_tally, stopper, stop }
 
 fn min_charge_of(setup: Setup) -> u32 {
   claim every rule in setup.triggers { result <= rule.min_charge }
@@ -360,7 +396,7 @@ fn run_reader<E>(
     }
 
     if stored.summary is not none or until >= summary_due { clearance = none }
-    report_blind(reports_of(stored.ended, stored.ended_vetoes), on_blind)
+    report_blind(share.reader, reports_of(stored.ended, stored.ended_vetoes), on_blind)
   }
 
   // Other sources may go on for much longer, so this reader keeps following the horizon.
@@ -368,7 +404,7 @@ fn run_reader<E>(
   while slowest < end_of_time {
     cleared = wait_for_clearance(wakers, share.reader, slowest + 1, edit loans)
     stored = Banks.store(share.reader, cleared.horizon, [], until, until)
-    report_blind(reports_of(stored.ended, stored.ended_vetoes), on_blind)
+    report_blind(share.reader, reports_of(stored.ended, stored.ended_vetoes), on_blind)
     slowest = cleared.slowest
   }
 }
@@ -382,9 +418,10 @@ fn reports_of(take blind: List<BlindSpan>, vetoes: [BlindSpan]) -> List<BlindSpa
 }
 
 // Reports every span, even after a cancel or a failure, since there's no other record of it.
-fn report_blind<E>(spans: [BlindSpan], on_blind: fn(BlindSpan) fails E) fails E {
+fn report_blind<E>(reader: Int, spans: [BlindSpan], on_blind: fn(BlindSpan) fails E) fails E {
   for index, span in spans {
     as_cleanup(() => on_blind(span)) catch first_failure {
+      Plans.stop(reader)
       for later in spans[index + 1..] {
         as_cleanup(() => on_blind(later)) catch _ {}
       }
@@ -450,17 +487,17 @@ fn run_builder<E>(wakers: Wakers, on_event: fn(take Event) fails E) fails E | ta
   var assembler = Assembler()
   loop {
     _ = wakers.builders.wait_until(nap, () => Meeting.is_job_due())
-    if tasks.cancel_reason() is some(reason) { fail reason }
+    check_running()
     match Meeting.assign() {
       :build(jobs) => build(jobs, edit assembler, on_event)
-      :sleep => _ = wakers.builders.wait_until(forever, () => Meeting.can_get_up())
+      :sleep => _ = wakers.builders.wait_until(forever, () => is_stopped() or Meeting.can_get_up())
       :all_done => return
     }
   }
 }
 
 fn build<E>(take jobs: List<Job>, edit assembler: Assembler, on_event: fn(take Event) fails E)
-    fails E {
+    fails E | tasks.CancelReason {
   var gathered = List<Gathered>(), numbers = List<Int>()
   for job in take jobs {
     for window in job.windows { numbers.push(window.number) }
@@ -469,7 +506,12 @@ fn build<E>(take jobs: List<Job>, edit assembler: Assembler, on_event: fn(take E
 
   // The rings can move on while the events are sorted and delivered.
   Meeting.unpin(numbers)
-  for part in take gathered { assembler.deliver(part, on_event) }
+  for part in take gathered {
+    assembler.deliver(part, event => {
+      check_running()
+      on_event(event)
+    })
+  }
 }
 
 fn gather(job: Job) -> Gathered {
@@ -528,9 +570,22 @@ spec fn is_part_of(
 }
 
 fn wait_for<T: Owned>(waker: tasks.Notify, pick: nonblocking fn() -> T?) -> T {
-  :ok(value) = waker.wait_for_item(pick) else {
+  next = waker.wait_for_item(() => {
+    if is_stopped() { fail tasks.CancelReason.by_sibling }
+    pick()
+  })
+
+  :ok(value) = take next else {
     fail tasks.cancel_reason() else panic("only a cancel ends the wait early")
   }
 
   value
+}
+
+fn is_stopped() -> Bool { Plans.stopper() is not none }
+
+// Fails if this thread has been canceled, or another has stopped the run.
+fn check_running() fails tasks.CancelReason {
+  stopping.check()
+  if is_stopped() { fail :by_sibling }
 }
