@@ -149,4 +149,56 @@ fn stop_builders() {
   }
 }
 
-fn main() { stop_builders() }
+// With so long a lead, the reader needn't wait for the other threads for 625 batches.
+fn stop_reader() {
+  setup = Setup { ..lone_sensor(1), max_lead_ns: 10_000_000_000 }
+  case = Case { name: "a failure behind a reader", setup, most_calls: 5, longest: 500ms }
+  for _ in 0..10 {
+    with Calls = Diary {} {
+      stop(
+        case,
+        _ => 0,
+        (edit until, edit batch) => {
+          compute_for(10ms)
+          batch.push(Hit { time: until, sensor: 0, charge: 1 })
+          until += 1_000_000
+          if until < 2_000_000_000 { until } else { none }
+        },
+        event => fail_on(0, event),
+      )
+    }
+  }
+}
+
+// A source that has nothing new gives its reader no reason to wait for the other threads.
+fn stop_polling_reader() {
+  case = Case {
+    name: "a failure behind a poll",
+    setup: lone_sensor(1),
+    most_calls: 5,
+    longest: 500ms,
+  }
+
+  with Calls = Diary {} {
+    stop(
+      case,
+      _ => 0,
+      (edit polls, edit batch) => {
+        compute_for(10ms)
+        if polls == 0 { batch.push(Hit { time: 0, sensor: 0, charge: 1 }) }
+        polls += 1
+        if polls < 2000 { 1000 } else { none }
+      },
+      event => {
+        _ = tasks.sleep(25ms)
+        fail_on(0, event)
+      },
+    )
+  }
+}
+
+fn main() {
+  stop_builders()
+  stop_reader()
+  stop_polling_reader()
+}
