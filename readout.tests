@@ -1042,7 +1042,7 @@ test "the events that are waiting at a deadline aren't delivered" {
 
 // When each call of the caller's functions began, and when one of them went wrong.
 type Diary { calls: List<(Callback, MonotonicTime)> = [], mishap_at: MonotonicTime? = none }
-type Callback = reads | delivers | reports
+type Callback = opens | reads | delivers | reports
 
 // Returns how many such calls came before this one.
 fn Diary.begin(edit self, callback: Callback, now: MonotonicTime) -> Int {
@@ -1069,7 +1069,7 @@ data Story {
   mishap: Mishap,
   good_calls: Int where 0 <= it <= 5,
   deadline_ms: Int where 0 <= it <= 200,
-  efforts: [Effort; 3],
+  efforts: [Effort; 4],
 }
 
 // No call ends just at the deadline.
@@ -1089,7 +1089,10 @@ fn Story.play(self, setup: Setup, all: [Hit], start: MonotonicTime) {
   cores.each(
     setup.thread_count(),
     _ => work(
-      share => Replay { share },
+      share => {
+        _ = @spoils(:opens, start)
+        Replay { share }
+      },
       (edit source, edit batch) => {
         if @spoils(:reads, start) {
           if @mishap is :source_fails { fail DiskFull {} }
@@ -1136,7 +1139,7 @@ fn expect_prompt_stop(setup: Setup, all: [Hit], story: Story) {
     }
 
     stopped_at = diary.mishap_at else (start + story.deadline())
-    expect diary.calls.all(((callback, at)) => callback is not :delivers or at <= stopped_at + 2ms)
+    expect diary.calls.all(((callback, at)) => callback is :reports or at <= stopped_at + 2ms)
 
     expect Set.of(output.blind).size == output.blind.size
     for sensor, tally in totals.sensors {
@@ -1169,7 +1172,7 @@ test "whatever stops a run, and whenever, it stops at once and fails with that c
 test "a run stops at once while a reader reports, and a later deadline doesn't hide the cause" {
   sim.set_max_delay(0ms)
   mishap = each(Mishap.bad_batch, :source_fails, :on_blind_fails)
-  story = Story { mishap, good_calls: 2, deadline_ms: each(45, 200), efforts: [:waits; 3] }
+  story = Story { mishap, good_calls: 2, deadline_ms: each(55, 200), efforts: [:waits; 4] }
   simulate(
     only: [],
     () => expect_prompt_stop(stormy_setup(2, 1, 1_000_000), noise(3, 90, 4), story),
