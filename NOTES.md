@@ -12,7 +12,7 @@ None.
 6. Which windows are collected depends only on the hits and the setup's rules and veto, and never on the threads' timing or on how full the rings were.
 7. A run doesn't hang, and hits that nothing needs don't stay in the rings.
 8. Which hits are vetoed depends only on the veto's setting and that sensor's own hit times, and never on batches, threads or rings.
-9. Every hit is exactly one of stored, lost and vetoed. Each vetoed hit is in a reported veto, and any event whose window has its time lists its sensor.
+9. Every hit of a batch that's stored is exactly one of stored, lost and vetoed. Each vetoed hit is in a reported veto, and any event whose window has its time lists its sensor.
 10. A rule keeps its first candidate and every Nth after it, each whole, and no others. N is its prescale.
 11. One rule's prescale never changes which candidates another rule finds or keeps.
 12. A run that drops an event fails, and with the cause that stopped it.
@@ -36,7 +36,8 @@ None.
 
 ### Stopping
 - A run is stopped by the first failure, cancel or deadline that one of its threads meets. That thread's `work` fails with it. The others return without failing, even if a call of theirs fails later.
-- The calls in progress finish. Give or take a few milliseconds, no new delivery begins, whether the caller's functions compute or wait. Events that hadn't been delivered are dropped.
+- The calls in progress finish. Give or take a few milliseconds, no new read or delivery begins, whether the caller's functions compute or wait. Events that hadn't been delivered are dropped.
+- A batch that was read but not yet stored is dropped whole, and is in no count.
 - The account can still be read, and each blind span and veto still goes to `on_blind` once, even if that has failed on another. Its waits keep working for 5 s after a cancel.
 
 ### The veto
@@ -46,7 +47,7 @@ None.
 - A hit whose time is in its sensor's veto isn't stored, isn't counted as lost, and counts toward no trigger. It still has to obey the rules for batches.
 - An event lists, in rising order, just the sensors whose vetoes touch its window, even if no hit was vetoed there. It's then incomplete. It never waits for a veto to end.
 - Each veto is reported once, as promptly as a blind span, even if it has no hits. Each sensor's blind spans and vetoes are reported in time order, and none of its time is in both.
-- An unfinished veto counts as far as its source has been read, both in the account and in its report after a failure or a cancel. One that has no time yet when a run stops isn't reported, and adds nothing to the account.
+- An unfinished veto counts as far as its reader's last stored batch, both in the account and in its report after a failure or a cancel. One that has no time yet when a run stops isn't reported, and adds nothing to the account.
 
 ### The prescale
 - A rule's prescale is at least 1, and is 1 by default. A `Rule` with another value can't be made.

@@ -73,7 +73,7 @@ Time is cut into slices from 0, and all of a sensor's hits are counted in each. 
 
 - **A vetoed hit** isn't stored or lost, and counts toward no trigger. It still has to obey the rules for batches. `account.vetoed()` is the total.
 - **An event** lists in `vetoed_sensors` those whose vetoes touch its window, and is then incomplete. `blind_sensors` is still just for full rings.
-- **Each veto** goes to `on_blind` once it's over, with `is_veto` set, its hits in `vetoed`, and a `lost` of 0. After a failure or a cancel, an unfinished one is reported as far as its source was read.
+- **Each veto** goes to `on_blind` once it's over, with `is_veto` set, its hits in `vetoed`, and a `lost` of 0. After a failure or a cancel, an unfinished one is reported as far as the last batch that was stored.
 
 A ring needs room for `limit` more hits than usual, since those come before the veto. A sensor whose rate stays just under the limit isn't vetoed at all.
 

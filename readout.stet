@@ -162,6 +162,7 @@ fn run_role<Source: Owned, E>(
   (setup, wakers) = (Plans.setup(), Plans.wakers())
   if thread < setup.readers {
     share = share_of(setup, thread)
+    check_running()
     var source = open(share)
     run_reader(setup, wakers, share, batch => read(edit source, edit batch), on_blind)
   } else if thread < setup.readers + setup.triggers.size {
@@ -373,8 +374,11 @@ fn run_reader<E>(
   while until < end_of_time {
     since = until
     batch.clear()
+    check_running()
     until = if read(edit batch) is some(time) { Int(time) } else { end_of_time }
-    if tasks.cancel_reason() is some(reason) { fail reason }
+
+    // A read that was going on when the run stopped may have been cut short, so it's dropped.
+    check_running()
 
     // All the readers compete for the meeting's lock, so each gets clearance only once in a
     // sixteenth of the lead, and just before it would be too far ahead.

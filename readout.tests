@@ -991,11 +991,12 @@ fn lone_sensor(builders: Size, max_lead_ns: Nanoseconds = 10_000_000) -> Setup {
   Setup { sensors: plain.line_of(1), triggers: [rule], ring_size: 4096, builders, max_lead_ns }
 }
 
-// A call that computes keeps its thread, and so isn't told of a cancel as one that waits is.
+// A cancel doesn't cut short a call that computes. Real computing takes no simulated time, so it's
+// left to test/stopping.stet.
 type Effort = computes | waits
 
 fn Effort.spend(self, time: Duration) {
-  if self is :waits { _ = tasks.sleep(time) } else { sim.block_core(time) }
+  if self is :waits { _ = tasks.sleep(time) } else { _ = as_cleanup(() => tasks.sleep(time)) }
 }
 
 // The hits come in one batch. Each event takes `time` to deliver, and event `bad` then fails.
@@ -1177,4 +1178,36 @@ test "a run stops at once while a reader reports, and a later deadline doesn't h
     only: [],
     () => expect_prompt_stop(stormy_setup(2, 1, 1_000_000), noise(3, 90, 4), story),
   )
+}
+
+// The first reader's second batch is dropped. Either it's waiting for the other reader when that
+// fails, or its read is still going on.
+test "a batch that isn't stored when a run stops is in no count, even of a veto" {
+  sim.set_max_delay(0ms)
+  (max_lead_ns, delay) = each((0, 0ms), (1_000_000, 101ms))
+  setup = Setup { ..glow_setup(2), max_lead_ns }
+  all = dim_at([10, 20, 30, 40, 50, 80, 90, 120, 500])
+  with Delivered = Output {}, Running = Readout(setup) {
+    expect cores.each(
+      setup.thread_count(),
+      _ => work(
+        share => Replay { share },
+        (edit source, edit batch) => {
+          if source.share.reader == 1 {
+            _ = tasks.sleep(100ms)
+            fail DiskFull {}
+          }
+
+          if source.until == 0 { return source.read(all, 70, edit batch) }
+          Effort.computes.spend(delay)
+          source.read(all, 80, edit batch)
+        },
+        _ => {},
+        span => Delivered.add_blind(span),
+      ),
+    ) fails DiskFull {}
+
+    expect Delivered.all().blind == [veto_of(41, 69, 1)]
+    expect account().sensors[0] == Tally { stored: 4, peak: 4, vetoed: 1, vetoed_ns: 29 }
+  }
 }

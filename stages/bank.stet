@@ -309,7 +309,7 @@ pub fn Bank.unreported(self) -> List<BlindSpan> {
   unreported
 }
 
-// Returns the vetoes that `store` hasn't, as far as they've been read.
+// Returns the vetoes that `store` hasn't, as far as the last batch that was stored.
 pub fn Bank.unreported_vetoes(self) -> List<BlindSpan> {
   // With those that were returned before, they give each veto once, with its time and its hits.
   claim if @vetoes is some(vetoes) {

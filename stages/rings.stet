@@ -36,7 +36,7 @@ pub data Tally {
   blind_ns: Int = 0,  // The time that its blind spans cover.
   peak: Int = 0,      // The most hits that its ring ever held.
   vetoed: Int = 0,
-  vetoed_ns: Int = 0,  // The time that its vetoes cover, as far as its source has been read.
+  vetoed_ns: Int = 0,  // The time that its vetoes cover, up to the end of the last stored batch.
 }
 
 pub type Rings {

@@ -117,7 +117,7 @@ pub fn Vetoes.sensors_in(self, window: Span) -> List<SensorId> {
   sensors
 }
 
-// Returns the vetoes that `release` hasn't, as far as they've been read.
+// Returns the vetoes that `release` hasn't, as far as the last batch that was sifted.
 pub fn Vetoes.unreported(self) -> List<BlindSpan> {
   claim every ring, meter in @meters {
     spans_of(result, @share.first + ring) == meter.cut_at(@until)
