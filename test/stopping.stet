@@ -197,8 +197,27 @@ fn stop_polling_reader() {
   }
 }
 
+const crowd = Rule { min_sensors: 100, radius: 100.0, within_ns: 10_000 }
+
+// The deadline has to come long before the trigger could finish.
+fn stop_trigger(name: Str, rule: Rule, sea: Sea, max_lead_ns: Int, deadline: Duration) {
+  sensors = simulator.strings(36, 25)
+  setup = Setup { sensors, triggers: [rule], ring_size: 40_000, max_lead_ns }
+  case = Case { name, setup, deadline, most_calls: 0, longest: deadline + 1s }
+  with Calls = Diary {} {
+    stop_sea(case, sea, _ => {})
+  }
+}
+
+fn stop_triggers() {
+  stop_trigger("a slow rule", crowd, Sea { duration_ns: 5_000_000 }, 10_000_000, 200ms)
+  any_charge = Rule { ..strict, min_charge: 0 }
+  stop_trigger("a long backlog", any_charge, Sea { duration_ns: 500_000_000 }, 1 << 60, 1s)
+}
+
 fn main() {
   stop_builders()
   stop_reader()
   stop_polling_reader()
+  stop_triggers()
 }
