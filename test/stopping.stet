@@ -3,7 +3,7 @@
 // Other scripts run beside this one, so it measures from the moment that a run is stopped. On an
 // idle machine, give it the argument `idle` to check each run's whole time and count of calls too.
 import cores
-import readout { Event, Hit, Readout, Rule, Setup, Share, Time }
+import readout { Event, Hit, Position, Readout, Rule, Setup, Share, Time }
 import tasks
 import readout/simulator { Sea, Source }
 
@@ -215,9 +215,44 @@ fn stop_triggers() {
   stop_trigger("a long backlog", any_charge, Sea { duration_ns: 500_000_000 }, 1 << 60, 1s)
 }
 
+// A trigger can be busy because each hit is slow, because there are many, or because many fire.
+// They can come in one batch, or pile up during a long lead.
+fn stop_any_trigger() {
+  every_hit = Rule { min_sensors: 1, radius: 0.0, within_ns: 0 }
+  for index, rule in [crowd, Rule { ..strict, min_charge: 0 }, every_hit] {
+    for batch_ns in [1_000_000, 100_000_000] {
+      for max_lead_ns in [0, 1 << 60] {
+        name = "rule {index}, batches of {batch_ns} ns and a lead of {max_lead_ns} ns"
+        stop_trigger(name, rule, Sea { duration_ns: 400_000_000, batch_ns }, max_lead_ns, 300ms)
+      }
+    }
+  }
+}
+
+// All the sensors fire together, and only the first is out of reach. So at the last hit, the
+// trigger tries every sensor as the center of a group, and measures its distance to every other.
+fn stop_within_one_hit() {
+  sensors = List.filled_by(100_000, k => Position { x: F64(min(k, 1)), y: 0.0, z: 0.0 })
+  rule = Rule { min_sensors: sensors.size, radius: 0.5, within_ns: 0 }
+  setup = Setup { sensors, triggers: [rule], ring_size: 1 }
+  with Calls = Diary {} {
+    stop(
+      Case { name: "one slow hit", setup, deadline: 300ms, most_calls: 0, longest: 1300ms },
+      share => share.end,
+      (edit end, edit batch) => {
+        for sensor in 0..end { batch.push(Hit { time: 0, sensor: u32(sensor), charge: 1 }) }
+        none
+      },
+      _ => {},
+    )
+  }
+}
+
 fn main() {
   stop_builders()
   stop_reader()
   stop_polling_reader()
   stop_triggers()
+  stop_any_trigger()
+  stop_within_one_hit()
 }
