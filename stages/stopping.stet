@@ -10,3 +10,18 @@ pub fn check() fails tasks.CancelReason {
     fail tasks.cancel_reason() else panic("the thread was canceled")
   }
 }
+
+// At a few nanoseconds each, these take well under a millisecond.
+const steps_between_checks = 1 << 16
+
+// Spaces out the checks in work whose steps are too small to have one each.
+pub type Pace { steps: Int = 0 }
+
+pub fn Pace.new() -> Pace { Pace {} }
+
+pub inline fn Pace.spend(edit self, steps: Size) fails tasks.CancelReason {
+  @steps += steps
+  if @steps < steps_between_checks { return }
+  @steps = 0
+  check()
+}

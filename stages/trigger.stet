@@ -5,6 +5,7 @@ part trigger_terms, proofs/firing
 import ./hits { Hit, SensorId, Span, are_in_time_order, at_least }
 import ./order { Sorter }
 import ./prescaler { Prescale }
+import ./stopping { Pace }
 
 // Where a sensor is, in meters.
 pub data Position { x: F64, y: F64, z: F64 }
@@ -58,6 +59,7 @@ pub type Trigger {
   remainders: List<Remainder> = [],
   glances: Int = 0,
   latest_searched: Int = 0,  // The time of the latest hit in any search.
+  pace: Pace = Pace(),       // This counts the distances that it measures.
   // These are kept only so that their memory is used again.
   ready: List<Hit> = [],
   sorter: Sorter = Sorter(),
@@ -90,16 +92,24 @@ pub fn Trigger.add(edit self, take summary: Summary) {
 }
 
 // Searches the time before `until`, all of whose hits must have been added. Returns the windows to
-// keep, in order, with those that overlap already joined.
+// keep, in order, with those that overlap already joined. It may fail if its thread is canceled,
+// and the trigger is then of no more use.
 pub fn Trigger.search(edit self, until: Int) -> List<Span> {
   proved require @is_sound()
-  claim @is_sound() and (old @seen).is_prefix_of(@seen)
+  claim if succeeds { @is_sound() and (old @seen).is_prefix_of(@seen) }
 
   // It searches each bright hit that was added once, as soon as `until` has passed it.
-  claim if (old self).has_true_summaries() { @has_taken(old self, @seen[old @seen.size..], until) }
+  claim if succeeds and (old self).has_true_summaries() {
+    @has_taken(old self, @seen[old @seen.size..], until)
+  }
 
   // They're the windows of just the hits at which the rule fires, whatever shortcuts were taken.
-  claim @watch().search_of(old @seen, @seen[old @seen.size..]).gives(result)
+  claim if succeeds {
+    @watch().search_of(old @seen, @seen[old @seen.size..]).gives(result)
+  }
+
+  // Only a cancel makes it fail.
+  claim if fails { stopping.check failed _ }
 
   // Hits with the same time can be taken in any order, since the last of a group sees them all.
   var hits = @take_before(until)
@@ -122,7 +132,9 @@ fn Trigger.windows_in(edit self, hits: [Hit]) -> List<Span> {
     and @has_noted(@seen)
     and are_in_time_order(@seen + hits)
     and are_in_time_order(hits)
-  claim @is_tidy() and @has_noted(@seen + hits) and search.gives(result)
+  claim if succeeds {
+    @is_tidy() and @has_noted(@seen + hits) and search.gives(result)
+  }
 
   var windows = List<Span>(), index = 0, noted = 0, glanced = 0
   loop {
@@ -392,13 +404,16 @@ fn Trigger.fires_at(edit self, hits: [Hit]) -> Bool {
   spec all = old @seen + hits
 
   proved require @is_tidy() and @has_noted(all) and not hits.is_empty()
-  claim @is_tidy() and @has_noted(all) and result == @watch().fires(all)
+  claim if succeeds {
+    @is_tidy() and @has_noted(all) and result == @watch().fires(all)
+  }
 
   hit = hits[hits.size - 1]
   since = hit.time - @rule.within_ns
   spec lately = @watch().fired_lately(all)
   proof needs_enough(@watch(), all, @recent)
   if @recent.size < @rule.min_sensors { return false }
+  @pace.spend(@recent.size)
   if @is_center(hit.sensor, since, proof_only(lately)) { return true }
 
   // That search went through the whole list, so only sensors that fired in time are left in it.
@@ -411,11 +426,9 @@ fn Trigger.fires_at(edit self, hits: [Hit]) -> Bool {
     invariant every tried in 0..index { not @watch().is_center(recent[tried], hit.sensor, lately) }
 
     other = @recent[index]
-    if other != hit.sensor
-        and @are_near(other, hit.sensor)
-        and @is_center(other, since, proof_only(lately)) {
-      return true
-    }
+    if other == hit.sensor or not @are_near(other, hit.sensor) { continue }
+    @pace.spend(@recent.size)
+    if @is_center(other, since, proof_only(lately)) { return true }
   }
 
   false

@@ -1,4 +1,5 @@
 import random
+import tasks
 import ./plain
 
 const triple = Rule {
@@ -142,4 +143,12 @@ test "a trigger agrees with the plain one on long bursts, in summaries that over
   }
 
   expect plain.merged(windows) == plain.merged(plain.pins(rule, plain.line_of(12), hits))
+}
+
+test "a search that has many distances to measure fails if it's canceled" {
+  count = 500
+  var trigger =
+    Trigger(Rule { min_sensors: count, radius: 2000.0, within_ns: 0 }, plain.line_of(count))
+  trigger.add(summary_of(List.filled_by(count, k => Hit { time: 0, sensor: u32(k), charge: 0 })))
+  expect tasks.within(0s, () => trigger.search(1)) fails :timed_out
 }
