@@ -7,6 +7,7 @@
 pub module
 
 import tasks
+import ./stages/backlog { Backlog }
 import ./stages/bank { Assembler, Bank, Fragment, Gathered, Stored, listed_at }
 import ./stages/exchange { Clearance, Exchange, Job, Wakers, end_of_time }
 import ./stages/hits
@@ -446,6 +447,7 @@ fn wait_for_clearance(wakers: Wakers, reader: Int, time: Int, edit loans: Loans)
       }
       :copy_out(requests) => {
         for request in requests {
+          check_running()
           fragment = Banks.gather(reader, request.spans)
           loans.add(fragment.hits, request.spans[request.spans.size - 1].last)
           Meeting.hand_in(reader, request.job, fragment)
@@ -467,6 +469,7 @@ fn run_trigger(setup: Setup, wakers: Wakers, index: Int) {
 
   rule = setup.triggers[index]
   var finder = Trigger(rule, setup.sensors), selector = Prescaler(rule.prescale), searched = 0
+  var backlog = Backlog(rule.min_charge, setup.readers)
   while searched < end_of_time {
     invariant finder.is_sound()
 
@@ -476,14 +479,19 @@ fn run_trigger(setup: Setup, wakers: Wakers, index: Int) {
       }
     }
 
-    delivery = wait_for(wakers.triggers, () => Meeting.collect(index, searched))
-    searched = delivery.until
-    for summary in take delivery.summaries { finder.add(summary) }
-    kept = selector.select(finder.search(searched))
+    backlog.add(wait_for(wakers.triggers, () => Meeting.collect(index, searched)))
+    while backlog.next() is some(stretch) {
+      invariant finder.is_sound()
 
-    // This comes first, so that no event is delivered before its candidates are in the account.
-    Plans.set_tally(index, selector.tally)
-    Meeting.report(index, kept, searched)
+      check_running()
+      searched = stretch.until
+      for summary in take stretch.summaries { finder.add(summary) }
+      kept = selector.select(finder.search(searched))
+
+      // This comes first, so that no event is delivered before its candidates are in the account.
+      Plans.set_tally(index, selector.tally)
+      Meeting.report(index, kept, searched)
+    }
   }
 }
 

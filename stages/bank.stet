@@ -48,6 +48,10 @@ pub data Stored {
   room: Int,  // How many more hits the fullest ring can take.
 }
 
+// Once this many bright hits are waiting for a summary, they get one. Nothing can interrupt the
+// making of it, and with a long lead and roomy rings it could otherwise take seconds.
+const most_held_back = 1 << 16
+
 pub type Bank {
   rings: Rings,
   vetoes: Vetoes?,
@@ -136,7 +140,8 @@ pub fn Bank.store(edit self, horizon: Int, hits: [Hit], until: Int, summary_due:
   is_filling = 2 * room <= @earlier_room
   if is_filling { (@earlier_room, @has_filled) = (room, true) }
 
-  summary = if until >= summary_due or @has_filled or @is_watched { @sum_up() } else { none }
+  is_needed = @has_filled or @is_watched or @bright.size >= most_held_back
+  summary = if until >= summary_due or is_needed { @sum_up() } else { none }
   if summary is not none { @is_watched = false }
   @reported = proof_only(@reported + @ended)
   Stored { summary, ended: @ended.take(), ended_vetoes: @release_vetoes(), is_filling, room }

@@ -90,6 +90,12 @@ test "a summary is held back until it's due, or a trigger comes for it" {
   expect bank.store(0, [], 150, 999).summary is none
 }
 
+test "a large summary isn't held back" {
+  var bank = Bank(Share { reader: 0, first: 0, end: 1 }, 4 * most_held_back, 3)
+  expect bank.store(0, List.filled(most_held_back - 1, hit(0, 5, 3)), 10, 999).summary is none
+  expect bank.store(0, [hit(0, 10, 3)], 20, 999).bright().size == most_held_back
+}
+
 test "another reader's sensor is refused" {
   var bank = started_bank()
   expect bank.store(0, [hit(each(3, 6), 150)], 200, 0) fails :wrong_sensor(_)

@@ -122,7 +122,7 @@ spec fn Search.first_at(self, index: Int) -> Int {
 spec fn Search.last_at(self, index: Int) -> Int { @hits[index].time + @rule.after_ns }
 
 // Its hits are all in the time that it says it covers.
-spec fn Summary.is_true(self) -> Bool {
+pub spec fn Summary.is_true(self) -> Bool {
   every hit in @hits.value { @since <= hit.time < @until }
 }
 
@@ -143,11 +143,11 @@ spec fn Trigger.count_waiting(self, hit: Hit) -> Int {
   count_bright(@waiting, hit, @rule.min_charge) + count_left(@remainders, hit)
 }
 
-spec fn count_bright(summaries: [Summary], hit: Hit, min_charge: Int) -> Int {
+pub spec fn count_bright(summaries: [Summary], hit: Hit, min_charge: Int) -> Int {
   summaries.sum(summary => summary.count_bright(hit, min_charge))
 }
 
-spec fn Summary.count_bright(self, hit: Hit, min_charge: Int) -> Int {
+pub spec fn Summary.count_bright(self, hit: Hit, min_charge: Int) -> Int {
   at_least(@hits.value, min_charge).count_of(hit)
 }
 
