@@ -142,7 +142,7 @@ pub fn work<Source: Owned, E>(
   thread = Plans.join() else fail TooManyThreads {}
   run_role(thread, open, read, on_event, on_blind) catch cause {
     // The reports can take long, and `cores.each` cancels no other thread until they're over.
-    Plans.stop(thread)
+    stop_run(thread)
     if thread < Plans.setup().readers {
       // The cause matters more.
       report_blind(thread, Banks.unreported(thread), on_blind) catch _ {}
@@ -280,8 +280,9 @@ const nap = 500us
 // up or has lost hits.
 port Banks {
   store(index: Int, horizon: Int, batch: [Hit], until: Int, summary_due: Int) -> Stored
-    fails BadInput
+    fails BadInput | tasks.CancelReason
 
+  close(index: Int)
   fetch_summary(index: Int) -> Summary?
   gather(index: Int, windows: [Span]) -> Fragment
   blind_in(index: Int, windows: [Span]) -> List<List<SensorId>>
@@ -289,7 +290,9 @@ port Banks {
   tallies(index: Int) -> List<Tally>
 }
 
-locked type LockedBank { bank: Bank }
+// A bank is closed when its run stops, and then stores no more. Its reader holds this lock for each
+// batch anyway, whereas all the threads compete for the plan's.
+locked type LockedBank { bank: Bank, is_closed: Bool = false }
 
 LockedBank is Banks {
   fn store(
@@ -299,9 +302,12 @@ LockedBank is Banks {
     batch: [Hit],
     until: Int,
     summary_due: Int,
-  ) -> Stored fails BadInput {
+  ) -> Stored fails BadInput | tasks.CancelReason {
+    if @is_closed { fail tasks.CancelReason.by_sibling }
     @bank.store(horizon, batch, until, summary_due)
   }
+
+  fn close(edit self, _index: Int) { @is_closed = true }
 
   fn fetch_summary(edit self, _index: Int) -> Summary? { @bank.fetch_summary() }
 
@@ -378,8 +384,9 @@ fn run_reader<E>(
     check_running()
     until = if read(edit batch) is some(time) { Int(time) } else { end_of_time }
 
-    // A read that was going on when the run stopped may have been cut short, so it's dropped.
-    check_running()
+    // A cancel may have cut the read short. If another thread stopped the run, the bank will say
+    // so.
+    if tasks.cancel_reason() is some(reason) { fail reason }
 
     // All the readers compete for the meeting's lock, so each gets clearance only once in a
     // sixteenth of the lead, and just before it would be too far ahead.
@@ -426,7 +433,7 @@ fn reports_of(take blind: List<BlindSpan>, vetoes: [BlindSpan]) -> List<BlindSpa
 fn report_blind<E>(reader: Int, spans: [BlindSpan], on_blind: fn(BlindSpan) fails E) fails E {
   for index, span in spans {
     as_cleanup(() => on_blind(span)) catch first_failure {
-      Plans.stop(reader)
+      stop_run(reader)
       for later in spans[index + 1..] {
         as_cleanup(() => on_blind(later)) catch _ {}
       }
@@ -592,6 +599,11 @@ fn wait_for<T: Owned>(waker: tasks.Notify, pick: nonblocking fn() -> T?) -> T {
   }
 
   value
+}
+
+fn stop_run(thread: Int) {
+  Plans.stop(thread)
+  for reader in 0..Plans.setup().readers { Banks.close(reader) }
 }
 
 fn is_stopped() -> Bool { Plans.stopper() is not none }
