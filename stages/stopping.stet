@@ -5,10 +5,10 @@ import tasks
 // Fails if this thread has been canceled or is past its deadline. It's cheap enough to call for
 // each batch or event.
 pub fn check() fails tasks.CancelReason {
-  // A cancel from another thread only arrives at a wait, so `cancel_reason` alone would miss it.
-  if not tasks.yield_now() {
-    fail tasks.cancel_reason() else panic("the thread was canceled")
-  }
+  // A cancel from another thread only arrives at a wait. `yield_now` doesn't always make one, even
+  // after a long computation, and so would let one more call begin.
+  _ = tasks.sleep(0s)
+  if tasks.cancel_reason() is some(reason) { fail reason }
 }
 
 // At a few nanoseconds each, these take well under a millisecond.

@@ -51,12 +51,13 @@ fn fail_on(number: Int, event: Event) {
   fail DiskFull {}
 }
 
-// A run with a deadline has to time out, and any other has to fail with `DiskFull`. The limits are
+// A run that has no deadline and isn't canceled has to fail with `DiskFull`. The limits are
 // for an idle machine.
 data Case {
   name: Text,
   setup: Setup,
   deadline: Duration? = none,
+  cancel_after: Duration? = none,
   most_calls: Int,
   longest: Duration,
 }
@@ -70,9 +71,16 @@ fn stop<S: Owned>(
   start = Clock.monotonic()
   var ending = "success"
   with readout.Running = Readout(case.setup) {
-    tasks.limit_waits(case.deadline else forever, () => {
-      cores.each(case.setup.thread_count(), _ => readout.work(open, read, on_event, _ => {}))
-    }) catch cause {
+    tasks.limit_waits(
+      case.deadline else forever,
+      () => tasks.cancel_when(
+        () => cores.each(
+          case.setup.thread_count(),
+          _ => readout.work(open, read, on_event, _ => {}),
+        ),
+        () => { _ = tasks.sleep(case.cancel_after else forever) },
+      ),
+    ) catch cause {
       ending = "{cause}"
     }
   }
@@ -81,6 +89,8 @@ fn stop<S: Owned>(
   Console.print("{case.name}: {ending} after {end - start} and {diary.starts.size} calls")
   (cause, stopped_at) = if case.deadline is some(deadline) {
     ("{tasks.CancelReason.timed_out}", start + deadline)
+  } else if case.cancel_after is some(delay) {
+    ("{tasks.CancelReason.by_sibling}", start + delay)
   } else {
     ("{DiskFull {}}", diary.failed_at else end)
   }
@@ -132,6 +142,12 @@ fn stop_builders() {
 
   late = Case { ..failing, name: "a deadline", setup: lone_sensor(1), deadline: 200ms }
   with Calls = Diary {} { stop_one_batch(late, 120, _ => compute_for(50ms)) }
+
+  // By then the builder has all the events, and no other thread is left to tell it.
+  for (cancel_after, most_calls) in [(75ms, 2), (125ms, 3), (175ms, 4)] {
+    canceled = Case { ..late, name: "a cancel", deadline: none, cancel_after, most_calls }
+    with Calls = Diary {} { stop_one_batch(canceled, 120, _ => compute_for(50ms)) }
+  }
 
   setup = Setup {
     sensors: simulator.strings(36, 25),
