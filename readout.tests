@@ -1211,3 +1211,16 @@ test "a batch that isn't stored when a run stops is in no count, even of a veto"
     expect account().sensors[0] == Tally { stored: 4, peak: 4, vetoed: 1, vetoed_ns: 29 }
   }
 }
+
+// README.md's size for the rings of a setup with a veto. `usual` is what a ring needs with no glow.
+fn advised_ring_size(veto: Veto, usual: Int) -> Int { usual + veto.limit }
+
+test "a ring of the advised size loses nothing to a glow that flickers" {
+  veto = Veto { slice_ns: 1_000_000, limit: 250, quiet: 125 }
+  flashes = List.filled_by(1500, k => 500_000 + 2_000_000 * (k / 300) + 100 * (k % 300))
+  all = dim_at((List.filled_by(600, k => 16_667 * k) + flashes).sorted())
+  ring_size = advised_ring_size(veto, 600)
+  setup = Setup { sensors: plain.line_of(1), triggers: [lone], ring_size, max_lead_ns: 0, veto }
+  totals = replay(setup, all, 10_000_000).account
+  expect (totals.stored(), totals.vetoed(), totals.lost()) == (1250, 850, 0)
+}

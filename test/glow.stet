@@ -43,11 +43,11 @@ fn check(holds: Bool, rule: Str) {
   if not holds { fail Broken { rule } }
 }
 
-fn read_out(setup: Setup, batch_ns: Int = sea.batch_ns) -> Outcome {
+fn read_out(setup: Setup, batch_ns: Int = sea.batch_ns, glows: [Glow] = sea.glows) -> Outcome {
   with Delivered = Output {}, readout.Running = Readout(setup) {
     cores.each(setup.thread_count(), _ => {
       readout.work(
-        share => Source(Sea { ..sea, batch_ns }, setup.sensors, share),
+        share => Source(Sea { ..sea, batch_ns, glows }, setup.sensors, share),
         Source.read,
         event => Delivered.add_event(event),
         report => Delivered.add_report(report),
@@ -128,6 +128,13 @@ fn main() {
     tight.events.map(event => event.window) == events.map(event => event.window),
     "nor do they change the windows",
   )
+
+  // A glow that begins late in a slice reaches the limit only in the next. README.md's size for
+  // these rings is their usual peak of 172, and the limit.
+  late = sea.glows.map(glow => Glow { ..glow, span: Span { ..glow.span, first: 50_984_000 } })
+  advised = read_out(Setup { ..setup, ring_size: 430, readers: 2, max_lead_ns: 0 }, 2_000_000, late)
+  check(advised.account.vetoed() > 0, "the late glow is vetoed")
+  check(advised.account.lost() == 0, "rings of the advised size lose nothing")
 
   unvetoed = read_out(Setup { ..setup, veto: none })
   check(700 <= unvetoed.events.size <= 900, "with no veto there are about 800 events")
