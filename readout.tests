@@ -1224,3 +1224,45 @@ test "a ring of the advised size loses nothing to a glow that flickers" {
   totals = replay(setup, all, 10_000_000).account
   expect (totals.stored(), totals.vetoed(), totals.lost()) == (1250, 850, 0)
 }
+
+// Each slice is empty, quiet, just under the limit, at it or flooded. Its hits are at its start, at
+// its end or anywhere, and `ties` of them can share a nanosecond. A few are bright.
+fn any_glow(edit rng: random.Rng, veto: Veto, ties: Int) -> List<Hit> {
+  counts = [0, veto.quiet, veto.limit - 1, veto.limit, veto.slice_ns * ties]
+  usual = counts[rng.below(counts.size)]
+  var all = List<Hit>()
+  for slice in 0..12 {
+    var times = List.filled_by(veto.slice_ns * ties, k => slice * veto.slice_ns + k / ties)
+    match rng.below(3) {
+      0 => times.reverse()
+      1 => rng.shuffle(edit times)
+      else => {}
+    }
+
+    count = if rng.chance(0.7) { usual } else { counts[rng.below(counts.size)] }
+    for time in times[..count].sorted() {
+      all.push(hit(0, time, if rng.chance(0.05) { 9 } else { 1 }))
+    }
+  }
+
+  all
+}
+
+test "a ring of the advised size loses nothing, whatever its sensor does" (
+  seed: Int,
+  sizes: [Few; 3],
+  max_lead_ns: Lead,
+) {
+  var rng = random.new(seed)
+  (limit, ties, batch_ns) = (3 * sizes[0] - 2, sizes[1], 1 + rng.below(30))
+  veto = Veto { slice_ns: limit + rng.below(8), limit, quiet: rng.below(limit) }
+  rule = Rule { ..flash, within_ns: rng.below(5), before_ns: rng.below(9), after_ns: sizes[2] - 1 }
+  all = any_glow(edit rng, veto, ties)
+  roomy = Setup { sensors: plain.line_of(1), triggers: [rule], ring_size: 999, max_lead_ns, veto }
+  lengths =
+    replay(roomy, all, batch_ns).events.map(event => event.window.last + 1 - event.window.first)
+  held_ns = max_lead_ns + batch_ns + rule.within_ns + rule.before_ns + (lengths.max() else 0)
+
+  ring_size = advised_ring_size(veto, (veto.quiet * held_ns).ceil_div(veto.slice_ns) + ties - 1)
+  expect replay(Setup { ..roomy, ring_size }, all, batch_ns).account.lost() == 0
+}
