@@ -75,7 +75,14 @@ Time is cut into slices from 0, and all of a sensor's hits are counted in each. 
 - **An event** lists in `vetoed_sensors` those whose vetoes touch its window, and is then incomplete. `blind_sensors` is still just for full rings.
 - **Each veto** goes to `on_blind` once it's over, with `is_veto` set, its hits in `vetoed`, and a `lost` of 0. After a failure or a cancel, an unfinished one is reported as far as the last batch that was stored.
 
-A ring needs room for `limit` more hits than usual, since those come before the veto. A sensor whose rate stays just under the limit isn't vetoed at all.
+**Sizing the rings for a veto.** The count starts again in each slice, so a sensor can store about `limit` hits in every one, and it isn't vetoed at all if each stays just under. Give a ring room for that in every slice that it can hold part of:
+
+    held_ns   = max_lead_ns + the longest batch + the largest (within_ns + before_ns) + the longest event
+    ring_size = limit * (held_ns / slice_ns, rounded up, + 1)
+
+That includes the usual background, and holds whether a glow begins late in a slice, flickers or stays under the limit. With the veto above and events of a few microseconds, it's 1,000 for batches of 2 ms and a lead of 0, and 3,250 for batches of 1 ms and the default lead. The advice has two limits:
+- **The longest event is your estimate.** A rule that fires once gives one of `within_ns + before_ns + after_ns + 1`, but windows that overlap merge. A glow that keeps a rule firing can make an event outlast any ring.
+- **It assumes that a sensor has at most one hit in a nanosecond.** Hits that tie with the one that reaches the limit are stored too. If up to k can share a time, put `limit + k - 1` in place of `limit`.
 
 To simulate a glow, give a `Sea` some `glows`, each a `Glow { sensor, extra_hz, span }`.
 

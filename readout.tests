@@ -1212,15 +1212,25 @@ test "a batch that isn't stored when a run stops is in no count, even of a veto"
   }
 }
 
-// README.md's size for the rings of a setup with a veto. `usual` is what a ring needs with no glow.
-fn advised_ring_size(veto: Veto, usual: Int) -> Int { usual + veto.limit }
+// README.md's size for rings that have to hold `held_ns`, if `ties` hits can share a nanosecond.
+fn advised_ring_size(veto: Veto, held_ns: Int, ties: Int = 1) -> Int {
+  (veto.limit + ties - 1) * (held_ns.ceil_div(veto.slice_ns) + 1)
+}
 
 test "a ring of the advised size loses nothing to a glow that flickers" {
   veto = Veto { slice_ns: 1_000_000, limit: 250, quiet: 125 }
   flashes = List.filled_by(1500, k => 500_000 + 2_000_000 * (k / 300) + 100 * (k % 300))
   all = dim_at((List.filled_by(600, k => 16_667 * k) + flashes).sorted())
-  ring_size = advised_ring_size(veto, 600)
-  setup = Setup { sensors: plain.line_of(1), triggers: [lone], ring_size, max_lead_ns: 0, veto }
+  ring_size = advised_ring_size(veto, 10_000_000)
+  never_fires = Rule { ..flash, before_ns: 0 }
+  setup = Setup {
+    sensors: plain.line_of(1),
+    triggers: [never_fires],
+    ring_size,
+    max_lead_ns: 0,
+    veto,
+  }
+
   totals = replay(setup, all, 10_000_000).account
   expect (totals.stored(), totals.vetoed(), totals.lost()) == (1250, 850, 0)
 }
@@ -1263,6 +1273,6 @@ test "a ring of the advised size loses nothing, whatever its sensor does" (
     replay(roomy, all, batch_ns).events.map(event => event.window.last + 1 - event.window.first)
   held_ns = max_lead_ns + batch_ns + rule.within_ns + rule.before_ns + (lengths.max() else 0)
 
-  ring_size = advised_ring_size(veto, (veto.quiet * held_ns).ceil_div(veto.slice_ns) + ties - 1)
+  ring_size = advised_ring_size(veto, held_ns, ties)
   expect replay(Setup { ..roomy, ring_size }, all, batch_ns).account.lost() == 0
 }

@@ -130,9 +130,10 @@ fn main() {
   )
 
   // A glow that begins late in a slice reaches the limit only in the next. README.md's size for
-  // these rings is their usual peak of 172, and the limit.
+  // these rings is the limit for each of four slices.
   late = sea.glows.map(glow => Glow { ..glow, span: Span { ..glow.span, first: 50_984_000 } })
-  advised = read_out(Setup { ..setup, ring_size: 430, readers: 2, max_lead_ns: 0 }, 2_000_000, late)
+  advised =
+    read_out(Setup { ..setup, ring_size: 1000, readers: 2, max_lead_ns: 0 }, 2_000_000, late)
   check(advised.account.vetoed() > 0, "the late glow is vetoed")
   check(advised.account.lost() == 0, "rings of the advised size lose nothing")
 
