@@ -99,3 +99,32 @@ test "a glow gives nothing at a rate of 0, after the sea's end, or on a sensor t
   sensors = strings(2, 4)
   expect hits_of(Sea { ..sea, glows: [idle] }, sensors, [0, 8]) == hits_of(sea, sensors, [0, 8])
 }
+
+// Returns each pair of different sensors that have a hit in the same nanosecond.
+fn coincidences(of: Sea, sensors: [Position]) -> List<(SensorId, SensorId)> {
+  hits = hits_of(Sea { ..of, batch_ns: of.duration_ns }, sensors, [0, u32(sensors.size)])
+  var pairs = List<(SensorId, SensorId)>()
+  for tie in hits.sorted_by(hit => hit.time).chunks_by(hit => hit.time) {
+    for index, hit in tie {
+      for other in tie[..index] {
+        if other.sensor != hit.sensor { pairs.push((other.sensor, hit.sensor)) }
+      }
+    }
+  }
+
+  pairs
+}
+
+test "in a quiet sea, nearby sensors hardly ever fire together" {
+  sensors = strings(36, 25)
+  var count = 0
+  for seed in 1..=100 {
+    quiet = Sea { duration_ns: 1_000_000_000, seed, background_hz: 10, burst_hz: 0 }
+    count += coincidences(quiet, sensors).count(((one, other)) => {
+      (a, b) = (sensors[one], sensors[other])
+      (a.x - b.x).hypot(a.y - b.y).hypot(a.z - b.z) <= 50.0
+    })
+  }
+
+  expect count <= 2
+}
