@@ -128,3 +128,24 @@ test "in a quiet sea, nearby sensors hardly ever fire together" {
 
   expect count <= 2
 }
+
+test "sensors fire together as often as chance says, at any rate, and from the very start" {
+  (rate, gaps, is_glow) = (each(1, 1000, 60_000, 10_000_000), each(1, 12), each(false, true))
+  (sensors, duration_ns) = (strings(40, 25), gaps * 1_000_000_000 / rate)
+  glows = List.filled_by(if is_glow { sensors.size } else { 0 }, sensor => {
+    glow(u32(sensor), rate, 0, duration_ns)
+  })
+
+  var count = 0
+  for seed in 1..=10 {
+    background_hz = if is_glow { 0 } else { rate }
+    count += coincidences(
+      Sea { duration_ns, seed, background_hz, burst_hz: 0, glows },
+      sensors,
+    ).size
+  }
+
+  // The count of hits varies too, which the last term allows for.
+  chance = 10.0 * F64(sensors.size * (sensors.size - 1) / 2 * gaps * rate) / 1e9
+  expect (F64(count) - chance).abs() <= 4.0 * chance.sqrt() + 1.0 + 0.08 * chance
+}
