@@ -58,5 +58,6 @@ None.
 - After a failure or a cancel, the counts go as far as each trigger had searched, which may be short of what was read. A kept candidate stays counted even if its event was dropped.
 
 ### The simulator
+- Each sensor's background, and each glow, is independent of the others from its first hit on. So sensors fire together only as often as chance says, however quiet or short the sea is.
 - A glow gives one sensor extra background hits, during a span that includes both of its ends. Glows may overlap, and they change none of the sea's other hits.
 - A glow on a sensor that the telescope doesn't have gives no hits.

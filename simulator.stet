@@ -17,6 +17,7 @@ pub const burst_reach = 70.0
 
 const light_meters_per_ns = 0.22  // Light is slower in water.
 const gap_bits = 10
+const endless_gap = Int.max_value()  // At a rate of 0, the first never comes.
 
 // The bursts draw from the seed's stream 0, and then come the sensors, and then the glows.
 const first_glow_stream = 1 + (1 << 32)
@@ -73,9 +74,7 @@ pub type Source {
 pub fn Source.new(sea: Sea, sensors: [Position], share: Share) -> Source {
   gaps = Gaps(sea.background_hz)
   backgrounds = List.filled_by(Int(share.end - share.first), index => {
-    var rng = random.stream(sea.seed, 1 + share.first + index)
-    next_time = gaps.pick(rng.next())
-    Background { rng, next_time }
+    Background(random.stream(sea.seed, 1 + share.first + index), 0, gaps)
   })
 
   var glows = List<Glowing>()
@@ -137,7 +136,7 @@ fn whole(number: F64) -> Int { number.floor().to_int() else panic("the number is
 type Gaps { quantiles: [Int; 1 << gap_bits] }
 
 fn Gaps.new(rate: Rate) -> Gaps {
-  var quantiles = [Int.max_value(); 1 << gap_bits]  // At a rate of 0, the first never comes.
+  var quantiles = [endless_gap; 1 << gap_bits]
   if rate > 0 {
     for index, edit gap in quantiles {
       chance = (F64(index) + 0.5) / F64(1 << gap_bits)
@@ -151,27 +150,50 @@ fn Gaps.new(rate: Rate) -> Gaps {
 // This uses only the top bits.
 fn Gaps.pick(self, bits: u64) -> Int { @quantiles[Int(bits >> (64 - gap_bits))] }
 
-type Background { rng: Rng, next_time: Int }
+// There are only 1,024 gaps, so sensors that start together would often have their first hits in
+// the same nanosecond. A sum of five gaps has values enough, even at 1 Hz. So the first four hits
+// are scattered evenly over the time before the fifth, which is how hits that come at random are
+// spread.
+const scattered_hits = 4
 
-// Adds a sensor's background hits from before `until`. Each charge is 64 times as rare as the last.
+// `scattered` has the times and charges of the hits before `next_time`, with the earliest last.
+type Background { rng: Rng, next_time: Int, scattered: List<(Int, u32)> = [] }
+
+fn Background.new(take rng: Rng, start: Int, gaps: Gaps) -> Background {
+  first_gap = gaps.pick(rng.next())
+  if first_gap == endless_gap { return Background { rng, next_time: endless_gap } }
+  draws = List.filled_by(scattered_hits, _ => rng.next())
+  length = first_gap + draws.sum(bits => gaps.pick(bits))
+  scattered = draws.map(bits => (start + random.new(bits).below(length + 1), charge_of(bits)))
+  Background { rng, next_time: start + length, scattered: scattered.sorted_by(hit => -hit.0) }
+}
+
+// Adds a sensor's background hits from before `until`.
 fn Background.emit(edit self, sensor: u32, until: Int, gaps: Gaps, edit batch: List<Hit>) {
+  while @scattered.last() is some((time, charge)) and time < until {
+    batch.push(Hit { time, sensor, charge })
+    _ = @scattered.pop()
+  }
+
   var rng = @rng, time = @next_time
   while time < until {
     bits = rng.next()
-    batch.push(Hit { time, sensor, charge: 1 + u32(bits.trailing_zeros()) / 6 })
+    batch.push(Hit { time, sensor, charge: charge_of(bits) })
     time += gaps.pick(bits)
   }
 
   (@rng, @next_time) = (rng, time)
 }
 
+// Each charge is 64 times as rare as the last. This uses only the bottom bits.
+fn charge_of(bits: u64) -> u32 { 1 + u32(bits.trailing_zeros()) / 6 }
+
 // A glow is a second background, which begins and ends.
 type Glowing { glow: Glow, gaps: Gaps, light: Background }
 
 fn Glowing.new(glow: Glow, take rng: Rng) -> Glowing {
   gaps = Gaps(glow.extra_hz)
-  next_time = glow.span.first + gaps.pick(rng.next())
-  Glowing { glow, gaps, light: Background { rng, next_time } }
+  Glowing { glow, gaps, light: Background(rng, glow.span.first, gaps) }
 }
 
 fn Glowing.emit(edit self, until: Int, edit hits: List<Hit>) {
