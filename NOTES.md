@@ -37,7 +37,7 @@ None.
 ### Stopping
 - A run is stopped by the first failure, cancel or deadline that one of its threads meets. That thread's `work` fails with it. The others return without failing, even if a call of theirs fails later.
 - The calls in progress finish. Give or take a few milliseconds, no new read or delivery begins, whether the caller's functions compute or wait. Events that hadn't been delivered are dropped.
-- The run fails within a second, apart from the time in the caller's functions, however busy a trigger is. Only one batch or one event of tens of millions of hits can take longer, since each is stored or built whole.
+- The run fails within a second, apart from the time in the caller's functions, however busy a trigger is. It can take longer only for a step that can't be interrupted: storing one batch or building one event of tens of millions of hits, or closing millions of windows at once.
 - A batch that was read but not yet stored is dropped whole, and is in no count.
 - The account can still be read, and each blind span and veto still goes to `on_blind` once, even if that has failed on another. Its waits keep working for 5 s after a cancel.
 

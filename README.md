@@ -62,6 +62,14 @@ The demo reads out one sea with roomy rings and then with tight ones. Then it ad
     stet build demo/main.stet -o tmp/demo
     tmp/demo
 
+## Stopping a run
+A run stops if one of your four functions fails, if a batch is bad, or at a cancel or a deadline, such as `tasks.within` around `cores.each`. The calls in progress finish. Give or take a few milliseconds, no new read or delivery begins, whether your functions compute or wait.
+
+- **The run fails with the cause that stopped it.** Only the thread that met the cause fails, and `work` just returns on the others, so let the failure reach `cores.each`.
+- **It fails within a second,** apart from the time in your functions, however busy a trigger is. But storing one batch, building one event and closing the windows that are ready aren't interrupted. An event of 27 million hits added half a second, and one of 108 million added 4 s.
+- **Events that hadn't been delivered are dropped.** So is a batch that was read but not yet stored. It's dropped whole, and is in no count.
+- **Each blind span and veto is still reported once,** and they add up to the account. An unfinished veto counts as far as the last stored batch.
+
 ## Vetoing a sensor that glows
 Sea life can raise a sensor's rate a hundredfold, which fills its ring and sets off the triggers. To set such a sensor aside until it calms down, give the setup a veto:
 
@@ -139,7 +147,7 @@ Those figures are for rules whose `min_charge` leaves out most of the background
 ## What's proved
 Each stage is proved on its own, for any order of calls to it. The code that joins the stages is mostly just tested: that each gets the setup's own settings, and that all it returns is passed on. So the rules in NOTES.md aren't proved of a whole run. The next two sections say what covers that.
 
-A reader sends its bright hits to the triggers in *summaries*. A trigger looks through the next stretch of time in each *search*, and *pins* the windows that it keeps, so that their hits stay in the rings. Merged windows wait for a builder in groups called *jobs*, and a *fragment* is one reader's hits for a job.
+A reader sends its bright hits to the triggers in *summaries*. They wait in a trigger's *backlog*. It looks through the next stretch of time in each *search*, and *pins* the windows that it keeps, so that their hits stay in the rings. Merged windows wait for a builder in groups called *jobs*, and a *fragment* is one reader's hits for a job.
 
 **A reader's rings** (stages/rings.stet, batches.stet, losses.stet and bank.stet), including the quick loops and the vector code:
 - A batch is refused exactly when it ends before the last one did, or has a hit that's on another reader's sensor, outside the batch's time, or out of order for its sensor. None of a refused batch is stored, counted or sent to the triggers.
@@ -155,7 +163,11 @@ A reader sends its bright hits to the triggers in *summaries*. A trigger looks t
 - Each veto is either handed over once or still waiting. It's marked as a veto, and has its whole time and the count of its hits, up to the end of the last batch that was stored. A sensor's vetoed hits and time are the sums of those.
 - A fragment lists for each window just the sensors whose vetoes touch it, in rising order.
 
+**A trigger's backlog** (stages/backlog.stet), unless it's canceled:
+- Each hit that's bright enough for the rule is kept once, even if its summary is split, and leaves once, no later than the stretch that has its time. That holds as long as each summary's hits are in the time that it covers. That a stretch is small is only tested.
+
 **A trigger** (stages/trigger.stet), including its shortcuts:
+- A search fails only if its thread is canceled or past its deadline. The rest is about those that succeed.
 - A search takes just the bright hits that are waiting from before its time, once each, as long as each summary's hits are in the time that it covers.
 - It returns a window for each hit at which the rule fires, and no others. They're in order, and are joined exactly when they overlap. Whether two sensors are near is only tested, and so is that the order of hits with the same time doesn't matter.
 
@@ -176,7 +188,7 @@ A reader sends its bright hits to the triggers in *summaries*. A trigger looks t
 **A builder** (`gather` in readout.stet, and stages/bank.stet and order.stet):
 - It uses one fragment from each reader in a job, and asks those that have blind spans which sensors were blind. That a job includes every reader is only tested.
 - An event names every blind or vetoed sensor that those readers gave for its window. It's complete exactly when it names none.
-- Delivering a job gives one event for each of its windows, in order, unless `on_event` fails. That the builder delivers every job that it takes is only tested.
+- Delivering a job gives one event for each of its windows, in order, unless `on_event` fails or the run has stopped. That the builder delivers every job that it takes is only tested.
 - An event has its window's number and triggers. It has each of the fragments' hits in that window once, in time order, and no others.
 
 ## What's checked as it runs
@@ -193,6 +205,8 @@ So are the indexes and sums that aren't proved safe.
 - That a whole run's events are made of just the kept candidates, that one rule's prescale changes nothing that another finds or keeps, and that each rule's counts reach the account, even during a run or after a failure or a cancel. test/prescale.stet checks a whole run of 54 million hits on real threads.
 - That every blind span and veto reaches `on_blind`, even after a failure or a cancel, and that an event names no sensor whose spans or vetoes don't touch it.
 - That none of a sensor's time is both blind and vetoed, that its reports come in time order, and that an event's vetoed sensors are in rising order across the readers.
-- That a run ends, that hits are released and blind spans and vetoes reported in time, that neither a slow source nor a veto can hold back a finished event, and that a failure or a cancel stops every thread.
+- That a run ends, that hits are released and blind spans and vetoes reported in time, and that neither a slow source nor a veto can hold back a finished event.
+- All of "Stopping a run". Generated runs are stopped in each way in simulated time, and test/stopping.stet does it on real threads that only compute.
+- The sizes that are advised for the rings. The one for a veto is tried on generated glows.
 - Distances between sensors, that the board's merged window is no longer than its parts, which triggers it lists, and that an event's hits with the same time are in their sensors' order.
-- Which `BadInput` a bad batch gets, where each blind span begins and ends, its own count, the totals of blind time, the rings' peaks, and the simulator.
+- Which `BadInput` a bad batch gets, where each blind span begins and ends, its own count, the totals of blind time, the rings' peaks, and the simulator, including that its sensors are independent.
