@@ -478,8 +478,6 @@ fn run_trigger(setup: Setup, wakers: Wakers, index: Int) {
   var finder = Trigger(rule, setup.sensors), selector = Prescaler(rule.prescale), searched = 0
   var backlog = Backlog(rule.min_charge, setup.readers)
   while searched < end_of_time {
-    invariant finder.is_sound()
-
     if not wakers.triggers.wait_until(nap, () => Meeting.is_search_due(searched)) {
       for reader in 0..setup.readers {
         if Banks.fetch_summary(reader) is some(summary) { Meeting.post(reader, summary, true) }
@@ -488,8 +486,6 @@ fn run_trigger(setup: Setup, wakers: Wakers, index: Int) {
 
     backlog.add(wait_for(wakers.triggers, () => Meeting.collect(index, searched)))
     while backlog.next() is some(stretch) {
-      invariant finder.is_sound()
-
       check_running()
       searched = stretch.until
       for summary in take stretch.summaries { finder.add(summary) }

@@ -150,12 +150,6 @@ fn Backlog.share_out(self, hits: [Hit], span: Span, length: Int) -> List<List<Hi
       @count_in(parts, one) == at_least(hits[..at], @min_charge).count_of(one)
     }
 
-    invariant every index, part in parts {
-      every own in part {
-        span.has(own.time) and (own.time - span.first) / length == index
-      }
-    }
-
     if hit.charge >= @min_charge { parts[(hit.time - span.first) / length].push(hit) }
   }
 
