@@ -167,7 +167,7 @@ A reader sends its bright hits to the triggers in *summaries*. They wait in a tr
 - Each hit that's bright enough for the rule is kept once, even if its summary is split, and leaves once, no later than the stretch that has its time. That holds as long as each summary's hits are in the time that it covers. That a stretch is small is only tested.
 
 **A trigger** (stages/trigger.stet), including its shortcuts:
-- A search fails only if its thread is canceled or past its deadline. The rest is about those that succeed.
+- A search fails only if one of its checks for a cancel does. The rest is about those that succeed.
 - A search takes just the bright hits that are waiting from before its time, once each, as long as each summary's hits are in the time that it covers.
 - It returns a window for each hit at which the rule fires, and no others. They're in order, and are joined exactly when they overlap. Whether two sensors are near is only tested, and so is that the order of hits with the same time doesn't matter.
 

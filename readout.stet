@@ -384,8 +384,7 @@ fn run_reader<E>(
     check_running()
     until = if read(edit batch) is some(time) { Int(time) } else { end_of_time }
 
-    // A cancel may have cut the read short. If another thread stopped the run, the bank will say
-    // so.
+    // A cancel may have cut the read short. After any other stop, the bank refuses the batch.
     if tasks.cancel_reason() is some(reason) { fail reason }
 
     // All the readers compete for the meeting's lock, so each gets clearance only once in a
