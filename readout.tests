@@ -1,50 +1,8 @@
-import cores
 import random
 import sim
 import ./stages/plain
-
-// Collects what a run delivers from all of its threads.
-type Output { events: List<Event> = [], blind: List<BlindSpan> = [] }
-
-fn Output.add_event(edit self, take event: Event) { @events.push(event) }
-
-fn Output.add_blind(edit self, span: BlindSpan) { @blind.push(span) }
-
-fn Output.all(self) -> Output { self }
-
-locked port Delivered = Output { add_event, add_blind, all }
-
-data Outcome { events: List<Event>, blind: List<BlindSpan>, account: Account }
-data Replay { share: Share, until: Int = 0 }
-
-// Plays hits that are in time order. Reader i's batches are `step + i` long, and it ends after its
-// own last hit, so the readers don't keep in step.
-fn Replay.read(edit self, all: [Hit], step: Int, edit batch: List<Hit>) -> Time? {
-  left = all.filter(hit => @share.first <= hit.sensor < @share.end and hit.time >= @until)
-  @until += step + @share.reader
-  batch.extend(left.filter(hit => hit.time < @until))
-  if batch.size == left.size { none } else { @until }
-}
-
-// Before each batch, a source waits for `pause` times its reader's number plus one.
-fn replay(setup: Setup, all: [Hit], step: Int, pause: Duration = 0s) -> Outcome {
-  with Delivered = Output {}, Running = Readout(setup) {
-    cores.each(
-      setup.thread_count(),
-      _ => work(
-        share => Replay { share },
-        (edit source, edit batch) => {
-          if pause > 0s { _ = tasks.sleep(pause * (source.share.reader + 1)) }
-          source.read(all, step, edit batch)
-        },
-        event => Delivered.add_event(event),
-        span => Delivered.add_blind(span),
-      ),
-    )
-
-    output = Delivered.all()
-    Outcome { events: output.events, blind: output.blind, account: account() }
-  }
+import ./tests/harness {
+  Delivered, Outcome, Output, outcome_so_far, replay, replay_and_linger, run_and_peek, run_threads,
 }
 
 fn hit(sensor: u32, time: Int, charge: u32 = 1) -> Hit { Hit { time, sensor, charge } }
@@ -242,23 +200,19 @@ data Batch { count: Int where 0 <= it <= 8, is_bright: Bool = false, is_late: Bo
 fn losses_in(batches: [Batch], max_lead_ns: Nanoseconds) -> List<Int> {
   setup = Setup { ..small_setup(8), readers: 1, max_lead_ns }
   with Delivered = Output {}, Running = Readout(setup) {
-    cores.each(
+    run_threads(
       setup.thread_count(),
-      _ => work(
-        share => Replay { share },
-        (edit source, edit batch) => {
-          next = try batches.get(source.until / 20)
-          if next.is_late { _ = tasks.sleep(1s) }
-          for k in 0..next.count {
-            batch.push(hit(0, source.until + k, if k == 0 and next.is_bright { 9 } else { 1 }))
-          }
+      (edit source, edit batch) => {
+        next = try batches.get(source.until / 20)
+        if next.is_late { _ = tasks.sleep(1s) }
+        for k in 0..next.count {
+          batch.push(hit(0, source.until + k, if k == 0 and next.is_bright { 9 } else { 1 }))
+        }
 
-          source.until += 20
-          source.until
-        },
-        _ => { _ = tasks.sleep(10ms) },
-        span => Delivered.add_blind(span),
-      ),
+        source.until += 20
+        source.until
+      },
+      on_event: _ => { _ = tasks.sleep(10ms) },
     )
 
     var losses = List.filled(batches.size, 0)
@@ -316,31 +270,17 @@ test "the latest time and the longest windows don't overflow" {
 fn run_slowly(max_lead_ns: Nanoseconds) -> (List<Bool>, Account) {
   all = List.filled_by(200, time => hit(0, time, if time % 10 == 0 { 9 } else { 1 }))
   setup = Setup { ..small_setup(30), readers: 1, builders: 1, max_lead_ns }
-  with Delivered = Output {}, Running = Readout(setup) {
-    (_, early) = tasks.all(
-      () => cores.each(
-        setup.thread_count(),
-        _ => work(
-          share => Replay { share },
-          (edit source, edit batch) => {
-            _ = tasks.sleep(10ms)
-            source.read(all, 5, edit batch)
-          },
-          event => {
-            _ = tasks.sleep(1s)
-            Delivered.add_event(event)
-          },
-          _ => {},
-        ),
-      ),
-      () => {
-        _ = tasks.sleep(900ms)
-        account()
-      },
-    )
+  (early, whole) = run_and_peek(
+    setup,
+    900ms,
+    (edit source, edit batch) => {
+      _ = tasks.sleep(10ms)
+      source.read(all, 5, edit batch)
+    },
+    on_event: _ => { _ = tasks.sleep(1s) },
+  )
 
-    (Delivered.all().events.map(event => event.is_complete()), early)
-  }
+  (whole.events.map(event => event.is_complete()), early.account)
 }
 
 test "a slow builder holds readers back if the lead is short, and costs hits if it's long" {
@@ -358,59 +298,12 @@ test "an event is delivered soon, even while its readers are held up by their so
   setup = Setup { ..small_setup(30), builders: 1, max_lead_ns: 1_000_000 }
   all = [hit(0, 10, 9), hit(3, 11), hit(0, 900), hit(3, 900)]
   pause = each(0us, 100us, 1s)
-  with Delivered = Output {}, Running = Readout(setup) {
-    (_, early) = tasks.all(
-      () => cores.each(
-        setup.thread_count(),
-        _ => work(
-          share => Replay { share },
-          (edit source, edit batch) => {
-            _ = tasks.sleep(if source.until == 0 { pause } else { 10s })
-            source.read(all, 500, edit batch)
-          },
-          event => Delivered.add_event(event),
-          _ => {},
-        ),
-      ),
-      () => {
-        _ = tasks.sleep(pause + 2ms)
-        Delivered.all().events
-      },
-    )
+  (early, _) = run_and_peek(setup, pause + 2ms, (edit source, edit batch) => {
+    _ = tasks.sleep(if source.until == 0 { pause } else { 10s })
+    source.read(all, 500, edit batch)
+  })
 
-    expect early.map(event => event.hits) == [[hit(0, 10, 9)]]
-  }
-}
-
-// Each source ends after its last hit, except that of the reader `lingering`, which goes on quietly
-// for a second. Returns what had been delivered halfway through that.
-fn replay_and_linger(setup: Setup, all: [Hit], step: Int, lingering: Int) -> Outcome {
-  with Delivered = Output {}, Running = Readout(setup) {
-    (_, early) = tasks.all(
-      () => cores.each(
-        setup.thread_count(),
-        _ => work(
-          share => Replay { share },
-          (edit source, edit batch) => {
-            if source.read(all, step, edit batch) is some(until) { return until }
-            if source.share.reader != lingering or source.until > 10_000 { return none }
-            _ = tasks.sleep(100ms)
-            source.until += 1000
-            source.until
-          },
-          event => Delivered.add_event(event),
-          span => Delivered.add_blind(span),
-        ),
-      ),
-      () => {
-        _ = tasks.sleep(500ms)
-        output = Delivered.all()
-        Outcome { events: output.events, blind: output.blind, account: account() }
-      },
-    )
-
-    early
-  }
+  expect early.events.map(event => event.hits) == [[hit(0, 10, 9)]]
 }
 
 test "a reader whose source has ended reports its blind spans while the others go on" {
@@ -432,23 +325,15 @@ test "no event or blind span waits for the end of a run, whichever sources end f
 }
 
 // Its sources never end. Reader 0 has a bright hit on `sensor` in every batch.
-fn run_forever<E: Copy>(setup: Setup, sensor: u32, on_event: concurrent fn(take Event) fails E)
+fn run_forever<E: Copy>(setup: Setup, sensor: u32, on_event: concurrent fn(Event) fails E)
     fails E | BadPosition | BadInput | TooManyThreads | tasks.CancelReason {
-  with Running = Readout(setup) {
-    cores.each(
-      setup.thread_count(),
-      _ => work(
-        share => Replay { share },
-        (edit source, edit batch) => {
-          _ = tasks.sleep(1ms)
-          if source.share.reader == 0 { batch.push(hit(sensor, source.until, 9)) }
-          source.until += 100
-          source.until
-        },
-        on_event,
-        _ => {},
-      ),
-    )
+  with Delivered = Output {}, Running = Readout(setup) {
+    run_threads(setup.thread_count(), (edit source, edit batch) => {
+      _ = tasks.sleep(1ms)
+      if source.share.reader == 0 { batch.push(hit(sensor, source.until, 9)) }
+      source.until += 100
+      source.until
+    }, on_event)
   }
 }
 
@@ -483,27 +368,24 @@ fn lose_and_stop(
   all = List.filled_by(36, k => hit(u32(k % 4), 10 + k / 4, if k == 0 { 9 } else { 1 }))
   with Delivered = Output {}, Running = Readout(setup) {
     _ = tasks.within(20ms, () => {
-      expect cores.each(
+      expect run_threads(
         setup.thread_count(),
-        _ => work(
-          share => Replay { share },
-          (edit source, edit batch) => {
-            if source.until > 0 {
-              _ = tasks.sleep(5ms)
-              if mishap is :source_fails { fail DiskFull {} }
-              if mishap is :bad_batch { batch.push(hit(0, 0)) }
-            }
+        (edit source, edit batch) => {
+          if source.until > 0 {
+            _ = tasks.sleep(5ms)
+            if mishap is :source_fails { fail DiskFull {} }
+            if mishap is :bad_batch { batch.push(hit(0, 0)) }
+          }
 
-            _ = source.read(all, 100, edit batch)
-            source.until
-          },
-          _ => if mishap is :on_event_fails { fail DiskFull {} },
-          span => {
-            // Saving a span takes a wait, which has to work after a cancel too.
-            if tasks.sleep(100us) is :woke { Delivered.add_blind(span) }
-            if mishap is :on_blind_fails { fail DiskFull {} }
-          },
-        ),
+          _ = source.read(all, 100, edit batch)
+          source.until
+        },
+        on_event: _ => if mishap is :on_event_fails { fail DiskFull {} },
+        on_blind: _ => {
+          // Saving a span takes a wait, which has to work after a cancel too.
+          expect tasks.sleep(100us) is :woke
+          if mishap is :on_blind_fails { fail DiskFull {} }
+        },
       ) fails _
     })
 
@@ -549,27 +431,19 @@ test "a position that isn't finite is refused" {
 
 // Starts threads for the current run, whose sources have one bright hit between them.
 fn start_threads(count: Int) {
-  cores.each(
-    count,
-    _ => work(
-      share => Replay { share },
-      (edit source, edit batch) => source.read([hit(0, 10, 9)], 5, edit batch),
-      _ => {},
-      _ => {},
-    ),
-  )
+  run_threads(count, (edit source, edit batch) => source.read([hit(0, 10, 9)], 5, edit batch))
 }
 
 test "a thread too many is refused, and doesn't become another builder" {
   setup = Setup { ..small_setup(4), builders: 1 }
-  with Running = Readout(setup) {
+  with Delivered = Output {}, Running = Readout(setup) {
     expect start_threads(setup.thread_count() + 1) fails TooManyThreads {}
   }
 }
 
 test "a second run on one readout is refused, and doesn't pass for a quiet one" {
   setup = small_setup(4)
-  with Running = Readout(setup) {
+  with Delivered = Output {}, Running = Readout(setup) {
     start_threads(setup.thread_count())
     expect start_threads(setup.thread_count()) fails TooManyThreads {}
     expect account().stored() == 1
@@ -578,12 +452,8 @@ test "a second run on one readout is refused, and doesn't pass for a quiet one" 
 
 test "a retry of a failed run is refused, and doesn't hang" {
   setup = Setup { ..small_setup(4), readers: 1 }
-  with Running = Readout(setup) {
-    expect cores.each(
-      setup.thread_count(),
-      _ => work(share => Replay { share }, (edit _, edit _) => fail DiskFull {}, _ => {}, _ => {}),
-    ) fails DiskFull {}
-
+  with Delivered = Output {}, Running = Readout(setup) {
+    expect run_threads(setup.thread_count(), (edit _, edit _) => fail DiskFull {}) fails DiskFull {}
     expect start_threads(setup.thread_count()) fails TooManyThreads {}
   }
 }
@@ -674,24 +544,14 @@ test "none of a sensor's time is both blind and vetoed" {
     == Tally { stored: 2, lost: 4, blind_ns: 22, peak: 2, vetoed: 1, vetoed_ns: 159 }
 }
 
-test "after a bad batch, an unfinished veto is reported as far as it was read" {
+test "after a bad batch, an unfinished veto is reported as far as the last stored batch" {
   setup = glow_setup()
   with Delivered = Output {}, Running = Readout(setup) {
-    expect cores.each(
-      setup.thread_count(),
-      _ => work(
-        share => Replay { share },
-        (edit source, edit batch) => {
-          batch.extend(
-            if source.until == 0 { dim_at([10, 20, 30, 40, 50]) } else { dim_at([90, 80]) }
-          )
-          source.until += 70
-          source.until
-        },
-        _ => {},
-        span => Delivered.add_blind(span),
-      ),
-    ) fails :out_of_order(_)
+    expect run_threads(setup.thread_count(), (edit source, edit batch) => {
+      batch.extend(dim_at(if source.until == 0 { [10, 20, 30, 40, 50] } else { [90, 80] }))
+      source.until += 70
+      source.until
+    }) fails :out_of_order(_)
 
     expect Delivered.all().blind == [veto_of(41, 69, 1)]
     expect account().sensors[0] == Tally { stored: 4, peak: 4, vetoed: 1, vetoed_ns: 29 }
@@ -702,22 +562,14 @@ test "an event doesn't wait for a veto to end" {
   setup = glow_setup()
   bright = [hit(1, 5000, 2), hit(2, 5000, 2)]
   with Delivered = Output {}, Running = Readout(setup) {
-    cores.each(
-      setup.thread_count(),
-      _ => work(
-        share => Replay { share },
-        (edit source, edit batch) => {
-          _ = tasks.sleep(100us)
-          if not Delivered.all().events.is_empty() { return none }
-          batch.extend(List.filled_by(10, k => hit(0, source.until + 10 * k)))
-          if source.until == 5000 { batch.extend(bright) }
-          source.until += 100
-          source.until
-        },
-        event => Delivered.add_event(event),
-        span => Delivered.add_blind(span),
-      ),
-    )
+    run_threads(setup.thread_count(), (edit source, edit batch) => {
+      _ = tasks.sleep(100us)
+      if not Delivered.all().events.is_empty() { return none }
+      batch.extend(List.filled_by(10, k => hit(0, source.until + 10 * k)))
+      if source.until == 5000 { batch.extend(bright) }
+      source.until += 100
+      source.until
+    })
 
     output = Delivered.all()
     expect output.events.map(event => (event.window, event.hits, event.vetoed_sensors))
@@ -895,21 +747,17 @@ test "a rule with no hits has found and kept nothing" {
 test "during a run, the account has the candidates so far, including each event's own" {
   sim.set_max_delay(0ms)
   setup = prescale_setup([one_pair_in(3)])
-  simulate(only: [], () => with Running = Readout(setup) {
+  simulate(only: [], () => with Delivered = Output {}, Running = Readout(setup) {
     expect account().counts() == [(0, 0)]
-    cores.each(
+    run_threads(
       setup.thread_count(),
-      _ => work(
-        share => Replay { share },
-        (edit source, edit batch) => {
-          _ = tasks.sleep(1s)
-          source.read(seven_pairs, if source.until == 0 { 150 } else { 100 }, edit batch)
-        },
-        event => {
-          expect account().counts() == [(3 * event.number + 1, event.number + 1)]
-        },
-        _ => {},
-      ),
+      (edit source, edit batch) => {
+        _ = tasks.sleep(1s)
+        source.read(seven_pairs, if source.until == 0 { 150 } else { 100 }, edit batch)
+      },
+      on_event: event => {
+        expect account().counts() == [(3 * event.number + 1, event.number + 1)]
+      },
     )
 
     expect account().counts() == [(7, 3)]
@@ -920,23 +768,19 @@ test "after a failure or a cancel, the account has the candidates so far, even a
   sim.set_max_delay(0ms)
   mishap = each(Mishap.bad_batch, :source_fails, :on_event_fails, :cancel)
   setup = prescale_setup([one_pair_in(3), lone])
-  simulate(only: [], () => with Running = Readout(setup) {
+  simulate(only: [], () => with Delivered = Output {}, Running = Readout(setup) {
     _ = tasks.within(20ms, () => {
-      expect cores.each(
+      expect run_threads(
         setup.thread_count(),
-        _ => work(
-          share => Replay { share },
-          (edit source, edit batch) => {
-            if source.until == 0 { return source.read(seven_pairs, 401, edit batch) }
-            _ = tasks.sleep(5ms)
-            if mishap is :source_fails { fail DiskFull {} }
-            if mishap is not :bad_batch { return source.until }
-            batch.extend(pairs_at([600, 500]))
-            1000
-          },
-          _ => if mishap is :on_event_fails { fail DiskFull {} },
-          _ => {},
-        ),
+        (edit source, edit batch) => {
+          if source.until == 0 { return source.read(seven_pairs, 401, edit batch) }
+          _ = tasks.sleep(5ms)
+          if mishap is :source_fails { fail DiskFull {} }
+          if mishap is not :bad_batch { return source.until }
+          batch.extend(pairs_at([600, 500]))
+          1000
+        },
+        on_event: _ => if mishap is :on_event_fails { fail DiskFull {} },
       ) fails _
     })
 
@@ -1002,18 +846,13 @@ fn Effort.spend(self, time: Duration) {
 // The hits come in one batch. Each event takes `time` to deliver, and event `bad` then fails.
 fn deliver_slowly(setup: Setup, count: Int, effort: Effort, time: Duration, bad: Int? = none) {
   all = List.filled_by(count, k => hit(0, 100 * k))
-  cores.each(
+  run_threads(
     setup.thread_count(),
-    _ => work(
-      share => Replay { share },
-      (edit source, edit batch) => source.read(all, 100 * count, edit batch),
-      event => {
-        Delivered.add_event(event)
-        effort.spend(time)
-        if event.number == bad { fail DiskFull {} }
-      },
-      _ => {},
-    ),
+    (edit source, edit batch) => source.read(all, 100 * count, edit batch),
+    on_event: event => {
+      effort.spend(time)
+      if event.number == bad { fail DiskFull {} }
+    },
   )
 }
 
@@ -1087,34 +926,23 @@ fn Story.spoils(self, callback: Callback, start: MonotonicTime) -> Bool {
 }
 
 fn Story.play(self, setup: Setup, all: [Hit], start: MonotonicTime) {
-  cores.each(
+  run_threads(
     setup.thread_count(),
-    _ => work(
-      share => {
-        _ = @spoils(:opens, start)
-        Replay { share }
-      },
-      (edit source, edit batch) => {
-        if @spoils(:reads, start) {
-          if @mishap is :source_fails { fail DiskFull {} }
-          batch.push(hit(99, 0))
-        }
+    (edit source, edit batch) => {
+      if @spoils(:reads, start) {
+        if @mishap is :source_fails { fail DiskFull {} }
+        batch.push(hit(99, 0))
+      }
 
-        source.read(all, 40, edit batch)
-      },
-      event => {
-        Delivered.add_event(event)
-        if @spoils(:delivers, start) { fail DiskFull {} }
-      },
-      span => {
-        Delivered.add_blind(span)
-        if @spoils(:reports, start) { fail DiskFull {} }
-      },
-    ),
+      source.read(all, 40, edit batch)
+    },
+    on_event: _ => if @spoils(:delivers, start) { fail DiskFull {} },
+    on_blind: _ => if @spoils(:reports, start) { fail DiskFull {} },
+    on_open: _ => { _ = @spoils(:opens, start) },
   )
 }
 
-// Checks what NOTES.md says of a run that's stopped.
+// Checks what README.md and NOTES.md say of a run that's stopped.
 fn expect_prompt_stop(setup: Setup, all: [Hit], story: Story) {
   with Delivered = Output {}, Calls = Diary {}, Running = Readout(setup) {
     start = Clock.monotonic()
@@ -1126,15 +954,11 @@ fn expect_prompt_stop(setup: Setup, all: [Hit], story: Story) {
       }
     }
 
-    (diary, output, totals) = (Calls.all(), Delivered.all(), account())
+    (diary, outcome) = (Calls.all(), outcome_so_far())
     if diary.mishap_at is not none {
       expect cause == if story.mishap is :bad_batch { "bad input" } else { "DiskFull" }
     } else if cause is none {
-      expect_rules(setup, all, Outcome {
-        events: output.events,
-        blind: output.blind,
-        account: totals,
-      })
+      expect_rules(setup, all, outcome)
     } else {
       expect cause == "timed_out"
     }
@@ -1142,9 +966,9 @@ fn expect_prompt_stop(setup: Setup, all: [Hit], story: Story) {
     stopped_at = diary.mishap_at else (start + story.deadline())
     expect diary.calls.all(((callback, at)) => callback is :reports or at <= stopped_at + 2ms)
 
-    expect Set.of(output.blind).size == output.blind.size
-    for sensor, tally in totals.sensors {
-      runs = output.blind.filter(run => run.sensor == sensor)
+    expect Set.of(outcome.blind).size == outcome.blind.size
+    for sensor, tally in outcome.account.sensors {
+      runs = outcome.blind.filter(run => run.sensor == sensor)
       expect runs.sum(run => run.lost) == tally.lost and runs.sum(run => run.vetoed) == tally.vetoed
       expect runs.sum(run => run.span.last + 1 - run.span.first) == tally.blind_ns + tally.vetoed_ns
     }
@@ -1188,24 +1012,16 @@ test "a batch that isn't stored when a run stops is in no count, even of a veto"
   setup = Setup { ..glow_setup(2), max_lead_ns }
   all = dim_at([10, 20, 30, 40, 50, 80, 90, 120, 500])
   with Delivered = Output {}, Running = Readout(setup) {
-    expect cores.each(
-      setup.thread_count(),
-      _ => work(
-        share => Replay { share },
-        (edit source, edit batch) => {
-          if source.share.reader == 1 {
-            _ = tasks.sleep(100ms)
-            fail DiskFull {}
-          }
+    expect run_threads(setup.thread_count(), (edit source, edit batch) => {
+      if source.share.reader == 1 {
+        _ = tasks.sleep(100ms)
+        fail DiskFull {}
+      }
 
-          if source.until == 0 { return source.read(all, 70, edit batch) }
-          Effort.computes.spend(delay)
-          source.read(all, 80, edit batch)
-        },
-        _ => {},
-        span => Delivered.add_blind(span),
-      ),
-    ) fails DiskFull {}
+      if source.until == 0 { return source.read(all, 70, edit batch) }
+      Effort.computes.spend(delay)
+      source.read(all, 80, edit batch)
+    }) fails DiskFull {}
 
     expect Delivered.all().blind == [veto_of(41, 69, 1)]
     expect account().sensors[0] == Tally { stored: 4, peak: 4, vetoed: 1, vetoed_ns: 29 }
