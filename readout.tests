@@ -143,39 +143,102 @@ fn expect_rules(setup: Setup, all: [Hit], outcome: Outcome) {
 type Few = Int where 1 <= it <= 3
 type Lead = Int where 0 <= it <= 40
 
-test "the rules hold for any number of threads and any size of ring" (
-  seed: Int,
-  sizes: [Few; 4],
-  max_lead_ns: Lead,
-) {
-  setup = Setup {
-    sensors: plain.line_of(4),
-    triggers: noise_rules,
-    ring_size: sizes[0] * sizes[0],
-    readers: 2 * sizes[1] - 1,
-    builders: sizes[2],
-    max_lead_ns,
+fn noise_setup(max_lead_ns: Nanoseconds, ring_size: Size = 2) -> Setup {
+  Setup { ..small_setup(ring_size), triggers: noise_rules, max_lead_ns }
+}
+
+fn any_veto() -> Veto {
+  quiet = sim.one_of([0, 1, 2])
+  Veto { slice_ns: sim.one_of([1, 8, 27]), limit: quiet + sim.one_of([1, 2, 3]), quiet }
+}
+
+fn prescaled_noise_rules(prescales: [Few; 2]) -> List<Rule> {
+  List.filled_by(2, k => Rule { ..noise_rules[k], prescale: prescales[k] })
+}
+
+// Reads out some noise with any number of threads and any size of ring, and checks the rules. Each
+// test has its own allowance of runs, so one test for all the features would try fewer.
+fn expect_rules_for_any_threads(setup: Setup, all: [Hit], batch_lengths: [Int]) {
+  drawn = Setup {
+    ..setup,
+    ring_size: sim.one_of([1, 4, 9]),
+    readers: sim.one_of([1, 3, 5]),
+    builders: sim.one_of([1, 2, 3]),
   }
 
-  all = noise(seed, 60, 4)
-  expect_rules(setup, all, replay(setup, all, 4 * sizes[3]))
+  expect_rules(drawn, all, replay(drawn, all, sim.one_of(batch_lengths)))
+}
+
+test "the rules hold for any number of threads and any size of ring" (seed: Int, lead: Lead) {
+  expect_rules_for_any_threads(noise_setup(lead), noise(seed, 60, 4), [4, 8, 12])
+}
+
+test "they hold with any veto too" (seed: Int, lead: Lead) {
+  setup = Setup { ..noise_setup(lead), veto: any_veto() }
+  expect_rules_for_any_threads(setup, noise(seed, 60, 4), [1, 16, 81])
+}
+
+test "they hold with any prescales too, with or without a veto" (
+  seed: Int,
+  lead: Lead,
+  prescales: [Few; 2],
+) {
+  veto = sim.one_of([none, any_veto()])
+  setup = Setup { ..noise_setup(lead), triggers: prescaled_noise_rules(prescales), veto }
+  expect_rules_for_any_threads(setup, noise(seed, 90, 4), [1, 16, 81])
+}
+
+// Reads out some noise in each order of the threads that the simulation tries, and checks the
+// rules. `pause` is as for `replay`.
+fn expect_rules_in_any_order(setup: Setup, hit_count: Int, pause: Duration = 0s) -> Outcome {
+  all = noise(3, hit_count, 4)
+  outcome = simulate(only: [], () => replay(setup, all, 15, pause))
+  expect_rules(setup, all, outcome)
+  outcome
 }
 
 test "the rules hold in whatever order the threads run" {
-  setup = Setup { ..small_setup(each(2, 30)), triggers: noise_rules, max_lead_ns: each(0, 1000) }
-  all = noise(3, 30, 4)
-  outcome = simulate(only: [], () => replay(setup, all, 15))
+  setup = noise_setup(each(0, 1000), ring_size: each(2, 30))
+  outcome = expect_rules_in_any_order(setup, 30)
   expect outcome.events.size >= 2 and (outcome.account.lost() > 0) == (setup.ring_size == 2)
-  expect_rules(setup, all, outcome)
 }
 
-test "the rules hold when naps run out, so that other threads do the readers' chores" {
-  setup = Setup { ..small_setup(each(3, 30)), triggers: noise_rules, max_lead_ns: each(40, 1000) }
-  all = noise(3, 30, 4)
-  pause = each(nap / 2, 3 * nap)
-  outcome = simulate(only: [], () => replay(setup, all, 15, pause))
+test "they hold when naps run out, so that other threads do the readers' chores" {
+  setup = noise_setup(each(40, 1000), ring_size: each(3, 30))
+  outcome = expect_rules_in_any_order(setup, 30, each(nap / 2, 3 * nap))
   expect outcome.events.size >= 2 and (outcome.account.lost() == 0 or setup.ring_size == 3)
-  expect_rules(setup, all, outcome)
+}
+
+test "they hold with a veto in any order, whoever copies the hits" {
+  setup = Setup { ..noise_setup(each(0, 1000)), veto: Veto { slice_ns: 8, limit: 2, quiet: 1 } }
+  outcome = expect_rules_in_any_order(setup, 30, each(0us, 3 * nap))
+  expect outcome.events.any(event => not event.vetoed_sensors.is_empty())
+  expect outcome.account.vetoed() > 0 and outcome.account.lost() > 0
+}
+
+test "they hold with prescales in any order" {
+  setup = Setup { ..noise_setup(each(0, 1000)), triggers: prescaled_noise_rules([2, 3]) }
+  _ = expect_rules_in_any_order(setup, 50, each(0us, 3 * nap))
+}
+
+// Checks the rules on what has been delivered while one source is still going on.
+fn expect_rules_before_the_end(seed: Int, lead: Lead, veto: Veto?) {
+  sim.set_max_delay(0ms)
+  setup = Setup { ..noise_setup(lead, ring_size: sim.one_of([1, 2, 3])), readers: 3, veto }
+  all = noise(seed, 40, 4)
+  (batch_ns, lingering) = (sim.one_of([4, 8, 12]), sim.one_of([0, 1, 2]))
+  expect_rules(setup, all, replay_and_linger(setup, all, batch_ns, lingering))
+}
+
+test "no event or blind span waits for the end of a run, whichever sources end first" (
+  seed: Int,
+  lead: Lead,
+) {
+  expect_rules_before_the_end(seed, lead, none)
+}
+
+test "no veto waits for the end of a run either" (seed: Int, lead: Lead) {
+  expect_rules_before_the_end(seed, lead, any_veto())
 }
 
 test "background is released in time, so a small ring loses none of it" {
@@ -311,17 +374,6 @@ test "a reader whose source has ended reports its blind spans while the others g
   all = [hit(0, 1), hit(0, 2), hit(0, 3)]
   early = simulate(only: [], () => replay_and_linger(small_setup(1), all, 5, 1))
   expect early.blind == [BlindSpan { sensor: 0, span: Span { first: 2, last: 3 }, lost: 2 }]
-}
-
-test "no event or blind span waits for the end of a run, whichever sources end first" (
-  seed: Int,
-  sizes: [Few; 3],
-  max_lead_ns: Lead,
-) {
-  sim.set_max_delay(0ms)
-  setup = Setup { ..small_setup(sizes[0]), triggers: noise_rules, readers: 3, max_lead_ns }
-  all = noise(seed, 40, 4)
-  expect_rules(setup, all, replay_and_linger(setup, all, 4 * sizes[1], sizes[2] - 1))
 }
 
 // Its sources never end. Reader 0 has a bright hit on `sensor` in every batch.
@@ -579,54 +631,6 @@ test "an event doesn't wait for a veto to end" {
   }
 }
 
-fn veto_from(sizes: [Few; 3]) -> Veto {
-  Veto { slice_ns: sizes[0].pow(3), limit: sizes[1] + sizes[2] - 1, quiet: sizes[1] - 1 }
-}
-
-test "the rules hold with a veto, for any number of threads and any size of ring" (
-  seed: Int,
-  sizes: [Few; 4],
-  veto_sizes: [Few; 3],
-  max_lead_ns: Lead,
-) {
-  setup = Setup {
-    sensors: plain.line_of(4),
-    triggers: noise_rules,
-    ring_size: sizes[0] * sizes[0],
-    readers: 2 * sizes[1] - 1,
-    builders: sizes[2],
-    max_lead_ns,
-    veto: veto_from(veto_sizes),
-  }
-
-  all = noise(seed, 60, 4)
-  expect_rules(setup, all, replay(setup, all, sizes[3].pow(4)))
-}
-
-test "the rules hold with a veto in whatever order the threads run, and whoever copies the hits" {
-  veto = Veto { slice_ns: 8, limit: 2, quiet: 1 }
-  setup = Setup { ..small_setup(2), triggers: noise_rules, max_lead_ns: each(0, 1000), veto }
-  all = noise(3, 30, 4)
-  pause = each(0us, 3 * nap)
-  outcome = simulate(only: [], () => replay(setup, all, 15, pause))
-  expect outcome.events.any(event => not event.vetoed_sensors.is_empty())
-  expect outcome.account.vetoed() > 0 and outcome.account.lost() > 0
-  expect_rules(setup, all, outcome)
-}
-
-test "no veto waits for the end of a run, whichever sources end first" (
-  seed: Int,
-  sizes: [Few; 3],
-  veto_sizes: [Few; 3],
-  max_lead_ns: Lead,
-) {
-  sim.set_max_delay(0ms)
-  veto = veto_from(veto_sizes)
-  setup = Setup { ..small_setup(sizes[0]), triggers: noise_rules, readers: 3, max_lead_ns, veto }
-  all = noise(seed, 40, 4)
-  expect_rules(setup, all, replay_and_linger(setup, all, 4 * sizes[1], sizes[2] - 1))
-}
-
 test "a veto at the latest time, with the longest slices and windows, doesn't overflow" {
   (latest, longest) = ((1 << 62) - 1, 1 << 60)
   rule = Rule { ..flash, within_ns: longest, before_ns: longest, after_ns: longest }
@@ -795,40 +799,6 @@ test "a skipped burst that outlasts the rings doesn't fill them" {
   expect outcome.listings() == [(8, 30, [0]), (298, 320, [0])] and outcome.account.lost() == 0
 }
 
-fn prescaled_noise_rules(prescales: [Few; 2]) -> List<Rule> {
-  List.filled_by(2, k => Rule { ..noise_rules[k], prescale: prescales[k] })
-}
-
-test "the rules hold with prescales, for any threads, rings, batches and veto" (
-  seed: Int,
-  prescales: [Few; 2],
-  sizes: [Few; 4],
-  veto_sizes: [Few; 3]?,
-  max_lead_ns: Lead,
-) {
-  setup = Setup {
-    sensors: plain.line_of(4),
-    triggers: prescaled_noise_rules(prescales),
-    ring_size: sizes[0] * sizes[0],
-    readers: 2 * sizes[1] - 1,
-    builders: sizes[2],
-    max_lead_ns,
-    veto: veto_sizes.map(veto_from),
-  }
-
-  all = noise(seed, 90, 4)
-  expect_rules(setup, all, replay(setup, all, sizes[3].pow(4)))
-}
-
-test "the rules hold with prescales in whatever order the threads run" {
-  triggers = prescaled_noise_rules([2, 3])
-  setup = Setup { ..small_setup(2), triggers, max_lead_ns: each(0, 1000) }
-  all = noise(3, 50, 4)
-  pause = each(0us, 3 * nap)
-  outcome = simulate(only: [], () => replay(setup, all, 15, pause))
-  expect_rules(setup, all, outcome)
-}
-
 // The tests of stopping have one sensor, whose every hit is an event.
 fn lone_sensor(builders: Size, max_lead_ns: Nanoseconds = 10_000_000) -> Setup {
   rule = Rule { min_sensors: 1, radius: 0.0, within_ns: 0 }
@@ -978,20 +948,21 @@ fn expect_prompt_stop(setup: Setup, all: [Hit], story: Story) {
 // Its rings lose hits and its sensors are vetoed, so a reader that's stopped has much to report.
 fn stormy_setup(readers: Size, builders: Size, max_lead_ns: Nanoseconds) -> Setup {
   veto = Veto { slice_ns: 8, limit: 2, quiet: 1 }
-  Setup { ..small_setup(2), triggers: noise_rules, readers, builders, max_lead_ns, veto }
+  Setup { ..noise_setup(max_lead_ns), readers, builders, veto }
 }
 
 test "whatever stops a run, and whenever, it stops at once and fails with that cause" (
   seed: Int,
   story: Story,
-  threads: [Few; 2],
+  readers: Few,
+  builders: Few,
   is_in_step: Bool,
 ) {
   sim.set_max_delay(0ms)
 
   // A bad batch goes unseen while its reader waits for the others, which would blur the time.
   max_lead_ns = if is_in_step and story.mishap is not :bad_batch { 0 } else { 1_000_000 }
-  expect_prompt_stop(stormy_setup(threads[0], threads[1], max_lead_ns), noise(seed, 90, 4), story)
+  expect_prompt_stop(stormy_setup(readers, builders, max_lead_ns), noise(seed, 90, 4), story)
 }
 
 test "a run stops at once while a reader reports, and a later deadline doesn't hide the cause" {
@@ -1076,13 +1047,13 @@ fn any_glow(edit rng: random.Rng, veto: Veto, ties: Int) -> List<Hit> {
 
 test "a ring of the advised size loses nothing, whatever its sensor does" (
   seed: Int,
-  sizes: [Few; 3],
+  ties: Few,
   max_lead_ns: Lead,
 ) {
   var rng = random.new(seed)
-  (limit, ties, batch_ns) = (3 * sizes[0] - 2, sizes[1], 1 + rng.below(30))
+  (limit, batch_ns) = (sim.one_of([1, 4, 7]), 1 + rng.below(30))
   veto = Veto { slice_ns: limit + rng.below(8), limit, quiet: rng.below(limit) }
-  rule = Rule { ..flash, within_ns: rng.below(5), before_ns: rng.below(9), after_ns: sizes[2] - 1 }
+  rule = Rule { ..flash, within_ns: rng.below(5), before_ns: rng.below(9), after_ns: rng.below(3) }
   all = any_glow(edit rng, veto, ties)
   roomy = Setup { sensors: plain.line_of(1), triggers: [rule], ring_size: 999, max_lead_ns, veto }
   lengths =
