@@ -9,7 +9,7 @@ pub module
 import tasks
 import ./stages/backlog { Backlog }
 import ./stages/bank { Assembler, Bank, Fragment, Gathered, Stored, listed_at }
-import ./stages/exchange { Clearance, Exchange, Job, Wakers, end_of_time }
+import ./stages/exchange { Clearance, Exchange, Job, Wakers, end_of_time, nap }
 import ./stages/hits
 import ./stages/loans { Loans }
 import ./stages/meter
@@ -272,9 +272,6 @@ locked port Meeting = Exchange {
   can_get_up,
   unpin,
 }
-
-// The longest that a trigger or builder leaves work waiting, in the hope of more.
-const nap = 500us
 
 // Each reader's rings have a lock of their own, which other threads take only if the reader is held
 // up or has lost hits.

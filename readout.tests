@@ -1,24 +1,15 @@
 import random
 import sim
+import tasks
 import ./stages/plain
 import ./tests/harness {
-  Delivered, Outcome, Output, outcome_so_far, replay, replay_and_linger, run_and_peek, run_threads,
+  Delivered, Outcome, Output, counts_in, outcome_so_far, replay, replay_and_linger, run_and_peek,
+  run_threads,
 }
-
-fn hit(sensor: u32, time: Int, charge: u32 = 1) -> Hit { Hit { time, sensor, charge } }
-
-const pair = Rule { min_sensors: 2, radius: 10.0, within_ns: 3, min_charge: 5, after_ns: 4 }
-const flash = Rule { min_sensors: 1, radius: 0.0, within_ns: 0, min_charge: 9, before_ns: 8 }
-
-fn small_setup(ring_size: Size) -> Setup {
-  Setup {
-    sensors: plain.line_of(4),
-    triggers: [pair, flash],
-    ring_size,
-    readers: 2,
-    builders: 2,
-    max_lead_ns: 0,
-  }
+import ./tests/rules { expect_rules, noise, noise_setup }
+import ./tests/samples {
+  DiskFull, Few, Lead, dim_at, flash, glow_setup, hit, neighbors, small_setup, three_sensors,
+  usual_veto, veto_of,
 }
 
 test "two triggers' windows become one event, with the dim hits around them" {
@@ -49,196 +40,6 @@ test "a lost hit still triggers, and its event is marked incomplete" {
 test "a run with no hits ends with no events" {
   outcome = replay(small_setup(1), [], 5)
   expect outcome.events.is_empty() and outcome.account.stored() == 0
-}
-
-// No two of these hits are alike, since each has a charge of its own.
-fn noise(seed: Int, count: Int, sensor_count: Int) -> List<Hit> {
-  var rng = random.new(seed), time = 0
-  List.filled_by(count, index => {
-    time += rng.below(if rng.chance(0.2) { 16 } else { 3 })
-    hit(u32(rng.below(sensor_count)), time, u32(1000 * rng.below(10) + index))
-  })
-}
-
-const noise_rules: List<Rule> = [
-  Rule { ..pair, min_charge: 5000 },
-  Rule { ..flash, min_charge: 9000 },
-]
-
-fn plain_vetoes(setup: Setup, all: [Hit], until: Int = end_of_time) -> List<BlindSpan> {
-  veto = setup.veto else return []
-  List
-    .filled_by(setup.sensors.size, sensor => plain.vetoes(veto, u32(sensor), all, until))
-    .flatten()
-}
-
-// Returns the sensors of the spans that touch a window, in rising order.
-fn sensors_touching(window: Span, runs: [BlindSpan]) -> List<SensorId> {
-  touching = runs.filter(run => run.span.first <= window.last and window.first <= run.span.last)
-  Set.of(touching.map(run => run.sensor)).keys().sorted()
-}
-
-// How many candidates each rule found, and how many it kept.
-fn Account.counts(self) -> List<(Int, Int)> { @triggers.map(tally => (tally.found, tally.kept)) }
-
-// Checks the rules in NOTES.md, whatever the threads' timing caused to be lost.
-fn expect_rules(setup: Setup, all: [Hit], outcome: Outcome) {
-  events = outcome.events.sorted_by(event => event.number)
-  vetoes = plain_vetoes(setup, all)
-  admitted = all.filter(one => not plain.is_vetoed(one, vetoes))
-  blind = outcome.blind.filter(run => not run.is_veto)
-  expect outcome.blind.filter(run => run.is_veto).sorted_by(run => run.sensor) == vetoes
-
-  candidates = setup.triggers.map(rule => plain.merged(plain.pins(rule, setup.sensors, admitted)))
-  pins =
-    List.filled_by(candidates.size, k => plain.one_in(setup.triggers[k].prescale, candidates[k]))
-  expect events.map(event => event.window) == plain.merged(pins.flatten())
-  expect outcome.account.counts()
-    == List.filled_by(pins.size, k => (candidates[k].size, pins[k].size))
-
-  for number, event in events {
-    (first, last) = (event.window.first, event.window.last)
-    fired =
-      List.filled_by(pins.size, k => k).filter(k => pins[k].any(p => first <= p.first <= last))
-    expect event.number == number and event.triggers == fired
-
-    wanted =
-      admitted.filter(one => first <= one.time <= last).sorted_by(one => (one.time, one.sensor))
-    expect event.hits == wanted.filter(one => event.hits.has(one))
-
-    // A hit can be missing only if its sensor was blind at that time, and the event says so.
-    expect event.blind_sensors == sensors_touching(event.window, blind)
-    for missing in wanted.filter(one => not event.hits.has(one)) {
-      expect not event.is_complete()
-      expect blind.any(run => run.sensor == missing.sensor and run.span.has(missing.time))
-    }
-
-    expect event.vetoed_sensors == sensors_touching(event.window, vetoes)
-    expect event.is_complete() == sensors_touching(event.window, outcome.blind).is_empty()
-  }
-
-  for sensor, tally in outcome.account.sensors {
-    own = admitted.filter(one => one.sensor == sensor)
-    runs = outcome.blind.filter(run => run.sensor == sensor)
-    expect tally.stored + tally.lost == own.size and tally.lost == runs.sum(run => run.lost)
-    expect tally.peak <= setup.ring_size and (tally.lost == 0 or tally.peak == setup.ring_size)
-
-    own_vetoes = vetoes.filter(run => run.sensor == sensor)
-    expect tally.vetoed == all.count(one => one.sensor == sensor) - own.size
-    expect tally.vetoed_ns == own_vetoes.sum(run => run.span.last + 1 - run.span.first)
-
-    // The reports come in time order, and a veto shares no time with another or with a blind span.
-    for later in 1..runs.size {
-      gap = Int(runs[later - 1].is_veto or runs[later].is_veto)
-      expect runs[later - 1].span.last + gap <= runs[later].span.first
-    }
-
-    // A hit that's in a window was either delivered or counted as lost.
-    delivered = events.sum(event => event.hits.count(one => one.sensor == sensor))
-    unwanted = own.count(one => not events.any(event => event.window.has(one.time)))
-    expect delivered <= tally.stored <= delivered + unwanted
-  }
-}
-
-type Few = Int where 1 <= it <= 3
-type Lead = Int where 0 <= it <= 40
-
-fn noise_setup(max_lead_ns: Nanoseconds, ring_size: Size = 2) -> Setup {
-  Setup { ..small_setup(ring_size), triggers: noise_rules, max_lead_ns }
-}
-
-fn any_veto() -> Veto {
-  quiet = sim.one_of([0, 1, 2])
-  Veto { slice_ns: sim.one_of([1, 8, 27]), limit: quiet + sim.one_of([1, 2, 3]), quiet }
-}
-
-fn prescaled_noise_rules(prescales: [Few; 2]) -> List<Rule> {
-  List.filled_by(2, k => Rule { ..noise_rules[k], prescale: prescales[k] })
-}
-
-// Reads out some noise with any number of threads and any size of ring, and checks the rules. Each
-// test has its own allowance of runs, so one test for all the features would try fewer.
-fn expect_rules_for_any_threads(setup: Setup, all: [Hit], batch_lengths: [Int]) {
-  drawn = Setup {
-    ..setup,
-    ring_size: sim.one_of([1, 4, 9]),
-    readers: sim.one_of([1, 3, 5]),
-    builders: sim.one_of([1, 2, 3]),
-  }
-
-  expect_rules(drawn, all, replay(drawn, all, sim.one_of(batch_lengths)))
-}
-
-test "the rules hold for any number of threads and any size of ring" (seed: Int, lead: Lead) {
-  expect_rules_for_any_threads(noise_setup(lead), noise(seed, 60, 4), [4, 8, 12])
-}
-
-test "they hold with any veto too" (seed: Int, lead: Lead) {
-  setup = Setup { ..noise_setup(lead), veto: any_veto() }
-  expect_rules_for_any_threads(setup, noise(seed, 60, 4), [1, 16, 81])
-}
-
-test "they hold with any prescales too, with or without a veto" (
-  seed: Int,
-  lead: Lead,
-  prescales: [Few; 2],
-) {
-  veto = sim.one_of([none, any_veto()])
-  setup = Setup { ..noise_setup(lead), triggers: prescaled_noise_rules(prescales), veto }
-  expect_rules_for_any_threads(setup, noise(seed, 90, 4), [1, 16, 81])
-}
-
-// Reads out some noise in each order of the threads that the simulation tries, and checks the
-// rules. `pause` is as for `replay`.
-fn expect_rules_in_any_order(setup: Setup, hit_count: Int, pause: Duration = 0s) -> Outcome {
-  all = noise(3, hit_count, 4)
-  outcome = simulate(only: [], () => replay(setup, all, 15, pause))
-  expect_rules(setup, all, outcome)
-  outcome
-}
-
-test "the rules hold in whatever order the threads run" {
-  setup = noise_setup(each(0, 1000), ring_size: each(2, 30))
-  outcome = expect_rules_in_any_order(setup, 30)
-  expect outcome.events.size >= 2 and (outcome.account.lost() > 0) == (setup.ring_size == 2)
-}
-
-test "they hold when naps run out, so that other threads do the readers' chores" {
-  setup = noise_setup(each(40, 1000), ring_size: each(3, 30))
-  outcome = expect_rules_in_any_order(setup, 30, each(nap / 2, 3 * nap))
-  expect outcome.events.size >= 2 and (outcome.account.lost() == 0 or setup.ring_size == 3)
-}
-
-test "they hold with a veto in any order, whoever copies the hits" {
-  setup = Setup { ..noise_setup(each(0, 1000)), veto: Veto { slice_ns: 8, limit: 2, quiet: 1 } }
-  outcome = expect_rules_in_any_order(setup, 30, each(0us, 3 * nap))
-  expect outcome.events.any(event => not event.vetoed_sensors.is_empty())
-  expect outcome.account.vetoed() > 0 and outcome.account.lost() > 0
-}
-
-test "they hold with prescales in any order" {
-  setup = Setup { ..noise_setup(each(0, 1000)), triggers: prescaled_noise_rules([2, 3]) }
-  _ = expect_rules_in_any_order(setup, 50, each(0us, 3 * nap))
-}
-
-// Checks the rules on what has been delivered while one source is still going on.
-fn expect_rules_before_the_end(seed: Int, lead: Lead, veto: Veto?) {
-  sim.set_max_delay(0ms)
-  setup = Setup { ..noise_setup(lead, ring_size: sim.one_of([1, 2, 3])), readers: 3, veto }
-  all = noise(seed, 40, 4)
-  (batch_ns, lingering) = (sim.one_of([4, 8, 12]), sim.one_of([0, 1, 2]))
-  expect_rules(setup, all, replay_and_linger(setup, all, batch_ns, lingering))
-}
-
-test "no event or blind span waits for the end of a run, whichever sources end first" (
-  seed: Int,
-  lead: Lead,
-) {
-  expect_rules_before_the_end(seed, lead, none)
-}
-
-test "no veto waits for the end of a run either" (seed: Int, lead: Lead) {
-  expect_rules_before_the_end(seed, lead, any_veto())
 }
 
 test "background is released in time, so a small ring loses none of it" {
@@ -318,16 +119,6 @@ test "a blind span doesn't grow across an event that's already built" {
   expect_rules(setup, all, simulate(only: [], () => replay(setup, all, 60, pause)))
 }
 
-test "the latest time and the longest windows don't overflow" {
-  (latest, longest) = ((1 << 62) - 1, 1 << 60)
-  rule = Rule { ..flash, within_ns: longest, before_ns: longest, after_ns: longest }
-  setup = Setup { ..small_setup(1), triggers: [rule], max_lead_ns: longest }
-  all = [hit(0, latest, 9)]
-  outcome = replay(setup, all, 1 << 62)
-  expect outcome.events.map(event => (event.window.first, event.window.last, event.hits.size))
-    == [(latest - 2 * longest, latest + longest, 1)]
-}
-
 // One sensor has a hit every nanosecond, and each tenth one triggers. Every event takes a second to
 // deliver. Returns whether each event was complete, and the account halfway through the first.
 fn run_slowly(max_lead_ns: Nanoseconds) -> (List<Bool>, Account) {
@@ -388,8 +179,6 @@ fn run_forever<E: Copy>(setup: Setup, sensor: u32, on_event: concurrent fn(Event
     }, on_event)
   }
 }
-
-data DiskFull {}
 
 test "a failure to deliver an event stops every thread, and reaches the caller" {
   simulate(only: [], () => {
@@ -510,27 +299,6 @@ test "a retry of a failed run is refused, and doesn't hang" {
   }
 }
 
-const neighbors = Rule {
-  min_sensors: 2,
-  radius: 15.0,
-  within_ns: 10,
-  min_charge: 2,
-  before_ns: 5,
-  after_ns: 5,
-}
-
-// The veto's tests have three sensors, and a rule for two that are next to each other.
-fn glow_setup(readers: Size = 1) -> Setup {
-  veto = Veto { slice_ns: 100, limit: 4, quiet: 1 }
-  Setup { sensors: plain.line_of(3), triggers: [neighbors], ring_size: 100, readers, veto }
-}
-
-fn dim_at(times: [Int]) -> List<Hit> { times.map(time => hit(0, time)) }
-
-fn veto_of(first: Int, last: Int, vetoed: Int) -> BlindSpan {
-  BlindSpan { sensor: 0, span: Span { first, last }, lost: 0, is_veto: true, vetoed }
-}
-
 // Each event's window, and its vetoed sensors.
 fn Outcome.marks(self) -> List<(Int, Int, List<SensorId>)> {
   @events.map(event => (event.window.first, event.window.last, event.vetoed_sensors))
@@ -631,19 +399,6 @@ test "an event doesn't wait for a veto to end" {
   }
 }
 
-test "a veto at the latest time, with the longest slices and windows, doesn't overflow" {
-  (latest, longest) = ((1 << 62) - 1, 1 << 60)
-  rule = Rule { ..flash, within_ns: longest, before_ns: longest, after_ns: longest }
-
-  // With the last of these, a slice begins at the latest time.
-  veto = Veto { slice_ns: each(1, longest, longest - 1, latest / 715_827_883), limit: 1, quiet: 0 }
-  setup = Setup { ..small_setup(1), triggers: [rule], max_lead_ns: longest, veto }
-  all = [hit(0, latest, 9)]
-  outcome = replay(setup, all, 1 << 62)
-  expect outcome.blind.size == 1 and outcome.events.size == 1
-  expect_rules(setup, all, outcome)
-}
-
 test "a veto with a bad setting is refused" {
   sim.allow_panics(1)
   (slice_ns, limit, quiet) =
@@ -664,12 +419,8 @@ fn flashes_at(times: [Int]) -> List<Hit> { times.map(time => hit(2, time, 5)) }
 
 const seven_pairs = pairs_at([100, 200, 300, 400, 500, 600, 700])
 
-fn prescale_setup(triggers: [Rule]) -> Setup {
-  Setup { sensors: plain.line_of(3), triggers, ring_size: 100 }
-}
-
 fn in_one_batch(triggers: [Rule], all: [Hit], veto: Veto? = none) -> Outcome {
-  replay(Setup { ..prescale_setup(triggers), veto }, all.sorted_by(one => one.time), 1000)
+  replay(Setup { ..three_sensors(triggers), veto }, all.sorted_by(one => one.time), 1000)
 }
 
 // Each event's window, and the rules that it lists.
@@ -682,59 +433,59 @@ test "a rule keeps its first candidate and every Nth after it" {
   expect third.listings() == [(85, 105, [0]), (385, 405, [0]), (685, 705, [0])]
   expect third.events.map(event => (event.number, event.is_complete(), event.hits.size))
     == [(0, true, 2), (1, true, 2), (2, true, 2)]
-  expect third.account.counts() == [(7, 3)] and third.account.stored() == 14
+  expect counts_in(third.account) == [(7, 3)] and third.account.stored() == 14
 
   rare = in_one_batch([one_pair_in(1000)], seven_pairs)
-  expect rare.events == third.events[..1] and rare.account.counts() == [(7, 1)]
+  expect rare.events == third.events[..1] and counts_in(rare.account) == [(7, 1)]
 }
 
 test "a prescale of 1 keeps everything, and is the default" {
   outcome = in_one_batch([each(one_pair_in(1), neighbors)], seven_pairs)
   expect outcome.listings() == List.filled_by(7, k => (85 + 100 * k, 105 + 100 * k, [0].list()))
-  expect outcome.account.counts() == [(7, 7)]
+  expect counts_in(outcome.account) == [(7, 7)]
 }
 
 test "a rule's windows are one candidate only if they share a nanosecond" {
   joined = in_one_batch([one_pair_in(2)], pairs_at([100, 120, 200, 300]))
   expect joined.listings() == [(85, 125, [0]), (285, 305, [0])]
-  expect joined.events[0].hits == pairs_at([100, 120]) and joined.account.counts() == [(3, 2)]
+  expect joined.events[0].hits == pairs_at([100, 120]) and counts_in(joined.account) == [(3, 2)]
 
   apart = in_one_batch([one_pair_in(2)], pairs_at([100, 121, 200, 300]))
   expect apart.listings() == [(85, 105, [0]), (185, 205, [0])]
-  expect apart.account.counts() == [(4, 2)]
+  expect counts_in(apart.account) == [(4, 2)]
 }
 
 test "each rule numbers its own candidates" {
   outcome = in_one_batch([one_pair_in(2), one_pair_in(3)], seven_pairs)
   expect outcome.listings()
     == [(85, 105, [0, 1]), (285, 305, [0]), (385, 405, [1]), (485, 505, [0]), (685, 705, [0, 1])]
-  expect outcome.account.counts() == [(7, 4), (7, 3)]
+  expect counts_in(outcome.account) == [(7, 4), (7, 3)]
 }
 
 test "a skipped candidate's hits are in another rule's event, which doesn't list its rule" {
   outcome = in_one_batch([one_pair_in(2), lone], pairs_at([100, 200, 300]) + flashes_at([198, 303]))
   expect outcome.listings() == [(85, 105, [0]), (196, 218, [1]), (285, 323, [0, 1])]
   expect outcome.events[1].hits == flashes_at([198]) + pairs_at([200])
-  expect outcome.account.counts() == [(3, 2), (2, 2)]
+  expect counts_in(outcome.account) == [(3, 2), (2, 2)]
 }
 
 test "another rule's window doesn't join two candidates, and a skipped one lengthens no event" {
   all = flashes_at([90]) + pairs_at([100, 125])
   halved = in_one_batch([one_pair_in(2), lone], all)
   expect halved.listings() == [(85, 110, [0, 1])] and halved.events[0].hits == all[..3]
-  expect halved.account.counts() == [(2, 1), (1, 1)]
+  expect counts_in(halved.account) == [(2, 1), (1, 1)]
 
   whole = in_one_batch([neighbors, lone], all)
   expect whole.listings() == [(85, 130, [0, 1])] and whole.events[0].hits == all
-  expect whole.account.counts() == [(2, 2), (1, 1)]
+  expect counts_in(whole.account) == [(2, 2), (1, 1)]
 }
 
 test "a pair with a vetoed hit is no candidate" {
   all = dim_at([10, 20, 30, 40]) + pairs_at([150, 250, 350, 450])
-  outcome = in_one_batch([one_pair_in(2)], all, Veto { slice_ns: 100, limit: 4, quiet: 1 })
+  outcome = in_one_batch([one_pair_in(2)], all, usual_veto)
   expect outcome.blind == [veto_of(41, 199, 1)]
   expect outcome.listings() == [(235, 255, [0]), (435, 455, [0])]
-  expect outcome.account.counts() == [(3, 2)]
+  expect counts_in(outcome.account) == [(3, 2)]
 }
 
 test "a prescale below 1 is refused" {
@@ -745,14 +496,14 @@ test "a prescale below 1 is refused" {
 
 test "a rule with no hits has found and kept nothing" {
   outcome = in_one_batch([one_pair_in(3)], [])
-  expect outcome.events.is_empty() and outcome.account.counts() == [(0, 0)]
+  expect outcome.events.is_empty() and counts_in(outcome.account) == [(0, 0)]
 }
 
 test "during a run, the account has the candidates so far, including each event's own" {
   sim.set_max_delay(0ms)
-  setup = prescale_setup([one_pair_in(3)])
+  setup = three_sensors([one_pair_in(3)])
   simulate(only: [], () => with Delivered = Output {}, Running = Readout(setup) {
-    expect account().counts() == [(0, 0)]
+    expect counts_in(account()) == [(0, 0)]
     run_threads(
       setup.thread_count(),
       (edit source, edit batch) => {
@@ -760,18 +511,18 @@ test "during a run, the account has the candidates so far, including each event'
         source.read(seven_pairs, if source.until == 0 { 150 } else { 100 }, edit batch)
       },
       on_event: event => {
-        expect account().counts() == [(3 * event.number + 1, event.number + 1)]
+        expect counts_in(account()) == [(3 * event.number + 1, event.number + 1)]
       },
     )
 
-    expect account().counts() == [(7, 3)]
+    expect counts_in(account()) == [(7, 3)]
   })
 }
 
 test "after a failure or a cancel, the account has the candidates so far, even an unfinished one" {
   sim.set_max_delay(0ms)
   mishap = each(Mishap.bad_batch, :source_fails, :on_event_fails, :cancel)
-  setup = prescale_setup([one_pair_in(3), lone])
+  setup = three_sensors([one_pair_in(3), lone])
   simulate(only: [], () => with Delivered = Output {}, Running = Readout(setup) {
     _ = tasks.within(20ms, () => {
       expect run_threads(
@@ -788,12 +539,12 @@ test "after a failure or a cancel, the account has the candidates so far, even a
       ) fails _
     })
 
-    expect account().counts() == [(4, 2), (0, 0)]
+    expect counts_in(account()) == [(4, 2), (0, 0)]
   })
 }
 
 test "a skipped burst that outlasts the rings doesn't fill them" {
-  setup = Setup { ..prescale_setup([Rule { ..lone, prescale: 2 }]), ring_size: 10, max_lead_ns: 0 }
+  setup = Setup { ..three_sensors([Rule { ..lone, prescale: 2 }]), ring_size: 10, max_lead_ns: 0 }
   all = flashes_at([10].list() + List.filled_by(100, k => 100 + k) + [300])
   outcome = replay(setup, all, 5)
   expect outcome.listings() == [(8, 30, [0]), (298, 320, [0])] and outcome.account.lost() == 0

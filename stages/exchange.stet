@@ -16,6 +16,9 @@ import ./trigger { Summary }
 // How far a reader has read, or a trigger has searched, once its input has ended.
 pub const end_of_time = Int.max_value()
 
+// The longest that a trigger or builder leaves work waiting, in the hope of more.
+pub const nap = 500us
+
 // What each kind of thread waits on.
 pub data Wakers { readers: Notify, triggers: Notify, builders: Notify }
 

@@ -18,6 +18,11 @@ pub locked port Delivered = Output { add_event, add_blind, all }
 
 pub data Outcome { events: List<Event>, blind: List<BlindSpan>, account: Account }
 
+// How many candidates each rule found, and how many it kept.
+pub fn counts_in(account: Account) -> List<(Int, Int)> {
+  account.triggers.map(tally => (tally.found, tally.kept))
+}
+
 // Returns what has come of the current run so far.
 pub fn outcome_so_far() -> Outcome {
   output = Delivered.all()
