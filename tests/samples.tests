@@ -50,3 +50,6 @@ pub type Few = Int where 1 <= it <= 3
 pub type Lead = Int where 0 <= it <= 40
 
 pub data DiskFull {}
+
+// The ways in which a test can stop a run.
+pub type Mishap = bad_batch | source_fails | on_event_fails | on_blind_fails | cancel
