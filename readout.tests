@@ -2,8 +2,10 @@
 
 import sim
 import tasks
-import ./tests/harness { Delivered, Output, replay, run_and_peek, run_threads }
-import ./tests/samples { DiskFull, hit, small_setup }
+import ./tests/harness {
+  Delivered, Output, counts_in, outcome_so_far, replay, run_and_peek, run_threads,
+}
+import ./tests/samples { DiskFull, hit, small_setup, three_sensors }
 
 test "two triggers' windows become one event, with the dim hits around them" {
   kept = [hit(1, 20, 5), hit(2, 21, 5), hit(0, 24), hit(3, 33, 9)]
@@ -26,6 +28,34 @@ test "a run with no hits ends with no events" {
   expect outcome.events.is_empty() and outcome.account.stored() == 0
 }
 
+test "a run with no sensors ends with no events" {
+  outcome = replay(Setup { ..three_sensors(), sensors: [], readers: 2 }, [], 5)
+  expect outcome.events.is_empty() and outcome.account.sensors.is_empty()
+  expect counts_in(outcome.account) == [(0, 0)]
+}
+
+fn first_event(first: Int, last: Int, hits: [Hit]) -> Event {
+  Event { number: 0, window: Span { first, last }, triggers: [0], hits, blind_sensors: [] }
+}
+
+test "identical hits are two hits, but one sensor" {
+  kept = [hit(0, 200, 2), hit(0, 200, 2), hit(1, 205, 2)]
+  outcome = replay(three_sensors(), List.filled(2, hit(0, 100, 2)) + kept, 1000)
+  expect outcome.events == [first_event(190, 210, kept)] and outcome.account.stored() == 5
+}
+
+test "times can be since 1970, whether or not an empty batch comes first" {
+  (setup, start) = (three_sensors(), 1_800_000_000_000_000_000)
+  (all, has_empty_batch) = ([hit(0, start + 100, 2), hit(1, start + 105, 2)], each(false, true))
+  with Delivered = Output {}, Running = Readout(setup) {
+    run_threads(setup.thread_count(), (edit source, edit batch) => {
+      source.read(all, if has_empty_batch { start } else { start + 1000 }, edit batch)
+    })
+
+    expect Delivered.all().events == [first_event(start + 90, start + 110, all)]
+  }
+}
+
 test "an event is delivered soon, even while its readers are held up by their sources" {
   sim.set_max_delay(0ms)
   setup = Setup { ..small_setup(30), builders: 1, max_lead_ns: 1_000_000 }
@@ -43,6 +73,35 @@ test "a position that isn't finite is refused" {
   var setup = small_setup(1)
   setup.sensors[2].y = 0.0 / 0.0
   expect replay(setup, [], 5) fails BadPosition { sensor: 2 }
+}
+
+// Returns what a run fails with, if this batch comes after an empty one that ends before 100.
+fn complaint_about(hits: [Hit], until: Time) -> Text {
+  setup = three_sensors()
+  var complaint = ""
+  with Delivered = Output {}, Running = Readout(setup) {
+    run_threads(setup.thread_count(), (edit source, edit batch) => {
+      if source.until > 0 { batch.extend(hits) }
+      source.until = if source.until == 0 { 100 } else { until }
+      source.until
+    }) catch BadInput(problem) {
+      complaint = "{problem}"
+    }
+
+    expect account().stored() == 0
+  }
+
+  complaint
+}
+
+test "a bad batch's failure says what was wrong, and none of it is stored" {
+  expect complaint_about([hit(3, 150)], 200)
+    == "the hit on sensor 3 at 150 ns came from a reader that doesn't have that sensor"
+  expect complaint_about([hit(0, 151), hit(0, 150)], 200)
+    == "the hit on sensor 0 at 150 ns came after a later one"
+  expect complaint_about([hit(0, 200)], 200)
+    == "the hit on sensor 0 at 200 ns is outside the time that its batch covers"
+  expect complaint_about([], 99) == "a batch ends at 99 ns, which is before the last one did"
 }
 
 // Starts threads for the current run, whose sources have one bright hit between them.

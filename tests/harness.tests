@@ -24,7 +24,7 @@ pub fn counts_in(account: Account) -> List<(Int, Int)> {
 }
 
 // Returns what has come of the current run so far.
-pub fn outcome_so_far() -> Outcome {
+pub fn outcome_so_far() -> Outcome uses Delivered, readout.Plans, readout.Banks {
   output = Delivered.all()
   Outcome { events: output.events, blind: output.blind, account: readout.account() }
 }
@@ -43,8 +43,36 @@ pub fn Replay.read(edit self, all: [Hit], batch_ns: Int, edit batch: List<Hit>) 
 
 pub fn ignore<T>(_value: T) {}
 
-// Starts threads for the current run, and returns when they have ended. Each event and report is
-// noted in `Delivered` before it's passed on.
+// Does one thread's work in the current run. Each event and report is noted in `Delivered` before
+// it's passed on.
+//
+// A user's functions can list their ports as this and `outcome_so_far` do, so a change to the
+// package mustn't need a change to either list.
+pub fn work<E>(
+  read: fn(edit Replay, edit List<Hit>) -> Time? fails E,
+  on_event: fn(Event) fails E = ignore,
+  on_blind: fn(BlindSpan) fails E = ignore,
+  on_open: fn(Share) fails E = ignore,
+) fails E | BadInput | TooManyThreads | tasks.CancelReason
+    uses tasks, Delivered, readout.Plans, readout.Meeting, readout.Banks {
+  readout.work(
+    share => {
+      on_open(share)
+      Replay { share }
+    },
+    read,
+    event => {
+      Delivered.add_event(event)
+      on_event(event)
+    },
+    span => {
+      Delivered.add_blind(span)
+      on_blind(span)
+    },
+  )
+}
+
+// Starts threads for the current run, and returns when they have ended.
 pub fn run_threads<E: Copy>(
   thread_count: Int,
   read: concurrent fn(edit Replay, edit List<Hit>) -> Time? fails E,
@@ -52,24 +80,7 @@ pub fn run_threads<E: Copy>(
   on_blind: concurrent fn(BlindSpan) fails E = ignore,
   on_open: concurrent fn(Share) fails E = ignore,
 ) fails E | BadInput | TooManyThreads | tasks.CancelReason {
-  cores.each(
-    thread_count,
-    _ => readout.work(
-      share => {
-        on_open(share)
-        Replay { share }
-      },
-      read,
-      event => {
-        Delivered.add_event(event)
-        on_event(event)
-      },
-      span => {
-        Delivered.add_blind(span)
-        on_blind(span)
-      },
-    ),
-  )
+  cores.each(thread_count, _ => work(read, on_event, on_blind, on_open))
 }
 
 // Reads out the hits. Before each batch, a source waits for `pause` times its reader's number plus

@@ -1,15 +1,18 @@
 // Runs that fail or are canceled, in simulated time. test/stopping.stet has those on real threads.
 
+import cores
 import readout {
   Account, BadInput, BadPosition, BlindSpan, Event, Hit, Nanoseconds, Readout, Rule, Running, Setup,
-  Span, Tally, TooManyThreads, Veto, account,
+  Share, Span, Tally, Time, TooManyThreads, Veto, account,
 }
 import sim
 import tasks
 import ../stages/plain
-import ./harness { Delivered, Output, outcome_so_far, run_threads }
+import ./harness { Delivered, Output, Replay, ignore, outcome_so_far, run_threads, work }
 import ./rules { expect_rules, noise, noise_setup }
-import ./samples { DiskFull, Few, Mishap, dim_at, glow_setup, hit, small_setup, veto_of }
+import ./samples {
+  DiskFull, Few, Mishap, dim_at, glow_setup, hit, small_setup, three_sensors, veto_of,
+}
 
 // Its sources never end. Reader 0 has a bright hit on `sensor` in every batch.
 fn run_forever<E: Copy>(setup: Setup, sensor: u32, on_event: concurrent fn(Event) fails E)
@@ -155,6 +158,54 @@ test "the events that are waiting at a deadline aren't delivered" {
     expect 1 <= numbers.size <= 6 and numbers == List.filled_by(numbers.size, k => k)
     expect account().stored() == 120 and Clock.monotonic() - start <= 500ms
   }
+}
+
+data Unplugged { reader: Int }
+
+// Runs two readers, and returns the failures of the four calls of `work`. None reaches `cores.map`,
+// so no thread is canceled.
+fn failures_of_each_thread(
+  read: concurrent fn(edit Replay, edit List<Hit>) -> Time? fails Unplugged,
+  on_open: concurrent fn(Share) fails Unplugged = ignore,
+) -> List<Unplugged> {
+  setup = Setup { ..three_sensors(), readers: 2 }
+  with Delivered = Output {}, Running = Readout(setup) {
+    endings = cores.map(List.filled(setup.thread_count(), 0), _ => {
+      var failure: Unplugged? = none
+      work(read, on_open: on_open) catch Unplugged(cause) { failure = cause }
+      failure
+    })
+
+    expect endings.size == 4 and Delivered.all() == Output {}
+    endings.filter_map(ending => ending)
+  }
+}
+
+test "if a source can't be opened, just its own thread fails, and the others return" {
+  failures = simulate(
+    only: [],
+    () => failures_of_each_thread(
+      (edit source, edit _) => {
+        _ = tasks.sleep(1ms)
+        source.until += 100
+        source.until
+      },
+      on_open: share => if share.reader == 1 { fail Unplugged { reader: 1 } },
+    ),
+  )
+
+  expect failures == [Unplugged { reader: 1 }]
+}
+
+test "a later failure doesn't replace the cause" {
+  sim.set_max_delay(0ms)
+  first = each(0, 1)
+  failures = simulate(only: [], () => failures_of_each_thread((edit source, edit _) => {
+    Effort.computes.spend(if source.share.reader == first { 100ms } else { 200ms })
+    fail Unplugged { reader: source.share.reader }
+  }))
+
+  expect failures == [Unplugged { reader: first }]
 }
 
 // When each call of the caller's functions began, and when one of them went wrong.

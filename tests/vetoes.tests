@@ -4,7 +4,7 @@ import readout { BlindSpan, Readout, Running, SensorId, Setup, Span, Tally, Veto
 import sim
 import tasks
 import ./harness { Delivered, Outcome, Output, replay, replay_and_linger, run_threads }
-import ./samples { dim_at, glow_setup, hit, veto_of }
+import ./samples { dim_at, glow_setup, hit, usual_veto, veto_of }
 
 // Each event's window, and its vetoed sensors.
 fn Outcome.marks(self) -> List<(Int, Int, List<SensorId>)> {
@@ -23,6 +23,26 @@ test "the limit has to be reached in one slice, and a veto may have no hits" {
   expect replay(glow_setup(), dim_at([70, 80, 99, 100, 110, 120]), 1000).blind.is_empty()
   outcome = replay(glow_setup(), dim_at([70, 80, 90, 99]), each(100, 1000))
   expect outcome.blind == [veto_of(100, 199, 0)] and outcome.account.sensors[0].vetoed_ns == 100
+}
+
+test "a steady sensor stays vetoed until a slice is quiet" {
+  all = dim_at([10, 20, 30, 40].list() + List.filled_by(18, k => 110 + 50 * k) + [1010, 1110])
+  (quiet, veto, stored) = each((1, veto_of(41, 1099, 19), 5), (2, veto_of(41, 199, 2), 22))
+  outcome = replay(Setup { ..glow_setup(), veto: Veto { ..usual_veto, quiet } }, all, each(7, 2000))
+  expect outcome.blind == [veto] and outcome.account.stored() == stored
+}
+
+test "a veto can run past the end of the data" {
+  (setup, all) = (glow_setup(), dim_at([10, 20, 30, 40, 100, 101]))
+  with Delivered = Output {}, Running = Readout(setup) {
+    run_threads(setup.thread_count(), (edit source, edit batch) => {
+      if source.until > 0 { return none }
+      _ = source.read(all, 102, edit batch)
+      source.until
+    })
+
+    expect Delivered.all().blind == [veto_of(41, 299, 2)] and account().sensors[0].vetoed_ns == 259
+  }
 }
 
 test "a veto is reported before the run ends, without another hit on its sensor" {
