@@ -2,19 +2,9 @@
 //
 // The arguments are the simulated milliseconds, the readers, and the bursts in a second.
 import cores
-import readout { Readout, Rule, Setup }
+import readout { Readout, Setup }
 import readout/simulator { Sea, Source }
-
-const cluster = Rule {
-  min_sensors: 4,
-  radius: 50.0,
-  within_ns: 300,
-  min_charge: 2,
-  before_ns: 1000,
-  after_ns: 1000,
-}
-
-const bright_pair = Rule { ..cluster, min_sensors: 2, radius: 20.0, min_charge: 6 }
+import /support/telescope { bright_pair, strict }
 
 type Counts { events: Int = 0, incomplete: Int = 0 }
 
@@ -37,8 +27,8 @@ fn main() -> u8 {
   }
 
   sea = Sea { duration_ns: numbers[0] * 1_000_000, burst_hz: numbers[2] }
-  sensors = simulator.strings(36, 25)
-  setup = Setup { sensors, triggers: [cluster, bright_pair], ring_size: 1024, readers: numbers[1] }
+  sensors = telescope.sensors()
+  setup = Setup { sensors, triggers: [strict, bright_pair], ring_size: 1024, readers: numbers[1] }
   start = Clock.monotonic()
   with Built = Counts {}, readout.Running = Readout(setup) {
     cores.each(

@@ -3,24 +3,14 @@
 //
 // The digest that it prints sums up every event, so that two builds can be compared.
 import cores
-import readout { Event, Hit, Position, Readout, Rule, Setup, Share, Span, Time, Veto }
+import readout { Event, Hit, Position, Readout, Setup, Share, Span, Time }
 import readout/simulator { Glow, Sea, Source }
+import /support/telescope { bright_pair, strict }
 
 const usage = "usage: replay mixed|by_sensor BATCH_MICROSECONDS MILLISECONDS BURST_HZ [veto|glow] (a batch divides 50 ms)"
 
 const stretch_ns = 50_000_000
 const readers = 3
-
-const cluster = Rule {
-  min_sensors: 4,
-  radius: 50.0,
-  within_ns: 300,
-  min_charge: 2,
-  before_ns: 1000,
-  after_ns: 1000,
-}
-
-const bright_pair = Rule { ..cluster, min_sensors: 2, radius: 20.0, min_charge: 6 }
 
 // Whether the setup has a veto, and whether six sensors also glow at 10 MHz all the time.
 type Extra = plain | veto | glow
@@ -108,11 +98,11 @@ fn main() -> u8 {
   })
 
   sea = Sea { duration_ns: stretch_ns, burst_hz: numbers[2], batch_ns, glows }
-  sensors = simulator.strings(36, 25)
+  sensors = telescope.sensors()
   tapes = List.filled_by(readers, reader => record(sea, sensors, reader, order))
 
-  veto = if extra is :plain { none } else { Veto { slice_ns: 1_000_000, limit: 250, quiet: 125 } }
-  setup = Setup { sensors, triggers: [cluster, bright_pair], ring_size: 1024, readers, veto }
+  veto = if extra is :plain { none } else { telescope.veto }
+  setup = Setup { sensors, triggers: [strict, bright_pair], ring_size: 1024, readers, veto }
   start = Clock.monotonic()
   with Built = Counts {}, readout.Running = Readout(setup) {
     cores.each(

@@ -1,68 +1,25 @@
 // Reads out 900 sensors on real threads, with roomy rings and with overloaded ones. Then it replays
 // the sea on one thread, to check every event and the account against the hits that there were.
-import cores
-import readout { Account, BlindSpan, Event, Hit, Readout, Rule, SensorId, Setup, Share, Span }
-import readout/simulator { Sea, Source }
+import readout { BlindSpan, Hit, Rule, SensorId, Setup, Span }
+import readout/simulator { Sea }
+import /support/checks { check }
+import /support/seas { Outcome, each_hit, read_out }
+import /support/telescope { strict }
 
 const sea = Sea { duration_ns: 500_000_000, burst_hz: 2000 }
-const cluster = Rule { min_sensors: 4, radius: 50.0, within_ns: 300, min_charge: 2, after_ns: 900 }
+const cluster = Rule { ..strict, before_ns: 0, after_ns: 900 }
 const bright = Rule { min_sensors: 1, radius: 0.0, within_ns: 0, min_charge: 4, before_ns: 5000 }
-
-type Output { events: List<Event> = [], blind: List<BlindSpan> = [] }
-
-fn Output.add_event(edit self, take event: Event) { @events.push(event) }
-
-fn Output.add_blind(edit self, span: BlindSpan) { @blind.push(span) }
-
-fn Output.all(self) -> Output { self }
-
-locked port Delivered = Output { add_event, add_blind, all }
-
-data Outcome { events: List<Event>, blind: List<BlindSpan>, account: Account }
-data Broken { rule: Text }
-
-fn check(holds: Bool, rule: Str) {
-  if not holds { fail Broken { rule } }
-}
-
-fn read_out(setup: Setup, batch_ns: Int = sea.batch_ns, is_mixed: Bool = false) -> Outcome {
-  with Delivered = Output {}, readout.Running = Readout(setup) {
-    cores.each(setup.thread_count(), _ => {
-      readout.work(
-        share => Source(Sea { ..sea, batch_ns }, setup.sensors, share),
-        (edit source, edit batch) => {
-          until = source.read(edit batch)
-          if is_mixed { batch.sort_by_int(hit => hit.time) }
-          until
-        },
-        event => Delivered.add_event(event),
-        span => Delivered.add_blind(span),
-      )
-    })
-
-    output = Delivered.all()
-    events = output.events.sorted_by(event => event.number)
-    Outcome { events, blind: output.blind, account: readout.account() }
-  }
-}
 
 // How many hits each sensor had, and all the hits in each window.
 data Truth { counts: List<Int>, hits: List<List<Hit>> }
 
 fn replay(setup: Setup, windows: [Span]) -> Truth {
   var truth = Truth { counts: List.filled(setup.sensors.size, 0), hits: windows.map(_ => []) }
-  var source =
-    Source(sea, setup.sensors, Share { reader: 0, first: 0, end: u32(setup.sensors.size) })
-  var batch = List<Hit>(), has_more = true
-  while has_more {
-    batch.clear()
-    has_more = source.read(edit batch) is not none
-    for hit in batch {
-      truth.counts[hit.sensor] += 1
-      index = windows.partition_point(window => window.last < hit.time)
-      if index < windows.size and windows[index].first <= hit.time { truth.hits[index].push(hit) }
-    }
-  }
+  each_hit(sea, setup.sensors, hit => {
+    truth.counts[hit.sensor] += 1
+    index = windows.partition_point(window => window.last < hit.time)
+    if index < windows.size and windows[index].first <= hit.time { truth.hits[index].push(hit) }
+  })
 
   for edit hits in truth.hits { hits.sort_by(hit => (hit.time, hit.sensor)) }
   truth
@@ -89,22 +46,22 @@ fn compare(outcome: Outcome, windows: [Span], truth: Truth) {
   }
 
   marks = outcome.events.map(event => event.blind_sensors)
-  check(marks == sensors_touching(windows, outcome.blind), "events name just the blind sensors")
+  check(marks == sensors_touching(windows, outcome.reports), "events name just the blind sensors")
 
   counts = outcome.account.sensors.map(tally => tally.stored + tally.lost)
   check(counts == truth.counts, "every hit is stored or lost")
   check(
-    outcome.blind.sum(run => run.lost) == outcome.account.lost(),
+    outcome.reports.sum(run => run.lost) == outcome.account.lost(),
     "every lost hit is in a blind span",
   )
 }
 
 fn main() {
-  sensors = simulator.strings(36, 25)
+  sensors = telescope.sensors()
   setup = Setup { sensors, triggers: [cluster, bright], ring_size: 1024, readers: 3, builders: 2 }
-  roomy = read_out(setup)
+  roomy = read_out(setup, sea)
   tight =
-    read_out(Setup { ..setup, ring_size: 80, readers: 7, builders: 3, max_lead_ns: 1_000_000 })
+    read_out(Setup { ..setup, ring_size: 80, readers: 7, builders: 3, max_lead_ns: 1_000_000 }, sea)
 
   windows = roomy.events.map(event => event.window)
   for index in 1..windows.size {
@@ -120,8 +77,8 @@ fn main() {
   compare(tight, windows, truth)
 
   // Short batches in time order take the other quick loop, and long ones need wide rings.
-  mixed = read_out(setup, 100_000, true)
-  wide = read_out(Setup { ..setup, ring_size: 4096 }, 20_000_000)
+  mixed = read_out(setup, Sea { ..sea, batch_ns: 100_000 }, is_mixed: true)
+  wide = read_out(Setup { ..setup, ring_size: 4096 }, Sea { ..sea, batch_ns: 20_000_000 })
   compare(mixed, windows, truth)
   compare(wide, windows, truth)
   check(mixed.events == roomy.events and wide.events == roomy.events, "batches don't change events")

@@ -6,15 +6,8 @@ import cores
 import readout { Event, Hit, Position, Readout, Rule, Setup, Share, Time }
 import tasks
 import readout/simulator { Sea, Source }
-
-const strict = Rule {
-  min_sensors: 4,
-  radius: 50.0,
-  within_ns: 300,
-  min_charge: 2,
-  before_ns: 1000,
-  after_ns: 1000,
-}
+import /support/checks { check }
+import /support/telescope { strict }
 
 // When each of the slow calls began, and when one failed.
 type Diary { starts: List<MonotonicTime> = [], failed_at: MonotonicTime? = none }
@@ -28,11 +21,6 @@ fn Diary.all(self) -> Diary { self }
 locked port Calls = Diary { begin, note_failure, all }
 
 data DiskFull {}
-data Broken { rule: Text }
-
-fn check(holds: Bool, rule: Str) {
-  if not holds { fail Broken { rule } }
-}
 
 fn compute_for(time: Duration) {
   start = Clock.monotonic()
@@ -149,12 +137,7 @@ fn stop_builders() {
     with Calls = Diary {} { stop_one_batch(canceled, 120, _ => compute_for(50ms)) }
   }
 
-  setup = Setup {
-    sensors: simulator.strings(36, 25),
-    triggers: [strict],
-    ring_size: 1024,
-    builders: 2,
-  }
+  setup = Setup { sensors: telescope.sensors(), triggers: [strict], ring_size: 1024, builders: 2 }
 
   bursts = Case { name: "a failure among many bursts", setup, most_calls: 20, longest: 500ms }
   with Calls = Diary {} {
@@ -217,7 +200,7 @@ const crowd = Rule { min_sensors: 100, radius: 100.0, within_ns: 10_000 }
 
 // The deadline has to come long before the trigger could finish.
 fn stop_trigger(name: Str, rule: Rule, sea: Sea, max_lead_ns: Int, deadline: Duration) {
-  sensors = simulator.strings(36, 25)
+  sensors = telescope.sensors()
   setup = Setup { sensors, triggers: [rule], ring_size: 40_000, max_lead_ns }
   case = Case { name, setup, deadline, most_calls: 0, longest: deadline + 1s }
   with Calls = Diary {} {
