@@ -1,0 +1,115 @@
+// What the threads of one run share, and how each gets its role.
+
+part of readout
+
+fn run_role<Source: Owned, E>(
+  thread: Int,
+  open: fn(Share) -> Source fails E,
+  read: fn(edit Source, edit List<Hit>) -> Time? fails E,
+  on_event: fn(take Event) fails E,
+  on_blind: fn(BlindSpan) fails E,
+) fails E | BadInput | tasks.CancelReason {
+  (setup, wakers) = (Plans.setup(), Plans.wakers())
+  if thread < setup.readers {
+    share = share_of(setup, thread)
+    check_running()
+    var source = open(share)
+    run_reader(setup, wakers, share, batch => read(edit source, edit batch), on_blind)
+  } else if thread < setup.readers + setup.triggers.size {
+    run_trigger(setup, wakers, thread - setup.readers)
+  } else {
+    run_builder(wakers, on_event)
+  }
+}
+
+// Gives each thread its number, and what it needs to start. The rules' tallies are kept here too,
+// since another port in `account` would break the callers that list theirs.
+type Plan {
+  setup: Setup,
+  wakers: Wakers,
+  tallies: List<RuleTally>,
+  joined: Int = 0,
+  stopper: Int? = none,  // The first thread that failed or was canceled.
+}
+  // No more threads take part than the setup has roles for.
+  claim @joined <= @setup.thread_count()
+
+// Returns none if every role has been taken.
+fn Plan.join(edit self) -> Int? {
+  // Each number is given out once, and none is left out.
+  claim if old @joined < @setup.thread_count() {
+    result == old @joined and @joined == old @joined + 1
+  } else {
+    result is none
+  }
+
+  if @joined == @setup.thread_count() { return none }
+  @joined += 1
+  @joined - 1
+}
+
+fn Plan.setup(self) -> Setup { @setup }
+
+fn Plan.wakers(self) -> Wakers { @wakers }
+
+fn Plan.tallies(self) -> List<RuleTally> { @tallies }
+
+fn Plan.set_tally(edit self, trigger: Int, tally: RuleTally) {
+  // No rule changes another's tally.
+  claim @tallies() == (old self).tallies().with_item_at(trigger, tally)
+
+  @tallies[trigger] = tally
+}
+
+fn Plan.stopper(self) -> Int? { @stopper }
+
+// Tells the other threads to stop, unless they've already been told.
+fn Plan.stop(edit self, thread: Int) {
+  claim @stopper == (old @stopper else thread)
+
+  if @stopper is not none { return }
+  @stopper = thread
+  for waker in [@wakers.readers, @wakers.triggers, @wakers.builders] { waker.wake_all() }
+}
+
+locked port Plans = Plan { join, setup, wakers, tallies, set_tally, stopper, stop }
+
+fn min_charge_of(setup: Setup) -> u32 {
+  claim every rule in setup.triggers { result <= rule.min_charge }
+
+  setup.triggers.map(rule => rule.min_charge).min() else panic("there's a trigger")
+}
+
+fn share_of(setup: Setup, index: Int) -> Share {
+  Share {
+    reader: index,
+    first: u32(setup.sensors.size * index / setup.readers),
+    end: u32(setup.sensors.size * (index + 1) / setup.readers),
+  }
+}
+
+// Each sensor has just one reader.
+pub proof fn shares_lie_end_to_end(setup: Setup, index: Int) {
+  require 0 <= index < setup.readers, setup.readers <= 256, setup.sensors.size < 1 << 32
+  claim share_of(setup, 0).first == 0
+  claim share_of(setup, index).end
+    == if index + 1 < setup.readers {
+      Int(share_of(setup, index + 1).first)
+    } else {
+      setup.sensors.size
+    }
+}
+
+locked port Meeting = Exchange {
+  order_for,
+  horizon,
+  hand_in,
+  post,
+  is_search_due,
+  collect,
+  report,
+  is_job_due,
+  assign,
+  can_get_up,
+  unpin,
+}
