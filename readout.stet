@@ -22,7 +22,7 @@ import ./stages/meter
 import ./stages/prescaler { Prescaler }
 import ./stages/reader
 import ./stages/rings
-import ./stages/stopping
+import ./stages/cancels
 import ./stages/trigger { Summary, Trigger }
 
 pub type Time = hits.Time
@@ -106,7 +106,7 @@ pub fn Readout.new(take setup: Setup) -> Readout fails BadPosition uses tasks {
 pub port Running {}
 
 pub Readout is Running {
-  with Plans = Plan {
+  with Plans = Run {
     setup: @setup,
     wakers: @wakers,
     tallies: @setup.triggers.map(_ => RuleTally {}),

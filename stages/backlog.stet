@@ -5,7 +5,7 @@
 
 import ./exchange { Delivery }
 import ./hits { Hit, Span, at_least }
-import ./stopping
+import ./cancels
 import ./trigger { Summary, count_bright }
 
 // Even if each of these starts an event, they take only about a tenth of a second.
@@ -60,7 +60,7 @@ pub fn Backlog.add(edit self, take delivery: Delivery) {
     }
 
     if summary.hits.size > @summary_size and @split(summary) is some(pieces) {
-      stopping.check()
+      cancels.check()
       left.append(pieces)
     } else {
       @summaries.push(summary, begins_before)

@@ -5,7 +5,7 @@ part trigger_terms, proofs/firing
 import ./hits { Hit, SensorId, Span, are_in_time_order, at_least }
 import ./order { Sorter }
 import ./prescaler { Prescale }
-import ./stopping { Pace }
+import ./cancels { Pace }
 
 // Where a sensor is, in meters.
 pub data Position { x: F64, y: F64, z: F64 }
@@ -109,7 +109,7 @@ pub fn Trigger.search(edit self, until: Int) -> List<Span> {
   }
 
   // Only a cancel makes it fail.
-  claim if fails { stopping.check failed _ }
+  claim if fails { cancels.check failed _ }
 
   // Hits with the same time can be taken in any order, since the last of a group sees them all.
   var hits = @take_before(until)

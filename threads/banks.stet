@@ -16,8 +16,7 @@ port Banks {
   tallies(index: Int) -> List<Tally>
 }
 
-// A bank is closed when its run stops, and then stores no more. Its reader holds this lock for each
-// batch anyway, whereas all the threads compete for the plan's.
+// Once `stop_run` has closed a bank, it stores no more.
 locked type LockedBank { bank: Bank, is_closed: Bool = false }
 
 LockedBank is Banks {

@@ -9,7 +9,7 @@ fn run_builder<E>(wakers: Wakers, on_event: fn(take Event) fails E) fails E | ta
     check_running()
     match Meeting.assign() {
       :build(jobs) => build(jobs, edit assembler, on_event)
-      :sleep => _ = wakers.builders.wait_until(forever, () => is_stopped() or Meeting.can_get_up())
+      :sleep => wait_until(wakers.builders, () => Meeting.can_get_up())
       :all_done => return
     }
   }

@@ -18,7 +18,7 @@ fn run_reader<E>(
     until = if read(edit batch) is some(time) { Int(time) } else { end_of_time }
 
     // A cancel may have cut the read short. After any other stop, the bank refuses the batch.
-    if tasks.cancel_reason() is some(reason) { fail reason }
+    cancels.check_arrived()
 
     // All the readers compete for the meeting's lock, so each gets clearance only once in a
     // sixteenth of the lead, and just before it would be too far ahead.

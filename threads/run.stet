@@ -22,20 +22,25 @@ fn run_role<Source: Owned, E>(
   }
 }
 
-// Gives each thread its number, and what it needs to start. The rules' tallies are kept here too,
-// since another port in `account` would break the callers that list theirs.
-type Plan {
+// A caller's `uses` list names the ports that `work` and `account` reach, which are Plans, Meeting
+// and Banks, so a new port or a new name would break it. This one therefore has three small jobs.
+locked port Plans = Run { join, setup, wakers, stopper, stop, tallies, set_tally }
+
+type Run {
+  // What each thread needs to start, and how many have.
   setup: Setup,
   wakers: Wakers,
-  tallies: List<RuleTally>,
   joined: Int = 0,
-  stopper: Int? = none,  // The first thread that failed or was canceled.
+  // The first thread that failed or was canceled. Its methods are in stopping.stet.
+  stopper: Int? = none,
+  // Each rule's counts, for the account. Their methods are in searching.stet.
+  tallies: List<RuleTally>,
 }
   // No more threads take part than the setup has roles for.
   claim @joined <= @setup.thread_count()
 
 // Returns none if every role has been taken.
-fn Plan.join(edit self) -> Int? {
+fn Run.join(edit self) -> Int? {
   // Each number is given out once, and none is left out.
   claim if old @joined < @setup.thread_count() {
     result == old @joined and @joined == old @joined + 1
@@ -48,31 +53,9 @@ fn Plan.join(edit self) -> Int? {
   @joined - 1
 }
 
-fn Plan.setup(self) -> Setup { @setup }
+fn Run.setup(self) -> Setup { @setup }
 
-fn Plan.wakers(self) -> Wakers { @wakers }
-
-fn Plan.tallies(self) -> List<RuleTally> { @tallies }
-
-fn Plan.set_tally(edit self, trigger: Int, tally: RuleTally) {
-  // No rule changes another's tally.
-  claim @tallies() == (old self).tallies().with_item_at(trigger, tally)
-
-  @tallies[trigger] = tally
-}
-
-fn Plan.stopper(self) -> Int? { @stopper }
-
-// Tells the other threads to stop, unless they've already been told.
-fn Plan.stop(edit self, thread: Int) {
-  claim @stopper == (old @stopper else thread)
-
-  if @stopper is not none { return }
-  @stopper = thread
-  for waker in [@wakers.readers, @wakers.triggers, @wakers.builders] { waker.wake_all() }
-}
-
-locked port Plans = Plan { join, setup, wakers, tallies, set_tally, stopper, stop }
+fn Run.wakers(self) -> Wakers { @wakers }
 
 fn min_charge_of(setup: Setup) -> u32 {
   claim every rule in setup.triggers { result <= rule.min_charge }

@@ -35,3 +35,12 @@ fn run_trigger(setup: Setup, wakers: Wakers, index: Int) {
     }
   }
 }
+
+fn Run.tallies(self) -> List<RuleTally> { @tallies }
+
+fn Run.set_tally(edit self, trigger: Int, tally: RuleTally) {
+  // No rule changes another's tally.
+  claim @tallies() == (old self).tallies().with_item_at(trigger, tally)
+
+  @tallies[trigger] = tally
+}

@@ -1,4 +1,5 @@
-// How a busy thread finds out that its run has been stopped.
+// How a busy thread finds out that it has been canceled, or is past its deadline. Whether another
+// thread has stopped the run is a matter for threads/stopping.stet.
 
 import tasks
 
@@ -8,6 +9,11 @@ pub fn check() fails tasks.CancelReason {
   // A cancel from another thread only arrives at a wait. `yield_now` doesn't always make one, even
   // after a long computation, and so would let one more call begin.
   _ = tasks.sleep(0s)
+  check_arrived()
+}
+
+// Fails only for a cancel that has already arrived, as it has if it cut a wait short.
+pub fn check_arrived() fails tasks.CancelReason {
   if tasks.cancel_reason() is some(reason) { fail reason }
 }
 
