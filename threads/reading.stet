@@ -5,51 +5,90 @@ part of readout
 fn run_reader<E>(
   setup: Setup,
   wakers: Wakers,
-  share: Share,
+  index: Int,
   read: fn(edit List<Hit>) -> Time? fails E,
   on_blind: fn(BlindSpan) fails E,
 ) fails E | BadInput | tasks.CancelReason {
-  var batch = List<Hit>(), until = 0, summary_due = 0, clearance: Clearance? = none
-  var loans = Loans(), room: Int = setup.ring_size
-  while until < end_of_time {
-    since = until
+  var intake = Intake { index, wakers, max_lead_ns: setup.max_lead_ns, room: setup.ring_size }
+  var batch = List<Hit>()
+  while intake.until < end_of_time {
     batch.clear()
     check_running()
     until = if read(edit batch) is some(time) { Int(time) } else { end_of_time }
 
     // A cancel may have cut the read short. After any other stop, the bank refuses the batch.
     cancels.check_arrived()
-
-    // All the readers compete for the meeting's lock, so each gets clearance only once in a
-    // sixteenth of the lead, and just before it would be too far ahead.
-    cleared =
-      clearance else wait_for_clearance(wakers, share.reader, since - setup.max_lead_ns, edit loans)
-    if clearance is none {
-      summary_due =
-        min(since + setup.max_lead_ns / 16, min(cleared.slowest, since) + setup.max_lead_ns + 1)
-      clearance = cleared
-    }
-
-    // The source may have paused since that clearance, and an old horizon mustn't cost a hit.
-    horizon = if batch.size <= room { cleared.horizon } else { Meeting.horizon() }
-    stored = Banks.store(share.reader, horizon, batch, until, summary_due)
-    room = stored.room
-    if stored.summary is some(summary) {
-      loans.add(summary.hits, until)
-      Meeting.post(share.reader, summary, stored.is_filling)
-    }
-
-    if stored.summary is not none or until >= summary_due { clearance = none }
-    report_blind(share.reader, reports_of(stored.ended, stored.ended_vetoes), on_blind)
+    report_blind(index, intake.store(batch, until), on_blind)
   }
 
   // Other sources may go on for much longer, so this reader keeps following the horizon.
   var slowest = 0
   while slowest < end_of_time {
-    cleared = wait_for_clearance(wakers, share.reader, slowest + 1, edit loans)
-    stored = Banks.store(share.reader, cleared.horizon, [], until, until)
-    report_blind(share.reader, reports_of(stored.ended, stored.ended_vetoes), on_blind)
-    slowest = cleared.slowest
+    clearance = intake.wait_for_clearance(slowest + 1)
+    stored = Banks.store(index, clearance.horizon, [], end_of_time, end_of_time)
+    report_blind(index, reports_of(stored.ended, stored.ended_vetoes), on_blind)
+    slowest = clearance.slowest
+  }
+}
+
+// Takes one reader's batches into its bank, no faster than the lead allows.
+type Intake {
+  index: Int,
+  wakers: Wakers,
+  max_lead_ns: Int,
+  until: Int = 0,      // Where the last batch ended.
+  room: Int,           // How many more hits the fullest ring could take after it.
+  pass: Pass? = none,  // With none, the next batch has to wait for one.
+  loans: Loans = Loans(),
+}
+
+// All the readers compete for the meeting's lock, so they don't go there for each batch. A pass
+// lets one store batches, and free the hits before `horizon`, until it next posts a summary. That's
+// at `summary_due`, unless its bank needs one sooner.
+data Pass { horizon: Int, summary_due: Int }
+
+// Stores a batch that ends at `until`, and returns the blind spans and vetoes to report.
+fn Intake.store(edit self, batch: [Hit], until: Int) -> List<BlindSpan> {
+  pass = @pass else @wait_for_pass()
+
+  // The source may have paused since it got the pass, and an old horizon mustn't cost a hit.
+  horizon = if batch.size <= @room { pass.horizon } else { Meeting.horizon() }
+  stored = Banks.store(@index, horizon, batch, until, pass.summary_due)
+  if stored.summary is some(summary) {
+    @loans.add(summary.hits, until)
+    Meeting.post(@index, summary, stored.is_filling)
+  }
+
+  (@until, @room) = (until, stored.room)
+  @pass = if stored.summary is none and until < pass.summary_due { pass } else { none }
+  reports_of(stored.ended, stored.ended_vetoes)
+}
+
+// A pass lasts for a sixteenth of the lead, or until the reader would be too far ahead.
+fn Intake.wait_for_pass(edit self) -> Pass {
+  Clearance { slowest, horizon } = @wait_for_clearance(@until - @max_lead_ns)
+  too_far_ahead = min(slowest, @until) + @max_lead_ns + 1
+  Pass { horizon, summary_due: min(@until + @max_lead_ns / 16, too_far_ahead) }
+}
+
+// Hands in the fragments that the reader is asked for, until every trigger and builder has reached
+// `time`.
+fn Intake.wait_for_clearance(edit self, time: Int) -> Clearance {
+  loop {
+    match wait_for(@wakers.readers, () => Meeting.order_for(@index, time)) {
+      :go_on(clearance) => {
+        @loans.end_old(clearance.horizon)
+        return clearance
+      }
+      :copy_out(requests) => {
+        for request in requests {
+          check_running()
+          fragment = Banks.gather(@index, request.spans)
+          @loans.add(fragment.hits, request.spans[request.spans.size - 1].last)
+          Meeting.hand_in(@index, request.job, fragment)
+        }
+      }
+    }
   }
 }
 
@@ -71,27 +110,6 @@ fn report_blind<E>(reader: Int, spans: [BlindSpan], on_blind: fn(BlindSpan) fail
       }
 
       fail first_failure
-    }
-  }
-}
-
-// Hands in the fragments that a reader is asked for, until every trigger and builder has reached
-// `time`.
-fn wait_for_clearance(wakers: Wakers, reader: Int, time: Int, edit loans: Loans) -> Clearance {
-  loop {
-    match wait_for(wakers.readers, () => Meeting.order_for(reader, time)) {
-      :go_on(clearance) => {
-        loans.end_old(clearance.horizon)
-        return clearance
-      }
-      :copy_out(requests) => {
-        for request in requests {
-          check_running()
-          fragment = Banks.gather(reader, request.spans)
-          loans.add(fragment.hits, request.spans[request.spans.size - 1].last)
-          Meeting.hand_in(reader, request.job, fragment)
-        }
-      }
     }
   }
 }

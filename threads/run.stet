@@ -11,10 +11,9 @@ fn run_role<Source: Owned, E>(
 ) fails E | BadInput | tasks.CancelReason {
   (setup, wakers) = (Plans.setup(), Plans.wakers())
   if thread < setup.readers {
-    share = share_of(setup, thread)
     check_running()
-    var source = open(share)
-    run_reader(setup, wakers, share, batch => read(edit source, edit batch), on_blind)
+    var source = open(share_of(setup, thread))
+    run_reader(setup, wakers, thread, batch => read(edit source, edit batch), on_blind)
   } else if thread < setup.readers + setup.triggers.size {
     run_trigger(setup, wakers, thread - setup.readers)
   } else {
