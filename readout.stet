@@ -14,7 +14,8 @@ part threads/reading, threads/searching, threads/building
 
 import tasks
 import ./stages/backlog { Backlog }
-import ./stages/bank { Assembler, Bank, Fragment, Gathered, Stored, listed_at }
+import ./stages/bank { Bank, Fragment, Stored, listed_at }
+import ./stages/events { Assembler, Gathered }
 import ./stages/exchange { Clearance, Exchange, Job, Wakers, end_of_time, nap }
 import ./stages/hits
 import ./stages/loans { Loans }
@@ -37,7 +38,7 @@ pub type Prescale = prescaler.Prescale
 pub type Veto = meter.Veto
 pub type Share = reader.Share
 pub type BadInput = reader.BadInput
-pub type Event = bank.Event
+pub type Event = events.Event
 pub type Tally = rings.Tally
 pub type RuleTally = prescaler.RuleTally
 

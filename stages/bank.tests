@@ -1,42 +1,14 @@
 import random
 
-fn hit(sensor: u32, time: Int, charge: u32 = 1) -> Hit { Hit { time, sensor, charge } }
+pub fn hit(sensor: u32, time: Int, charge: u32 = 1) -> Hit { Hit { time, sensor, charge } }
 
 // Two readers with two sensors each. Sensor 3 has lost its hit at time 14.
-fn filled_banks() -> List<Bank> {
+pub fn filled_banks() -> List<Bank> {
   var low = Bank(Share { reader: 0, first: 0, end: 2 }, 2, 3)
   var high = Bank(Share { reader: 1, first: 2, end: 4 }, 2, 3)
   _ = low.store(0, [hit(1, 11), hit(0, 9), hit(0, 12)], 15, 0)
   _ = high.store(0, [hit(3, 10), hit(2, 11), hit(3, 13), hit(3, 14)], 15, 0)
   [low, high]
-}
-
-fn events_of(take banks: List<Bank>, bounds: [(Int, Int)]) -> List<Event> {
-  spans = bounds.map(((first, last)) => Span { first, last })
-  var gathered = Gathered(spans.map(span => Window { number: 5, span, triggers: [1] }))
-  for edit bank in banks { gathered.add(bank.gather(spans), bank.blind_in(spans)) }
-  var assembler = Assembler(), events = List<Event>()
-  assembler.deliver(gathered, event => events.push(event))
-  events
-}
-
-fn event_of(first: Int, last: Int) -> Event { events_of(filled_banks(), [(first, last)])[0] }
-
-test "an event has every reader's hits, in order of time and then of sensor" {
-  event = event_of(10, 13)
-  expect event.hits == [hit(3, 10), hit(1, 11), hit(2, 11), hit(0, 12), hit(3, 13)]
-  expect event.is_complete() and event.number == 5 and event.triggers == [1]
-}
-
-test "an event that's missing a hit names the sensor" {
-  event = event_of(13, 14)
-  expect event.hits == [hit(3, 13)] and event.blind_sensors == [3] and not event.is_complete()
-}
-
-test "windows that are gathered together each get their own hits and blind sensors" {
-  events = events_of(filled_banks()[1..], [(0, 9), (10, 10), (11, 13), (14, 20)])
-  expect events.map(event => (event.hits, event.blind_sensors))
-    == [([], []), ([hit(3, 10)], []), ([hit(2, 11), hit(3, 13)], []), ([], [3])]
 }
 
 test "a release reaches every ring, and reports the blind spans that it passes" {
@@ -174,10 +146,10 @@ test "a bank stores and refuses just what a check and a push of each hit would" 
   }
 }
 
-const usual_veto = Veto { slice_ns: 100, limit: 4, quiet: 1 }
+pub const usual_veto = Veto { slice_ns: 100, limit: 4, quiet: 1 }
 
 // Sensor 4 is vetoed from 41 on, and the time before 70 has been read.
-fn vetoing_bank() -> Bank {
+pub fn vetoing_bank() -> Bank {
   var bank = Bank(Share { reader: 1, first: 4, end: 6 }, 8, 3, usual_veto)
   _ = bank.store(0, [10, 20, 30, 40, 50].map(time => hit(4, time)).list(), 70, 0)
   bank
@@ -225,14 +197,4 @@ test "a veto breaks a run of losses, in a batch or between two, even if it has n
   expect bank.unreported().map(run => (run.span.first, run.span.last, run.lost))
     == [(30, 40, 3), (200, 220, 2)]
   expect bank.tallies()[0] == Tally { stored: 2, lost: 5, blind_ns: 32, peak: 2, vetoed_ns: 159 }
-}
-
-test "an event lists the sensors whose vetoes touch its window, and is then incomplete" {
-  var low = Bank(Share { reader: 0, first: 0, end: 4 }, 8, 3, usual_veto), high = vetoing_bank()
-  _ = low.store(0, List.filled(4, hit(3, 45)) + List.filled(4, hit(1, 199)), 201, 0)
-  _ = high.store(0, [], 201, 0)
-  events = events_of([low, high], [(0, 40), (41, 41), (42, 46), (199, 199), (200, 200)])
-  expect events.map(event => event.vetoed_sensors) == [[], [4], [3, 4], [3, 4], [1]]
-  expect events.map(event => event.is_complete()) == [true, false, false, false, false]
-  expect events.all(event => event.blind_sensors.is_empty())
 }
