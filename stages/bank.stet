@@ -23,11 +23,10 @@ pub data Fragment {
 
 // What came of storing a batch.
 pub data Stored {
-  summary: Summary?,  // This covers every batch since the last one.
-  ended: List<BlindSpan>,  // The blind spans that ended before the horizon.
-  ended_vetoes: List<BlindSpan>,  // The vetoes that did.
-  is_filling: Bool,  // The rings need a release sooner than the lead alone would bring one.
-  room: Int,  // How many more hits the fullest ring can take.
+  summary: Summary?,         // This covers every batch since the last one.
+  reports: List<BlindSpan>,  // The blind spans and vetoes that ended before the horizon.
+  is_filling: Bool,          // The rings need a release sooner than the lead alone would bring one.
+  room: Int,                 // How many more hits the fullest ring can take.
 }
 
 // Once this many bright hits are waiting for a summary, they get one. Nothing can interrupt the
@@ -51,7 +50,7 @@ pub type Bank {
   is_watched: Bool = false,
   horizon: Int = 0,
   // The blind spans that have left the rings. They stay here only if a batch is then refused.
-  ended: List<BlindSpan> = [],
+  ended_blind: List<BlindSpan> = [],
   // The fullest ring's room at the last release, or when the bank last said that it was filling.
   earlier_room: Int,
   has_filled: Bool = false,  // Whether it has said so since the last release.
@@ -60,7 +59,7 @@ pub type Bank {
   pub readonly accepted: ProofOnly<List<Hit>> = proof_only([]),
   admitted: ProofOnly<List<Hit>> = proof_only([]),
   summed: ProofOnly<List<Hit>> = proof_only([]),
-  reported: ProofOnly<List<BlindSpan>> = proof_only([]),
+  reported_blind: ProofOnly<List<BlindSpan>> = proof_only([]),
   reported_vetoes: ProofOnly<List<BlindSpan>> = proof_only([]),
 }
   claim @rings.is_sound() and @rings.is_in_order(@until) and @rings.horizon == @horizon
@@ -79,14 +78,14 @@ pub type Bank {
   claim every ring, losses in @rings.losses {
     sensor = @rings.share.first + ring
     on_sensor(@admitted, sensor).size == @rings.stored_count(ring) + losses.lost
-      and spans_of(@reported + @ended, sensor) == losses.ended
+      and spans_of(@reported_blind + @ended_blind, sensor) == losses.ended
   }
   // The triggers get each bright hit once, whether it was stored or lost.
   claim @summed + @bright == at_least(@admitted, @min_charge) and @summed_until <= @until
   claim every hit in @bright { @summed_until <= hit.time < @until }
 
 pub fn Bank.new(share: Share, ring_size: Size, min_charge: u32, veto: Veto? = none) -> Bank {
-  claim result.accepted.is_empty() and result.reported.is_empty() and result.summed_until == 0
+  claim result.accepted.is_empty() and result.reported_blind.is_empty() and result.summed_until == 0
   claim result.rings.share == share and result.rings.capacity == ring_size
   claim result.min_charge == min_charge
     and result.veto() == veto
@@ -105,12 +104,11 @@ pub fn Bank.store(edit self, horizon: Int, hits: [Hit], until: Int, summary_due:
   claim if succeeds {
     @accepted == old @accepted + hits
       and @until == until
-      and @reported == old @reported + result.ended
-      and @reported_vetoes == old @reported_vetoes + result.ended_vetoes
+      and @has_reported(old self, result.reports)
       and @has_summed(old self, result.summary)
   } else {
     @accepted == old @accepted
-      and @reported == old @reported
+      and @reported_blind == old @reported_blind
       and @reported_vetoes == old @reported_vetoes
       and @has_summed(old self, none)
   }
@@ -125,8 +123,16 @@ pub fn Bank.store(edit self, horizon: Int, hits: [Hit], until: Int, summary_due:
   is_needed = @has_filled or @is_watched or @bright.size >= most_held_back
   summary = if until >= summary_due or is_needed { @sum_up() } else { none }
   if summary is not none { @is_watched = false }
-  @reported = proof_only(@reported + @ended)
-  Stored { summary, ended: @ended.take(), ended_vetoes: @release_vetoes(), is_filling, room }
+  @reported_blind = proof_only(@reported_blind + @ended_blind)
+  Stored { summary, reports: reports_of(@ended_blind.take(), @release_vetoes()), is_filling, room }
+}
+
+// Puts each sensor's vetoes among its blind spans, in time order.
+fn reports_of(take blind: List<BlindSpan>, vetoes: [BlindSpan]) -> List<BlindSpan> {
+  claim is_permutation(result, blind + vetoes)
+
+  if vetoes.is_empty() { return blind }
+  (blind + vetoes).sorted_by(run => run.span.first)
 }
 
 // Vetoes take no room in the rings, so they can wait until a batch has been accepted.
@@ -148,7 +154,7 @@ fn Bank.release(edit self, horizon: Int) {
     if hit.time >= horizon { @rings.held_count(hit) == (old @rings).held_count(hit) }
   }
 
-  @ended += ended
+  @ended_blind += ended
   (@horizon, @earlier_room, @has_filled) = (horizon, @rings.least_room(), false)
 }
 
@@ -277,27 +283,33 @@ fn Bank.mark(edit self, window: Span) -> List<SensorId> {
   @rings.blind_in(window)
 }
 
-// Returns the blind spans that `store` hasn't. They stay in the rings, where a builder may need
+// Returns the blind spans and vetoes that `store` hasn't. They stay here, where a builder may need
 // them.
 pub fn Bank.unreported(self) -> List<BlindSpan> {
+  claim is_permutation(result, @unreported_blind() + @unreported_vetoes())
+
+  reports_of(@unreported_blind(), @unreported_vetoes())
+}
+
+fn Bank.unreported_blind(self) -> List<BlindSpan> {
   // With those that were returned before, they cover every lost hit, and count each once.
   claim every ring, losses in @rings.losses {
-    runs = spans_of(@reported + result, @rings.share.first + ring)
+    runs = spans_of(@reported_blind + result, @rings.share.first + ring)
     runs.sum(run => run.lost) == losses.lost and every hit in losses.missed {
       any run in runs { run.span.has(hit.time) }
     }
   }
 
-  unreported = @ended + @rings.blind_spans()
+  unreported = @ended_blind + @rings.blind_spans()
   prove every ring, losses in @rings.losses {
-    spans_of(@reported + unreported, @rings.share.first + ring) == losses.ended + losses.blind
+    spans_of(@reported_blind + unreported, @rings.share.first + ring) == losses.ended + losses.blind
   }
 
   unreported
 }
 
-// Returns the vetoes that `store` hasn't, as far as the last batch that was stored.
-pub fn Bank.unreported_vetoes(self) -> List<BlindSpan> {
+// These go as far as the last batch that was stored.
+fn Bank.unreported_vetoes(self) -> List<BlindSpan> {
   // With those that were returned before, they give each veto once, with its time and its hits.
   claim if @vetoes is some(vetoes) {
     every ring, meter in vetoes.meters {
@@ -392,6 +404,17 @@ spec fn Bank.has_true_meters(self) -> Bool {
         and meter.admitted == on_sensor(@admitted, sensor)
         and meter.ended == spans_of(@reported_vetoes, sensor)
     }
+}
+
+// The reports are just the blind spans and vetoes that have been handed over since `before`.
+spec fn Bank.has_reported(self, before: Bank, reports: [BlindSpan]) -> Bool {
+  before.reported_blind.is_prefix_of(@reported_blind)
+    and before.reported_vetoes.is_prefix_of(@reported_vetoes)
+    and is_permutation(
+      reports,
+      @reported_blind[before.reported_blind.size..]
+        + @reported_vetoes[before.reported_vetoes.size..],
+    )
 }
 
 // A summary has the bright hits since the last one, and begins where that ended.

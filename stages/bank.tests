@@ -13,7 +13,7 @@ pub fn filled_banks() -> List<Bank> {
 
 test "a release reaches every ring, and reports the blind spans that it passes" {
   var bank = copy filled_banks()[1]
-  expect bank.store(15, [], 15, 0).ended
+  expect bank.store(15, [], 15, 0).reports
     == [BlindSpan { sensor: 3, span: Span { first: 14, last: 14 }, lost: 1 }]
   expect bank.gather([Span { first: 0, last: 99 }])
     == Fragment { hits: Frozen.of([]), has_blind_spans: false }
@@ -136,7 +136,7 @@ test "a bank stores and refuses just what a check and a push of each hit would" 
       stored = bank.store(horizon, hits, until, 0)
       for one in hits { plain.push(one) }
       expect stored.bright() == hits.filter(one => one.charge >= min_charge)
-        and stored.ended == ended.take()
+        and stored.reports == ended.take()
       since = until
     }
 
@@ -170,10 +170,10 @@ test "a vetoed hit is counted, and is neither stored nor sent to the triggers" {
 
 test "a veto is handed over once, when the horizon has passed its end" {
   var bank = vetoing_bank()
-  expect bank.store(199, [], 300, 0).ended_vetoes.is_empty()
-  expect bank.unreported_vetoes() == [veto_until(199, 1)]
-  expect bank.store(200, [], 300, 0).ended_vetoes == [veto_until(199, 1)]
-  expect bank.store(300, [], 300, 0).ended_vetoes.is_empty() and bank.unreported_vetoes().is_empty()
+  expect bank.store(199, [], 300, 0).reports.is_empty()
+  expect bank.unreported() == [veto_until(199, 1)]
+  expect bank.store(200, [], 300, 0).reports == [veto_until(199, 1)]
+  expect bank.store(300, [], 300, 0).reports.is_empty() and bank.unreported().is_empty()
   expect bank.tallies()[0].vetoed_ns == 159
 }
 
@@ -184,8 +184,8 @@ test "vetoed hits have to obey the rules for batches, and none of a bad batch is
   expect bank.store(0, [hit(4, 90), hit(4, each(69, 100))], 100, 0) fails :outside_batch(_)
   expect bank.store(0, [hit(4, 110), hit(4, 120), hit(6, 130)], 200, 0) fails :wrong_sensor(_)
   expect bank.store(0, [], 69, 0) fails :time_went_back(69)
-  expect bank.tallies() == before and bank.unreported_vetoes() == [veto_until(69, 1)]
-  expect bank.store(300, [], 300, 0).ended_vetoes == [veto_until(199, 1)]
+  expect bank.tallies() == before and bank.unreported() == [veto_until(69, 1)]
+  expect bank.store(300, [], 300, 0).reports == [veto_until(199, 1)]
 }
 
 test "a veto breaks a run of losses, in a batch or between two, even if it has no hits" {
@@ -195,6 +195,6 @@ test "a veto breaks a run of losses, in a batch or between two, even if it has n
   _ = bank.store(0, hits.filter(one => one.time < cut), cut, 0)
   _ = bank.store(0, hits.filter(one => one.time >= cut), 300, 0)
   expect bank.unreported().map(run => (run.span.first, run.span.last, run.lost))
-    == [(30, 40, 3), (200, 220, 2)]
+    == [(30, 40, 3), (41, 199, 0), (200, 220, 2)]
   expect bank.tallies()[0] == Tally { stored: 2, lost: 5, blind_ns: 32, peak: 2, vetoed_ns: 159 }
 }

@@ -79,9 +79,7 @@ LockedBank is Banks {
     @bank.blind_in(windows)
   }
 
-  fn unreported(self, _index: Int) -> List<BlindSpan> {
-    reports_of(@bank.unreported(), @bank.unreported_vetoes())
-  }
+  fn unreported(self, _index: Int) -> List<BlindSpan> { @bank.unreported() }
 
   fn tallies(self, _index: Int) -> List<Tally> { @bank.tallies() }
 }

@@ -26,7 +26,7 @@ fn run_reader<E>(
   while slowest < end_of_time {
     clearance = intake.wait_for_clearance(slowest + 1)
     stored = Banks.store(index, clearance.horizon, [], end_of_time, end_of_time)
-    report_blind(index, reports_of(stored.ended, stored.ended_vetoes), on_blind)
+    report_blind(index, stored.reports, on_blind)
     slowest = clearance.slowest
   }
 }
@@ -61,7 +61,7 @@ fn Intake.store(edit self, batch: [Hit], until: Int) -> List<BlindSpan> {
 
   (@until, @room) = (until, stored.room)
   @pass = if stored.summary is none and until < pass.summary_due { pass } else { none }
-  reports_of(stored.ended, stored.ended_vetoes)
+  stored.reports
 }
 
 // A pass lasts for a sixteenth of the lead, or until the reader would be too far ahead.
@@ -90,14 +90,6 @@ fn Intake.wait_for_clearance(edit self, time: Int) -> Clearance {
       }
     }
   }
-}
-
-// Puts each sensor's vetoes among its blind spans, in time order.
-fn reports_of(take blind: List<BlindSpan>, vetoes: [BlindSpan]) -> List<BlindSpan> {
-  claim is_permutation(result, blind + vetoes)
-
-  if vetoes.is_empty() { return blind }
-  (blind + vetoes).sorted_by(run => run.span.first)
 }
 
 // Reports every span, even after a cancel or a failure, since there's no other record of it.
