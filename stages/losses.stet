@@ -1,7 +1,8 @@
 // The record of the hits that didn't fit in one sensor's ring.
 
 import ./hits { BlindSpan, Hit, SensorId, Span }
-import ./meter { Meter, is_in_runs }
+import ./meter { Meter }
+import ./runs { are_in_order, ended_before, has_run_in, is_in_runs, move_ended, touches }
 
 pub type Losses {
   // The blind spans that a window may still touch, oldest first.
@@ -20,7 +21,7 @@ pub type Losses {
 }
   // Every lost hit is counted, in the total and in the spans, and its time is in one of them.
   claim @lost == @missed.size and @lost == @ended.sum(run => run.lost) + @blind.sum(run => run.lost)
-  claim every hit in @missed { covers(@ended, hit.time) or covers(@blind, hit.time) }
+  claim every hit in @missed { is_in_runs(hit.time, @ended) or is_in_runs(hit.time, @blind) }
   claim are_in_order(@blind) and every run in @blind { run.span.last <= @latest_loss }
 
 pub fn Losses.new() -> Losses {
@@ -73,13 +74,11 @@ pub fn Losses.add(edit self, hit: Hit, stored: Int, meter: read Meter?) {
 
 // Moves the blind spans that ended before `horizon` to `ended`.
 pub fn Losses.release(edit self, horizon: Int, edit ended: List<BlindSpan>) {
-  claim ended == old ended + (old self).ended_before(horizon) and @is_released(old self, horizon)
+  claim ended == old ended + ended_before(old @blind, horizon) and @is_released(old self, horizon)
 
   if @blind.is_empty() { return }
-  ended_count = @blind.find_where(run => run.span.last >= horizon) else @blind.size
-  @ended = proof_only(@ended + @blind[..ended_count])
-  ended.extend(@blind[..ended_count])
-  @blind.remove_range(0, ended_count)
+  @ended = proof_only(@ended + ended_before(@blind, horizon))
+  move_ended(edit @blind, horizon, edit ended)
 }
 
 // Ends any run of losses whose last hit is before `time`.
@@ -88,38 +87,21 @@ pub fn Losses.seal(edit self, time: Int) { @sealed_until = max(@sealed_until, ti
 pub fn Losses.has_blind_spans(self) -> Bool { not @blind.is_empty() }
 
 pub fn Losses.was_blind_in(self, window: Span) -> Bool {
-  claim result == @touches(window)
+  claim result == touches(@blind, window)
 
-  index = @blind.partition_point(run => run.span.last < window.first)
-  index < @blind.size and @blind[index].span.first <= window.last
+  has_run_in(@blind, window)
 }
 
 // The claims above are written in these terms.
 
-spec fn covers(runs: [BlindSpan], time: Int) -> Bool {
-  any run in runs { run.span.first <= time <= run.span.last }
-}
-
-spec fn are_in_order(runs: [BlindSpan]) -> Bool {
-  every later in 0..runs.size {
-    every earlier in 0..later { runs[earlier].span.last <= runs[later].span.first }
-  }
-}
-
-pub spec fn Losses.is_blind_at(self, time: Int) -> Bool { covers(@blind, time) }
-
-pub spec fn Losses.touches(self, window: Span) -> Bool {
-  any run in @blind {
-    run.span.first <= window.last and window.first <= run.span.last
-  }
-}
+pub spec fn Losses.is_blind_at(self, time: Int) -> Bool { is_in_runs(time, @blind) }
 
 // No span has been handed over, or has grown across an event that was marked, and that ended before
 // `now`.
 pub spec fn Losses.keeps_marks(self, before: Losses, now: Int) -> Bool {
   @ended == before.ended and @sealed_until == before.sealed_until and every window: Span {
     if window.first <= @sealed_until and window.last < now {
-      @touches(window) == before.touches(window)
+      touches(@blind, window) == touches(before.blind, window)
     }
   }
 }
@@ -138,14 +120,10 @@ pub spec fn Losses.is_about(self, sensor: Int) -> Bool {
   every run in @blind { run.sensor == sensor }
 }
 
-pub spec fn Losses.ended_before(self, horizon: Int) -> List<BlindSpan> {
-  @blind[..@blind.find_where(run => run.span.last >= horizon) else @blind.size]
-}
-
 // No blind span is dropped, and just those that a window could still touch are kept.
 pub spec fn Losses.is_released(self, before: Losses, horizon: Int) -> Bool {
-  before.ended_before(horizon) + @blind == before.blind
-    and @ended == before.ended + before.ended_before(horizon)
+  ended_before(before.blind, horizon) + @blind == before.blind
+    and @ended == before.ended + ended_before(before.blind, horizon)
     and @missed == before.missed
     and @latest_loss == before.latest_loss
     and @sealed_until == before.sealed_until

@@ -3,6 +3,7 @@
 part meter_terms, proofs/slicing
 
 import ./hits { BlindSpan, Hit, Span }
+import ./runs { ended_before, has_run_in, is_in_runs, move_ended, touches }
 import ./trigger { Nanoseconds }
 
 // When to set a sensor aside. Time is cut into slices from 0, and all of a sensor's hits are
@@ -101,23 +102,21 @@ inline fn Meter.follow(edit self, veto: Veto, hit: Hit) -> Bool {
 // Moves the vetoes that ended before `horizon` to `ended`. All the hits before it have to have been
 // counted.
 pub fn Meter.release(edit self, horizon: Int, edit ended: List<BlindSpan>) {
-  claim ended == old ended + (old self).ended_before(horizon) and @is_released(old self, horizon)
+  claim ended == old ended + ended_before(old @vetoes, horizon) and @is_released(old self, horizon)
 
   if @vetoes.is_empty() { return }
-  ended_count = @vetoes.find_where(run => run.span.last >= horizon) else @vetoes.size
-  @ended_ns += length_of(@vetoes[..ended_count])
-  @ended = proof_only(@ended + @vetoes[..ended_count])
-  ended.extend(@vetoes[..ended_count])
-  @vetoes.remove_range(0, ended_count)
+  earlier_count = ended.size
+  @ended = proof_only(@ended + ended_before(@vetoes, horizon))
+  move_ended(edit @vetoes, horizon, edit ended)
+  @ended_ns += length_of(ended[earlier_count..])
 }
 
 // Whether a veto that hasn't been handed over has any of a span's time. The answer can't change
 // once all the hits from before the span's end have been counted.
 pub fn Meter.is_vetoed_in(self, span: Span) -> Bool {
-  claim result == @touches(span)
+  claim result == touches(@vetoes, span)
 
-  index = @vetoes.partition_point(run => run.span.last < span.first)
-  index < @vetoes.size and @vetoes[index].span.first <= span.last
+  has_run_in(@vetoes, span)
 }
 
 // Returns the vetoes that no release has handed over, as far as they go before `until`. All the

@@ -86,10 +86,6 @@ pub spec fn Meter.is_ready_at(self, time: Int) -> Bool {
   (every hit in @hits { hit.time <= time }) and every run in @ended { run.span.last < time }
 }
 
-pub spec fn Meter.touches(self, span: Span) -> Bool {
-  any run in @vetoes { run.span.first <= span.last and span.first <= run.span.last }
-}
-
 spec fn Meter.has_ticked(self, before: Meter, veto: Veto, hit: Hit) -> Bool {
   @slice_end == veto.slice_start(hit.time) + veto.slice_ns
     and @count == count_between(before.hits, @slice_end - veto.slice_ns, @slice_end) + 1
@@ -118,13 +114,9 @@ spec fn Meter.has_followed(self, before: Meter, veto: Veto, hit: Hit) -> Bool {
     }
 }
 
-pub spec fn Meter.ended_before(self, horizon: Int) -> List<BlindSpan> {
-  @vetoes[..@vetoes.find_where(run => run.span.last >= horizon) else @vetoes.size]
-}
-
 // No veto is dropped, and just those that a window could still touch are kept.
 pub spec fn Meter.is_released(self, before: Meter, horizon: Int) -> Bool {
-  gone = before.ended_before(horizon)
+  gone = ended_before(before.vetoes, horizon)
   gone + @vetoes == before.vetoes
     and @ended == before.ended + gone
     and @ended_ns == before.ended_ns + total_length(gone)
@@ -166,10 +158,6 @@ spec fn is_veto_of(run: BlindSpan, sensor: Int, hits: [Hit]) -> Bool {
     and run.sensor == sensor
     and run.lost == 0
     and run.vetoed == count_between(hits, run.span.first, run.span.last + 1)
-}
-
-pub spec fn is_in_runs(time: Int, runs: [BlindSpan]) -> Bool {
-  any run in runs { run.span.first <= time <= run.span.last }
 }
 
 // They're in order, with time between each two.

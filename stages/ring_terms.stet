@@ -160,7 +160,7 @@ pub spec fn Rings.stored_count(self, ring: Int) -> Int { @released[ring] + @held
 pub spec fn Rings.all_held(self) -> List<Hit> { @held.flat_map(hits => hits) }
 
 pub spec fn Rings.is_blind_in(self, sensor: SensorId, window: Span) -> Bool {
-  @losses.get(sensor - @share.first) is some(losses) and losses.touches(window)
+  @losses.get(sensor - @share.first) is some(losses) and touches(losses.blind, window)
 }
 
 // These are just the sensors that have a blind span in the window.

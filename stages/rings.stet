@@ -16,6 +16,7 @@ import ./loans
 import ./losses { Losses }
 import ./meter { Meter }
 import ./reader { BadInput, Share, are_valid }
+import ./runs { ended_before, touches }
 import ./slots {
   Sieve, block_size, charge_limit, charge_of, fits, gets_through, is_within, lower_bits_of,
   narrow_time, pack, reads_back, time_limit, upper_bits_of, wide_time, within,
@@ -206,7 +207,7 @@ pub simd fn Rings.release(edit self, horizon: Int, now: Int) -> List<BlindSpan> 
   claim every ring in 0..@held.size { @stored_count(ring) == (old self).stored_count(ring) }
 
   // No blind span is dropped, and all the blind time from the horizon on is kept.
-  claim result == (old @losses).flat_map(losses => losses.ended_before(horizon))
+  claim result == (old @losses).flat_map(losses => ended_before(losses.blind, horizon))
   claim every ring, losses in @losses { losses.is_released((old @losses)[ring], horizon) }
 
   @free_before(horizon, now)
@@ -250,7 +251,7 @@ inline fn Rings.drop_oldest(edit self, ring: Int, count: Int) {
 fn Rings.hand_over_spans(edit self, horizon: Int) -> List<BlindSpan> {
   proved require @knows_its_losses() and horizon <= @horizon
   claim @knows_its_losses() and @losses.size == old @losses.size
-  claim result == (old @losses).flat_map(losses => losses.ended_before(horizon))
+  claim result == (old @losses).flat_map(losses => ended_before(losses.blind, horizon))
   claim every ring, losses in @losses { losses.is_released((old @losses)[ring], horizon) }
 
   var ended = List<BlindSpan>()

@@ -4,6 +4,7 @@
 import ./hits { BlindSpan, Hit, SensorId, Span, on_sensor, spans_of }
 import ./meter { Meter, Veto, release_is_sound, touches_if_covered }
 import ./reader { BadInput, Share, are_valid }
+import ./runs { ended_before, touches }
 
 pub type Vetoes {
   pub readonly veto: Veto,
@@ -76,7 +77,7 @@ pub fn Vetoes.release(edit self, horizon: Int) -> List<BlindSpan> {
       if other < ring {
         meter.is_released(before, @horizon)
           and meter.is_sound(@veto, @share.first + other)
-          and own == before.ended_before(@horizon)
+          and own == ended_before(before.vetoes, @horizon)
       } else {
         identical(meter, before) and own.is_empty()
       }
@@ -86,8 +87,8 @@ pub fn Vetoes.release(edit self, horizon: Int) -> List<BlindSpan> {
     @meters[ring].release(@horizon, edit ended)
     proof release_is_sound(@meters[ring], before, @veto, @share.first + ring, @horizon)
     prove every sensor: Int {
-      spans_of(before.ended_before(@horizon), sensor)
-        == if sensor == @share.first + ring { before.ended_before(@horizon) } else { [] }
+      spans_of(ended_before(before.vetoes, @horizon), sensor)
+        == if sensor == @share.first + ring { ended_before(before.vetoes, @horizon) } else { [] }
     }
   }
 
@@ -106,7 +107,7 @@ pub fn Vetoes.sensors_in(self, window: Span) -> List<SensorId> {
     invariant every sensor in sensors { sensor < @share.first + ring }
 
     prove if window.first >= @horizon {
-      meter.touches(window) == @veto.touches(meter.hits, window)
+      touches(meter.vetoes, window) == @veto.touches(meter.hits, window)
     } by {
       touches_if_covered(meter, @veto, @share.first + ring, window)
     }

@@ -50,12 +50,12 @@ pub proof fn splits_ended_spans(rings: Rings, horizon: Int) {
   require rings.is_sound()
   claim every ring, own in rings.losses {
     spans_of(
-      rings.losses.flat_map(losses => losses.ended_before(horizon)),
+      rings.losses.flat_map(losses => ended_before(losses.blind, horizon)),
       rings.share.first + ring,
-    ) == own.ended_before(horizon)
+    ) == ended_before(own.blind, horizon)
   }
 
-  splits_spans(rings.losses, rings.share.first, losses => losses.ended_before(horizon))
+  splits_spans(rings.losses, rings.share.first, losses => ended_before(losses.blind, horizon))
 }
 
 proof fn splits_spans(all: [Losses], first: Int, some_of: fn(Losses) -> List<BlindSpan>) {

@@ -97,7 +97,7 @@ pub proof fn reports_all(meter: Meter, veto: Veto, sensor: Int, until: Int) {
 
 pub proof fn touches_if_covered(meter: Meter, veto: Veto, sensor: Int, span: Span) {
   require meter.is_sound(veto, sensor), every run in meter.ended { run.span.last < span.first }
-  claim meter.touches(span) == veto.touches(meter.hits, span)
+  claim touches(meter.vetoes, span) == veto.touches(meter.hits, span)
 
   prove every run in meter.vetoes {
     if run.span.last >= span.first { veto.covers(meter.hits, max(run.span.first, span.first)) }
