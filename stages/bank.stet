@@ -217,7 +217,7 @@ fn Bank.sum_up(edit self) -> Summary? {
 }
 
 // Whether all of the windows' time has been read, and none of it has been released.
-pub fn Bank.covers(self, windows: [Span]) -> Bool {
+pub fn Bank.can_gather(self, windows: [Span]) -> Bool {
   windows.all(window => @horizon <= window.first and window.last < @until)
 }
 

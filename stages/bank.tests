@@ -36,11 +36,11 @@ fn started_bank() -> Bank {
   bank
 }
 
-test "a bank covers only the time that it has read and not released" {
+test "a bank can gather only the time that it has read and not released" {
   var bank = started_bank()
   _ = bank.store(40, [], 100, 0)
   answers =
-    [(40, 99), (39, 50), (50, 100)].map(((first, last)) => bank.covers([Span { first, last }]))
+    [(40, 99), (39, 50), (50, 100)].map(((first, last)) => bank.can_gather([Span { first, last }]))
   expect answers == [true, false, false]
 }
 

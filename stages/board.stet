@@ -1,6 +1,6 @@
 // Merges the triggers' windows, hands them out to be gathered, and decides what may be released.
 
-import ./hits { Span }
+import ./hits { Span, contains }
 
 // A merged window, which becomes one event. `triggers` lists those that asked for part of it.
 pub data Window { number: Int, span: Span, triggers: List<Int> }
@@ -179,7 +179,7 @@ pub fn Board.assign(edit self) -> Window? {
       if (old self).holds(span)
           and span.first <= window.span.last
           and window.span.first <= span.last {
-        covers(window.span, span)
+        contains(window.span, span)
       }
     }
   }
@@ -216,7 +216,7 @@ pub fn Board.unpin(edit self, number: Int) {
 
   claim every span: Span {
     if (old self).holds(span) {
-      @holds(span) or covers((old @windows.items())[number - old @retired].span, span)
+      @holds(span) or contains((old @windows.items())[number - old @retired].span, span)
     }
   }
 
@@ -263,10 +263,6 @@ pub fn Board.expects_work(self) -> Bool {
 
 // The claims above are written in these terms.
 
-spec fn covers(outer: Span, inner: Span) -> Bool {
-  outer.first <= inner.first and inner.last <= outer.last
-}
-
 // Whether all of `span` is in one pin, or in one window that hasn't been gathered.
 pub spec fn Board.holds(self, span: Span) -> Bool {
   in_pins(@pins.items(), span) or in_windows(@windows.items(), span)
@@ -297,11 +293,11 @@ pub spec fn Board.can_release(self, horizon: Int) -> Bool {
 }
 
 spec fn in_pins(pins: [Pin], span: Span) -> Bool {
-  any pin in pins { covers(pin.span, span) }
+  any pin in pins { contains(pin.span, span) }
 }
 
 spec fn in_windows(windows: [Entry], span: Span) -> Bool {
-  any entry in windows { not entry.is_gathered and covers(entry.span, span) }
+  any entry in windows { not entry.is_gathered and contains(entry.span, span) }
 }
 
 spec fn are_apart(windows: [Entry]) -> Bool {

@@ -60,15 +60,15 @@ type Posted {
 }
   // As long as no time is posted twice, there's no gap before `whole_until`.
   claim if are_apart(@summaries) {
-    @length == time_covered(@summaries, @furthest)
-      and every time in 0..@whole_until { is_covered(@summaries, time) }
+    @length == time_posted(@summaries, @furthest)
+      and every time in 0..@whole_until { is_posted(@summaries, time) }
   }
   claim @furthest >= 0 and every summary in @summaries { summary.until <= @furthest }
 
 fn Posted.add(edit self, summary: Summary) {
   claim @summaries == old @summaries + [summary]
 
-  proof covers_more(@summaries, summary, @furthest)
+  proof posts_more(@summaries, summary, @furthest)
   @summaries = proof_only(@summaries + [summary])
   @furthest = max(@furthest, summary.until)
   @length += summary.until - summary.since
@@ -330,19 +330,19 @@ spec fn are_apart(summaries: [Summary]) -> Bool {
   }
 }
 
-spec fn is_covered(summaries: [Summary], time: Int) -> Bool {
+spec fn is_posted(summaries: [Summary], time: Int) -> Bool {
   any summary in summaries { summary.since <= time < summary.until }
 }
 
 // How many of the nanoseconds before `until` are in a summary.
-spec fn time_covered(summaries: [Summary], until: Int) -> Int {
+spec fn time_posted(summaries: [Summary], until: Int) -> Int {
   claim 0 <= result <= max(until, 0)
   claim if result == until {
-    every time in 0..until { is_covered(summaries, time) }
+    every time in 0..until { is_posted(summaries, time) }
   }
 
   if until <= 0 { return 0 }
-  time_covered(summaries, until - 1) + Int(is_covered(summaries, until - 1))
+  time_posted(summaries, until - 1) + Int(is_posted(summaries, until - 1))
 }
 
 spec fn windows_of(jobs: [Job]) -> List<Window> { jobs.flat_map(job => job.windows) }

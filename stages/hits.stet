@@ -42,6 +42,10 @@ pub data BlindSpan {
 
 // Claims are written in these terms.
 
+pub spec fn contains(outer: Span, inner: Span) -> Bool {
+  outer.first <= inner.first and inner.last <= outer.last
+}
+
 pub spec fn on_sensor(hits: [Hit], sensor: Int) -> List<Hit> {
   hits.filter(hit => hit.sensor == sensor)
 }

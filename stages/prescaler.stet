@@ -3,7 +3,7 @@
 // A candidate is a run of windows that share a nanosecond, directly or through others. It can reach
 // across many searches, but its number is known from its first window, so none of them has to wait.
 
-import ./hits { Span }
+import ./hits { Span, contains }
 
 // A rule keeps one in this many of its candidates.
 pub type Prescale = Int where it >= 1
@@ -93,13 +93,13 @@ fn Prescaler.add(edit self, window: Span) {
 
 // Whether a window is part of a candidate whose number is a multiple of the prescale.
 spec fn Prescaler.keeps(self, window: Span) -> Bool {
-  any number, candidate in @candidates { number % @prescale == 0 and covers(candidate, window) }
+  any number, candidate in @candidates { number % @prescale == 0 and contains(candidate, window) }
 }
 
 // They're the windows in time order, with just those that share a nanosecond joined.
 spec fn are_candidates_of(candidates: [Span], windows: [Span]) -> Bool {
   (every window in windows {
-    any candidate in candidates { covers(candidate, window) }
+    any candidate in candidates { contains(candidate, window) }
   })
     and every number, candidate in candidates {
       is_unbroken(candidate, windows)
@@ -116,8 +116,4 @@ spec fn is_unbroken(candidate: Span, windows: [Span]) -> Bool {
 
 spec fn is_in_one(first: Int, last: Int, windows: [Span]) -> Bool {
   any window in windows { window.first <= first and last <= window.last }
-}
-
-spec fn covers(outer: Span, inner: Span) -> Bool {
-  outer.first <= inner.first and inner.last <= outer.last
 }

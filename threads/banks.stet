@@ -61,7 +61,7 @@ LockedBank is Banks {
       }
     }
 
-    check_covered(@bank, windows)
+    check_can_gather(@bank, windows)
     @bank.gather(windows)
   }
 
@@ -75,7 +75,7 @@ LockedBank is Banks {
       }
     }
 
-    check_covered(@bank, windows)
+    check_can_gather(@bank, windows)
     @bank.blind_in(windows)
   }
 
@@ -86,8 +86,8 @@ LockedBank is Banks {
 
 // No proof follows a horizon from one thread to another. If a bug there let hits go too soon, an
 // event would lack them and still be called complete.
-fn check_covered(bank: Bank, windows: [Span]) {
-  if not bank.covers(windows) {
+fn check_can_gather(bank: Bank, windows: [Span]) {
+  if not bank.can_gather(windows) {
     panic("a window's hits have all been read, and none released")
   }
 }
