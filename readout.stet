@@ -24,7 +24,8 @@ import ./stages/prescaler { Prescaler }
 import ./stages/reader
 import ./stages/rings
 import ./stages/cancels
-import ./stages/trigger { Summary, Trigger }
+import ./stages/summaries { Summary }
+import ./stages/trigger { Trigger }
 
 pub type Time = hits.Time
 pub type SensorId = hits.SensorId

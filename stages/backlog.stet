@@ -6,7 +6,7 @@
 import ./exchange { Delivery }
 import ./hits { Hit, Span, at_least }
 import ./cancels
-import ./trigger { Summary, count_bright }
+import ./summaries { Summary, are_true, count_bright }
 
 // Even if each of these starts an event, they take only about a tenth of a second.
 const hits_in_a_stretch = 1 << 18
@@ -160,10 +160,6 @@ fn Backlog.share_out(self, hits: [Hit], span: Span, length: Int) -> List<List<Hi
 
 // How many bright hits just like this one have yet to be dealt.
 spec fn Backlog.count(self, hit: Hit) -> Int { count_bright(@summaries.items(), hit, @min_charge) }
-
-spec fn are_true(summaries: [Summary]) -> Bool {
-  every summary in summaries { summary.is_true() }
-}
 
 spec fn Backlog.count_in(self, parts: [List<Hit>], hit: Hit) -> Int {
   parts.sum(part => at_least(part, @min_charge).count_of(hit))

@@ -9,7 +9,7 @@ import ./loans
 import ./meter { Veto, reports_all, total_length }
 import ./reader { BadInput, Share, are_valid }
 import ./rings { Rings, Tally }
-import ./trigger { Summary }
+import ./summaries { Summary }
 import ./vetoes { Vetoes, admits_unvetoed }
 
 // What one reader's rings hold of some windows.

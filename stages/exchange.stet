@@ -11,7 +11,7 @@ import tasks { Notify }
 import ./bank { Fragment }
 import ./board { Board, Window }
 import ./hits { Span }
-import ./trigger { Summary }
+import ./summaries { Summary }
 
 // How far a reader has read, or a trigger has searched, once its input has ended.
 pub const end_of_time = Int.max_value()

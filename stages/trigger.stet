@@ -5,6 +5,7 @@ part trigger_terms, proofs/firing
 import ./hits { Hit, SensorId, Span, are_in_time_order, at_least }
 import ./order { Sorter }
 import ./prescaler { Prescale }
+import ./summaries { Summary, count_bright }
 import ./cancels { Pace }
 
 // Where a sensor is, in meters.
@@ -32,9 +33,6 @@ pub data Rule {
 
 // How long before a hit the window that it causes begins.
 pub fn Rule.lookback(self) -> Int { @within_ns + @before_ns }
-
-// The bright hits of a batch that covers the time `since..until`, in any order.
-pub data Summary { hits: Frozen<List<Hit>>, since: Int, until: Int }
 
 type Sensor {
   fired_at: Int = 0,
@@ -222,11 +220,11 @@ fn Trigger.open_summaries(edit self, until: Int, edit ready: List<Hit>) {
     invariant every hit: Hit {
       ready.count_of(hit)
           + count_left(@remainders, hit)
-          + count_bright(@waiting[..index].filter(each => each.is_after(until)), hit, min_charge)
+          + count_bright(@waiting[..index].filter(each => is_after(each, until)), hit, min_charge)
         == count_left(old @remainders, hit) + count_bright(@waiting[..index], hit, min_charge)
     }
 
-    if summary.is_after(until) { continue }
+    if is_after(summary, until) { continue }
     if summary.until <= until {
       add_bright(edit ready, summary.hits.value, min_charge)
     } else {
@@ -237,10 +235,10 @@ fn Trigger.open_summaries(edit self, until: Int, edit ready: List<Hit>) {
     }
   }
 
-  @waiting.retain(each => each.is_after(until))
+  @waiting.retain(each => is_after(each, until))
 }
 
-fn Summary.is_after(self, time: Int) -> Bool { @since >= time and @until > time }
+fn is_after(summary: Summary, time: Int) -> Bool { summary.since >= time and summary.until > time }
 
 inline fn add_bright(edit bright: List<Hit>, hits: [Hit], min_charge: u32) {
   claim bright == old bright + at_least(hits, min_charge)

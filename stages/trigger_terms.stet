@@ -121,11 +121,6 @@ spec fn Search.first_at(self, index: Int) -> Int {
 
 spec fn Search.last_at(self, index: Int) -> Int { @hits[index].time + @rule.after_ns }
 
-// Its hits are all in the time that it says it covers.
-pub spec fn Summary.is_true(self) -> Bool {
-  every hit in @hits.value { @since <= hit.time < @until }
-}
-
 spec fn Trigger.has_true_summaries(self) -> Bool {
   every summary in @waiting { summary.is_true() }
 }
@@ -141,14 +136,6 @@ spec fn Trigger.has_taken(self, before: Trigger, hits: [Hit], until: Int) -> Boo
 // How many hits just like this one have yet to be searched.
 spec fn Trigger.count_waiting(self, hit: Hit) -> Int {
   count_bright(@waiting, hit, @rule.min_charge) + count_left(@remainders, hit)
-}
-
-pub spec fn count_bright(summaries: [Summary], hit: Hit, min_charge: Int) -> Int {
-  summaries.sum(summary => summary.count_bright(hit, min_charge))
-}
-
-pub spec fn Summary.count_bright(self, hit: Hit, min_charge: Int) -> Int {
-  at_least(@hits.value, min_charge).count_of(hit)
 }
 
 spec fn count_left(remainders: [Remainder], hit: Hit) -> Int {
