@@ -2,6 +2,10 @@
 //
 // Nothing can interrupt the sorting of a search's hits, or the pinning of its windows. So however
 // far a trigger has fallen behind, and however large a batch is, each search has to be small.
+//
+// This is the only place where a trigger's summaries wait. The readers' summaries don't end
+// together, so a few reach past the end of their stretch, and the trigger keeps just what's left of
+// those.
 
 import ./exchange { Delivery }
 import ./hits { Hit, Span, at_least }
@@ -10,6 +14,10 @@ import ./summaries { Summary, are_true, count_bright }
 
 // Even if each of these starts an event, they take only about a tenth of a second.
 const hits_in_a_stretch = 1 << 18
+
+// The summaries that begin before `until`, and weren't in an earlier stretch. With those that were,
+// they have all the bright hits from before it.
+pub data Stretch { summaries: List<Summary>, until: Int }
 
 pub type Backlog {
   min_charge: u32,
@@ -68,8 +76,8 @@ pub fn Backlog.add(edit self, take delivery: Delivery) {
   }
 }
 
-// Returns the summaries that complete the next stretch, or none once all the time has been dealt.
-pub fn Backlog.next(edit self) -> Delivery? {
+// Returns the next stretch, or none once all the time has been dealt.
+pub fn Backlog.next(edit self) -> Stretch? {
   claim (result is none) == (old @dealt >= @until)
 
   // Each hit is dealt once, and no later than the stretch that has its time.
@@ -81,14 +89,16 @@ pub fn Backlog.next(edit self) -> Delivery? {
   }
 
   if @dealt >= @until { return none }
-  var stretch = Delivery { summaries: [], until: @until }, size = 0
+  var stretch = Stretch { summaries: [], until: @until }, size = 0, latest_start = @dealt
   while @summaries.peek() is some(next) and next.since < stretch.until {
-    if size >= @stretch_size and next.since > @dealt {
+    // Summaries that begin together stay together, or a search would get some too soon.
+    if size >= @stretch_size and next.since > latest_start {
       stretch.until = next.since
       break
     }
 
     size += next.hits.size
+    latest_start = max(latest_start, next.since)
     stretch.summaries.push(next)
     @summaries.pop(begins_before)
   }
@@ -101,6 +111,9 @@ fn begins_before(a: Summary, b: Summary) -> Bool { a.since < b.since }
 
 // Shares a summary's bright hits among equal lengths of time, or returns none if all its hits have
 // the same time. Where they're crowded, a piece may need splitting again.
+//
+// The trigger picks out its rule's hits in any case. They're picked here too only because this
+// makes a copy, and other rules' dim hits would waste its time and memory.
 fn Backlog.split(self, summary: Summary) -> List<Summary>? {
   claim if result is some(pieces) {
     (if summary.is_true() { are_true(pieces) }) and every hit: Hit {

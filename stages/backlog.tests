@@ -39,6 +39,7 @@ test "each stretch is small, and completes its time, however far ahead each read
       wanted = bright.filter(hit => searched <= hit.time < stretch.until)
       expect in_order(dealt.filter(hit => hit.time < stretch.until)) == in_order(wanted)
       expect wanted.size <= 4 * size
+      expect stretch.summaries.all(summary => summary.since < stretch.until)
       dealt.retain(hit => hit.time >= stretch.until)
       searched = stretch.until
     }

@@ -5,7 +5,7 @@ part trigger_terms, proofs/firing
 import ./hits { Hit, SensorId, Span, are_in_time_order, at_least }
 import ./order { Sorter }
 import ./prescaler { Prescale }
-import ./summaries { Summary, count_bright }
+import ./summaries { Summary, are_true, count_bright }
 import ./cancels { Pace }
 
 // Where a sensor is, in meters.
@@ -51,9 +51,7 @@ pub type Trigger {
   // The sensors that have fired lately, each once. One that's too old stays until a search meets
   // it.
   recent: List<SensorId> = [],
-  // The summaries that no search has reached.
-  waiting: List<Summary> = [],
-  // What's left of those that a search ended in.
+  // The hits that earlier searches were given, but that were from after their time.
   remainders: List<Remainder> = [],
   glances: Int = 0,
   latest_searched: Int = 0,  // The time of the latest hit in any search.
@@ -73,32 +71,21 @@ pub fn Trigger.new(rule: Rule, positions: [Position]) -> Trigger {
   claim result.is_sound()
     and result.seen.is_empty()
     and identical(result.watch(), Watch { rule, positions })
-  claim result.has_true_summaries() and every hit: Hit { result.count_waiting(hit) == 0 }
+  claim result.remainders.is_empty()
 
   Trigger { rule, positions, sensors: positions.map(_ => Sensor {}) }
 }
 
-// Takes a summary, to be searched once every reader has got that far.
-pub fn Trigger.add(edit self, take summary: Summary) {
-  claim @has_true_summaries() == ((old self).has_true_summaries() and summary.is_true())
-  claim every hit: Hit {
-    @count_waiting(hit)
-      == (old self).count_waiting(hit) + summary.count_bright(hit, @rule.min_charge)
-  }
-
-  @waiting.push(summary)
-}
-
-// Searches the time before `until`, all of whose hits must have been added. Returns the windows to
-// keep, in order, with those that overlap already joined. It may fail if its thread is canceled,
-// and the trigger is then of no more use.
-pub fn Trigger.search(edit self, until: Int) -> List<Span> {
+// Searches the time before `until`, all of whose hits must be in these summaries or in those of
+// earlier searches. Returns the windows to keep, in order, with those that overlap already joined.
+// It may fail if its thread is canceled, and the trigger is then of no more use.
+pub fn Trigger.search(edit self, take summaries: List<Summary>, until: Int) -> List<Span> {
   proved require @is_sound()
   claim if succeeds { @is_sound() and (old @seen).is_prefix_of(@seen) }
 
-  // It searches each bright hit that was added once, as soon as `until` has passed it.
-  claim if succeeds and (old self).has_true_summaries() {
-    @has_taken(old self, @seen[old @seen.size..], until)
+  // It searches each bright hit that it's given once, as soon as `until` has passed it.
+  claim if succeeds and are_true(summaries) {
+    @has_taken(old self, summaries, @seen[old @seen.size..], until)
   }
 
   // They're the windows of just the hits at which the rule fires, whatever shortcuts were taken.
@@ -110,7 +97,7 @@ pub fn Trigger.search(edit self, until: Int) -> List<Span> {
   claim if fails { cancels.check failed _ }
 
   // Hits with the same time can be taken in any order, since the last of a group sees them all.
-  var hits = @take_before(until)
+  var hits = @take_before(summaries, until)
   @sorter.sort(edit hits)
   if not hits.is_empty() {
     if hits[0].time < @latest_searched { panic("no hit is added after its time has been searched") }
@@ -188,43 +175,40 @@ inline fn add_burst(
   }
 }
 
-// Removes and returns the hits from before `until` that are bright enough for this trigger.
-fn Trigger.take_before(edit self, until: Int) -> List<Hit> {
-  claim if (old self).has_true_summaries() { @has_taken(old self, result, until) }
+// Returns the hits from before `until` that are bright enough for this trigger, and keeps the later
+// ones.
+fn Trigger.take_before(edit self, take summaries: List<Summary>, until: Int) -> List<Hit> {
+  claim if are_true(summaries) { @has_taken(old self, summaries, result, until) }
 
   var ready = @ready.take()
   ready.clear()
-  @open_summaries(until, edit ready)
+  @open_summaries(summaries, until, edit ready)
   @take_remainders(until, edit ready)
   ready
 }
 
-// Moves the bright hits of each summary that a search reaches to `ready`, or else to a remainder.
-fn Trigger.open_summaries(edit self, until: Int, edit ready: List<Hit>) {
+// Copies each summary's bright hits to `ready`, or to a remainder if it reaches past `until`.
+fn Trigger.open_summaries(edit self, summaries: [Summary], until: Int, edit ready: List<Hit>) {
   proved require ready.is_empty()
   claim every hit: Hit {
-    ready.count_of(hit) + @count_waiting(hit) == (old self).count_waiting(hit)
+    ready.count_of(hit) + count_left(@remainders, hit) == (old self).count_waiting(summaries, hit)
   }
 
-  claim if (old self).has_true_summaries() {
-    (every hit in ready { hit.time < until })
-      and every summary in @waiting { summary.is_true() and summary.since >= until }
+  claim if are_true(summaries) {
+    every hit in ready { hit.time < until }
   }
 
   min_charge = @rule.min_charge
-  for index, summary in @waiting {
-    invariant if @has_true_summaries() {
+  for index, summary in summaries {
+    invariant if are_true(summaries) {
       every hit in ready { hit.time < until }
     }
 
     invariant every hit: Hit {
-      ready.count_of(hit)
-          + count_left(@remainders, hit)
-          + count_bright(@waiting[..index].filter(each => is_after(each, until)), hit, min_charge)
-        == count_left(old @remainders, hit) + count_bright(@waiting[..index], hit, min_charge)
+      ready.count_of(hit) + count_left(@remainders, hit)
+        == count_left(old @remainders, hit) + count_bright(summaries[..index], hit, min_charge)
     }
 
-    if is_after(summary, until) { continue }
     if summary.until <= until {
       add_bright(edit ready, summary.hits.value, min_charge)
     } else {
@@ -234,11 +218,7 @@ fn Trigger.open_summaries(edit self, until: Int, edit ready: List<Hit>) {
       @remainders.push(Remainder { hits })
     }
   }
-
-  @waiting.retain(each => is_after(each, until))
 }
-
-fn is_after(summary: Summary, time: Int) -> Bool { summary.since >= time and summary.until > time }
 
 inline fn add_bright(edit bright: List<Hit>, hits: [Hit], min_charge: u32) {
   claim bright == old bright + at_least(hits, min_charge)

@@ -23,8 +23,8 @@ fn summary_of(hits: [Hit]) -> Summary {
 // Each flash is a sensor and a time.
 fn windows_of(flashes: [(u32, Int)], charge: u32 = 2) -> List<(Int, Int)> {
   var trigger = Trigger(triple, plain.line_of(8))
-  trigger.add(summary_of(flashes.map(((sensor, time)) => Hit { time, sensor, charge })))
-  trigger.search(1000).map(window => (window.first, window.last))
+  summary = summary_of(flashes.map(((sensor, time)) => Hit { time, sensor, charge }))
+  trigger.search([summary], 1000).map(window => (window.first, window.last))
 }
 
 test "three neighbors fire the trigger in any order" {
@@ -51,8 +51,8 @@ test "a window doesn't begin before time 0" {
 fn fire_together(radius: F64, one: F64, other: F64) -> Bool {
   positions = [one, other].map(at => Position { x: at, y: at, z: at })
   var trigger = Trigger(Rule { min_sensors: 2, radius, within_ns: 0 }, positions)
-  trigger.add(summary_of([0, 1].map(sensor => Hit { time: 5, sensor: u32(sensor), charge: 0 })))
-  not trigger.search(10).is_empty()
+  summary = summary_of([0, 1].map(sensor => Hit { time: 5, sensor: u32(sensor), charge: 0 }))
+  not trigger.search([summary], 10).is_empty()
 }
 
 // The sensors are 1.73 times as far apart as their places.
@@ -71,15 +71,11 @@ test fire_together {
 
 test "a long summary isn't read again by each short search" {
   count = 200_000
-  var trigger = Trigger(triple, plain.line_of(3)), found = 0
-  trigger.add(summary_of(List.filled_by(count, time => Hit {
-    time,
-    sensor: u32(time % 3),
-    charge: 2,
-  })))
-
-  for until in 1..=count { found += trigger.search(until).size }
-  expect found == count - 2 and trigger.waiting.is_empty() and trigger.remainders.is_empty()
+  long = summary_of(List.filled_by(count, time => Hit { time, sensor: u32(time % 3), charge: 2 }))
+  var trigger = Trigger(triple, plain.line_of(3))
+  var found = trigger.search([long], 1).size
+  for until in 2..=count { found += trigger.search([], until).size }
+  expect found == count - 2 and trigger.remainders.is_empty()
 }
 
 type Small = Int where 0 <= it <= 5
@@ -102,15 +98,16 @@ test "a trigger agrees with the plain one, however its input is cut up" (
     List.filled_by(6, i => Position { x: 10.0 * F64(i % 2), y: 7.0 * F64(i % 3), z: 3.0 * F64(i) })
 
   var trigger = Trigger(rule, positions), hits = List<Hit>(), windows = List<Span>(), time = 0
+  var summaries = List<Summary>()
   for flash in flashes {
     time += flash.delay
     hit = Hit { time, sensor: u32(flash.sensor), charge: u32(flash.charge) }
     hits.push(hit)
-    trigger.add(summary_of([hit].list()))
-    if flash.is_searched { windows.append(trigger.search(time)) }
+    summaries.push(summary_of([hit].list()))
+    if flash.is_searched { windows.append(trigger.search(summaries.take(), time)) }
   }
 
-  windows.append(trigger.search(time + 1))
+  windows.append(trigger.search(summaries.take(), time + 1))
   expect plain.merged(windows) == plain.merged(plain.pins(rule, positions, hits))
 }
 
@@ -131,15 +128,16 @@ test "a trigger agrees with the plain one on long bursts, in summaries that over
   })
 
   var trigger = Trigger(rule, plain.line_of(12)), windows = List<Span>(), until = 0
+  var summaries = List<Summary>()
   for reader in 0..3 {
     for batch in hits.filter(hit => hit.sensor % 3 == reader).chunks(1 + rng.below(30)) {
-      trigger.add(summary_of(batch))
+      summaries.push(summary_of(batch))
     }
   }
 
   while until <= time {
     until += 1 + rng.below(150)
-    windows.append(trigger.search(until))
+    windows.append(trigger.search(summaries.take(), until))
   }
 
   expect plain.merged(windows) == plain.merged(plain.pins(rule, plain.line_of(12), hits))
@@ -149,6 +147,6 @@ test "a search that has many distances to measure fails if it's canceled" {
   count = 500
   var trigger =
     Trigger(Rule { min_sensors: count, radius: 2000.0, within_ns: 0 }, plain.line_of(count))
-  trigger.add(summary_of(List.filled_by(count, k => Hit { time: 0, sensor: u32(k), charge: 0 })))
-  expect tasks.within(0s, () => trigger.search(1)) fails :timed_out
+  summary = summary_of(List.filled_by(count, k => Hit { time: 0, sensor: u32(k), charge: 0 }))
+  expect tasks.within(0s, () => trigger.search([summary], 1)) fails :timed_out
 }

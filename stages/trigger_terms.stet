@@ -121,21 +121,24 @@ spec fn Search.first_at(self, index: Int) -> Int {
 
 spec fn Search.last_at(self, index: Int) -> Int { @hits[index].time + @rule.after_ns }
 
-spec fn Trigger.has_true_summaries(self) -> Bool {
-  every summary in @waiting { summary.is_true() }
-}
-
-// These are just the waiting hits from before `until`, and the others are still waiting.
-spec fn Trigger.has_taken(self, before: Trigger, hits: [Hit], until: Int) -> Bool {
-  @has_true_summaries() and every hit: Hit {
-    taken = if hit.time < until { before.count_waiting(hit) } else { 0 }
-    hits.count_of(hit) == taken and @count_waiting(hit) == before.count_waiting(hit) - taken
+// These are just the waiting hits from before `until`, and the others are left for a later search.
+spec fn Trigger.has_taken(
+  self,
+  before: Trigger,
+  summaries: [Summary],
+  hits: [Hit],
+  until: Int,
+) -> Bool {
+  every hit: Hit {
+    waiting = before.count_waiting(summaries, hit)
+    taken = if hit.time < until { waiting } else { 0 }
+    hits.count_of(hit) == taken and count_left(@remainders, hit) == waiting - taken
   }
 }
 
-// How many hits just like this one have yet to be searched.
-spec fn Trigger.count_waiting(self, hit: Hit) -> Int {
-  count_bright(@waiting, hit, @rule.min_charge) + count_left(@remainders, hit)
+// How many hits just like this one have yet to be searched, including those in new summaries.
+spec fn Trigger.count_waiting(self, summaries: [Summary], hit: Hit) -> Int {
+  count_bright(summaries, hit, @rule.min_charge) + count_left(@remainders, hit)
 }
 
 spec fn count_left(remainders: [Remainder], hit: Hit) -> Int {

@@ -26,8 +26,7 @@ fn run_trigger(setup: Setup, wakers: Wakers, index: Int) {
     while backlog.next() is some(stretch) {
       check_running()
       searched = stretch.until
-      for summary in take stretch.summaries { finder.add(summary) }
-      kept = selector.select(finder.search(searched))
+      kept = selector.select(finder.search(take stretch.summaries, searched))
 
       // This comes first, so that no event is delivered before its candidates are in the account.
       Plans.set_tally(index, selector.tally)
