@@ -24,7 +24,7 @@ pub data Fragment {
 // What came of storing a batch.
 pub data Stored {
   summary: Summary?,         // This covers every batch since the last one.
-  reports: List<BlindSpan>,  // The blind spans and vetoes that ended before the horizon.
+  reports: List<BlindSpan>,  // The blind spans that ended before the horizon, and then the vetoes.
   is_filling: Bool,          // The rings need a release sooner than the lead alone would bring one.
   room: Int,                 // How many more hits the fullest ring can take.
 }
@@ -124,15 +124,7 @@ pub fn Bank.store(edit self, horizon: Int, hits: [Hit], until: Int, summary_due:
   summary = if until >= summary_due or is_needed { @sum_up() } else { none }
   if summary is not none { @is_watched = false }
   @reported_blind = proof_only(@reported_blind + @ended_blind)
-  Stored { summary, reports: reports_of(@ended_blind.take(), @release_vetoes()), is_filling, room }
-}
-
-// Puts each sensor's vetoes among its blind spans, in time order.
-fn reports_of(take blind: List<BlindSpan>, vetoes: [BlindSpan]) -> List<BlindSpan> {
-  claim is_permutation(result, blind + vetoes)
-
-  if vetoes.is_empty() { return blind }
-  (blind + vetoes).sorted_by(run => run.span.first)
+  Stored { summary, reports: @ended_blind.take() + @release_vetoes(), is_filling, room }
 }
 
 // Vetoes take no room in the rings, so they can wait until a batch has been accepted.
@@ -283,13 +275,9 @@ fn Bank.mark(edit self, window: Span) -> List<SensorId> {
   @rings.blind_in(window)
 }
 
-// Returns the blind spans and vetoes that `store` hasn't. They stay here, where a builder may need
-// them.
-pub fn Bank.unreported(self) -> List<BlindSpan> {
-  claim is_permutation(result, @unreported_blind() + @unreported_vetoes())
-
-  reports_of(@unreported_blind(), @unreported_vetoes())
-}
+// Returns the blind spans that `store` hasn't, and then the vetoes. They stay here, where a builder
+// may need them.
+pub fn Bank.unreported(self) -> List<BlindSpan> { @unreported_blind() + @unreported_vetoes() }
 
 fn Bank.unreported_blind(self) -> List<BlindSpan> {
   // With those that were returned before, they cover every lost hit, and count each once.
@@ -410,11 +398,9 @@ spec fn Bank.has_true_meters(self) -> Bool {
 spec fn Bank.has_reported(self, before: Bank, reports: [BlindSpan]) -> Bool {
   before.reported_blind.is_prefix_of(@reported_blind)
     and before.reported_vetoes.is_prefix_of(@reported_vetoes)
-    and is_permutation(
-      reports,
-      @reported_blind[before.reported_blind.size..]
-        + @reported_vetoes[before.reported_vetoes.size..],
-    )
+    and reports
+      == @reported_blind[before.reported_blind.size..]
+        + @reported_vetoes[before.reported_vetoes.size..]
 }
 
 // A summary has the bright hits since the last one, and begins where that ended.

@@ -195,6 +195,6 @@ test "a veto breaks a run of losses, in a batch or between two, even if it has n
   _ = bank.store(0, hits.filter(one => one.time < cut), cut, 0)
   _ = bank.store(0, hits.filter(one => one.time >= cut), 300, 0)
   expect bank.unreported().map(run => (run.span.first, run.span.last, run.lost))
-    == [(30, 40, 3), (41, 199, 0), (200, 220, 2)]
+    == [(30, 40, 3), (200, 220, 2), (41, 199, 0)]
   expect bank.tallies()[0] == Tally { stored: 2, lost: 5, blind_ns: 32, peak: 2, vetoed_ns: 159 }
 }

@@ -93,7 +93,9 @@ fn Intake.wait_for_clearance(edit self, time: Int) -> Clearance {
 }
 
 // Reports every span, even after a cancel or a failure, since there's no other record of it.
-fn report_blind<E>(reader: Int, spans: [BlindSpan], on_blind: fn(BlindSpan) fails E) fails E {
+fn report_blind<E>(reader: Int, take reports: List<BlindSpan>, on_blind: fn(BlindSpan) fails E)
+    fails E {
+  spans = in_order(reports)
   for index, span in spans {
     as_cleanup(() => on_blind(span)) catch first_failure {
       stop_run(reader)
@@ -104,4 +106,13 @@ fn report_blind<E>(reader: Int, spans: [BlindSpan], on_blind: fn(BlindSpan) fail
       fail first_failure
     }
   }
+}
+
+// Puts each sensor's vetoes among its blind spans, in time order. This isn't left to the bank,
+// since other threads may be waiting for its lock.
+fn in_order(take reports: List<BlindSpan>) -> List<BlindSpan> {
+  claim is_permutation(result, old reports)
+
+  if reports.any(run => run.is_veto) { reports.sort_by(run => run.span.first) }
+  reports
 }
