@@ -41,8 +41,6 @@ pub fn Rings.store(
     and (until - @horizon <= time_limit or hits.all(hit => hit.time - @horizon < time_limit))
   bright_count = bright.size
   var count = if times_fit { @store_quickly(hits, bounds, edit bright) } else { 0 }
-  proof added_is_taken(self, old self, hits[..count], since)
-  prove bright == old bright + at_least(hits[..count], min_charge)
   if count < hits.size or since > until {
     reader.check(@share, hits, since, until) catch problem {
       @take_back(hits[..count], proof_only(old @held))
@@ -74,7 +72,6 @@ pub fn Rings.store(
     stored = if times_fit { @store_quickly(hits[end..], bounds, edit bright) } else { 0 }
     count = end + stored
     spec quick = hits[end..][..stored]
-    prove hits[..count] == hits[..end] + quick
     prove at_least(quick, bounds.dim_limit) == at_least(quick, min_charge)
     proof takes_twice(self, pushed, old self, hits[..end], quick, hits[..count], since)
   }
@@ -211,7 +208,6 @@ fn scatter(
   var latest = since
   for index, hit in hits {
     invariant latest == if index == 0 { since } else { hits[index - 1].time }
-    invariant has_written(slots, tails, old slots, old tails, stops, first, hits[..index])
 
     ring = Int(hit.sensor -% first)  // A sensor before the first wraps to a large number.
     if ring >= tails.size or hit.time < latest { return index }

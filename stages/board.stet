@@ -132,7 +132,6 @@ fn merge_pins(
 
   while pins.peek() is some(next) and next.span.first < until {
     invariant are_waiting(pins, from) and are_apart(windows.items())
-    invariant has_grown((old windows).items(), windows.items(), closed, from, until)
     invariant every entry in windows.items() {
       every pin in pins.items() { entry.span.first <= pin.span.first }
     }

@@ -18,8 +18,8 @@ import ./meter { Meter }
 import ./reader { BadInput, Share, are_valid }
 import ./runs { ended_before, touches }
 import ./slots {
-  Sieve, block_size, charge_limit, charge_of, fits, gets_through, is_within, lower_bits_of,
-  narrow_time, pack, reads_back, time_limit, upper_bits_of, wide_time, within,
+  Sieve, block_size, charge_limit, charge_of, fits, is_within, lower_bits_of, narrow_time, pack,
+  reads_back, time_limit, upper_bits_of, wide_time, within,
 }
 
 type Part = Int where 0 <= it <= 1024
@@ -172,11 +172,8 @@ fn Rings.widen(edit self) {
   proved require @is_sound() and not @is_wide
   claim @is_laid_out() and @is_wide
 
-  proof rings_are_apart(@held.size, @capacity)
   if @upper_bits.is_empty() { @upper_bits = List.filled(@slots.size, u64(0)) }
   for ring in 0..@count() {
-    invariant every done in 0..ring { @has_upper_bits(done, @held[done].size) }
-
     for index in 0..@size(ring) {
       invariant @upper_bits.size == @slots.size and @has_upper_bits(ring, index)
       invariant every done in 0..ring { @has_upper_bits(done, @held[done].size) }
@@ -331,15 +328,12 @@ inline fn Rings.pick_at(
   (slot, count) = @block_at(ring, index)
   chosen = sieve.sift(@slots[slot..slot + block_size]) & low_bits(count)
   spec block = @held[ring][index..index + count]
-  prove every k, hit in block { @has_hit(ring, slot + k, hit) }
 
   // The sieve can't miss a hit that's in a window.
   prove every k, hit in block {
     every window in windows {
       if window.has(hit.time) { has_bit(chosen, k) }
     }
-  } by {
-    gets_through(sieve, window, hit)
   }
 
   proof picks_all_wanted(block, chosen, windows)

@@ -179,12 +179,6 @@ pub spec fn Sieve.is_open_in(self, window: Span) -> Bool {
   }
 }
 
-// A sieve lets through every hit in a window that it was made for.
-pub proof fn gets_through(sieve: Sieve, window: Span, hit: Hit) {
-  require sieve.is_open_in(window), window.has(hit.time)
-  claim sieve.lets_through(lower_bits_of(hit))
-}
-
 proof fn shifts_to_sign(word: u32, bin: u32) {
   claim (i32.wrap(word <<% Int(~bin & 31)) < 0) == has_bit32(word, bin % 32)
 }

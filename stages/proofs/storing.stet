@@ -30,12 +30,6 @@ proof fn stays_laid_out(rings: Rings, before: Rings, hits: [Hit]) {
   claim rings.is_laid_out()
 }
 
-proof fn added_is_taken(rings: Rings, before: Rings, hits: [Hit], since: Int) {
-  require rings.has_shape(), identical(rings.losses, before.losses)
-  require has_added(rings.held, before.held, rings.share.first, hits)
-  claim rings.has_taken(before, hits, since)
-}
-
 proof fn pushed_is_taken(rings: Rings, before: Rings, hit: Hit, since: Int) {
   require rings.has_shape(), rings.has_pushed(before, hit), since <= hit.time
   claim rings.has_taken(before, [hit], since)
