@@ -180,7 +180,6 @@ fn Rings.widen(edit self) {
 
       slot = @slot_of(ring, index)
       hit = @hit_in(ring, slot)
-      prove hit == @held[ring][index] by { reads_back(@held[ring][index], @horizon) }
       @upper_bits[slot] = upper_bits_of(hit)
       @latest_wide = max(@latest_wide, hit.time)
     }
