@@ -15,6 +15,7 @@ part threads/reading, threads/searching, threads/building
 import tasks
 import ./stages/backlog { Backlog }
 import ./stages/bank { Bank, Fragment, Stored, listed_at }
+import ./stages/cancels
 import ./stages/events { Assembler, Gathered }
 import ./stages/exchange { Clearance, Exchange, Job, Wakers, end_of_time, nap }
 import ./stages/hits
@@ -23,7 +24,6 @@ import ./stages/meter
 import ./stages/prescaler { Prescaler }
 import ./stages/reader
 import ./stages/rings
-import ./stages/cancels
 import ./stages/summaries { Summary }
 import ./stages/trigger { Trigger }
 

@@ -7,9 +7,9 @@
 // together, so a few reach past the end of their stretch, and the trigger keeps just what's left of
 // those.
 
+import ./cancels
 import ./exchange { Delivery }
 import ./hits { Hit, Span, at_least }
-import ./cancels
 import ./summaries { Summary, are_true, count_bright }
 
 // Even if each of these starts an event, they take only about a tenth of a second.

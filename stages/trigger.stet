@@ -2,11 +2,11 @@
 
 part trigger_terms, proofs/firing
 
+import ./cancels { Pace }
 import ./hits { Hit, SensorId, Span, are_in_time_order, at_least }
 import ./order { Sorter }
 import ./prescaler { Prescale }
 import ./summaries { Summary, are_true, count_bright }
-import ./cancels { Pace }
 
 // Where a sensor is, in meters.
 pub data Position { x: F64, y: F64, z: F64 }
