@@ -356,3 +356,24 @@ test "a batch that isn't stored when a run stops is in no count, even of a veto"
     expect account().sensors[0] == Tally { stored: 4, peak: 4, vetoed: 1, vetoed_ns: 29 }
   }
 }
+
+// The failure doesn't reach `cores.each`, so only its bank can tell the first reader of the stop.
+test "a batch that's being read when a run stops is dropped, even if no thread is canceled" {
+  sim.set_max_delay(0ms)
+  setup = Setup { ..three_sensors(), readers: 2 }
+  with Delivered = Output {}, Running = Readout(setup) {
+    cores.each(setup.thread_count(), _ => {
+      work((edit source, edit batch) => {
+        if source.share.reader == 1 {
+          _ = tasks.sleep(100ms)
+          fail DiskFull {}
+        }
+
+        if source.until > 0 { _ = tasks.sleep(200ms) }
+        source.read(dim_at([10, 80, 500]), 70, edit batch)
+      }) catch DiskFull(_) {}
+    })
+
+    expect account().stored() == 1
+  }
+}
